@@ -1,0 +1,6 @@
+# Apartment Vacancy Chains
+
+A full-screen terminal program for a housing association's vacancies.
+
+    stet build
+    tmp/main example

@@ -1,0 +1,18 @@
+// The association's folder. This is the only module that touches files.
+import io
+import ./mistake { Mistake }
+import ./register { Register }
+import ./sheets
+
+// A file that can't be used. The message is for the administrator.
+pub data FileProblem { message: Text }
+
+pub fn load_register(folder: Path) -> Register {
+  homes = parse_file(folder, "homes.csv", text => sheets.read_homes(text))
+  Register { homes }
+}
+
+fn parse_file<T: Owned>(folder: Path, name: Str, parse: fn(Str) -> T fails Mistake) -> T {
+  text = io.read_text("{folder}/{name}") catch e { fail FileProblem { message: "{e.unquoted()}" } }
+  parse(text) catch e { fail FileProblem { message: "{name}: {e.message}" } }
+}

@@ -1,0 +1,22 @@
+// What the association's files say about its homes. The program never changes any of it.
+import time { Date }
+
+pub type HomeId = distinct Text
+pub type Count = Int where it >= 1, "must be at least 1"
+pub type Days = Int where it >= 0, "can't be negative"
+pub type Kroner = Int where it >= 0, "can't be negative"
+
+pub data Home {
+  id: HomeId,
+  address: Text,
+  estate: Text,
+  rooms: Count,
+  rent: Kroner,
+  is_step_free: Bool = false,
+  // The first day on which it's empty. This is none for a home that nobody has given notice on.
+  vacant_from: Date? = none,
+  // This replaces the association's usual time for repainting.
+  repaint_days: Days? = none,
+}
+
+pub data Register { homes: Map<HomeId, Home> }
