@@ -2,6 +2,7 @@
 import io
 import ./mistake { Mistake }
 import ./register { Register }
+import ./rules
 import ./sheets
 
 // A file that can't be used. The message is for the administrator.
@@ -9,7 +10,7 @@ pub data FileProblem { message: Text }
 
 pub fn load_register(folder: Path) -> Register {
   homes = parse_file(folder, "homes.csv", text => sheets.read_homes(text))
-  Register { homes }
+  Register { rules: parse_file(folder, "rules.txt", text => rules.parse(text)), homes }
 }
 
 fn parse_file<T: Owned>(folder: Path, name: Str, parse: fn(Str) -> T fails Mistake) -> T {

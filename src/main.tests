@@ -3,9 +3,15 @@ import extra/tui
 import server/scenarios { HostProcess, becomes_true, run_command, start_command, write_file }
 
 const homes: [u8] = embed "../example/homes.csv"
+const rules: [u8] = embed "../example/rules.txt"
 
 fn with_example(scene: fn()) {
-  scenarios.run(main, autostart: false, files: [("a/homes.csv", homes)], scene)
+  scenarios.run(
+    main,
+    autostart: false,
+    files: [("a/homes.csv", homes), ("a/rules.txt", rules)],
+    scene,
+  )
 }
 
 fn screen(program: HostProcess) -> Text {

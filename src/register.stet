@@ -1,9 +1,8 @@
 // What the association's files say about its homes. The program never changes any of it.
 import time { Date }
+import ./rules { Count, Days, Rules }
 
 pub type HomeId = distinct Text
-pub type Count = Int where it >= 1, "must be at least 1"
-pub type Days = Int where it >= 0, "can't be negative"
 pub type Kroner = Int where it >= 0, "can't be negative"
 
 pub data Home {
@@ -19,4 +18,4 @@ pub data Home {
   repaint_days: Days? = none,
 }
 
-pub data Register { homes: Map<HomeId, Home> }
+pub data Register { rules: Rules, homes: Map<HomeId, Home> }

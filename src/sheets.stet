@@ -3,7 +3,8 @@ import csv
 import time { Date }
 import unicode
 import ./mistake { Mistake }
-import ./register { Count, Days, Home, HomeId, Kroner }
+import ./register { Home, HomeId, Kroner }
+import ./rules { Count, Days }
 
 type Answer = yes | no
 
