@@ -1,0 +1,42 @@
+// When a home is ready, and when someone can move in. A result is none if it would fall after the
+// year 9999, which some registers use to mean "not known".
+import time { Date }
+import ./register { Home }
+import ./rules { Rules }
+
+// Says whether a home that's empty from `vacant_from` has been repainted by `date`.
+pub spec fn is_ready(rules: Rules, home: Home, vacant_from: Date, date: Date) -> Bool {
+  vacant_from.day_number() + (home.repaint_days else rules.repaint_days) <= date.day_number()
+}
+
+pub fn ready_date(rules: Rules, home: Home, vacant_from: Date) -> Date? {
+  claim every date: Date {
+    is_ready(rules, home, vacant_from, date)
+      == (result is some(ready) and ready.day_number() <= date.day_number())
+  }
+
+  vacant_from.plus_days(home.repaint_days else rules.repaint_days)
+}
+
+// Returns the first day on which a lease may begin, once the home is ready and the household has
+// had its notice.
+pub fn moving_date(rules: Rules, ready: Date, today: Date) -> Date? {
+  claim if result is some(moving) {
+    moving.day_number() >= ready.day_number()
+      and moving.day_number() >= today.day_number() + rules.notice_days
+      and (rules.move_in_days.is_empty() or rules.move_in_days.has(moving.day))
+  }
+
+  var date = try today.plus_days(rules.notice_days)
+  if date.day_number() < ready.day_number() { date = ready }
+  while not rules.move_in_days.is_empty() and not rules.move_in_days.has(date.day) {
+    date = try date.plus_days(1)
+  }
+
+  date
+}
+
+// As in "1 Mar 2027".
+pub fn short(date: Date) -> Text {
+  "{date.day} {time.month_names[date.month - 1].first_bytes(3)} {date.year}"
+}
