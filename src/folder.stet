@@ -9,8 +9,13 @@ import ./sheets
 pub data FileProblem { message: Text }
 
 pub fn load_register(folder: Path) -> Register {
+  house_rules = parse_file(folder, "rules.txt", text => rules.parse(text))
   homes = parse_file(folder, "homes.csv", text => sheets.read_homes(text))
-  Register { rules: parse_file(folder, "rules.txt", text => rules.parse(text)), homes }
+  households = parse_file(folder, "applicants.csv", text => {
+    sheets.read_households(text, homes, house_rules)
+  })
+
+  Register.new(house_rules, homes, households)
 }
 
 fn parse_file<T: Owned>(folder: Path, name: Str, parse: fn(Str) -> T fails Mistake) -> T {

@@ -3,13 +3,14 @@ import extra/tui
 import server/scenarios { HostProcess, becomes_true, run_command, start_command, write_file }
 
 const homes: [u8] = embed "../example/homes.csv"
+const applicants: [u8] = embed "../example/applicants.csv"
 const rules: [u8] = embed "../example/rules.txt"
 
 fn with_example(scene: fn()) {
   scenarios.run(
     main,
     autostart: false,
-    files: [("a/homes.csv", homes), ("a/rules.txt", rules)],
+    files: [("a/homes.csv", homes), ("a/applicants.csv", applicants), ("a/rules.txt", rules)],
     scene,
   )
 }
@@ -57,7 +58,7 @@ test "Ctrl-C isn't a success" with scenarios {
 test "it says why it can't start" with scenarios {
   with_example(() => {
     expect run_command("a").stderr.contains("can't use the terminal")
-    expect run_command("b").stderr == "chains: b/homes.csv: no such file or folder\n"
+    expect run_command("b").stderr == "chains: b/rules.txt: no such file or folder\n"
 
     write_file("a/homes.csv", concat([homes, "B-01,Vej 1,Nord,1,1,,,\n"]))
     refused = run_command("a")

@@ -1,14 +1,17 @@
-// What the association's files say about its homes. The program never changes any of it.
+// What the association's files say about its homes and applicants. The program never changes any of
+// it. Estates and groups are compared by their `unicode.name_key`.
 import time { Date }
 import ./rules { Count, Days, Rules }
 
 pub type HomeId = distinct Text
+pub type HouseholdId = distinct Text
 pub type Kroner = Int where it >= 0, "can't be negative"
 
 pub data Home {
   id: HomeId,
   address: Text,
   estate: Text,
+  estate_key: Text,
   rooms: Count,
   rent: Kroner,
   is_step_free: Bool = false,
@@ -18,4 +21,40 @@ pub data Home {
   repaint_days: Days? = none,
 }
 
-pub data Register { rules: Rules, homes: Map<HomeId, Home> }
+// A wish that's none or empty rules nothing out.
+pub data Wishes {
+  min_rooms: Count? = none,
+  max_rooms: Count? = none,
+  max_rent: Kroner? = none,
+  estate_keys: List<Text> = [],
+  needs_step_free: Bool = false,
+}
+
+pub data Household {
+  id: HouseholdId,
+  name: Text,
+  // The day that it joined the waiting list, which is its seniority.
+  since: Date,
+  people: Count,
+  // This is none for an applicant from outside the association.
+  lives_in: HomeId? = none,
+  group_keys: List<Text> = [],
+  wishes: Wishes = Wishes {},
+}
+
+pub type Register {
+  pub readonly rules: Rules,
+  pub readonly homes: Map<HomeId, Home>,
+  pub readonly households: Map<HouseholdId, Household>,
+}
+  claim every id, home in @homes { home.id == id }
+  claim every id, household in @households { household.id == id }
+
+// Of records that share an id, only the last is kept.
+pub fn Register.new(take rules: Rules, homes: [Home], households: [Household]) -> Register {
+  Register {
+    rules,
+    homes: Map.of(homes, home => (home.id, home)),
+    households: Map.of(households, household => (household.id, household)),
+  }
+}

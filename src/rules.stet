@@ -25,6 +25,10 @@ pub data Rules {
   priorities: List<Priority> = [],
 }
 
+pub fn Rules.group_keys(self) -> List<Text> {
+  @priorities.filter_map(priority => if priority.who is :group(key) { key } else { none })
+}
+
 // The settings that have been read so far.
 data Draft {
   repaint_days: Days? = none,

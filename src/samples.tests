@@ -10,5 +10,12 @@ pub fn usual_rules() -> Rules {
 }
 
 pub fn home(id: Str, rooms: Int) -> Home {
-  Home { id: HomeId(id), address: "Vej {id}", estate: "Nord", rooms, rent: 5000 }
+  Home {
+    id: HomeId(id),
+    address: "Vej {id}",
+    estate: "Nord",
+    estate_key: "nord",
+    rooms,
+    rent: 5000,
+  }
 }

@@ -3,8 +3,8 @@ import csv
 import time { Date }
 import unicode
 import ./mistake { Mistake }
-import ./register { Home, HomeId, Kroner }
-import ./rules { Count, Days }
+import ./register { Home, HomeId, Household, HouseholdId, Kroner, Wishes }
+import ./rules { Count, Days, Rules }
 
 type Answer = yes | no
 
@@ -19,25 +19,113 @@ data HomeRow {
   repaint_days: Days?,
 }
 
-HomeRow is csv.Csv
+data HouseholdRow {
+  id: Text,
+  name: Text,
+  since: Date,
+  people: Count,
+  lives_in: Text?,
+  groups: Text,
+  min_rooms: Count?,
+  max_rooms: Count?,
+  max_rent: Kroner?,
+  estates: Text,
+  step_free: Answer?,
+}
 
-pub fn read_homes(text: Str) -> Map<HomeId, Home> {
-  var homes = Map<HomeId, Home>(), ids = Set<Text>()
+HomeRow is csv.Csv
+HouseholdRow is csv.Csv
+
+pub fn read_homes(text: Str) -> List<Home> {
+  var homes = List<Home>(), ids = Set<Text>()
   for_each_row<HomeRow>(text, row => {
-    id = HomeId(new_id(row.id, edit ids))
-    homes[id] = Home {
-      id,
+    homes.push(Home {
+      id: HomeId(new_id(row.id, edit ids)),
       address: required("address", row.address),
       estate: required("estate", row.estate),
+      estate_key: unicode.name_key(row.estate),
       rooms: row.rooms,
       rent: row.rent,
       is_step_free: row.step_free == :yes,
       vacant_from: row.vacant_from,
       repaint_days: row.repaint_days,
-    }
+    })
   })
 
   homes
+}
+
+pub fn read_households(text: Str, homes: [Home], rules: Rules) -> List<Household> {
+  estates = Set.of(homes.map(home => home.estate_key))
+  groups = Set.of(rules.group_keys())
+  var tenancies = Tenancies.new(homes), households = List<Household>(), ids = Set<Text>()
+  for_each_row<HouseholdRow>(text, row => {
+    id = HouseholdId(new_id(row.id, edit ids))
+    lives_in = row.lives_in.map(home => HomeId(home))
+    if lives_in is some(home) { tenancies.add(home) }
+
+    households.push(Household {
+      id,
+      name: required("name", row.name),
+      since: row.since,
+      people: row.people,
+      lives_in,
+      group_keys: known_names(row.groups, groups, "rules.txt has no priority for the group"),
+      wishes: read_wishes(row, estates),
+    })
+  })
+
+  households
+}
+
+fn read_wishes(row: HouseholdRow, estates: Set<Text>) -> Wishes {
+  if row.min_rooms is some(fewest) and row.max_rooms is some(most) and fewest > most {
+    fail Mistake { message: "min_rooms is above max_rooms" }
+  }
+
+  Wishes {
+    min_rooms: row.min_rooms,
+    max_rooms: row.max_rooms,
+    max_rent: row.max_rent,
+    estate_keys: known_names(row.estates, estates, "homes.csv has no estate called"),
+    needs_step_free: row.step_free == :yes,
+  }
+}
+
+type Occupancy = vacant | let_out | let_to_applicant
+
+// Each home may have one applicant living in it. With two, it wouldn't be empty when one moved.
+type Tenancies { homes: Map<HomeId, Occupancy> }
+
+fn Tenancies.new(homes: [Home]) -> Tenancies {
+  Tenancies {
+    homes: Map.of(
+      homes,
+      home => (home.id, if home.vacant_from is none { :let_out } else { :vacant }),
+    ),
+  }
+}
+
+fn Tenancies.add(edit self, home: HomeId) {
+  match @homes.get(home) else fail Mistake { message: "homes.csv has no home {home}" } {
+    :vacant => fail Mistake { message: "they live in {home}, which homes.csv lists as vacant" }
+    :let_to_applicant => fail Mistake { message: "another applicant already lives in {home}" }
+    :let_out => @homes[home] = :let_to_applicant
+  }
+}
+
+// Reads names with commas between them. A misspelled one would silently cost an applicant a place,
+// so each has to be known.
+fn known_names(cell: Str, known: Set<Text>, complaint: Str) -> List<Text> {
+  var keys = List<Text>()
+  for name in cell.split(',') {
+    key = unicode.name_key(name)
+    if key.is_empty() { continue }
+    if not known.has(key) { fail Mistake { message: "{complaint} {name.trim()}" } }
+    keys.push(key)
+  }
+
+  keys
 }
 
 // A Danish spreadsheet separates its cells by semicolons, so the separator is guessed.
