@@ -1,0 +1,120 @@
+// Who is eligible for a home, and in what order. This depends on the association's files alone, so
+// nothing that happens to an offer can change anyone's rank.
+import ./register { Home, Household, HouseholdId, Register }
+import ./rules { Priority }
+
+pub fn is_eligible(register: Register, home: Home, household: Household) -> Bool {
+  // Nobody is offered the home that they live in, or one that they can't afford or get into.
+  claim if result {
+    household.lives_in != home.id
+      and (household.wishes.max_rent is not some(limit) or home.rent <= limit)
+      and (home.is_step_free or not household.wishes.needs_step_free)
+  }
+
+  wishes = household.wishes
+  if wishes.min_rooms is some(fewest) and home.rooms < fewest { return false }
+  if wishes.max_rooms is some(most) and home.rooms > most { return false }
+  if wishes.max_rent is some(limit) and home.rent > limit { return false }
+  if wishes.needs_step_free and not home.is_step_free { return false }
+  if register.rules.people_per_room is some(limit)
+      and i128(household.people) > i128(limit) * home.rooms {
+    return false
+  }
+
+  household.lives_in != home.id
+    and (wishes.estate_keys.is_empty() or wishes.estate_keys.has(home.estate_key))
+}
+
+fn has_priority(register: Register, priority: Priority, home: Home, household: Household) -> Bool {
+  if home.rooms < priority.from_rooms { return false }
+  match priority.who {
+    :group(key) => household.group_keys.has(key)
+    :tenants => household.lives_in is not none
+    :tenants_of_the_estate => household.lives_in is some(id)
+      and register.homes.get(id) is some(current)
+      and current.estate_key == home.estate_key
+  }
+}
+
+// Returns the position of the highest priority that the household has for this home. For one that
+// has none, that's the position after the last.
+pub fn tier(register: Register, home: Home, household: Household) -> Size {
+  spec priorities = register.rules.priorities
+  claim result <= priorities.size
+  claim result == priorities.size or has_priority(register, priorities[result], home, household)
+  claim every higher in 0..result {
+    not has_priority(register, priorities[higher], home, household)
+  }
+
+  register.rules.priorities.find_where(
+    priority => has_priority(register, priority, home, household)
+  ) else register.rules.priorities.size
+}
+
+// Says whether `a` has a better claim to the home than `b`: a higher priority, or the same one and
+// more seniority.
+pub spec fn outranks(register: Register, home: Home, a: Household, b: Household) -> Bool {
+  tier(register, home, a) < tier(register, home, b)
+    or tier(register, home, a) == tier(register, home, b)
+      and a.since.day_number() < b.since.day_number()
+}
+
+// The lowest comes first. The id settles a tie, so that sorting the spreadsheet changes nothing.
+// Its length is there to put 9 before 10.
+fn sort_key(register: Register, home: Home, household: Household) -> (Int, Int, Int, HouseholdId) {
+  id = household.id
+  (tier(register, home, household), household.since.day_number(), Text(id).size, id)
+}
+
+// Returns everyone who is eligible for the home, from the highest rank down.
+pub fn queue(register: Register, home: Home) -> List<HouseholdId> {
+  var keys = register.households.filter_map((_, household) => {
+    if is_eligible(register, home, household) { sort_key(register, home, household) } else { none }
+  })
+
+  keys.sort()
+  keys.map(key => key.3)
+}
+
+// Returns the first in the home's queue who isn't in `unavailable`, without sorting the rest.
+pub fn first_in_line(
+  register: Register,
+  home: Home,
+  unavailable: Set<HouseholdId>,
+) -> HouseholdId? {
+  claim if result is some(id) {
+    register.households.get(id) is some(chosen)
+      and is_eligible(register, home, chosen)
+      and not unavailable.has(id)
+  }
+
+  claim every id, other in register.households {
+    if is_eligible(register, home, other) and not unavailable.has(id) {
+      result is some(first) and not outranks(register, home, other, register.households[first])
+    }
+  }
+
+  var best: (Int, Int, Int, HouseholdId)? = none
+  for id, household in register.households {
+    invariant if best is some(leader) {
+      register.households.get(leader.3) is some(chosen)
+        and is_eligible(register, home, chosen)
+        and not unavailable.has(leader.3)
+        and leader.0 == tier(register, home, chosen)
+        and leader.1 == chosen.since.day_number()
+    }
+
+    invariant every seen, other in register.households {
+      if not _rest.has(seen) and is_eligible(register, home, other) and not unavailable.has(seen) {
+        best is some(leader)
+          and (leader.0, leader.1) <= (tier(register, home, other), other.since.day_number())
+      }
+    }
+
+    if not is_eligible(register, home, household) { continue }
+    key = sort_key(register, home, household)
+    if (best is not some(leader) or key < leader) and not unavailable.has(id) { best = key }
+  }
+
+  best.map(key => key.3)
+}
