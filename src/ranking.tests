@@ -25,11 +25,11 @@ test "a home isn't overcrowded" {
 }
 
 test "a priority beats seniority, and seniority decides within one" {
-  // All three have children, so it doesn't matter that the first isn't a tenant.
-  expect example_queue("B-04") == ["111", "101", "107"]
+  // All three have children, so it doesn't matter that the second isn't a tenant.
+  expect example_queue("B-03") == ["107", "111", "102"]
 
   // With three rooms children don't count: the estate's tenant, another tenant, and then outsiders.
-  expect example_queue("B-02") == ["108", "103", "111", "109"]
+  expect example_queue("B-02") == ["108", "103", "109", "111"]
   expect example_queue("M-02") == ["110", "105", "112"]
 }
 

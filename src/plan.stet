@@ -1,0 +1,131 @@
+// The offers that stand, and the only ways to change them.
+import time { Date }
+import ./dates { is_ready }
+import ./ranking { is_eligible, outranks }
+import ./records { Offer, Vacancy }
+import ./register { Home, HomeId, HouseholdId, Register }
+
+pub table Obstacle | message: Str {
+  not_vacant       | "That home isn't becoming vacant."
+  already_offered  | "That home already has an offer."
+  nobody_eligible  | "No eligible applicant is free for that home."
+  no_date          | "That move would fall after the year 9999."
+}
+
+pub type Plan {
+  pub readonly register: Frozen<Register>,
+  // The key means that a home can't have two offers.
+  pub readonly offers: Map<HomeId, Offer> = Map(),
+}
+  claim every id, offer in @offers { offer.home == id }
+
+  // No household holds two offers.
+  claim every a, first in @offers {
+    every b, second in @offers { a == b or first.household != second.household }
+  }
+
+  // No home is promised before it's vacant and ready.
+  claim every _, offer in @offers { is_in_time(@register.value, @offers, offer) }
+
+  // An offer frees its household's own home, and only after they've moved.
+  claim every _, offer in @offers { frees_own_home(@register.value, offer) }
+
+// Says whether the home is empty and repainted by the offer's moving date, because it's listed as
+// vacant or because one of the offers moves its tenant out.
+spec fn is_in_time(register: Register, offers: Map<HomeId, Offer>, offer: Offer) -> Bool {
+  home = register.homes.get(offer.home) else return false
+  if home.vacant_from is some(listed) {
+    return is_ready(register.rules, home, listed, offer.move_in)
+  }
+
+  any _, above in offers {
+    above.frees is some(freed)
+      and freed.home == offer.home
+      and is_ready(register.rules, home, freed.vacant_from, offer.move_in)
+  }
+}
+
+spec fn frees_own_home(register: Register, offer: Offer) -> Bool {
+  household = register.households.get(offer.household) else return false
+  freed = offer.frees else return household.lives_in is none
+  household.lives_in == freed.home and freed.vacant_from.day_number() > offer.move_in.day_number()
+}
+
+// Says whether the household is eligible for the home, and still free.
+spec fn is_candidate(plan: Plan, home: Home, id: HouseholdId) -> Bool {
+  plan.register.households.get(id) is some(household)
+    and is_eligible(plan.register.value, home, household)
+    and every _, offer in plan.offers { offer.household != id }
+}
+
+// Says whether the household is a candidate for the home, and no other candidate outranks it.
+spec fn is_first(plan: Plan, home_id: HomeId, id: HouseholdId) -> Bool {
+  home = plan.register.homes.get(home_id) else return false
+  chosen = plan.register.households.get(id) else return false
+  is_candidate(plan, home, id) and every other_id, other in plan.register.households {
+    not (is_candidate(plan, home, other_id) and outranks(plan.register.value, home, other, chosen))
+  }
+}
+
+pub fn Plan.new(take register: Register) -> Plan { Plan { register: Frozen.of(register) } }
+
+// Returns the first day on which the home is repainted and empty.
+pub fn Plan.ready_date(self, id: HomeId) -> Date {
+  home = @register.homes.get(id) else fail Obstacle.not_vacant
+  vacant_from = home.vacant_from else @freed_from(id) else fail Obstacle.not_vacant
+  dates.ready_date(@register.rules, home, vacant_from) else fail Obstacle.no_date
+}
+
+fn Plan.freed_from(self, id: HomeId) -> Date? {
+  for _, offer in @offers {
+    if offer.frees is some(freed) and freed.home == id { return freed.vacant_from }
+  }
+
+  none
+}
+
+// Returns the highest-ranked eligible applicant who is still free.
+pub fn Plan.proposal(self, id: HomeId) -> HouseholdId? {
+  claim if result is some(proposed) { is_first(self, id, proposed) }
+  claim if result is none and @register.homes.get(id) is some(home) {
+    every other, _ in @register.households { not is_candidate(self, home, other) }
+  }
+
+  ranking.first_in_line(@register.value, try @register.homes.get(id), @unavailable())
+}
+
+fn Plan.unavailable(self) -> Set<HouseholdId> {
+  claim every id: HouseholdId {
+    result.has(id) == any _, offer in @offers { offer.household == id }
+  }
+
+  var households = Set<HouseholdId>()
+  for _, offer in @offers { households.add(offer.household) }
+  households
+}
+
+// Offers the home to the proposed applicant. There's deliberately no way to name someone else.
+pub fn Plan.offer(edit self, id: HomeId, today: Date) -> Offer {
+  claim if fails { identical(self, old self) }
+  claim if succeeds {
+    is_first(old self, id, result.household) and @offers.get(id) == result
+  }
+
+  claim every home, offer in old @offers { @offers.get(home) == offer }
+  claim every home, _ in @offers { home == id or (old @offers).has(home) }
+
+  if @offers.has(id) { fail Obstacle.already_offered }
+  rules = @register.rules
+  move_in = dates.moving_date(rules, @ready_date(id), today) else fail Obstacle.no_date
+  household = @proposal(id) else fail Obstacle.nobody_eligible
+
+  var frees: Vacancy? = none
+  if @register.households[household].lives_in is some(home) {
+    vacant_from = move_in.plus_days(rules.moving_days) else fail Obstacle.no_date
+    frees = Vacancy { home, vacant_from }
+  }
+
+  offer = Offer { home: id, household, made_on: today, move_in, frees }
+  @offers[id] = offer
+  offer
+}
