@@ -2,13 +2,14 @@
 import time { Date }
 import ./dates { is_ready }
 import ./ranking { is_eligible, outranks }
-import ./records { Offer, Vacancy }
+import ./records { Entry, Exclusion, Offer, Reason, Vacancy }
 import ./register { Home, HomeId, HouseholdId, Register }
 
 pub table Obstacle | message: Str {
   not_vacant       | "That home isn't becoming vacant."
   already_offered  | "That home already has an offer."
   nobody_eligible  | "No eligible applicant is free for that home."
+  not_excluded     | "That applicant hasn't been taken out of this queue."
   no_date          | "That move would fall after the year 9999."
 }
 
@@ -16,6 +17,9 @@ pub type Plan {
   pub readonly register: Frozen<Register>,
   // The key means that a home can't have two offers.
   pub readonly offers: Map<HomeId, Offer> = Map(),
+  pub readonly exclusions: List<Exclusion> = [],
+  // The oldest comes first.
+  pub readonly history: List<Entry> = [],
 }
   claim every id, offer in @offers { offer.home == id }
 
@@ -25,23 +29,35 @@ pub type Plan {
   }
 
   // No home is promised before it's vacant and ready.
-  claim every _, offer in @offers { is_in_time(@register.value, @offers, offer) }
+  claim every id, offer in @offers { is_ready_by(@register.value, @offers, id, offer.move_in) }
 
   // An offer frees its household's own home, and only after they've moved.
   claim every _, offer in @offers { frees_own_home(@register.value, offer) }
 
-// Says whether the home is empty and repainted by the offer's moving date, because it's listed as
-// vacant or because one of the offers moves its tenant out.
-spec fn is_in_time(register: Register, offers: Map<HomeId, Offer>, offer: Offer) -> Bool {
-  home = register.homes.get(offer.home) else return false
-  if home.vacant_from is some(listed) {
-    return is_ready(register.rules, home, listed, offer.move_in)
+  // Nothing changes anyone's seniority, wishes or priority, or erases what has been recorded.
+  claim every method {
+    identical(@register, old @register) and extends(@history, old @history)
   }
+
+spec fn extends(later: [Entry], earlier: [Entry]) -> Bool {
+  later.size >= earlier.size and every index, entry in earlier { later[index] == entry }
+}
+
+// Says whether the home is empty and repainted by that date, because it's listed as vacant or
+// because one of the offers moves its tenant out.
+spec fn is_ready_by(
+  register: Register,
+  offers: Map<HomeId, Offer>,
+  id: HomeId,
+  date: Date,
+) -> Bool {
+  home = register.homes.get(id) else return false
+  if home.vacant_from is some(listed) { return is_ready(register.rules, home, listed, date) }
 
   any _, above in offers {
     above.frees is some(freed)
-      and freed.home == offer.home
-      and is_ready(register.rules, home, freed.vacant_from, offer.move_in)
+      and freed.home == id
+      and is_ready(register.rules, home, freed.vacant_from, date)
   }
 }
 
@@ -56,6 +72,7 @@ spec fn is_candidate(plan: Plan, home: Home, id: HouseholdId) -> Bool {
   plan.register.households.get(id) is some(household)
     and is_eligible(plan.register.value, home, household)
     and every _, offer in plan.offers { offer.household != id }
+    and every excluded in plan.exclusions { excluded.home != home.id or excluded.household != id }
 }
 
 // Says whether the household is a candidate for the home, and no other candidate outranks it.
@@ -71,6 +88,8 @@ pub fn Plan.new(take register: Register) -> Plan { Plan { register: Frozen.of(re
 
 // Returns the first day on which the home is repainted and empty.
 pub fn Plan.ready_date(self, id: HomeId) -> Date {
+  claim if succeeds { is_ready_by(@register.value, @offers, id, result) }
+
   home = @register.homes.get(id) else fail Obstacle.not_vacant
   vacant_from = home.vacant_from else @freed_from(id) else fail Obstacle.not_vacant
   dates.ready_date(@register.rules, home, vacant_from) else fail Obstacle.no_date
@@ -91,16 +110,22 @@ pub fn Plan.proposal(self, id: HomeId) -> HouseholdId? {
     every other, _ in @register.households { not is_candidate(self, home, other) }
   }
 
-  ranking.first_in_line(@register.value, try @register.homes.get(id), @unavailable())
+  ranking.first_in_line(@register.value, try @register.homes.get(id), @unavailable(id))
 }
 
-fn Plan.unavailable(self) -> Set<HouseholdId> {
+fn Plan.unavailable(self, home: HomeId) -> Set<HouseholdId> {
   claim every id: HouseholdId {
-    result.has(id) == any _, offer in @offers { offer.household == id }
+    result.has(id)
+      == ((any _, offer in @offers { offer.household == id })
+        or any excluded in @exclusions { excluded.home == home and excluded.household == id })
   }
 
   var households = Set<HouseholdId>()
   for _, offer in @offers { households.add(offer.household) }
+  for excluded in @exclusions {
+    if excluded.home == home { households.add(excluded.household) }
+  }
+
   households
 }
 
@@ -113,10 +138,12 @@ pub fn Plan.offer(edit self, id: HomeId, today: Date) -> Offer {
 
   claim every home, offer in old @offers { @offers.get(home) == offer }
   claim every home, _ in @offers { home == id or (old @offers).has(home) }
+  claim @exclusions == old @exclusions
 
   if @offers.has(id) { fail Obstacle.already_offered }
   rules = @register.rules
   move_in = dates.moving_date(rules, @ready_date(id), today) else fail Obstacle.no_date
+  prove is_ready_by(@register.value, @offers, id, move_in)
   household = @proposal(id) else fail Obstacle.nobody_eligible
 
   var frees: Vacancy? = none
@@ -126,6 +153,60 @@ pub fn Plan.offer(edit self, id: HomeId, today: Date) -> Offer {
   }
 
   offer = Offer { home: id, household, made_on: today, move_in, frees }
+  spec before = @offers
   @offers[id] = offer
+  prove every home, kept in @offers {
+    is_ready_by(@register.value, @offers, home, kept.move_in)
+  } by {
+    stays_ready(@register.value, before, @offers, home, kept.move_in)
+  }
+
+  @history.push(Entry { date: today, home: id, household, event: :offered(move_in) })
   offer
+}
+
+// Takes the proposed applicant out of this home's queue, and returns who that was.
+pub fn Plan.pass_over(edit self, home: HomeId, reason: Reason, today: Date) -> HouseholdId {
+  claim if fails { identical(self, old self) }
+  claim identical(@offers, old @offers)
+  claim if succeeds {
+    is_first(old self, home, result)
+      and @exclusions
+        == old @exclusions + [Exclusion { home, household: result, cause: :passed_over(reason) }]
+      and @history
+        == old @history
+          + [Entry { date: today, home, household: result, event: :passed_over(reason) }]
+  }
+
+  if @offers.has(home) { fail Obstacle.already_offered }
+  _ = @ready_date(home)  // This fails unless the home is open.
+  household = @proposal(home) else fail Obstacle.nobody_eligible
+  @exclusions.push(Exclusion { home, household, cause: :passed_over(reason) })
+  @history.push(Entry { date: today, home, household, event: :passed_over(reason) })
+  household
+}
+
+// Gives a household its place in this home's queue back. An offer that has been made since stands.
+pub fn Plan.reinstate(edit self, home: HomeId, household: HouseholdId, today: Date) {
+  claim identical(@offers, old @offers)
+  claim every excluded in @exclusions { (old @exclusions).has(excluded) }
+
+  index = @exclusions.find_where(each => each.home == home and each.household == household)
+    else fail Obstacle.not_excluded
+  _ = @exclusions.remove(index)
+  @history.push(Entry { date: today, home, household, event: :reinstated })
+}
+
+// More offers can't make a home less ready.
+proof fn stays_ready(
+  register: Register,
+  before: Map<HomeId, Offer>,
+  after: Map<HomeId, Offer>,
+  id: HomeId,
+  date: Date,
+) {
+  require is_ready_by(register, before, id, date)
+  require every home, offer in before { after.get(home) == offer }
+
+  claim is_ready_by(register, after, id, date)
 }

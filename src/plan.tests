@@ -55,3 +55,29 @@ test "a vacancy at the end of the calendar can't be offered" {
   var plan = Plan.new(read_register(example_rules, homes, example_applicants))
   expect plan.offer(HomeId("B-04"), today) fails :no_date
 }
+
+test "passing over someone records why, and proposes the next for that home only" {
+  var plan = Plan.new(example())
+  expect plan.pass_over(HomeId("B-04"), "In arrears", today) == HouseholdId("101")
+  expect plan.pass_over(HomeId("B-04"), "Abroad", today) == HouseholdId("107")
+  expect plan.history.map(entry => entry.event)
+    == [:passed_over("In arrears"), :passed_over("Abroad")]
+  expect plan.offer(HomeId("B-04"), today).household == HouseholdId("111")
+  expect plan.proposal(HomeId("S-03")) == HouseholdId("107")
+}
+
+test "only a proposed applicant can be passed over" {
+  var plan = five_moves()
+  expect plan.pass_over(HomeId("B-04"), "Why", today) fails :already_offered
+  expect plan.pass_over(HomeId("B-01"), "Why", today) fails :not_vacant
+}
+
+test "a reason can't be blank" { expect Reason.of(each("", " \t", "\u{a0}")) is none }
+
+test "someone who was passed over by mistake gets their place back" {
+  var plan = Plan.new(example())
+  household = plan.pass_over(HomeId("B-04"), "In arrears", today)
+  plan.reinstate(HomeId("B-04"), household, today)
+  expect plan.proposal(HomeId("B-04")) == household and plan.history.size == 2
+  expect plan.reinstate(HomeId("B-04"), household, today) fails :not_excluded
+}

@@ -1,6 +1,9 @@
 // The offers and decisions that the program keeps a record of.
 import time { Date }
+import unicode
 import ./register { HomeId, HouseholdId }
+
+pub type Reason = Text where not unicode.trim(it).is_empty(), "can't be blank"
 
 // A tenant's old home, and the first day on which it will be empty.
 pub data Vacancy { home: HomeId, vacant_from: Date }
@@ -13,3 +16,13 @@ pub data Offer {
   // This is none for an applicant from outside, who ends the chain.
   frees: Vacancy?,
 }
+
+pub type Cause = passed_over(Reason)
+
+// Keeps one household from being proposed for one home.
+pub data Exclusion { home: HomeId, household: HouseholdId, cause: Cause }
+
+pub type Event = offered(move_in: Date) | passed_over(Reason) | reinstated
+
+// A line of the history.
+pub data Entry { date: Date, home: HomeId, household: HouseholdId, event: Event }
