@@ -1,14 +1,17 @@
 // The offers that stand, and the only ways to change them.
 import time { Date }
+import ./chain { is_unraveled }
 import ./dates { is_ready }
 import ./ranking { is_eligible, outranks }
-import ./records { Entry, Exclusion, Offer, Reason, Vacancy }
+import ./records { Entry, Event, Exclusion, Offer, Reason, Vacancy }
 import ./register { Home, HomeId, HouseholdId, Register }
 
 pub table Obstacle | message: Str {
   not_vacant       | "That home isn't becoming vacant."
   already_offered  | "That home already has an offer."
   nobody_eligible  | "No eligible applicant is free for that home."
+  no_offer         | "That home has no offer."
+  already_accepted | "That offer has already been accepted."
   not_excluded     | "That applicant hasn't been taken out of this queue."
   no_date          | "That move would fall after the year 9999."
 }
@@ -161,7 +164,7 @@ pub fn Plan.offer(edit self, id: HomeId, today: Date) -> Offer {
     stays_ready(@register.value, before, @offers, home, kept.move_in)
   }
 
-  @history.push(Entry { date: today, home: id, household, event: :offered(move_in) })
+  @history.push(offer.entry(:offered(move_in), today))
   offer
 }
 
@@ -195,6 +198,70 @@ pub fn Plan.reinstate(edit self, home: HomeId, household: HouseholdId, today: Da
     else fail Obstacle.not_excluded
   _ = @exclusions.remove(index)
   @history.push(Entry { date: today, home, household, event: :reinstated })
+}
+
+pub fn Plan.accept(edit self, home: HomeId, today: Date) {
+  claim @exclusions == old @exclusions
+
+  offer = copy @offers.get(home) else fail Obstacle.no_offer
+  if offer.is_accepted { fail Obstacle.already_accepted }
+  @offers[home].is_accepted = true
+  @history.push(offer.entry(:accepted, today))
+}
+
+// Records that the household has said no. It isn't proposed for this home again, and since it stays
+// where it is, the offers below are withdrawn.
+pub fn Plan.refuse(edit self, home: HomeId, today: Date) {
+  claim fails == not (old @offers).has(home)
+  claim if (old @offers).get(home) is some(refused) {
+    is_unraveled(old @offers, @offers, home)
+      and @exclusions
+        == old @exclusions + [Exclusion { home, household: refused.household, cause: :refused }]
+  }
+
+  claim every id, offer in old @offers {
+    id == home or @offers.has(id) or is_back_in_line(old self, self, offer.household)
+  }
+
+  household = copy @offers.get(home)?.household else fail Obstacle.no_offer
+  @unravel(home, :refused, today)
+  @exclusions.push(Exclusion { home, household, cause: :refused })
+}
+
+// Takes an offer back, with those below it. The same household is proposed again unless a better
+// one has become free, so this is no way around `pass_over`.
+pub fn Plan.withdraw(edit self, home: HomeId, reason: Reason, today: Date) {
+  claim fails == not (old @offers).has(home)
+  claim if succeeds { is_unraveled(old @offers, @offers, home) }
+  claim @exclusions == old @exclusions
+  claim every id, offer in old @offers {
+    @offers.has(id) or is_back_in_line(old self, self, offer.household)
+  }
+
+  if not @offers.has(home) { fail Obstacle.no_offer }
+  @unravel(home, :withdrawn(reason), today)
+}
+
+// Says whether the household is a candidate for every home that it's eligible for, apart from those
+// that it had already refused or been passed over for.
+spec fn is_back_in_line(before: Plan, after: Plan, id: HouseholdId) -> Bool {
+  household = before.register.households.get(id) else return false
+  every _, home in before.register.homes {
+    is_candidate(after, home, id)
+      or not is_eligible(before.register.value, home, household)
+      or any excluded in before.exclusions { excluded.home == home.id and excluded.household == id }
+  }
+}
+
+fn Plan.unravel(edit self, top: HomeId, event: Event, today: Date) {
+  claim is_unraveled(old @offers, @offers, top)
+  claim @exclusions == old @exclusions
+
+  entries = chain.remove_from(edit @offers, top).map(offer => {
+    offer.entry(if offer.home == top { event } else { :unraveled(top) }, today)
+  })
+
+  @history.append(entries)
 }
 
 // More offers can't make a home less ready.

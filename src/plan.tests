@@ -81,3 +81,37 @@ test "someone who was passed over by mistake gets their place back" {
   expect plan.proposal(HomeId("B-04")) == household and plan.history.size == 2
   expect plan.reinstate(HomeId("B-04"), household, today) fails :not_excluded
 }
+
+test "a refusal withdraws the offers below it, and leaves those above" {
+  var plan = five_moves()
+  _ = plan.offer(HomeId("S-01"), today)
+  plan.accept(HomeId("M-01"), today)
+  plan.refuse(HomeId("S-02"), today)
+  expect plan.summary() == ["B-04 101 2027-03-15", "B-03 107 2027-04-15", "S-01 106 2027-04-15"]
+  expect plan.history.last_items(3).map(entry => (Text(entry.household), entry.event))
+    == [("103", :refused), ("104", :unraveled(HomeId("S-02"))), ("110", :unraveled(HomeId("S-02")))]
+
+  expect plan.proposal(HomeId("S-02")) == HouseholdId("108")
+  expect plan.ready_date(HomeId("M-01")) fails :not_vacant
+}
+
+test "after a withdrawal, the same households get the same offers again" {
+  var plan = five_moves()
+  plan.withdraw(HomeId("B-04"), "Water damage", today)
+  expect plan.offers.is_empty()
+
+  for home in ["B-04", "B-03", "S-02", "M-01", "M-02"] { _ = plan.offer(HomeId(home), today) }
+  expect plan.offers == five_moves().offers
+}
+
+test "an offer is accepted once, and can still be refused after that" {
+  var plan = five_moves()
+  plan.accept(HomeId("M-02"), today)
+  expect plan.offers[HomeId("M-02")].is_accepted
+  expect plan.accept(HomeId("M-02"), today) fails :already_accepted
+
+  plan.refuse(HomeId("M-02"), today)
+  expect plan.accept(HomeId("M-02"), today) fails :no_offer
+  expect plan.refuse(HomeId("M-02"), today) fails :no_offer
+  expect plan.withdraw(HomeId("M-02"), "Why", today) fails :no_offer
+}

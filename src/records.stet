@@ -15,14 +15,27 @@ pub data Offer {
   move_in: Date,
   // This is none for an applicant from outside, who ends the chain.
   frees: Vacancy?,
+  is_accepted: Bool = false,
 }
 
-pub type Cause = passed_over(Reason)
+pub type Cause = passed_over(Reason) | refused
 
 // Keeps one household from being proposed for one home.
 pub data Exclusion { home: HomeId, household: HouseholdId, cause: Cause }
 
-pub type Event = offered(move_in: Date) | passed_over(Reason) | reinstated
+pub type Event =
+  | offered(move_in: Date)
+  | accepted
+  | refused
+  | withdrawn(Reason)
+  // The offer was withdrawn because the one for this home, higher up its chain, had ended.
+  | unraveled(from: HomeId)
+  | passed_over(Reason)
+  | reinstated
 
 // A line of the history.
 pub data Entry { date: Date, home: HomeId, household: HouseholdId, event: Event }
+
+pub fn Offer.entry(self, take event: Event, date: Date) -> Entry {
+  Entry { date, home: @home, household: @household, event }
+}

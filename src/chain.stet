@@ -1,0 +1,53 @@
+// A chain is an offer, the offer for the home that it frees, and so on down.
+import ./records { Offer }
+import ./register { HomeId }
+
+// Says whether `after` is `before` without the offer for `top` and those that depended on it.
+pub spec fn is_unraveled(
+  before: Map<HomeId, Offer>,
+  after: Map<HomeId, Offer>,
+  top: HomeId,
+) -> Bool {
+  not after.has(top)
+    and (every home, offer in after { before.get(home) == offer })
+    and (every home, offer in before {
+      after.has(home) or offer.frees is not some(freed) or not after.has(freed.home)
+    })
+    and every home, _ in before {
+      after.has(home) or home == top or has_closed(before, after, home)
+    }
+}
+
+// Says whether the offer that freed this home has gone.
+spec fn has_closed(before: Map<HomeId, Offer>, after: Map<HomeId, Offer>, home: HomeId) -> Bool {
+  any id, above in before { above.frees?.home == home and not after.has(id) }
+}
+
+// Removes the offer for `top` and each one below it, and returns them from the top down.
+pub fn remove_from(edit offers: Map<HomeId, Offer>, top: HomeId) -> List<Offer> {
+  claim is_unraveled(old offers, offers, top)
+
+  var removed = List<Offer>(), next: HomeId? = top
+  while next is some(home) and offers.has(home) {
+    invariant next == top or not offers.has(top)
+    invariant every id, offer in offers { (old offers).get(id) == offer }
+    invariant every id, offer in old offers {
+      offers.has(id)
+        or offer.frees is not some(freed)
+        or not offers.has(freed.home)
+        or next == freed.home
+    }
+
+    invariant every id, _ in old offers {
+      offers.has(id) or id == top or has_closed(old offers, offers, id)
+    }
+
+    invariant next is not some(id) or id == top or has_closed(old offers, offers, id)
+
+    offer = offers.swap_remove(home) else panic("the loop has tested that it's there")
+    next = offer.frees?.home
+    removed.push(offer)
+  }
+
+  removed
+}
