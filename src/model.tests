@@ -1,7 +1,9 @@
 // Compares a Plan with a slow, plain model of the spec, in small associations where households
 // compete for the same homes and often tie. The model calls nothing of the program's.
+import json
 import time { Date }
 import ./plan { Plan }
+import ./records { Records }
 import ./register { Home, HomeId, Household, HouseholdId, Register, Wishes }
 import ./rules { Priority, Rules }
 import ./samples { date, home, household }
@@ -11,7 +13,7 @@ const start = date("2027-01-07")
 
 type Slot = Int where 0 <= it < home_count
 type Few = Int where 0 <= it <= 2
-type Action = offer | fill | pass_over | refuse | withdraw | accept | reinstate | wait
+type Action = offer | fill | pass_over | refuse | withdraw | accept | reinstate | wait | restart
 
 // Homes 0 and 1 are vacant. Households 2 to 5 live in the homes with their numbers, and the others
 // are from outside.
@@ -138,6 +140,12 @@ fn act(edit model: Model, edit actual: Plan, action: Action, place: Int) {
     :accept => if actual.offers.get(id)?.is_accepted == false { actual.accept(id, today) }
     :reinstate => if model.excluded.find_where(pair => pair.0 == place) is some(index) {
       actual.reinstate(id, HouseholdId("{model.excluded.remove(index).1}"), today)
+    }
+    :restart => {
+      saved = json.decode_saved<Records>(json.encode(actual.records()))
+      restored = Plan.restore(build_register(model.world), saved, today)
+      expect restored.offers == actual.offers and restored.history == actual.history
+      actual = restored
     }
     :wait => model.today += 9 * place
   }

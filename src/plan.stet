@@ -3,8 +3,10 @@ import time { Date }
 import ./chain { is_unraveled }
 import ./dates { is_ready }
 import ./ranking { is_eligible, outranks }
-import ./records { Entry, Event, Exclusion, Offer, Reason, Vacancy }
+import ./records { Entry, Event, Exclusion, Offer, Reason, Records, Vacancy }
 import ./register { Home, HomeId, HouseholdId, Register }
+
+part restoring
 
 pub table Obstacle | message: Str {
   not_vacant       | "That home isn't becoming vacant."
@@ -146,7 +148,6 @@ pub fn Plan.offer(edit self, id: HomeId, today: Date) -> Offer {
   if @offers.has(id) { fail Obstacle.already_offered }
   rules = @register.rules
   move_in = dates.moving_date(rules, @ready_date(id), today) else fail Obstacle.no_date
-  prove is_ready_by(@register.value, @offers, id, move_in)
   household = @proposal(id) else fail Obstacle.nobody_eligible
 
   var frees: Vacancy? = none
@@ -156,16 +157,24 @@ pub fn Plan.offer(edit self, id: HomeId, today: Date) -> Offer {
   }
 
   offer = Offer { home: id, household, made_on: today, move_in, frees }
+  @add(offer)
+  @history.push(offer.entry(:offered(move_in), today))
+  offer
+}
+
+fn Plan.add(edit self, offer: Offer) {
+  proved require not @offers.has(offer.home)
+  proved require every _, other in @offers { other.household != offer.household }
+  proved require is_ready_by(@register.value, @offers, offer.home, offer.move_in)
+  proved require frees_own_home(@register.value, offer)
+
   spec before = @offers
-  @offers[id] = offer
+  @offers[offer.home] = offer
   prove every home, kept in @offers {
     is_ready_by(@register.value, @offers, home, kept.move_in)
   } by {
     stays_ready(@register.value, before, @offers, home, kept.move_in)
   }
-
-  @history.push(offer.entry(:offered(move_in), today))
-  offer
 }
 
 // Takes the proposed applicant out of this home's queue, and returns who that was.

@@ -115,3 +115,63 @@ test "an offer is accepted once, and can still be refused after that" {
   expect plan.refuse(HomeId("M-02"), today) fails :no_offer
   expect plan.withdraw(HomeId("M-02"), "Why", today) fails :no_offer
 }
+
+// Restores the plan's records after an edit to each file, and lists what that adds to the history.
+fn Plan.after_edits(self, homes: Str, applicants: Str) -> (Plan, List<(Text, Event)>) {
+  restored = Plan.restore(read_register(example_rules, homes, applicants), @records(), today)
+  added = restored.history[@history.size..].map(entry => (Text(entry.home), entry.event))
+  (restored, added)
+}
+
+fn without_applicant(id: Str) -> Text {
+  example_applicants.lines().filter(line => not line.starts_with(id)).join("\n")
+}
+
+test "a new applicant with more seniority doesn't take an offer that has been made" {
+  (restored, added) = five_moves()
+    .after_edits(example_homes, example_applicants + "1,Old,1950-01-01,1,,urgent,,,,,\n")
+  expect restored.offers == five_moves().offers and added.is_empty()
+}
+
+test "a home that will be ready too late loses its offer, and those below" {
+  homes = example_homes.replace("7600,no,,", "7600,no,,26")
+  (restored, added) = five_moves().after_edits(homes, example_applicants)
+  expect restored.summary() == ["B-04 101 2027-03-15", "B-03 107 2027-04-15"]
+  expect added == [
+    ("S-02", :withdrawn("The home won't be ready by the moving date")),
+    ("M-01", :withdrawn("The home is no longer becoming vacant")),
+    ("M-02", :withdrawn("The home is no longer becoming vacant")),
+  ]
+
+  expect restored.proposal(HomeId("S-02")) == HouseholdId("103")
+  expect five_moves().after_edits(homes.replace(",26", ",25"), example_applicants).1.is_empty()
+}
+
+test "an offer is withdrawn if its household has left the list or moved elsewhere" {
+  var plan = five_moves()
+  plan.accept(HomeId("M-02"), today)
+  expect plan.after_edits(example_homes, without_applicant("110")).1
+    == [("M-02", :withdrawn("The household is no longer on the list"))]
+  expect plan.after_edits(example_homes, example_applicants.replace(",M-02,", ",B-01,")).1[0]
+    == ("M-01", :withdrawn("The household's present home has changed"))
+}
+
+test "a finished move leaves the rest of its chain standing" {
+  var plan = five_moves()
+  plan.withdraw(HomeId("B-04"), "Start again", today)
+  _ = plan.pass_over(HomeId("B-04"), "In arrears", today)
+  for home in ["B-04", "S-02"] { _ = plan.offer(HomeId(home), today) }
+  plan.accept(HomeId("B-04"), today)
+
+  homes = example_homes.replace("2027-03-01", "").replace("7600,no,", "7600,no,2027-03-20")
+  applicants = each(without_applicant("107"), example_applicants.replace(",S-02,", ",B-04,"))
+  (restored, added) = plan.after_edits(homes, applicants)
+  expect added == [("B-04", :moved_in)] and restored.exclusions.is_empty()
+  expect restored.summary() == ["S-02 103 2027-04-15"]
+}
+
+test "a saved file that was edited can't give a household two offers" {
+  var saved = five_moves().records()
+  saved.offers.push(Offer { ..saved.offers[0], home: HomeId("S-01"), move_in: date("2027-05-01") })
+  expect Plan.restore(example(), saved, today).offers == five_moves().offers
+}

@@ -1,4 +1,5 @@
 // The offers and decisions that the program keeps a record of.
+import json { Json }
 import time { Date }
 import unicode
 import ./register { HomeId, HouseholdId }
@@ -32,9 +33,15 @@ pub type Event =
   | unraveled(from: HomeId)
   | passed_over(Reason)
   | reinstated
+  | moved_in
 
 // A line of the history.
 pub data Entry { date: Date, home: HomeId, household: HouseholdId, event: Event }
+
+// All that's saved between runs.
+pub data Records { offers: List<Offer>, exclusions: List<Exclusion>, history: List<Entry> }
+
+pub Records is Json { is_saved = true }
 
 pub fn Offer.entry(self, take event: Event, date: Date) -> Entry {
   Entry { date, home: @home, household: @household, event }
