@@ -1,5 +1,5 @@
 stet 55 sha384:26ddffcae810c9e652173bd82c143449b901fbec22662ef3d37be99e9c436ea6b13803723d2f2c6d0cbd96cded67af8a
 
-// All that this program may access: the association's folder.
+// All that this program may access: the association's folder, and the time zone for today's date.
 limits src/main.stet
-  may read args
+  may read args, /etc/localtime, /usr/share/zoneinfo

@@ -6,9 +6,11 @@ import io
 import screen_io { ScreenIo }
 import system
 import terminal
+import zone { Zone }
 import extra/term_ui as ui
 import ./app { App }
 import ./folder
+import ./plan { Plan }
 import ./view
 
 // Plans the offers for the housing association whose files are in FOLDER.
@@ -20,10 +22,10 @@ Options is cli.Cli { folder as "FOLDER" }
 const time_to_stop = 5s
 
 // Takes over the terminal, runs the view until it ends, and then puts the terminal back.
-fn run_on_screen(edit app: App) -> ui.Ending {
+fn run_on_screen(edit app: App, local: Zone) -> ui.Ending {
   (ending, received) = terminal.full_screen(time_to_stop, screen => with ScreenIo = screen.io() {
     ui.run(edit app, (edit draft, edit provider) => with ui.View = edit provider {
-      view.show(edit draft)
+      view.show(edit draft, local.to_local(Clock.now()).date)
     })
   })
 
@@ -38,8 +40,9 @@ fn main() -> u8 {
     return io.report(1, "chains: {system.unquoted_line(e.message)}")
   }
 
-  var app = App.new(register)
-  ending = run_on_screen(edit app) catch e {
+  local = zone.local(system.time_zone()) catch e { return io.report(1, "chains: {e}") }
+  var app = App.new(Plan.new(register))
+  ending = run_on_screen(edit app, local) catch e {
     return io.report(1, "chains: can't use the terminal: {e}")
   }
 

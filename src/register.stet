@@ -58,3 +58,8 @@ pub fn Register.new(take rules: Rules, homes: [Home], households: [Household]) -
     households: Map.of(households, household => (household.id, household)),
   }
 }
+
+// The history also mentions households that have left the list.
+pub fn Register.name_of(self, id: HouseholdId) -> Text {
+  if @households.get(id) is some(household) { household.name } else { "applicant {id}" }
+}

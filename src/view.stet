@@ -1,15 +1,98 @@
 // What the screen shows, and what each key does.
+import time { Date }
 import extra/term_ui as ui
+import extra/tui { Run, Style }
 import ./app { App }
+import ./dates
+import ./outline { Row }
+import ./records { Offer }
+import ./register { Register }
 
-pub fn show(edit app: App) {
-  ui.panel("Vacancies", () => {
-    app.selected = ui.list("vacancies", app.vacancies.size, app.selected, index => {
-      home = app.vacancies[index]
-      ui.label("{home.id}  {home.address} · {home.rooms.with_noun("room", "rooms")}")
-    })
-  })
+const bold = Style { bold: true }
+const faint = Style { dim: true }
+const good = Style { color: :green }
+const pending = Style { color: :yellow }
+const suggested = Style { color: :cyan }
+const bad = Style { color: :red }
 
+// A longer chain would run off the screen, so its later moves aren't indented any further.
+const deepest_indent = 5
+
+pub fn show(edit app: App, today: Date) {
+  outline_panel(edit app, today)
+  notice_line(app)
   if ui.is_pressed(:char('q'), help: "quit") { ui.quit() }
   ui.key_help()
+}
+
+fn outline_panel(edit app: App, today: Date) {
+  ui.panel("Vacancy chains · {dates.short(today)}", height: :fill, () => {
+    if app.rows.is_empty() {
+      return ui.text("Nothing is vacant. To start a chain, give a home a vacant_from in homes.csv.")
+    }
+
+    selected = ui.list("outline", app.rows.size, app.selected, index => {
+      row = app.rows[index]
+      home_line(app.plan.register.value, row)
+      applicant_line(app.plan.register.value, row, today)
+    })
+
+    app.select(selected)
+
+    if app.row()?.status is some(:proposed(_)) {
+      if ui.is_pressed(:enter, help: "offer") { app.offer(today) }
+    }
+  })
+}
+
+fn indent(row: Row) -> Text { "    ".repeat(min(row.depth, deepest_indent)) }
+
+fn home_line(register: Register, row: Row) {
+  home = register.homes[row.home]
+  branch = if row.depth == 0 { "" } else { indent(row)[2..] + "└ " }
+  ready = if row.ready is some(date) { "ready {dates.short(date)}" } else { "never ready" }
+  ui.styled_text(
+    [
+      Run { text: branch, style: faint },
+      Run { text: "{home.id} {home.address}", style: bold },
+      Run { text: " · {home.rooms.with_noun("room", "rooms")} · {ready}" },
+    ],
+    wraps: false,
+  )
+}
+
+fn applicant_line(register: Register, row: Row, today: Date) {
+  var runs: List<Run> = [Run { text: indent(row) + "└ ", style: faint }]
+  match row.status {
+    :offered(offer) => {
+      runs.push(offer_label(offer, today))
+      runs.push(Run { text: " {register.name_of(offer.household)}" })
+      runs.push(Run { text: " · moves {dates.short(offer.move_in)}" })
+      if offer.frees is none { runs.push(Run { text: " · chain ends", style: faint }) }
+    }
+    :proposed(household) => {
+      runs.push(Run { text: "Proposed: {register.name_of(household)}", style: suggested })
+      if row.ready is some(ready)
+          and dates.moving_date(register.rules, ready, today) is some(date) {
+        runs.push(Run { text: " · could move {dates.short(date)}", style: faint })
+      }
+    }
+    :nobody => runs.push(Run { text: "No eligible applicant is free", style: bad })
+  }
+
+  ui.styled_text(runs, wraps: false)
+}
+
+fn offer_label(offer: Offer, today: Date) -> Run {
+  if offer.is_accepted { return Run { text: "Accepted:", style: good } }
+  if offer.move_in <= today { return Run { text: "Overdue:", style: bad } }
+  Run { text: "Offered:", style: pending }
+}
+
+fn notice_line(app: App) {
+  match app.notice {
+    :quiet => ui.label("")
+    :done(message) => ui.text(message, style: good)
+    :problem(message) => ui.text(message, style: bad)
+  }
 }

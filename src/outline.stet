@@ -1,0 +1,45 @@
+// Lays a plan out as rows: each listed vacancy, followed by the homes that open beneath it.
+import time { Date }
+import ./plan { Plan }
+import ./records { Offer }
+import ./register { HomeId, HouseholdId }
+
+pub type Status = offered(Offer) | proposed(HouseholdId) | nobody
+
+pub data Row {
+  home: HomeId,
+  // The number of moves above this one in its chain.
+  depth: Size,
+  // This is none if it's after the calendar's end.
+  ready: Date?,
+  status: Status,
+}
+
+// The chain whose home was vacated first comes first.
+pub fn rows(plan: Plan) -> List<Row> {
+  tops = plan.register.homes.filter_map((id, home) => home.vacant_from.map(date => (date, id)))
+  tops.sorted().flat_map(((_, top)) => chain_rows(plan, top))
+}
+
+fn chain_rows(plan: Plan, top: HomeId) -> List<Row> {
+  var found = List<Row>(), next: HomeId? = top
+  while next is some(home) {
+    row = Row { home, depth: found.size, ready: ready_date(plan, home), status: status(plan, home) }
+    next = plan.offers.get(home)?.frees?.home
+    found.push(row)
+  }
+
+  found
+}
+
+fn ready_date(plan: Plan, home: HomeId) -> Date? {
+  plan.ready_date(home) catch e {
+    if e is not :no_date { panic("a home in the outline is open") }
+    none
+  }
+}
+
+fn status(plan: Plan, home: HomeId) -> Status {
+  if plan.offers.get(home) is some(offer) { return :offered(offer) }
+  if plan.proposal(home) is some(household) { :proposed(household) } else { :nobody }
+}
