@@ -1,19 +1,26 @@
 // The state of the interface, and what the administrator can do to it. The state is copied for each
 // key, so its large parts are frozen.
 import time { Date }
+import unicode
 import ./dates
 import ./outline { Row }
 import ./plan { Obstacle, Plan }
+import ./records { Offer, Reason }
 import ./register { HomeId }
 
 // What the last key did, or why it didn't.
 pub type Notice = quiet | done(Text) | problem(Text)
 
+pub type Dialog = pass_over | accept | refuse | withdraw
+
 pub type App {
   pub readonly plan: Frozen<Plan>,
   pub readonly rows: Frozen<List<Row>>,
   pub readonly selected: Size = 0,
-  pub notice: Notice = :quiet,
+  pub readonly notice: Notice = :quiet,
+  pub readonly dialog: Dialog? = none,
+  // What has been typed in the dialog.
+  pub reason: Text = "",
 }
 
 pub fn App.new(take plan: Plan) -> App {
@@ -33,6 +40,28 @@ fn App.select_home(edit self, home: HomeId) {
   @selected = @rows.find_where(row => row.home == home) else panic("that home is in the outline")
 }
 
+// Returns the offers that depend on the selected one, from the top down.
+pub fn App.offers_below(self) -> List<Offer> {
+  var below = List<Offer>()
+  for row in @rows[@selected + 1..] {
+    if row.depth == 0 { break }
+    if row.status is :offered(offer) { below.push(offer) }
+  }
+
+  below
+}
+
+pub fn App.open_dialog(edit self, dialog: Dialog) {
+  @dialog = dialog
+  @notice = :quiet
+  @reason.clear()
+}
+
+pub fn App.close_dialog(edit self) {
+  @dialog = none
+  @notice = :quiet
+}
+
 // Applies a decision about the selected home to a copy of the plan, and keeps the copy if it
 // succeeds. The decision returns what to tell the administrator.
 fn App.decide(edit self, decision: fn(edit Plan, HomeId) -> Text fails Obstacle) -> Bool {
@@ -46,6 +75,7 @@ fn App.decide(edit self, decision: fn(edit Plan, HomeId) -> Text fails Obstacle)
   @rows = Frozen.of(outline.rows(draft))
   @plan = Frozen.of(draft)
   @select_home(home)
+  @dialog = none
   @notice = :done(message)
   true
 }
@@ -61,4 +91,52 @@ pub fn App.offer(edit self, today: Date) {
   })
 
   if is_done and opened is some(home) { @select_home(home) }
+}
+
+pub fn App.pass_over(edit self, today: Date) {
+  reason = @typed_reason() else return
+  _ = @decide((edit draft, home) => {
+    household = draft.pass_over(home, reason, today)
+    "Passed over {draft.register.name_of(household)}. {replacement(draft, home)}"
+  })
+}
+
+pub fn App.accept(edit self, today: Date) {
+  _ = @decide((edit draft, home) => {
+    draft.accept(home, today)
+    "Recorded that {home} is accepted."
+  })
+}
+
+pub fn App.refuse(edit self, today: Date) {
+  unraveled = @describe_unraveling()
+  _ = @decide((edit draft, home) => {
+    draft.refuse(home, today)
+    "Recorded the refusal{unraveled}. {replacement(draft, home)}"
+  })
+}
+
+pub fn App.withdraw(edit self, today: Date) {
+  reason = @typed_reason() else return
+  unraveled = @describe_unraveling()
+  _ = @decide((edit draft, home) => {
+    draft.withdraw(home, reason, today)
+    "Recorded the withdrawal{unraveled}."
+  })
+}
+
+fn App.typed_reason(edit self) -> Reason? {
+  reason = Reason.of(Text(unicode.trim(@reason)))
+  if reason is none { @notice = :problem("A reason is required.") }
+  reason
+}
+
+fn App.describe_unraveling(self) -> Text {
+  count = @offers_below().size
+  if count == 0 { "" } else { ", and withdrew {count.with_noun("offer", "offers")} below" }
+}
+
+fn replacement(plan: Plan, home: HomeId) -> Text {
+  household = plan.proposal(home) else return "Nobody else is free."
+  "Next is {plan.register.name_of(household)}."
 }

@@ -15,6 +15,14 @@ pub data Row {
   status: Status,
 }
 
+pub fn Row.household(self) -> HouseholdId? {
+  match @status {
+    :offered(offer) => offer.household
+    :proposed(household) => household
+    :nobody => none
+  }
+}
+
 // The chain whose home was vacated first comes first.
 pub fn rows(plan: Plan) -> List<Row> {
   tops = plan.register.homes.filter_map((id, home) => home.vacant_from.map(date => (date, id)))

@@ -1,19 +1,14 @@
 // What the screen shows, and what each key does.
 import time { Date }
 import extra/term_ui as ui
-import extra/tui { Run, Style }
+import extra/tui { Run }
 import ./app { App }
 import ./dates
+import ./dialogs
 import ./outline { Row }
 import ./records { Offer }
 import ./register { Register }
-
-const bold = Style { bold: true }
-const faint = Style { dim: true }
-const good = Style { color: :green }
-const pending = Style { color: :yellow }
-const suggested = Style { color: :cyan }
-const bad = Style { color: :red }
+import ./styles { bad, bold, faint, good, pending, suggested }
 
 // A longer chain would run off the screen, so its later moves aren't indented any further.
 const deepest_indent = 5
@@ -23,6 +18,7 @@ pub fn show(edit app: App, today: Date) {
   notice_line(app)
   if ui.is_pressed(:char('q'), help: "quit") { ui.quit() }
   ui.key_help()
+  dialogs.show(edit app, today)
 }
 
 fn outline_panel(edit app: App, today: Date) {
@@ -39,10 +35,26 @@ fn outline_panel(edit app: App, today: Date) {
 
     app.select(selected)
 
-    if app.row()?.status is some(:proposed(_)) {
-      if ui.is_pressed(:enter, help: "offer") { app.offer(today) }
-    }
+    row_keys(edit app, today)
   })
+}
+
+fn row_keys(edit app: App, today: Date) {
+  match app.rows[app.selected].status {
+    :proposed(_) => {
+      if ui.is_pressed(:enter, help: "offer") { app.offer(today) }
+      if ui.is_pressed(:char('s'), help: "skip") { app.open_dialog(:pass_over) }
+    }
+    :offered(offer) => {
+      if not offer.is_accepted and ui.is_pressed(:char('a'), help: "accepted") {
+        app.open_dialog(:accept)
+      }
+
+      if ui.is_pressed(:char('r'), help: "refused") { app.open_dialog(:refuse) }
+      if ui.is_pressed(:char('w'), help: "withdraw") { app.open_dialog(:withdraw) }
+    }
+    :nobody => {}
+  }
 }
 
 fn indent(row: Row) -> Text { "    ".repeat(min(row.depth, deepest_indent)) }

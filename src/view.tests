@@ -4,6 +4,7 @@ import ./samples { date, example, example_applicants, example_homes, example_rul
 
 const up = "\x1b[A"
 const down = "\x1b[B"
+const escape = "\x1b"
 
 type Desk { app: App, session: ui.Session, today: Date = date("2027-01-07") }
 
@@ -75,4 +76,39 @@ test "the screen says when there's nothing to offer" {
 
   var idle = Desk.new(read_register(example_rules, "", ""))
   expect idle.press("\r").contains("Nothing is vacant.")
+}
+
+test "nobody is passed over without a reason" {
+  var desk = Desk.new(example())
+  expect desk.press("s").contains("Pass over Familien Holm?")
+  expect desk.press("  \r").contains("A reason is required.")
+  expect desk.press(escape).contains("Proposed: Familien Holm") and desk.app.plan.history.is_empty()
+
+  screen = desk.press("s quarrel with a neighbor \r")
+  expect screen.contains("Passed over Familien Holm. Next is Familien Nguyen.")
+  expect desk.app.plan.history[0].event == :passed_over("quarrel with a neighbor")
+  expect desk.press("s\r").contains("A reason is required.")
+}
+
+test "a refusal says what it will unravel, and then proposes a replacement" {
+  var desk = Desk.new(example())
+  expect desk.press("\r\r\r\r\ray").contains("Accepted: Poul Erik Juhl")
+
+  question = desk.press("{up}{up}r")
+  expect question.contains("Has Mette og Jonas Krogh refused S-02?")
+  expect question.contains("M-01 to Freja Lund ")
+  expect question.contains("M-02 to Poul Erik Juhl, who had accepted")
+  expect desk.press("\rn").contains("Offered: Freja Lund")
+
+  screen = desk.press("ry")
+  expect screen.contains("Recorded the refusal, and withdrew 2 offers below. Next is Karim Haddad.")
+  expect screen.contains("Proposed: Karim Haddad") and not screen.contains("M-01")
+}
+
+test "a withdrawal needs a reason, and the household is still first in line" {
+  var desk = Desk.new(example())
+  expect desk.press("\r\r{up}{up}w\r").contains("A reason is required.")
+  screen = desk.press("Water damage\r")
+  expect screen.contains("Recorded the withdrawal, and withdrew 1 offer below.")
+  expect screen.contains("Proposed: Familien Holm")
 }
