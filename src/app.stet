@@ -11,7 +11,7 @@ import ./register { HomeId }
 // What the last key did, or why it didn't.
 pub type Notice = quiet | done(Text) | problem(Text)
 
-pub type Dialog = pass_over | accept | refuse | withdraw
+pub type Dialog = pass_over | accept | refuse | withdraw | history
 
 pub type App {
   pub readonly plan: Frozen<Plan>,

@@ -1,36 +1,82 @@
-// The dialogs that ask before a decision, or ask for its reason.
+// The dialogs. Most ask before a decision, or ask for its reason.
 import time { Date }
 import extra/term_ui as ui
 import ./app { App }
+import ./dates
+import ./history
+import ./register { HomeId }
 import ./styles { bad, faint }
 
 const width: ui.Length = :percent(90)
 
 pub fn show(edit app: App, today: Date) {
-  dialog = app.dialog else return
-  row = app.row() else panic("a dialog is about the selected home")
-  name = app.plan.register.name_of(row.household() else panic("a dialog is about an applicant"))
-  match dialog {
-    :pass_over => ui.dialog("pass over", "Pass over {name}?", width: width, () => {
-      ui.text(
-        "They'll be left out of the queue for {row.home}, and keep their place in all others."
-      )
-      if ask_reason(edit app) { app.pass_over(today) }
-    })
-    :withdraw => ui.dialog("withdraw", "Withdraw the offer to {name}?", width: width, () => {
-      ui.text("They keep their place in every queue, including the one for {row.home}.")
-      offers_below(app)
-      if ask_reason(edit app) { app.withdraw(today) }
-    })
-    :refuse => ui.dialog("refuse", "Has {name} refused {row.home}?", width: width, () => {
-      ui.text("They won't be proposed for this home again.")
-      offers_below(app)
-      if ask_yes(edit app, "record the refusal") { app.refuse(today) }
-    })
-    :accept => ui.dialog("accept", "Has {name} accepted {row.home}?", width: width, () => {
-      if ask_yes(edit app, "record the acceptance") { app.accept(today) }
-    })
+  match app.dialog else return {
+    :pass_over => pass_over_dialog(edit app, today)
+    :accept => accept_dialog(edit app, today)
+    :refuse => refuse_dialog(edit app, today)
+    :withdraw => withdraw_dialog(edit app, today)
+    :history => history_dialog(edit app)
   }
+}
+
+// Returns the selected home, and the name of the applicant under it.
+fn subject(app: App) -> (HomeId, Text) {
+  row = app.row() else panic("a question is about the selected home")
+  household = row.household() else panic("a question is about an applicant")
+  (row.home, app.plan.register.name_of(household))
+}
+
+fn pass_over_dialog(edit app: App, today: Date) {
+  (home, name) = subject(app)
+  ui.dialog("pass over", "Pass over {name}?", width: width, () => {
+    ui.text("They'll be left out of the queue for {home}, and keep their place in all others.")
+    if ask_reason(edit app) { app.pass_over(today) }
+  })
+}
+
+fn accept_dialog(edit app: App, today: Date) {
+  (home, name) = subject(app)
+  ui.dialog("accept", "Has {name} accepted {home}?", width: width, () => {
+    if app.rows[app.selected].depth > 0 {
+      ui.text("The offer will still be withdrawn if one above it falls through.")
+    }
+
+    if ask_yes(edit app, "record the acceptance") { app.accept(today) }
+  })
+}
+
+fn refuse_dialog(edit app: App, today: Date) {
+  (home, name) = subject(app)
+  ui.dialog("refuse", "Has {name} refused {home}?", width: width, () => {
+    ui.text("They won't be proposed for this home again.")
+    offers_below(app)
+    if ask_yes(edit app, "record the refusal") { app.refuse(today) }
+  })
+}
+
+fn withdraw_dialog(edit app: App, today: Date) {
+  (home, name) = subject(app)
+  ui.dialog("withdraw", "Withdraw the offer to {name}?", width: width, () => {
+    ui.text("They keep their place in every queue, including the one for {home}.")
+    offers_below(app)
+    if ask_reason(edit app) { app.withdraw(today) }
+  })
+}
+
+fn history_dialog(edit app: App) {
+  ui.dialog("history", "History", width: width, height: :percent(90), () => {
+    if app.plan.history.is_empty() { ui.text("Nothing has been decided yet.") }
+    ui.scroll_list("entries", app.plan.history.size, follows_end: true, index => {
+      entry = app.plan.history[index]
+      ui.row(gap: 1, () => {
+        ui.label(dates.short(entry.date), style: faint, align: :right, width: :fixed(11))
+        ui.text(history.describe(app.plan.register.value, entry), width: :fill)
+      })
+    })
+
+    if ui.is_pressed(:escape, help: "close") or ui.is_pressed(:char('h')) { app.close_dialog() }
+    ui.key_help()
+  })
 }
 
 fn offers_below(app: App) {

@@ -16,8 +16,9 @@ const deepest_indent = 5
 pub fn show(edit app: App, today: Date) {
   outline_panel(edit app, today)
   notice_line(app)
+  if ui.is_pressed(:char('h'), help: "history") { app.open_dialog(:history) }
   if ui.is_pressed(:char('q'), help: "quit") { ui.quit() }
-  ui.key_help()
+  if app.dialog is none { ui.key_help() } else { ui.label("") }
   dialogs.show(edit app, today)
 }
 

@@ -112,3 +112,21 @@ test "a withdrawal needs a reason, and the household is still first in line" {
   expect screen.contains("Recorded the withdrawal, and withdrew 1 offer below.")
   expect screen.contains("Proposed: Familien Holm")
 }
+
+test "the history has every decision, with its date and reason" {
+  var desk = Desk.new(example(), (100, 24))
+  expect desk.press("h").contains("Nothing has been decided yet.")
+  _ = desk.press("hsIn arrears\r\r\r{up}{up}ay")
+  desk.today = date("2027-01-12")
+  screen = desk.press("ry\rwWrong date\rh")
+  for line in [
+    " 7 Jan 2027 B-04 · Familien Holm · passed over (In arrears)",
+    " 7 Jan 2027 B-04 · Familien Nguyen · offered, to move in on 15 Mar 2027",
+    " 7 Jan 2027 B-04 · Familien Nguyen · accepted",
+    "12 Jan 2027 B-04 · Familien Nguyen · refused",
+    "S-02 · Mette og Jonas Krogh · offer withdrawn (the chain broke at B-04)",
+    "12 Jan 2027 B-04 · Familien Østergaard · offer withdrawn (Wrong date)",
+  ] {
+    expect screen.contains(line)
+  }
+}

@@ -1,0 +1,19 @@
+// Puts the history's entries into words.
+import ./dates
+import ./records { Entry }
+import ./register { Register }
+
+pub fn describe(register: Register, entry: Entry) -> Text {
+  what = match entry.event {
+    :offered(move_in) => "offered, to move in on {dates.short(move_in)}"
+    :accepted => "accepted"
+    :refused => "refused"
+    :withdrawn(reason) => "offer withdrawn ({reason})"
+    :unraveled(top) => "offer withdrawn (the chain broke at {top})"
+    :passed_over(reason) => "passed over ({reason})"
+    :reinstated => "put back in the queue"
+    :moved_in => "moved in"
+  }
+
+  "{entry.home} · {register.name_of(entry.household)} · {what}"
+}
