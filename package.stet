@@ -2,4 +2,6 @@ stet 55 sha384:26ddffcae810c9e652173bd82c143449b901fbec22662ef3d37be99e9c436ea6b
 
 // All that this program may access: the association's folder, and the time zone for today's date.
 limits src/main.stet
-  may read args, /etc/localtime, /usr/share/zoneinfo
+  may edit args
+  may read /etc/localtime, /usr/share/zoneinfo
+  only src/folder may use files except files.read

@@ -3,17 +3,27 @@
 import time { Date }
 import unicode
 import ./dates
+import ./folder
 import ./outline { Row }
 import ./plan { Obstacle, Plan }
-import ./records { Offer, Reason }
-import ./register { HomeId }
+import ./records { Offer, Reason, Records }
+import ./register { HomeId, Register }
 
 // What the last key did, or why it didn't.
 pub type Notice = quiet | done(Text) | problem(Text)
 
-pub type Dialog = pass_over | accept | refuse | withdraw | history
+pub type Dialog =
+  | pass_over
+  | accept
+  | refuse
+  | withdraw
+  | history
+  // Edits to the association's files have ended some offers. The history from this entry on says
+  // which, and isn't saved until the administrator agrees.
+  | changes(first_entry: Size)
 
 pub type App {
+  path: Path,
   pub readonly plan: Frozen<Plan>,
   pub readonly rows: Frozen<List<Row>>,
   pub readonly selected: Size = 0,
@@ -23,9 +33,12 @@ pub type App {
   pub reason: Text = "",
 }
 
-pub fn App.new(take plan: Plan) -> App {
+pub fn App.new(path: Path, take register: Register, saved: Records, today: Date) -> App {
+  plan = Plan.restore(register, saved, today)
   rows = outline.rows(plan)
-  App { plan: Frozen.of(plan), rows: Frozen.of(rows) }
+  known = saved.history.size
+  dialog: Dialog? = if plan.history.size > known { :changes(known) } else { none }
+  App { path, plan: Frozen.of(plan), rows: Frozen.of(rows), dialog }
 }
 
 // This is none only if nothing is vacant.
@@ -62,8 +75,25 @@ pub fn App.close_dialog(edit self) {
   @notice = :quiet
 }
 
-// Applies a decision about the selected home to a copy of the plan, and keeps the copy if it
-// succeeds. The decision returns what to tell the administrator.
+// Saves the plan and then shows it. If it can't be saved, the screen keeps the one that it had.
+fn App.commit(edit self, take plan: Plan) -> Bool {
+  claim if result { folder.save_records returned _ } else { identical(@plan, old @plan) }
+
+  folder.save_records(@path, plan.records()) catch e {
+    @notice = :problem("Couldn't save, so try again: {e.message}")
+    return false
+  }
+
+  @rows = Frozen.of(outline.rows(plan))
+  @plan = Frozen.of(plan)
+  @close_dialog()
+  true
+}
+
+pub fn App.confirm_changes(edit self) { _ = @commit(@plan.value) }
+
+// Applies a decision about the selected home to a copy of the plan, and commits that. The decision
+// returns what to tell the administrator.
 fn App.decide(edit self, decision: fn(edit Plan, HomeId) -> Text fails Obstacle) -> Bool {
   home = @row()?.home else return false
   var draft = copy @plan.value
@@ -72,10 +102,8 @@ fn App.decide(edit self, decision: fn(edit Plan, HomeId) -> Text fails Obstacle)
     return false
   }
 
-  @rows = Frozen.of(outline.rows(draft))
-  @plan = Frozen.of(draft)
+  if not @commit(draft) { return false }
   @select_home(home)
-  @dialog = none
   @notice = :done(message)
   true
 }

@@ -16,6 +16,7 @@ pub fn show(edit app: App, today: Date) {
     :refuse => refuse_dialog(edit app, today)
     :withdraw => withdraw_dialog(edit app, today)
     :history => history_dialog(edit app)
+    :changes(first_entry) => changes_dialog(edit app, first_entry)
   }
 }
 
@@ -66,17 +67,38 @@ fn withdraw_dialog(edit app: App, today: Date) {
 fn history_dialog(edit app: App) {
   ui.dialog("history", "History", width: width, height: :percent(90), () => {
     if app.plan.history.is_empty() { ui.text("Nothing has been decided yet.") }
-    ui.scroll_list("entries", app.plan.history.size, follows_end: true, index => {
-      entry = app.plan.history[index]
-      ui.row(gap: 1, () => {
-        ui.label(dates.short(entry.date), style: faint, align: :right, width: :fixed(11))
-        ui.text(history.describe(app.plan.register.value, entry), width: :fill)
-      })
-    })
-
+    entry_list(app, 0, starts_at_end: true)
     if ui.is_pressed(:escape, help: "close") or ui.is_pressed(:char('h')) { app.close_dialog() }
     ui.key_help()
   })
+}
+
+// A slip in a spreadsheet could withdraw a whole chain, so there's a way out that saves nothing.
+fn changes_dialog(edit app: App, first_entry: Size) {
+  ui.dialog("changes", "The files have changed", width: width, height: :percent(90), () => {
+    ui.text("They end these offers. If that's a mistake, quit and correct them.")
+    ui.label("")
+    entry_list(app, first_entry, starts_at_end: false)
+    problem_line(app)
+    if ui.is_pressed(:char('y'), help: "record this") { app.confirm_changes() }
+    if ui.is_pressed(:char('q'), help: "quit without saving") { ui.quit() }
+    ui.key_help()
+  })
+}
+
+fn entry_list(app: App, first_entry: Size, starts_at_end: Bool) {
+  entries = app.plan.history[first_entry..]
+  ui.scroll_list("entries", entries.size, follows_end: starts_at_end, index => {
+    entry = entries[index]
+    ui.row(gap: 1, () => {
+      ui.label(dates.short(entry.date), style: faint, align: :right, width: :fixed(11))
+      ui.text(history.describe(app.plan.register.value, entry), width: :fill)
+    })
+  })
+}
+
+fn problem_line(app: App) {
+  if app.notice is :problem(message) { ui.text(message, style: bad) } else { ui.label("") }
 }
 
 fn offers_below(app: App) {
@@ -101,7 +123,7 @@ fn offers_below(app: App) {
 fn ask_yes(edit app: App, help: Str) -> Bool {
   is_yes = ui.is_pressed(:char('y'), help: help)
   if ui.is_pressed(:escape, help: "cancel") or ui.is_pressed(:char('n')) { app.close_dialog() }
-  ui.label("")
+  problem_line(app)
   ui.key_help()
   is_yes
 }
@@ -115,7 +137,7 @@ fn ask_reason(edit app: App) -> Bool {
     is_entered = ui.text_input("reason", edit app.reason, max_rows: 4)
   })
 
-  if app.notice is :problem(message) { ui.text(message, style: bad) } else { ui.label("") }
+  problem_line(app)
   ui.label("Enter records it, and Esc cancels.", style: faint)
   if ui.is_pressed(:escape) { app.close_dialog() }
   is_entered

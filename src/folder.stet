@@ -1,12 +1,46 @@
-// The association's folder. This is the only module that touches files.
+// The association's folder. This is the only module that writes files.
 import io
+import json
 import ./mistake { Mistake }
+import ./records { Records }
 import ./register { Register }
 import ./rules
 import ./sheets
 
+const records_name = "offers.json"
+
 // A file that can't be used. The message is for the administrator.
 pub data FileProblem { message: Text }
+
+// Two administrators at once could give one household two offers, so the second is kept out.
+pub fn lock(folder: Path) -> io.Lock {
+  io.lock("{folder}/", wait: 0s) catch e {
+    if e.reason is :busy {
+      fail FileProblem { message: "someone else has this folder open" }
+    }
+
+    fail problem(e)
+  }
+}
+
+pub fn load_records(folder: Path) -> Records {
+  saved = io.read("{folder}/{records_name}") catch e {
+    if e.reason is :missing { return Records { offers: [], exclusions: [], history: [] } }
+    fail problem(e)
+  }
+
+  json.decode_saved<Records>(saved) catch e {
+    fail FileProblem { message: "{records_name} is damaged: {e}" }
+  }
+}
+
+pub fn save_records(folder: Path, records: Records) {
+  claim if succeeds { io.save returned _ }
+
+  io.save("{folder}/{records_name}", json.pretty(json.encode(records))) catch e { fail problem(e) }
+}
+
+fn problem(error: io.Error) -> FileProblem { FileProblem { message: "{error.unquoted()}" } }
 
 pub fn load_register(folder: Path) -> Register {
   house_rules = parse_file(folder, "rules.txt", text => rules.parse(text))
@@ -19,6 +53,6 @@ pub fn load_register(folder: Path) -> Register {
 }
 
 fn parse_file<T: Owned>(folder: Path, name: Str, parse: fn(Str) -> T fails Mistake) -> T {
-  text = io.read_text("{folder}/{name}") catch e { fail FileProblem { message: "{e.unquoted()}" } }
+  text = io.read_text("{folder}/{name}") catch e { fail problem(e) }
   parse(text) catch e { fail FileProblem { message: "{name}: {e.message}" } }
 }

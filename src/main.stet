@@ -6,11 +6,11 @@ import io
 import screen_io { ScreenIo }
 import system
 import terminal
+import time { Date }
 import zone { Zone }
 import extra/term_ui as ui
 import ./app { App }
-import ./folder
-import ./plan { Plan }
+import ./folder { FileProblem }
 import ./view
 
 // Plans the offers for the housing association whose files are in FOLDER.
@@ -25,7 +25,7 @@ const time_to_stop = 5s
 fn run_on_screen(edit app: App, local: Zone) -> ui.Ending {
   (ending, received) = terminal.full_screen(time_to_stop, screen => with ScreenIo = screen.io() {
     ui.run(edit app, (edit draft, edit provider) => with ui.View = edit provider {
-      view.show(edit draft, local.to_local(Clock.now()).date)
+      view.show(edit draft, today(local))
     })
   })
 
@@ -34,14 +34,11 @@ fn run_on_screen(edit app: App, local: Zone) -> ui.Ending {
   ending
 }
 
-fn main() -> u8 {
-  options = cli.read<Options>("chains") catch e { return cli.report(e) }
-  register = folder.load_register(options.folder.path()) catch e {
-    return io.report(1, "chains: {system.unquoted_line(e.message)}")
-  }
+fn today(local: Zone) -> Date { local.to_local(Clock.now()).date }
 
-  local = zone.local(system.time_zone()) catch e { return io.report(1, "chains: {e}") }
-  var app = App.new(Plan.new(register))
+fn run(path: Path, local: Zone) -> u8 {
+  _lock = folder.lock(path)
+  var app = App.new(path, folder.load_register(path), folder.load_records(path), today(local))
   ending = run_on_screen(edit app, local) catch e {
     return io.report(1, "chains: can't use the terminal: {e}")
   }
@@ -49,5 +46,13 @@ fn main() -> u8 {
   match ending {
     :quit => 0
     :interrupted => 130  // as a shell reports Ctrl-C
+  }
+}
+
+fn main() -> u8 {
+  options = cli.read<Options>("chains") catch e { return cli.report(e) }
+  local = zone.local(system.time_zone()) catch e { return io.report(1, "chains: {e}") }
+  run(options.folder.path(), local) catch FileProblem(problem) {
+    io.report(1, "chains: {system.unquoted_line(problem.message)}")
   }
 }

@@ -1,6 +1,8 @@
 // These tests run the real main on a simulated machine, whose folder "a" has the example's files.
 import extra/tui
-import server/scenarios { HostProcess, becomes_true, run_command, start_command, write_file }
+import server/scenarios {
+  HostProcess, becomes_true, power_loss, read_file, run_command, start_command, write_file,
+}
 
 const homes: [u8] = embed "../example/homes.csv"
 const applicants: [u8] = embed "../example/applicants.csv"
@@ -58,11 +60,84 @@ test "Ctrl-C isn't a success" with scenarios {
 test "it says why it can't start" with scenarios {
   with_example(() => {
     expect run_command("a").stderr.contains("can't use the terminal")
-    expect run_command("b").stderr == "chains: b/rules.txt: no such file or folder\n"
+    expect run_command("b").stderr == "chains: b/: no such file or folder\n"
 
     write_file("a/homes.csv", concat([homes, "B-01,Vej 1,Nord,1,1,,,\n"]))
     refused = run_command("a")
     expect refused.stderr == "chains: homes.csv: the id B-01 is used twice, on line 12\n"
     expect refused.exit_code == 1
+  })
+}
+
+test "every decision is still there after a kill" with scenarios {
+  with_example(() => {
+    first = start("Birkevej 12")
+    press(first, "sIn arrears\r\r\r\x1b[Ary", "Proposed: Karim Haddad")
+    first.signal(:kill)
+    _ = first.wait_for_exit(5s)
+
+    second = start("Offered: Familien Nguyen")
+    expect screen(second).contains("Proposed: Karim Haddad")
+    press(second, "h", "passed over (In arrears)")
+  })
+}
+
+test "a second administrator is kept out until the first has quit" with scenarios {
+  with_example(() => {
+    first = start("Birkevej 12")
+    second = start("someone else has this folder open")
+    expect second.wait_for_exit(5s) == 1
+
+    press(first, "\r", "Offered: Familien Holm")
+    quit(first)
+    quit(start("Offered: Familien Holm"))
+  })
+}
+
+test "offers that an edit would end are only withdrawn once the administrator agrees"
+    with scenarios {
+  with_example(() => {
+    first = start("Birkevej 12")
+    press(first, "\r\r", "Offered: Familien Nguyen")
+    quit(first)
+    saved = read_file("a/offers.json")
+
+    write_file("a/homes.csv", homes.replace("2027-03-01", "2072-03-01"))
+    second = start("The files have changed")
+    press(second, "\r\rs", "B-03 · Familien Nguyen · offer withdrawn")
+    quit(second)
+    expect read_file("a/offers.json") == saved
+
+    third = start("The files have changed")
+    press(third, "y", "Proposed: Familien Holm · could move 15 Mar 2072")
+    quit(third)
+    quit(start("Proposed: Familien Holm · could move 15 Mar 2072"))
+  })
+}
+
+test "a damaged record is left alone" with scenarios {
+  with_example(() => {
+    blank_reason = `{"home":"B-04","household":"101","cause":{"passed_over":" "}}`
+    damaged = each("", "[1", `{"offers":[],"history":[],"exclusions":[` + blank_reason + "]}")
+    write_file("a/offers.json", damaged)
+    refused = run_command("a")
+    expect refused.exit_code == 1 and refused.stderr.starts_with("chains: offers.json is damaged")
+    expect read_file("a/offers.json") == damaged
+  })
+}
+
+test "whatever fails, an offer that was shown is kept" with scenarios {
+  with_example(() => {
+    was_shown = simulate(() => {
+      program = start_command("a", has_terminal: true)
+      program.type_text("\r")
+      is_shown = becomes_true(5s, () => screen(program).contains("Offered: Familien Holm"))
+      program.signal(:kill)
+      _ = program.wait_for_exit(1m)
+      is_shown
+    })
+
+    power_loss()
+    quit(start(if was_shown { "Offered: Familien Holm" } else { "Familien Holm" }))
   })
 }

@@ -2,7 +2,7 @@
 import time { Date }
 import extra/term_ui as ui
 import extra/tui { Run }
-import ./app { App }
+import ./app { App, Notice }
 import ./dates
 import ./dialogs
 import ./outline { Row }
@@ -15,7 +15,7 @@ const deepest_indent = 5
 
 pub fn show(edit app: App, today: Date) {
   outline_panel(edit app, today)
-  notice_line(app)
+  notice_line(if app.dialog is none { app.notice } else { :quiet })
   if ui.is_pressed(:char('h'), help: "history") { app.open_dialog(:history) }
   if ui.is_pressed(:char('q'), help: "quit") { ui.quit() }
   if app.dialog is none { ui.key_help() } else { ui.label("") }
@@ -102,8 +102,8 @@ fn offer_label(offer: Offer, today: Date) -> Run {
   Run { text: "Offered:", style: pending }
 }
 
-fn notice_line(app: App) {
-  match app.notice {
+fn notice_line(notice: Notice) {
+  match notice {
     :quiet => ui.label("")
     :done(message) => ui.text(message, style: good)
     :problem(message) => ui.text(message, style: bad)

@@ -1,15 +1,19 @@
 // A Session runs the view with no terminal.
-import ./plan { Plan }
+import system { FakeDisk }
+import ./records { Records }
 import ./samples { date, example, example_applicants, example_homes, example_rules, read_register }
 
 const up = "\x1b[A"
 const down = "\x1b[B"
 const escape = "\x1b"
 
+with Fs, Disk, FileInfo, FileControl = FakeDisk.new()
+
 type Desk { app: App, session: ui.Session, today: Date = date("2027-01-07") }
 
 fn Desk.new(take register: Register, size: (Int, Int) = (80, 24)) -> Desk {
-  Desk { app: App.new(Plan.new(register)), session: ui.Session.new(size) }
+  saved = Records { offers: [], exclusions: [], history: [] }
+  Desk { app: App.new(".", register, saved, date("2027-01-07")), session: ui.Session.new(size) }
 }
 
 // Returns the screen after these keys.
@@ -129,4 +133,15 @@ test "the history has every decision, with its date and reason" {
   ] {
     expect screen.contains(line)
   }
+}
+
+test "a decision that can't be saved isn't made, and can be tried again" {
+  var desk = Desk.new(example())
+  Fs.free_bytes = 0
+  screen = desk.press("\r")
+  expect screen.contains("Couldn't save") and screen.contains("Proposed: Familien Holm")
+  expect desk.press("sIn arrears\r").contains("Couldn't save") and desk.app.plan.history.is_empty()
+
+  Fs.free_bytes = 1 << 20
+  expect desk.press("\r").contains("Passed over Familien Holm.")
 }
