@@ -6,8 +6,9 @@ import ./dates
 import ./folder
 import ./outline { Row }
 import ./plan { Obstacle, Plan }
+import ./ranking
 import ./records { Offer, Reason, Records }
-import ./register { HomeId, Register }
+import ./register { HomeId, HouseholdId, Register }
 
 // What the last key did, or why it didn't.
 pub type Notice = quiet | done(Text) | problem(Text)
@@ -27,6 +28,9 @@ pub type App {
   pub readonly plan: Frozen<Plan>,
   pub readonly rows: Frozen<List<Row>>,
   pub readonly selected: Size = 0,
+  // Everyone who is eligible for the selected home, and which of them is selected.
+  pub readonly queue: Frozen<List<HouseholdId>> = Frozen.of([]),
+  pub place: Size = 0,
   pub readonly notice: Notice = :quiet,
   pub readonly dialog: Dialog? = none,
   // What has been typed in the dialog.
@@ -38,19 +42,31 @@ pub fn App.new(path: Path, take register: Register, saved: Records, today: Date)
   rows = outline.rows(plan)
   known = saved.history.size
   dialog: Dialog? = if plan.history.size > known { :changes(known) } else { none }
-  App { path, plan: Frozen.of(plan), rows: Frozen.of(rows), dialog }
+  var app = App { path, plan: Frozen.of(plan), rows: Frozen.of(rows), dialog }
+  app.load_queue()
+  app
 }
 
 // This is none only if nothing is vacant.
 pub fn App.row(self) -> Row? { @rows.get(@selected) }
 
 pub fn App.select(edit self, index: Size) {
-  if index != @selected { @notice = :quiet }
+  if index == @selected { return }
   @selected = index
+  @notice = :quiet
+  @load_queue()
 }
 
 fn App.select_home(edit self, home: HomeId) {
   @selected = @rows.find_where(row => row.home == home) else panic("that home is in the outline")
+  @load_queue()
+}
+
+// The queue opens at the applicant who is in the outline.
+fn App.load_queue(edit self) {
+  row = @row() else return
+  @queue = Frozen.of(ranking.queue(@plan.register.value, @plan.register.homes[row.home]))
+  @place = @queue.find_where(id => row.household() == id) else 0
 }
 
 // Returns the offers that depend on the selected one, from the top down.
@@ -150,6 +166,15 @@ pub fn App.withdraw(edit self, today: Date) {
   _ = @decide((edit draft, home) => {
     draft.withdraw(home, reason, today)
     "Recorded the withdrawal{unraveled}."
+  })
+}
+
+pub fn App.reinstate(edit self, today: Date) {
+  household = copy @queue[@place]
+  _ = @decide((edit draft, home) => {
+    draft.reinstate(home, household, today)
+    standing = if draft.offers.has(home) { " The offer that has been made stands." } else { "" }
+    "Put {draft.register.name_of(household)} back in the queue.{standing}"
   })
 }
 

@@ -6,6 +6,7 @@ import ./app { App, Notice }
 import ./dates
 import ./dialogs
 import ./outline { Row }
+import ./queue_view
 import ./records { Offer }
 import ./register { Register }
 import ./styles { bad, bold, faint, good, pending, suggested }
@@ -15,6 +16,7 @@ const deepest_indent = 5
 
 pub fn show(edit app: App, today: Date) {
   outline_panel(edit app, today)
+  queue_view.show(edit app, today)
   notice_line(if app.dialog is none { app.notice } else { :quiet })
   if ui.is_pressed(:char('h'), help: "history") { app.open_dialog(:history) }
   if ui.is_pressed(:char('q'), help: "quit") { ui.quit() }
@@ -37,6 +39,7 @@ fn outline_panel(edit app: App, today: Date) {
     app.select(selected)
 
     row_keys(edit app, today)
+    if ui.is_pressed(:tab, help: "queue") { ui.focus("queue") }
   })
 }
 

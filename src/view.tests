@@ -145,3 +145,28 @@ test "a decision that can't be saved isn't made, and can be tried again" {
   Fs.free_bytes = 1 << 20
   expect desk.press("\r").contains("Passed over Familien Holm.")
 }
+
+// Makes each run of spaces one space, so that a test needn't know the columns' widths.
+fn squeezed(screen: Str) -> Text { screen.words().list().join(" ") }
+
+test "the queue shows why each applicant ranks where they do, and who isn't free" {
+  var desk = Desk.new(example(), (100, 30))
+  screen = squeezed(desk.press("\r{down}\r\r{up}{up}{up}sAbroad\r"))
+  expect screen.contains("Queue for B-03 · Birkeparken · 8,900 kr")
+  expect screen.contains("1 Familien Nguyen (107) children 27 Mar 2014 has the offer for S-03")
+  expect screen.contains("2 Familien Østergaard (111) children 22 Jan 2015 passed over: Abroad")
+  expect screen.contains("3 Amina og Yusuf Demir (102) children 1 Sep 2016 proposed")
+}
+
+test "u puts back someone who was passed over, or who refused" {
+  var desk = Desk.new(example())
+  expect desk.press(each("sOops\r", "\r{up}ry")).contains("Proposed: Familien Nguyen")
+  expect desk.press("\t{up}u").contains("Proposed: Familien Holm")
+}
+
+test "Enter in the queue doesn't offer the home to anyone" {
+  var desk = Desk.new(example())
+  _ = desk.press("\t{down}\ru")
+  expect desk.app.plan.history.is_empty()
+  expect desk.press("\t\r").contains("Offered: Familien Holm")
+}
