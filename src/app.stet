@@ -10,10 +10,15 @@ import ./ranking
 import ./records { Offer, Reason, Records }
 import ./register { HomeId, HouseholdId, Register }
 
+// A chain can be as long as the list of tenants, and more than this couldn't be read in one dialog.
+const most_moves_at_once = 10
+
 // What the last key did, or why it didn't.
 pub type Notice = quiet | done(Text) | problem(Text)
 
 pub type Dialog =
+  // The offers that would fill the selected home and those that open beneath it.
+  | fill(List<Offer>)
   | pass_over
   | accept
   | refuse
@@ -135,6 +140,43 @@ pub fn App.offer(edit self, today: Date) {
   })
 
   if is_done and opened is some(home) { @select_home(home) }
+}
+
+// Shows the offers that `fill` would make.
+pub fn App.propose_chain(edit self, today: Date) {
+  home = @row()?.home else return
+  var draft = copy @plan.value
+  offers = fill_chain(edit draft, home, today) catch e {
+    @notice = :problem(e.message)
+    return
+  }
+
+  @open_dialog(:fill(offers))
+}
+
+// The offers are worked out again, because the dialog may have been open since yesterday.
+pub fn App.fill(edit self, today: Date) {
+  var opened: HomeId? = none
+  is_done = @decide((edit draft, home) => {
+    offers = fill_chain(edit draft, home, today)
+    last = offers.last() else panic("fill_chain fails unless it makes an offer")
+    opened = last.frees?.home
+    "Made {offers.size.with_noun("offer", "offers")}."
+  })
+
+  if is_done and opened is some(home) { @select_home(home) }
+}
+
+// Offers `top` and each home that opens beneath it, until one can't be offered. That's a failure
+// only if it's `top`.
+fn fill_chain(edit plan: Plan, top: HomeId, today: Date) -> List<Offer> {
+  var offers: List<Offer> = [plan.offer(top, today)]
+  while offers.size < most_moves_at_once and offers[offers.size - 1].frees is some(freed) {
+    offer = plan.offer(freed.home, today) catch _ { break }
+    offers.push(offer)
+  }
+
+  offers
 }
 
 pub fn App.pass_over(edit self, today: Date) {

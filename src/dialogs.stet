@@ -4,6 +4,7 @@ import extra/term_ui as ui
 import ./app { App }
 import ./dates
 import ./history
+import ./records { Offer }
 import ./register { HomeId }
 import ./styles { bad, faint }
 
@@ -11,6 +12,7 @@ const width: ui.Length = :percent(90)
 
 pub fn show(edit app: App, today: Date) {
   match app.dialog else return {
+    :fill(offers) => fill_dialog(edit app, offers, today)
     :pass_over => pass_over_dialog(edit app, today)
     :accept => accept_dialog(edit app, today)
     :refuse => refuse_dialog(edit app, today)
@@ -25,6 +27,21 @@ fn subject(app: App) -> (HomeId, Text) {
   row = app.row() else panic("a question is about the selected home")
   household = row.household() else panic("a question is about an applicant")
   (row.home, app.plan.register.name_of(household))
+}
+
+fn fill_dialog(edit app: App, offers: [Offer], today: Date) {
+  ui.dialog("fill", "Make these offers?", width: width, () => {
+    for offer in offers {
+      name = app.plan.register.name_of(offer.household)
+      ui.label("{dates.short(offer.move_in).pad_start(11)}  {offer.home} to {name}")
+    }
+
+    if offers.last()?.frees is some(freed) {
+      ui.label("That leaves {freed.home} open.", style: faint)
+    }
+
+    if ask_yes(edit app, "make the offers") { app.fill(today) }
+  })
 }
 
 fn pass_over_dialog(edit app: App, today: Date) {

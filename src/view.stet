@@ -47,6 +47,7 @@ fn row_keys(edit app: App, today: Date) {
   match app.rows[app.selected].status {
     :proposed(_) => {
       if ui.is_pressed(:enter, help: "offer") { app.offer(today) }
+      if ui.is_pressed(:char('f'), help: "fill chain") { app.propose_chain(today) }
       if ui.is_pressed(:char('s'), help: "skip") { app.open_dialog(:pass_over) }
     }
     :offered(offer) => {

@@ -170,3 +170,31 @@ test "Enter in the queue doesn't offer the home to anyone" {
   expect desk.app.plan.history.is_empty()
   expect desk.press("\t\r").contains("Offered: Familien Holm")
 }
+
+test "after a refusal, f proposes a whole new chain, and makes it only after y" {
+  var desk = Desk.new(example())
+  expect desk.press("fy").contains("Made 5 offers.")
+
+  question = desk.press("{down}ryf")
+  expect question.contains("15 Apr 2027  B-03 to Familien Østergaard")
+  expect desk.press("n").contains("Proposed: Familien Østergaard")
+  expect desk.app.plan.offers.size == 1
+
+  expect desk.press("sAbroad\rf").contains("15 May 2027  B-02 to Karim Haddad")
+  expect desk.press("y").contains("Made 3 offers.")
+}
+
+test "a long chain is filled ten moves at a time, and stops where nobody is left" {
+  var homes = example_homes.lines()[0] + "\nH0,Vej,Nord,1,1,,2027-03-01,"
+  var applicants = Text(example_applicants.lines()[0])
+  for number in 1..=12 {
+    homes += "\nH{number},Vej,Nord,1,1,,,"
+    applicants += "\n{number},Name {number},2020-01-01,1,H{number},,,,,,"
+  }
+
+  var desk = Desk.new(read_register(example_rules, homes, applicants))
+  expect desk.press("f").contains("That leaves H10 open.")
+  expect desk.press("y").contains("Proposed: Name 11")
+  screen = desk.press("fy")
+  expect screen.contains("Made 2 offers.") and screen.contains("No eligible applicant is free")
+}
