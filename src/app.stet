@@ -4,6 +4,7 @@ import time { Date }
 import unicode
 import ./dates
 import ./folder
+import ./letters
 import ./outline { Row }
 import ./plan { Obstacle, Plan }
 import ./ranking
@@ -75,14 +76,17 @@ fn App.load_queue(edit self) {
 }
 
 // Returns the offers that depend on the selected one, from the top down.
-pub fn App.offers_below(self) -> List<Offer> {
-  var below = List<Offer>()
-  for row in @rows[@selected + 1..] {
-    if row.depth == 0 { break }
-    if row.status is :offered(offer) { below.push(offer) }
-  }
+pub fn App.offers_below(self) -> List<Offer> { offers_in(@rows[@selected + 1..@chain_end()]) }
 
-  below
+// Returns the position after the selected chain's last row.
+fn App.chain_end(self) -> Size {
+  var end = @selected + 1
+  while end < @rows.size and @rows[end].depth > 0 { end += 1 }
+  end
+}
+
+fn offers_in(rows: [Row]) -> List<Offer> {
+  rows.filter_map(row => if row.status is :offered(offer) { offer } else { none })
 }
 
 pub fn App.open_dialog(edit self, dialog: Dialog) {
@@ -218,6 +222,27 @@ pub fn App.reinstate(edit self, today: Date) {
     standing = if draft.offers.has(home) { " The offer that has been made stands." } else { "" }
     "Put {draft.register.name_of(household)} back in the queue.{standing}"
   })
+}
+
+pub fn App.print_chain(edit self) {
+  depth = @row()?.depth else return
+  @print(offers_in(@rows[@selected - depth..@chain_end()]))
+}
+
+pub fn App.print_all(edit self) { @print(offers_in(@rows.value)) }
+
+fn App.print(edit self, offers: [Offer]) {
+  if offers.is_empty() {
+    @notice = :problem("There are no offers to print.")
+    return
+  }
+
+  folder.save_letters(@path, letters.pages(@plan.register.value, offers)) catch e {
+    @notice = :problem("Couldn't write the letters: {e.message}")
+    return
+  }
+
+  @notice = :done("Wrote {offers.size.with_noun("letter", "letters")} to {folder.letters_name}.")
 }
 
 fn App.typed_reason(edit self) -> Reason? {

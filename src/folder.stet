@@ -8,6 +8,7 @@ import ./rules
 import ./sheets
 
 const records_name = "offers.json"
+pub const letters_name = "letters.txt"
 
 // A file that can't be used. The message is for the administrator.
 pub data FileProblem { message: Text }
@@ -38,6 +39,10 @@ pub fn save_records(folder: Path, records: Records) {
   claim if succeeds { io.save returned _ }
 
   io.save("{folder}/{records_name}", json.pretty(json.encode(records))) catch e { fail problem(e) }
+}
+
+pub fn save_letters(folder: Path, letters: Str) {
+  io.save("{folder}/{letters_name}", letters) catch e { fail problem(e) }
 }
 
 fn problem(error: io.Error) -> FileProblem { FileProblem { message: "{error.unquoted()}" } }

@@ -18,6 +18,8 @@ pub fn show(edit app: App, today: Date) {
   outline_panel(edit app, today)
   queue_view.show(edit app, today)
   notice_line(if app.dialog is none { app.notice } else { :quiet })
+  if ui.is_pressed(:char('p'), help: "print") { app.print_chain() }
+  if ui.is_pressed(:char('P')) { app.print_all() }
   if ui.is_pressed(:char('h'), help: "history") { app.open_dialog(:history) }
   if ui.is_pressed(:char('q'), help: "quit") { ui.quit() }
   if app.dialog is none { ui.key_help() } else { ui.label("") }

@@ -198,3 +198,20 @@ test "a long chain is filled ten moves at a time, and stops where nobody is left
   screen = desk.press("fy")
   expect screen.contains("Made 2 offers.") and screen.contains("No eligible applicant is free")
 }
+
+fn printed_names() -> List<Text> {
+  Fs.files["letters.txt"].utf8_lossy().split('\x0c').map(page => Text(page.cut_text(" (").0))
+}
+
+test "p prints the selected chain's offers, and P prints every chain's" {
+  var desk = Desk.new(example())
+  expect desk.press("p").contains("There are no offers to print.")
+  expect desk.press("\r\r{down}\r{up}{up}p").contains("Wrote 2 letters to letters.txt.")
+  expect printed_names() == ["Familien Holm", "Familien Nguyen"]
+
+  expect desk.press("{up}ryP").contains("Wrote 2 letters")
+  expect printed_names() == ["Familien Holm", "Inger Mortensen"]
+
+  Fs.free_bytes = 0
+  expect desk.press("P").contains("Couldn't write the letters")
+}

@@ -1,0 +1,40 @@
+import ./plan { Plan }
+import ./register { HomeId }
+import ./samples { date, example, example_applicants, example_homes, example_rules, read_register }
+
+fn letters_for(take register: Register, homes: [Str]) -> Text {
+  var plan = Plan.new(register)
+  offers = homes.map(home => plan.offer(HomeId(home), date("2027-01-07")))
+  pages(plan.register.value, offers)
+}
+
+test "a letter further down a chain has both dates, and says that it's conditional" {
+  printed = letters_for(example(), ["B-04", "B-03"]).split('\x0c').list().map(page => Text(page))
+  expect printed.size == 2 and not printed[0].contains("depends")
+  expect printed[1] == """
+    Familien Nguyen (applicant 107)
+    Søgade 3, 2. tv
+
+    OFFER OF A HOME, made on 7 Jan 2027
+
+      Home:         Birkevej 5, 1. tv, Birkeparken (B-03)
+      Rooms:        4
+      Rent:         8,900 kr a month
+      Moving date:  15 Apr 2027
+
+    Your last day in your present home will be 19 Apr 2027.
+
+    This offer depends on the present tenant's own move. If that falls
+    through, we will withdraw the offer, and you will keep your seniority.
+
+    Please tell us whether you accept.
+
+    """
+}
+
+test "an applicant from outside has no home to leave, and a name can't control the printer" {
+  applicants = example_applicants + "1,\"A\r\nB\x0c\x1b\",1950-01-01,1,,urgent,,,,,\n"
+  printed = letters_for(read_register(example_rules, example_homes, applicants), ["B-04"])
+  expect printed.starts_with("A B\u{fffd}\u{fffd} (applicant 1)\n\n")
+  expect not printed.contains("present home")
+}
