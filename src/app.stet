@@ -25,6 +25,8 @@ pub type Dialog =
   | refuse
   | withdraw
   | history
+  | find
+  | help
   // Edits to the association's files have ended some offers. The history from this entry on says
   // which, and isn't saved until the administrator agrees.
   | changes(first_entry: Size)
@@ -40,7 +42,7 @@ pub type App {
   pub readonly notice: Notice = :quiet,
   pub readonly dialog: Dialog? = none,
   // What has been typed in the dialog.
-  pub reason: Text = "",
+  pub typed: Text = "",
 }
 
 pub fn App.new(path: Path, take register: Register, saved: Records, today: Date) -> App {
@@ -61,6 +63,37 @@ pub fn App.select(edit self, index: Size) {
   @selected = index
   @notice = :quiet
   @load_queue()
+}
+
+pub fn App.select_next_open(edit self) {
+  index = @next_row(row => row.status is not :offered(_)) else {
+    @notice = :done("Every vacancy has an offer.")
+    return
+  }
+
+  @select(index)
+}
+
+// Selects the next row whose home or applicant has the typed text in its id, address or name.
+pub fn App.find(edit self) {
+  wanted = unicode.name_key(@typed)
+  index = @next_row(row => outline.search_key(@plan.register.value, row).contains(wanted)) else {
+    @notice = :problem("That isn't in the outline.")
+    return
+  }
+
+  @close_dialog()
+  @select(index)
+}
+
+// Looks down from the selected row, and then from the top.
+fn App.next_row(self, matches: fn(Row) -> Bool) -> Size? {
+  for step in 1..=@rows.size {
+    index = (@selected + step) % @rows.size
+    if matches(@rows[index]) { return index }
+  }
+
+  none
 }
 
 fn App.select_home(edit self, home: HomeId) {
@@ -92,7 +125,7 @@ fn offers_in(rows: [Row]) -> List<Offer> {
 pub fn App.open_dialog(edit self, dialog: Dialog) {
   @dialog = dialog
   @notice = :quiet
-  @reason.clear()
+  @typed.clear()
 }
 
 pub fn App.close_dialog(edit self) {
@@ -246,7 +279,7 @@ fn App.print(edit self, offers: [Offer]) {
 }
 
 fn App.typed_reason(edit self) -> Reason? {
-  reason = Reason.of(Text(unicode.trim(@reason)))
+  reason = Reason.of(Text(unicode.trim(@typed)))
   if reason is none { @notice = :problem("A reason is required.") }
   reason
 }

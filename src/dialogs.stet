@@ -10,6 +10,23 @@ import ./styles { bad, faint }
 
 const width: ui.Length = :percent(90)
 
+const keys: List<(Text, Text)> = [
+  ("↑ ↓", "Select a home"),
+  ("n", "Go to the next home that has no offer"),
+  ("/", "Find a home or an applicant in the outline"),
+  ("Enter", "Offer the home to the proposed applicant"),
+  ("f", "Fill the chain from here down, after a preview"),
+  ("s", "Skip the proposed applicant, and record why"),
+  ("a", "Record that the offer was accepted"),
+  ("r", "Record that it was refused, which unravels the chain below"),
+  ("w", "Withdraw it and those below, and record why"),
+  ("Tab", "Switch between the outline and the queue"),
+  ("u", "In the queue, put back someone who refused or was skipped"),
+  ("p P", "Write letters.txt, for this chain or for all of them"),
+  ("h", "Show the history"),
+  ("q", "Quit. Every decision has been saved"),
+]
+
 pub fn show(edit app: App, today: Date) {
   match app.dialog else return {
     :fill(offers) => fill_dialog(edit app, offers, today)
@@ -18,6 +35,8 @@ pub fn show(edit app: App, today: Date) {
     :refuse => refuse_dialog(edit app, today)
     :withdraw => withdraw_dialog(edit app, today)
     :history => history_dialog(edit app)
+    :find => find_dialog(edit app)
+    :help => help_dialog(edit app)
     :changes(first_entry) => changes_dialog(edit app, first_entry)
   }
 }
@@ -90,6 +109,24 @@ fn history_dialog(edit app: App) {
   })
 }
 
+fn find_dialog(edit app: App) {
+  ui.dialog("find", "Find", () => {
+    if ui.text_input("wanted", edit app.typed, placeholder: "name, address or id") { app.find() }
+    problem_line(app)
+    if ui.is_pressed(:escape, help: "cancel") { app.close_dialog() }
+    ui.key_help()
+  })
+}
+
+fn help_dialog(edit app: App) {
+  ui.dialog("help", "Keys", width: width, () => {
+    for (key, meaning) in keys { ui.label("{key.pad_start(6)}  {meaning}") }
+    ui.label("")
+    if ui.is_pressed(:escape, help: "close") or ui.is_pressed(:char('?')) { app.close_dialog() }
+    ui.key_help()
+  })
+}
+
 // A slip in a spreadsheet could withdraw a whole chain, so there's a way out that saves nothing.
 fn changes_dialog(edit app: App, first_entry: Size) {
   ui.dialog("changes", "The files have changed", width: width, height: :percent(90), () => {
@@ -151,7 +188,7 @@ fn ask_reason(edit app: App) -> Bool {
   ui.label("")
   ui.row(gap: 1, () => {
     ui.label("Reason:")
-    is_entered = ui.text_input("reason", edit app.reason, max_rows: 4)
+    is_entered = ui.text_input("reason", edit app.typed, max_rows: 4)
   })
 
   problem_line(app)

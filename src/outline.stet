@@ -1,8 +1,9 @@
 // Lays a plan out as rows: each listed vacancy, followed by the homes that open beneath it.
 import time { Date }
+import unicode
 import ./plan { Plan }
 import ./records { Offer }
-import ./register { HomeId, HouseholdId }
+import ./register { HomeId, HouseholdId, Register }
 
 pub type Status = offered(Offer) | proposed(HouseholdId) | nobody
 
@@ -21,6 +22,11 @@ pub fn Row.household(self) -> HouseholdId? {
     :proposed(household) => household
     :nobody => none
   }
+}
+
+pub fn search_key(register: Register, row: Row) -> Text {
+  applicant = if row.household() is some(id) { "{id} {register.name_of(id)}" } else { "" }
+  unicode.name_key("{row.home} {register.homes[row.home].address} {applicant}")
 }
 
 // The chain whose home was vacated first comes first.

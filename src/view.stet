@@ -20,7 +20,10 @@ pub fn show(edit app: App, today: Date) {
   notice_line(if app.dialog is none { app.notice } else { :quiet })
   if ui.is_pressed(:char('p'), help: "print") { app.print_chain() }
   if ui.is_pressed(:char('P')) { app.print_all() }
-  if ui.is_pressed(:char('h'), help: "history") { app.open_dialog(:history) }
+  if ui.is_pressed(:char('h')) { app.open_dialog(:history) }
+  if ui.is_pressed(:char('n')) { app.select_next_open() }
+  if ui.is_pressed(:char('/')) { app.open_dialog(:find) }
+  if ui.is_pressed(:char('?'), help: "keys") { app.open_dialog(:help) }
   if ui.is_pressed(:char('q'), help: "quit") { ui.quit() }
   if app.dialog is none { ui.key_help() } else { ui.label("") }
   dialogs.show(edit app, today)
@@ -49,7 +52,7 @@ fn row_keys(edit app: App, today: Date) {
   match app.rows[app.selected].status {
     :proposed(_) => {
       if ui.is_pressed(:enter, help: "offer") { app.offer(today) }
-      if ui.is_pressed(:char('f'), help: "fill chain") { app.propose_chain(today) }
+      if ui.is_pressed(:char('f'), help: "fill") { app.propose_chain(today) }
       if ui.is_pressed(:char('s'), help: "skip") { app.open_dialog(:pass_over) }
     }
     :offered(offer) => {

@@ -1,5 +1,6 @@
 // A Session runs the view with no terminal.
 import system { FakeDisk }
+import ./folder
 import ./records { Records }
 import ./samples { date, example, example_applicants, example_homes, example_rules, read_register }
 
@@ -214,4 +215,51 @@ test "p prints the selected chain's offers, and P prints every chain's" {
 
   Fs.free_bytes = 0
   expect desk.press("P").contains("Couldn't write the letters")
+}
+
+fn Desk.selected_home(self) -> Text { Text(@app.rows[@app.selected].home) }
+
+test "n goes round the homes that have no offer" {
+  var desk = Desk.new(example())
+  _ = desk.press("\rn")
+  expect desk.selected_home() == "S-01"
+  _ = desk.press("fyn")
+  expect desk.selected_home() == "B-03"
+  expect desk.press("fyn").contains("Every vacancy has an offer.")
+}
+
+test "/ finds a row by a name or an address, in any case" {
+  var desk = Desk.new(example())
+  _ = desk.press("fy/freja\r")
+  expect desk.selected_home() == "M-01"
+  _ = desk.press("/SØGADE\r")
+  expect desk.selected_home() == "S-01"
+  expect desk.press("/Nobody\r").contains("That isn't in the outline.")
+}
+
+test "the keys fit on a small terminal" {
+  var desk = Desk.new(example())
+  expect desk.press("").contains("? keys  q quit")
+  expect desk.press("\r{up}").contains("? keys  q quit")
+  expect desk.press("?").contains("which unravels the chain below")
+}
+
+test "after any keys and clicks, on any screen, what's shown is what's saved" (
+  choices: List<u8>,
+  columns: u8,
+  rows: u8,
+  is_empty: Bool,
+) {
+  run_as_written()  // A save that fails has its own test.
+  register = if is_empty { read_register(example_rules, "", "") } else { example() }
+  var desk = Desk.new(register, (Int(columns), Int(rows)))
+  _ = desk.press("")
+  for choice in choices {
+    events = desk.session.active_events().filter(event => event != :key(:char('q'), :plain))
+    desk.session.send_event(events[choice % events.size])
+    _ = desk.press("")
+  }
+
+  expect folder.load_records(".") == desk.app.plan.records()
+  expect desk.app.rows.count(row => row.status is :offered(_)) == desk.app.plan.offers.size
 }
