@@ -1,0 +1,95 @@
+#!/usr/bin/env python3
+"""Types into the built program, $PROGRAM, on a pseudo-terminal, for a very large association."""
+import datetime
+import fcntl
+import json
+import os
+import pty
+import random
+import select
+import struct
+import subprocess
+import termios
+import time
+
+HOMES, VACANCIES, APPLICANTS, ESTATES = 20_000, 300, 100_000, 60
+CHAINS = 20
+
+
+def write_files():
+    rng = random.Random(1)
+    with open("rules.txt", "w") as file:
+        file.write("repaint days: 14\nmoving days: 5\nnotice days: 21\nmove in on: 1, 15\n")
+        file.write("priority: group urgent\npriority: tenants of the estate\npriority: tenants\n")
+
+    with open("homes.csv", "w") as file:
+        file.write("id,address,estate,rooms,rent,step_free,vacant_from,repaint_days\n")
+        for home in range(HOMES):
+            rooms = rng.randint(1, 5)
+            vacant_from = "2027-03-01" if home < VACANCIES else ""
+            file.write(f"H{home},Vej {home},E{home % ESTATES},{rooms},{2000 * rooms},,{vacant_from},\n")
+
+    with open("applicants.csv", "w") as file:
+        file.write("id,name,since,people,lives_in,groups,min_rooms,max_rooms,max_rent,estates,step_free\n")
+        for person in range(APPLICANTS):
+            since = datetime.date(1990, 1, 1) + datetime.timedelta(days=rng.randrange(13_000))
+            home = f"H{person}" if VACANCIES <= person < HOMES and person % 3 == 0 else ""
+            group = "urgent" if person % 9_000 == 1 else ""
+            estates = ",".join(f"E{rng.randrange(ESTATES)}" for _ in range(rng.randint(0, 5)))
+            file.write(f'{person},Name {person},{since},2,{home},{group},{rng.randint(1, 4)},,,"{estates}",\n')
+
+
+class Program:
+    def __init__(self):
+        self.keyboard, terminal = pty.openpty()
+        fcntl.ioctl(terminal, termios.TIOCSWINSZ, struct.pack("4H", 30, 100, 0, 0))
+        self.process = subprocess.Popen([os.environ["PROGRAM"], "."], stdin=terminal, stdout=terminal)
+        os.close(terminal)
+        self.press("", "Vacancy chains")
+
+    def press(self, keys, expected):
+        """Types the keys, and waits until the program draws the expected text."""
+        start, drawn = time.monotonic(), b""
+        os.write(self.keyboard, keys.encode())
+        while expected.encode() not in drawn:
+            assert select.select([self.keyboard], [], [], 60)[0], f"it didn't draw {expected}"
+            drawn += os.read(self.keyboard, 65536)
+        print(f"{keys!r:6} {time.monotonic() - start:.3f} s")
+
+    def quit(self):
+        os.write(self.keyboard, b"q")
+        try:
+            while os.read(self.keyboard, 65536):
+                pass
+        except OSError:
+            pass  # On Linux, this is how a read says that the program has closed the terminal.
+        assert self.process.wait() == 0
+
+
+def saved_offers():
+    with open("offers.json") as file:
+        return json.load(file)["offers"]
+
+
+write_files()
+program = Program()
+for _ in range(CHAINS):
+    program.press("f", "Make these offers?")
+    program.press("y", "Made ")
+    program.press("n", "Queue for")
+program.quit()
+
+offers = saved_offers()
+assert len({offer["household"] for offer in offers}) == len(offers) > CHAINS
+
+# The first row is the top of the first chain, so its refusal unravels all of that chain.
+program = Program()
+program.press("r", "refused H0?")
+program.press("y", "Recorded the refusal")
+program.press("P", "Wrote ")
+program.quit()
+
+remaining = saved_offers()
+assert len(remaining) < len(offers) and all(offer in offers for offer in remaining)
+with open("letters.txt") as file:
+    assert file.read().count("Moving date:") == len(remaining)
