@@ -35,7 +35,11 @@ pub type App {
   path: Path,
   pub readonly plan: Frozen<Plan>,
   pub readonly rows: Frozen<List<Row>>,
+  // A proposal takes a look at every applicant, so it's only worked out once its row is shown.
+  proposals: Map<HomeId, HouseholdId?> = Map(),
   pub readonly selected: Size = 0,
+  // The household that holds the selected home's offer, or is proposed for it.
+  pub readonly applicant: HouseholdId? = none,
   // Everyone who is eligible for the selected home, and which of them is selected.
   pub readonly queue: Frozen<List<HouseholdId>> = Frozen.of([]),
   pub place: Size = 0,
@@ -58,6 +62,13 @@ pub fn App.new(path: Path, take register: Register, saved: Records, today: Date)
 // This is none only if nothing is vacant.
 pub fn App.row(self) -> Row? { @rows.get(@selected) }
 
+// Returns the household that holds the row's offer, or else the one that's proposed for it.
+pub fn App.applicant_in(edit self, row: Row) -> HouseholdId? {
+  if row.offer is some(offer) { return offer.household }
+  if not @proposals.has(row.home) { @proposals[row.home] = @plan.proposal(row.home) }
+  @proposals[row.home]
+}
+
 pub fn App.select(edit self, index: Size) {
   if index == @selected { return }
   @selected = index
@@ -66,7 +77,7 @@ pub fn App.select(edit self, index: Size) {
 }
 
 pub fn App.select_next_open(edit self) {
-  index = @next_row(row => row.status is not :offered(_)) else {
+  index = @next_row(row => row.offer is none) else {
     @notice = :done("Every vacancy has an offer.")
     return
   }
@@ -74,11 +85,11 @@ pub fn App.select_next_open(edit self) {
   @select(index)
 }
 
-// Selects the next row whose home or applicant has the typed text in its id, address or name.
+// Selects the next row whose home or offer has the typed text in its id, address or name.
 pub fn App.find(edit self) {
   wanted = unicode.name_key(@typed)
   index = @next_row(row => outline.search_key(@plan.register.value, row).contains(wanted)) else {
-    @notice = :problem("That isn't in the outline.")
+    @notice = :problem("No vacancy or offer matches that.")
     return
   }
 
@@ -105,7 +116,8 @@ fn App.select_home(edit self, home: HomeId) {
 fn App.load_queue(edit self) {
   row = @row() else return
   @queue = Frozen.of(ranking.queue(@plan.register.value, @plan.register.homes[row.home]))
-  @place = @queue.find_where(id => row.household() == id) else 0
+  @applicant = @applicant_in(row)
+  @place = @queue.find_where(id => @applicant == id) else 0
 }
 
 // Returns the offers that depend on the selected one, from the top down.
@@ -118,9 +130,7 @@ fn App.chain_end(self) -> Size {
   end
 }
 
-fn offers_in(rows: [Row]) -> List<Offer> {
-  rows.filter_map(row => if row.status is :offered(offer) { offer } else { none })
-}
+fn offers_in(rows: [Row]) -> List<Offer> { rows.filter_map(row => row.offer) }
 
 pub fn App.open_dialog(edit self, dialog: Dialog) {
   @dialog = dialog
@@ -144,6 +154,7 @@ fn App.commit(edit self, take plan: Plan) -> Bool {
 
   @rows = Frozen.of(outline.rows(plan))
   @plan = Frozen.of(plan)
+  @proposals.clear()
   @close_dialog()
   true
 }

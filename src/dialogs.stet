@@ -13,7 +13,7 @@ const width: ui.Length = :percent(90)
 const keys: List<(Text, Text)> = [
   ("↑ ↓", "Select a home"),
   ("n", "Go to the next home that has no offer"),
-  ("/", "Find a home or an applicant in the outline"),
+  ("/", "Find a vacancy, or the offer that someone holds"),
   ("Enter", "Offer the home to the proposed applicant"),
   ("f", "Fill the chain from here down, after a preview"),
   ("s", "Skip the proposed applicant, and record why"),
@@ -44,7 +44,7 @@ pub fn show(edit app: App, today: Date) {
 // Returns the selected home, and the name of the applicant under it.
 fn subject(app: App) -> (HomeId, Text) {
   row = app.row() else panic("a question is about the selected home")
-  household = row.household() else panic("a question is about an applicant")
+  household = app.applicant else panic("a question is about an applicant")
   (row.home, app.plan.register.name_of(household))
 }
 

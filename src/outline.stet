@@ -3,9 +3,7 @@ import time { Date }
 import unicode
 import ./plan { Plan }
 import ./records { Offer }
-import ./register { HomeId, HouseholdId, Register }
-
-pub type Status = offered(Offer) | proposed(HouseholdId) | nobody
+import ./register { HomeId, Register }
 
 pub data Row {
   home: HomeId,
@@ -13,19 +11,11 @@ pub data Row {
   depth: Size,
   // This is none if it's after the calendar's end.
   ready: Date?,
-  status: Status,
-}
-
-pub fn Row.household(self) -> HouseholdId? {
-  match @status {
-    :offered(offer) => offer.household
-    :proposed(household) => household
-    :nobody => none
-  }
+  offer: Offer?,
 }
 
 pub fn search_key(register: Register, row: Row) -> Text {
-  applicant = if row.household() is some(id) { "{id} {register.name_of(id)}" } else { "" }
+  applicant = if row.offer?.household is some(id) { "{id} {register.name_of(id)}" } else { "" }
   unicode.name_key("{row.home} {register.homes[row.home].address} {applicant}")
 }
 
@@ -38,8 +28,14 @@ pub fn rows(plan: Plan) -> List<Row> {
 fn chain_rows(plan: Plan, top: HomeId) -> List<Row> {
   var found = List<Row>(), next: HomeId? = top
   while next is some(home) {
-    row = Row { home, depth: found.size, ready: ready_date(plan, home), status: status(plan, home) }
-    next = plan.offers.get(home)?.frees?.home
+    row = Row {
+      home,
+      depth: found.size,
+      ready: ready_date(plan, home),
+      offer: plan.offers.get(home),
+    }
+
+    next = row.offer?.frees?.home
     found.push(row)
   }
 
@@ -51,9 +47,4 @@ fn ready_date(plan: Plan, home: HomeId) -> Date? {
     if e is not :no_date { panic("a home in the outline is open") }
     none
   }
-}
-
-fn status(plan: Plan, home: HomeId) -> Status {
-  if plan.offers.get(home) is some(offer) { return :offered(offer) }
-  if plan.proposal(home) is some(household) { :proposed(household) } else { :nobody }
 }

@@ -35,7 +35,7 @@ pub fn show(edit app: App, today: Date) {
         2 => ui.label(priority_name(app.plan.register.value, home, household))
         3 => ui.label(dates.short(household.since), align: :right)
         else => {
-          (text, style) = standing(app.plan.value, row, household.id)
+          (text, style) = standing(app, row, household.id)
           ui.label(text, style: style)
         }
       }
@@ -64,22 +64,18 @@ fn exclusion(plan: Plan, row: Row, id: HouseholdId) -> Cause? {
   )?.cause
 }
 
-fn standing(plan: Plan, row: Row, id: HouseholdId) -> (Text, Style) {
-  if row.household() == id {
-    return if row.status is :offered(_) {
-      ("has this offer", pending)
-    } else {
-      ("proposed", suggested)
-    }
+fn standing(app: App, row: Row, id: HouseholdId) -> (Text, Style) {
+  if app.applicant == id {
+    return if row.offer is not none { ("has this offer", pending) } else { ("proposed", suggested) }
   }
 
-  match exclusion(plan, row, id) {
+  match exclusion(app.plan.value, row, id) {
     some(:refused) => return ("refused", bad)
     some(:passed_over(reason)) => return ("passed over: {reason}", bad)
     none => {}
   }
 
-  for home, offer in plan.offers {
+  for home, offer in app.plan.offers {
     if offer.household == id { return ("has the offer for {home}", faint) }
   }
 

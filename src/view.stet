@@ -8,7 +8,7 @@ import ./dialogs
 import ./outline { Row }
 import ./queue_view
 import ./records { Offer }
-import ./register { Register }
+import ./register { HouseholdId, Register }
 import ./styles { bad, bold, faint, good, pending, suggested }
 
 // A longer chain would run off the screen, so its later moves aren't indented any further.
@@ -37,8 +37,9 @@ fn outline_panel(edit app: App, today: Date) {
 
     selected = ui.list("outline", app.rows.size, app.selected, index => {
       row = app.rows[index]
+      applicant = app.applicant_in(row)
       home_line(app.plan.register.value, row)
-      applicant_line(app.plan.register.value, row, today)
+      applicant_line(app.plan.register.value, row, applicant, today)
     })
 
     app.select(selected)
@@ -49,21 +50,14 @@ fn outline_panel(edit app: App, today: Date) {
 }
 
 fn row_keys(edit app: App, today: Date) {
-  match app.rows[app.selected].status {
-    :proposed(_) => {
-      if ui.is_pressed(:enter, help: "offer") { app.offer(today) }
-      if ui.is_pressed(:char('f'), help: "fill") { app.propose_chain(today) }
-      if ui.is_pressed(:char('s'), help: "skip") { app.open_dialog(:pass_over) }
-    }
-    :offered(offer) => {
-      if not offer.is_accepted and ui.is_pressed(:char('a'), help: "accepted") {
-        app.open_dialog(:accept)
-      }
-
-      if ui.is_pressed(:char('r'), help: "refused") { app.open_dialog(:refuse) }
-      if ui.is_pressed(:char('w'), help: "withdraw") { app.open_dialog(:withdraw) }
-    }
-    :nobody => {}
+  if app.rows[app.selected].offer?.is_accepted is some(is_accepted) {
+    if not is_accepted and ui.is_pressed(:char('a'), help: "accepted") { app.open_dialog(:accept) }
+    if ui.is_pressed(:char('r'), help: "refused") { app.open_dialog(:refuse) }
+    if ui.is_pressed(:char('w'), help: "withdraw") { app.open_dialog(:withdraw) }
+  } else if app.applicant is not none {
+    if ui.is_pressed(:enter, help: "offer") { app.offer(today) }
+    if ui.is_pressed(:char('f'), help: "fill") { app.propose_chain(today) }
+    if ui.is_pressed(:char('s'), help: "skip") { app.open_dialog(:pass_over) }
   }
 }
 
@@ -83,23 +77,20 @@ fn home_line(register: Register, row: Row) {
   )
 }
 
-fn applicant_line(register: Register, row: Row, today: Date) {
+fn applicant_line(register: Register, row: Row, applicant: HouseholdId?, today: Date) {
   var runs: List<Run> = [Run { text: indent(row) + "└ ", style: faint }]
-  match row.status {
-    :offered(offer) => {
-      runs.push(offer_label(offer, today))
-      runs.push(Run { text: " {register.name_of(offer.household)}" })
-      runs.push(Run { text: " · moves {dates.short(offer.move_in)}" })
-      if offer.frees is none { runs.push(Run { text: " · chain ends", style: faint }) }
+  if row.offer is some(offer) {
+    runs.push(offer_label(offer, today))
+    runs.push(Run { text: " {register.name_of(offer.household)}" })
+    runs.push(Run { text: " · moves {dates.short(offer.move_in)}" })
+    if offer.frees is none { runs.push(Run { text: " · chain ends", style: faint }) }
+  } else if applicant is some(proposed) {
+    runs.push(Run { text: "Proposed: {register.name_of(proposed)}", style: suggested })
+    if row.ready is some(ready) and dates.moving_date(register.rules, ready, today) is some(date) {
+      runs.push(Run { text: " · could move {dates.short(date)}", style: faint })
     }
-    :proposed(household) => {
-      runs.push(Run { text: "Proposed: {register.name_of(household)}", style: suggested })
-      if row.ready is some(ready)
-          and dates.moving_date(register.rules, ready, today) is some(date) {
-        runs.push(Run { text: " · could move {dates.short(date)}", style: faint })
-      }
-    }
-    :nobody => runs.push(Run { text: "No eligible applicant is free", style: bad })
+  } else {
+    runs.push(Run { text: "No eligible applicant is free", style: bad })
   }
 
   ui.styled_text(runs, wraps: false)

@@ -234,7 +234,7 @@ test "/ finds a row by a name or an address, in any case" {
   expect desk.selected_home() == "M-01"
   _ = desk.press("/SØGADE\r")
   expect desk.selected_home() == "S-01"
-  expect desk.press("/Nobody\r").contains("That isn't in the outline.")
+  expect desk.press("/Nobody\r").contains("No vacancy or offer matches that.")
 }
 
 test "the keys fit on a small terminal" {
@@ -261,5 +261,10 @@ test "after any keys and clicks, on any screen, what's shown is what's saved" (
   }
 
   expect folder.load_records(".") == desk.app.plan.records()
-  expect desk.app.rows.count(row => row.status is :offered(_)) == desk.app.plan.offers.size
+  expect desk.app.rows.count(row => row.offer is not none) == desk.app.plan.offers.size
+  for row in copy desk.app.rows.value {
+    if row.offer is none {
+      expect desk.app.applicant_in(row) == desk.app.plan.proposal(row.home)
+    }
+  }
 }
