@@ -131,6 +131,10 @@ fn help_dialog(edit app: App) {
 fn changes_dialog(edit app: App, first_entry: Size) {
   ui.dialog("changes", "The files have changed", width: width, height: :percent(90), () => {
     ui.text("They end these offers. If that's a mistake, quit and correct them.")
+    if app.plan.history[first_entry..].any(entry => entry.event is :moved_in) {
+      ui.text("A home that a tenant has left only stays in the outline if it has a vacant_from.")
+    }
+
     ui.label("")
     entry_list(app, first_entry, starts_at_end: false)
     problem_line(app)

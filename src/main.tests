@@ -115,6 +115,20 @@ test "offers that an edit would end are only withdrawn once the administrator ag
   })
 }
 
+test "a finished move is recorded, with a reminder to list the home that was left" with scenarios {
+  with_example(() => {
+    first = start("Birkevej 12")
+    press(first, "\r", "Offered: Familien Holm")
+    quit(first)
+
+    write_file("a/homes.csv", homes.replace("2027-03-01", ""))
+    write_file("a/applicants.csv", applicants.replace("B-03", "B-04"))
+    second = start("B-04 · Familien Holm · moved in")
+    expect screen(second).contains("only stays in the outline")
+    quit(second)
+  })
+}
+
 test "a damaged record is left alone" with scenarios {
   with_example(() => {
     blank_reason = `{"home":"B-04","household":"101","cause":{"passed_over":" "}}`
