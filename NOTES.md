@@ -13,3 +13,16 @@
 5. A refusal withdraws every offer that depended on it, and no other.
 6. A withdrawn offer never costs its household its place in any queue.
 7. A decision that the screen has shown as made is never lost.
+
+## Other rules
+- Only a household's highest priority counts. Equal seniority goes to the shorter id and then the lower, so 9 comes before 10.
+- The moving date is the first lease day on which the home is ready and the notice has run. It's fixed once the offer is made.
+- An offer stands when someone who ranks higher becomes free, joins the list or is put back, and when wishes or rents are edited. A letter shows the present rent.
+- Open vacancies may propose the same applicant. Whichever is offered first gets them.
+- A refusal or a pass-over lasts until it's undone with `u`, or until a finished move into that home is recorded.
+- Withdrawing an offer doesn't take its household out of the queue, so it's no way to skip someone.
+- Offers in a chain may be accepted in any order. An accepted one can still be refused or withdrawn.
+- An unanswered offer is marked overdue from its moving date on, and stands until the administrator acts.
+- The program won't start if two applicants share an id or a home, if one lives in a home that's listed as vacant, or if one names an unknown home, estate or group.
+- Each print replaces letters.txt, with a page for each offer that stands. There are no letters for withdrawals, but the history says whom to tell.
+- Only one administrator can have a folder open. The program exits with 1 if it can't start, and with 130 at Ctrl-C.
