@@ -38,10 +38,6 @@ pub fn remove_from(edit offers: Map<HomeId, Offer>, top: HomeId) -> List<Offer> 
         or next == freed.home
     }
 
-    invariant every id, _ in old offers {
-      offers.has(id) or id == top or has_closed(old offers, offers, id)
-    }
-
     invariant next is not some(id) or id == top or has_closed(old offers, offers, id)
 
     offer = offers.swap_remove(home) else panic("the loop has tested that it's there")
