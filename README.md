@@ -57,7 +57,7 @@ When a move is finished, clear the new home's `vacant_from`, give the old home o
 
 ## What's only tested
 
-The proofs take the files as they were read, and a household to be its id. Reading the files and refusing a household that's listed twice are only tested. So are the other wishes, which priorities apply to whom, how ties are settled, that an offer which can be made is made at the earliest date, and that valid offers survive a restart. Ranks, dates and unraveling are also compared with a plain model.
+The proofs take the files as they were read, and a household to be its id. Reading the files and refusing a household that's listed twice are only tested. So are the other wishes, which priorities apply to whom, how ties are settled, that an offer which can be made is made at the earliest date, and which offers and history are kept after a restart or an edit to the files. Ranks, dates and unraveling are also compared with a plain model.
 
 The screen, the letters and saving are tested, including under kills, power cuts and a full disk. test/large.py runs the built program on 20,000 homes, 300 vacancies and 100,000 applicants, where a decision takes about 0.2 s.
 
