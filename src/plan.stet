@@ -2,7 +2,7 @@
 import time { Date }
 import ./chain { is_unraveled }
 import ./dates { is_ready }
-import ./ranking { is_eligible, outranks }
+import ./ranking { is_suitable, outranks }
 import ./records { Entry, Event, Exclusion, Offer, Reason, Records, Vacancy }
 import ./register { Home, HomeId, HouseholdId, Register }
 
@@ -75,7 +75,7 @@ spec fn frees_own_home(register: Register, offer: Offer) -> Bool {
 // Says whether the household is eligible for the home, and still free.
 spec fn is_candidate(plan: Plan, home: Home, id: HouseholdId) -> Bool {
   plan.register.households.get(id) is some(household)
-    and is_eligible(plan.register.value, home, household)
+    and is_suitable(plan.register.rules, home, household)
     and every _, offer in plan.offers { offer.household != id }
     and every excluded in plan.exclusions { excluded.home != home.id or excluded.household != id }
 }
@@ -257,7 +257,7 @@ spec fn is_back_in_line(before: Plan, after: Plan, id: HouseholdId) -> Bool {
   household = before.register.households.get(id) else return false
   every _, home in before.register.homes {
     is_candidate(after, home, id)
-      or not is_eligible(before.register.value, home, household)
+      or not is_suitable(before.register.rules, home, household)
       or any excluded in before.exclusions { excluded.home == home.id and excluded.household == id }
   }
 }

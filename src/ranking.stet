@@ -1,9 +1,22 @@
 // Who is eligible for a home, and in what order. This depends on the association's files alone, so
 // nothing that happens to an offer can change anyone's rank.
 import ./register { Home, Household, HouseholdId, Register }
-import ./rules { Priority }
+import ./rules { Priority, Rules }
+
+// Says whether the home meets each of the household's wishes, has room for it, and isn't its own.
+pub spec fn is_suitable(rules: Rules, home: Home, household: Household) -> Bool {
+  wishes = household.wishes
+  (wishes.min_rooms else 1) <= home.rooms <= (wishes.max_rooms else home.rooms)
+    and home.rent <= (wishes.max_rent else home.rent)
+    and (home.is_step_free or not wishes.needs_step_free)
+    and (wishes.estate_keys.size == 0 or any key in wishes.estate_keys { key == home.estate_key })
+    and (rules.people_per_room is not some(limit) or household.people <= limit * home.rooms)
+    and household.lives_in != home.id
+}
 
 pub fn is_eligible(register: Register, home: Home, household: Household) -> Bool {
+  claim result == is_suitable(register.rules, home, household)
+
   // Nobody is offered the home that they live in, or one that they can't afford or get into.
   claim if result {
     household.lives_in != home.id
@@ -26,6 +39,22 @@ pub fn is_eligible(register: Register, home: Home, household: Household) -> Bool
 }
 
 fn has_priority(register: Register, priority: Priority, home: Home, household: Household) -> Bool {
+  spec is_large_enough = home.rooms >= priority.from_rooms
+  claim if priority.who is :group(key) {
+    result == (is_large_enough and any own in household.group_keys { own == key })
+  }
+
+  claim if priority.who is :tenants {
+    result == (is_large_enough and household.lives_in is not none)
+  }
+
+  claim if priority.who is :tenants_of_the_estate {
+    result
+      == (is_large_enough and any _, current in register.homes {
+        household.lives_in == current.id and current.estate_key == home.estate_key
+      })
+  }
+
   if home.rooms < priority.from_rooms { return false }
   match priority.who {
     :group(key) => household.group_keys.has(key)
