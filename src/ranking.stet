@@ -80,12 +80,14 @@ pub fn tier(register: Register, home: Home, household: Household) -> Size {
   ) else register.rules.priorities.size
 }
 
-// Says whether `a` has a better claim to the home than `b`: a higher priority, or the same one and
-// more seniority.
+// Says whether `a` has a better claim to the home than `b`: a higher priority, or else more
+// seniority, or else a shorter id, or else a lower one.
 pub spec fn outranks(register: Register, home: Home, a: Household, b: Household) -> Bool {
-  tier(register, home, a) < tier(register, home, b)
-    or tier(register, home, a) == tier(register, home, b)
-      and a.since.day_number() < b.since.day_number()
+  (tier_a, tier_b) = (tier(register, home, a), tier(register, home, b))
+  if tier_a != tier_b { return tier_a < tier_b }
+  if a.since != b.since { return a.since.day_number() < b.since.day_number() }
+  if Text(a.id).size != Text(b.id).size { return Text(a.id).size < Text(b.id).size }
+  a.id < b.id
 }
 
 // The lowest comes first. The id settles a tie, so that sorting the spreadsheet changes nothing.
@@ -95,13 +97,46 @@ fn sort_key(register: Register, home: Home, household: Household) -> (Int, Int, 
   (tier(register, home, household), household.since.day_number(), Text(id).size, id)
 }
 
+spec fn is_key_of_eligible(
+  register: Register,
+  home: Home,
+  key: (Int, Int, Int, HouseholdId),
+) -> Bool {
+  household = register.households.get(key.3) else return false
+  is_suitable(register.rules, home, household)
+    and key.0 == tier(register, home, household)
+    and key.1 == household.since.day_number()
+    and key.2 == Text(key.3).size
+}
+
 // Returns everyone who is eligible for the home, from the highest rank down.
 pub fn queue(register: Register, home: Home) -> List<HouseholdId> {
-  var keys = register.households.filter_map((_, household) => {
-    if is_eligible(register, home, household) { sort_key(register, home, household) } else { none }
-  })
+  claim every id: HouseholdId {
+    result.has(id)
+      == (register.households.get(id) is some(household)
+        and is_suitable(register.rules, home, household))
+  }
+
+  claim every later, id in result {
+    every ahead in result[..later] {
+      not outranks(register, home, register.households[id], register.households[ahead])
+    }
+  }
+
+  var keys = List<(Int, Int, Int, HouseholdId)>()
+  for _, household in register.households {
+    invariant every key in keys { is_key_of_eligible(register, home, key) }
+    invariant every id, other in register.households {
+      _rest.has(id)
+        or not is_suitable(register.rules, home, other)
+        or any key in keys { key.3 == id }
+    }
+
+    if is_eligible(register, home, household) { keys.push(sort_key(register, home, household)) }
+  }
 
   keys.sort()
+  prove every key in keys { is_key_of_eligible(register, home, key) }
   keys.map(key => key.3)
 }
 
@@ -129,14 +164,12 @@ pub fn first_in_line(
       register.households.get(leader.3) is some(chosen)
         and is_eligible(register, home, chosen)
         and not unavailable.has(leader.3)
-        and leader.0 == tier(register, home, chosen)
-        and leader.1 == chosen.since.day_number()
+        and leader == sort_key(register, home, chosen)
     }
 
     invariant every seen, other in register.households {
       if not _rest.has(seen) and is_eligible(register, home, other) and not unavailable.has(seen) {
-        best is some(leader)
-          and (leader.0, leader.1) <= (tier(register, home, other), other.since.day_number())
+        best is some(leader) and leader <= sort_key(register, home, other)
       }
     }
 
