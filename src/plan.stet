@@ -4,7 +4,7 @@ import ./chain { is_unraveled }
 import ./dates { is_ready }
 import ./ranking { is_suitable, outranks }
 import ./records { Entry, Event, Exclusion, Offer, Reason, Records, Vacancy }
-import ./register { Home, HomeId, HouseholdId, Register }
+import ./register { Home, HomeId, Household, HouseholdId, Register }
 
 part restoring
 
@@ -271,6 +271,19 @@ fn Plan.unravel(edit self, top: HomeId, event: Event, today: Date) {
   })
 
   @history.append(entries)
+}
+
+// Whoever lives in an offered home holds an offer of their own, and moves early enough for the home
+// to be repainted between them and the newcomer.
+pub proof fn nobody_moves_in_on_a_tenant(plan: Plan, arriving: Offer, tenant: Household) {
+  require plan.offers.get(arriving.home) == arriving
+  require plan.register.households.get(tenant.id) == tenant and tenant.lives_in == arriving.home
+
+  claim plan.register.homes.get(arriving.home) is some(home) and any _, leaving in plan.offers {
+    leaving.household == tenant.id
+      and leaving.move_in.day_number() + (home.repaint_days else plan.register.rules.repaint_days)
+        < arriving.move_in.day_number()
+  }
 }
 
 // More offers can't make a home less ready.

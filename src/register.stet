@@ -50,8 +50,44 @@ pub type Register {
   claim every id, home in @homes { home.id == id }
   claim every id, household in @households { household.id == id }
 
-// Of records that share an id, only the last is kept.
+  // Nobody lives in a home that's listed as vacant.
+  claim every _, household in @households {
+    household.lives_in is not some(id) or @homes.get(id) is some(home) and home.vacant_from is none
+  }
+
+  // No two households share a home, so it's empty once one has left it.
+  claim every a, first in @households {
+    every b, second in @households {
+      a == b or first.lives_in is none or first.lives_in != second.lives_in
+    }
+  }
+
+// Says whether each household that's a tenant has one of these homes, which isn't vacant, and
+// whether no two have the same id or home.
+pub spec fn fit_together(homes: [Home], households: [Household]) -> Bool {
+  (every household in households {
+    household.lives_in is not some(id)
+      or any home in homes { home.id == id and home.vacant_from is none }
+  })
+    and every a, first in households {
+      every b, second in households {
+        a == b
+          or first.id != second.id and (first.lives_in is none or first.lives_in != second.lives_in)
+      }
+    }
+}
+
+pub spec fn has_unique_ids(homes: [Home]) -> Bool {
+  every a, first in homes {
+    every b, second in homes { a == b or first.id != second.id }
+  }
+}
+
 pub fn Register.new(take rules: Rules, homes: [Home], households: [Household]) -> Register {
+  proved require has_unique_ids(homes) and fit_together(homes, households)
+  claim every household in households { result.households.get(household.id) == household }
+  claim every home in homes { result.homes.get(home.id) == home }
+
   Register {
     rules,
     homes: Map.of(homes, home => (home.id, home)),

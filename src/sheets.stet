@@ -3,7 +3,9 @@ import csv
 import time { Date }
 import unicode
 import ./mistake { Mistake }
-import ./register { Home, HomeId, Household, HouseholdId, Kroner, Wishes }
+import ./register {
+  Home, HomeId, Household, HouseholdId, Kroner, Wishes, fit_together, has_unique_ids,
+}
 import ./rules { Count, Days, Rules }
 
 type Answer = yes | no
@@ -37,8 +39,13 @@ HomeRow is csv.Csv
 HouseholdRow is csv.Csv
 
 pub fn read_homes(text: Str) -> List<Home> {
+  claim if succeeds { has_unique_ids(result) }
+
   var homes = List<Home>(), ids = Set<Text>()
   for_each_row<HomeRow>(text, row => {
+    invariant has_unique_ids(homes)
+    invariant every home in homes { ids.has(unicode.name_key(Text(home.id))) }
+
     homes.push(Home {
       id: HomeId(new_id(row.id, edit ids)),
       address: required("address", row.address),
@@ -56,10 +63,22 @@ pub fn read_homes(text: Str) -> List<Home> {
 }
 
 pub fn read_households(text: Str, homes: [Home], rules: Rules) -> List<Household> {
+  claim if succeeds { fit_together(homes, result) }
+
   estates = Set.of(homes.map(home => home.estate_key))
   groups = Set.of(rules.group_keys())
   var tenancies = Tenancies.new(homes), households = List<Household>(), ids = Set<Text>()
   for_each_row<HouseholdRow>(text, row => {
+    invariant fit_together(homes, households)
+    invariant every household in households { ids.has(unicode.name_key(Text(household.id))) }
+    invariant every household in households {
+      household.lives_in is not some(id) or tenancies.homes.get(id) == :let_to_applicant
+    }
+
+    invariant every id, occupancy in tenancies.homes {
+      occupancy != :let_out or any home in homes { home.id == id and home.vacant_from is none }
+    }
+
     id = HouseholdId(new_id(row.id, edit ids))
     lives_in = row.lives_in.map(home => HomeId(home))
     if lives_in is some(home) { tenancies.add(home) }
