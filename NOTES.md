@@ -4,6 +4,7 @@
 - **What does "promised before it is vacant and ready" forbid?** A chain is offered while its tenants still live in their homes, so it's read as a rule about the moving date. An offer further down a chain is conditional on those above it.
 - **Does a refusal cost seniority?** The spec only says that a withdrawal doesn't. Here a refusal only keeps the household from being proposed for that same home.
 - **What are the association's priority rules?** The spec gives none. Here they're an ordered list of who goes first, and seniority decides among equals.
+- **Should a change to `moving days` reach offers that stand?** Here it doesn't, since the tenant's letter has already named their last day. A longer time for repainting does, and withdraws the offers that it makes too early.
 
 ## Rules that must always hold
 1. No household holds two offers, and no home is offered to two households.

@@ -18,18 +18,34 @@ pub fn ready_date(rules: Rules, home: Home, vacant_from: Date) -> Date? {
   vacant_from.plus_days(home.repaint_days else rules.repaint_days)
 }
 
+// Says whether a lease may begin on `date`, with enough notice from today.
+pub spec fn is_lease_day(rules: Rules, today: Date, date: Date) -> Bool {
+  date.day_number() >= today.day_number() + rules.notice_days
+    and (rules.move_in_days.is_empty() or rules.move_in_days.has(date.day))
+}
+
 // Returns the first day on which a lease may begin, once the home is ready and the household has
 // had its notice.
 pub fn moving_date(rules: Rules, ready: Date, today: Date) -> Date? {
   claim if result is some(moving) {
-    moving.day_number() >= ready.day_number()
-      and moving.day_number() >= today.day_number() + rules.notice_days
-      and (rules.move_in_days.is_empty() or rules.move_in_days.has(moving.day))
+    moving.day_number() >= ready.day_number() and is_lease_day(rules, today, moving)
+  }
+
+  claim every other: Date {
+    if other.day_number() >= ready.day_number() and is_lease_day(rules, today, other) {
+      result is some(moving) and moving.day_number() <= other.day_number()
+    }
   }
 
   var date = try today.plus_days(rules.notice_days)
   if date.day_number() < ready.day_number() { date = ready }
   while not rules.move_in_days.is_empty() and not rules.move_in_days.has(date.day) {
+    invariant every other: Date {
+      if other.day_number() >= ready.day_number() and is_lease_day(rules, today, other) {
+        date.day_number() <= other.day_number()
+      }
+    }
+
     date = try date.plus_days(1)
   }
 

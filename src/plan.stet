@@ -5,6 +5,7 @@ import ./dates { is_ready }
 import ./ranking { is_suitable, outranks }
 import ./records { Entry, Event, Exclusion, Offer, Reason, Records, Vacancy }
 import ./register { Home, HomeId, Household, HouseholdId, Register }
+import ./rules { Rules }
 
 part restoring
 
@@ -44,6 +45,18 @@ pub type Plan {
     identical(@register, old @register) and extends(@history, old @history)
   }
 
+  // A new offer leaves a tenant both homes for the moving days, and an offer's terms never change.
+  // A saved offer is restored with the last day that its letter gave, even if the rule has changed.
+  claim every method except [add, restore_offer] {
+    every id, offer in @offers {
+      if (old @offers).get(id) is some(was) {
+        offer == was or offer == Offer { ..was, is_accepted: true }
+      } else {
+        allows_moving_days(@register.rules, offer)
+      }
+    }
+  }
+
 spec fn extends(later: [Entry], earlier: [Entry]) -> Bool {
   later.size >= earlier.size and every index, entry in earlier { later[index] == entry }
 }
@@ -72,6 +85,18 @@ spec fn frees_own_home(register: Register, offer: Offer) -> Bool {
   household.lives_in == freed.home and freed.vacant_from.day_number() > offer.move_in.day_number()
 }
 
+// Says whether a tenant gets just the association's moving days to leave their old home.
+spec fn allows_moving_days(rules: Rules, offer: Offer) -> Bool {
+  offer.frees is not some(freed)
+    or freed.vacant_from.day_number() == offer.move_in.day_number() + rules.moving_days
+}
+
+// Says whether an offer that's made today may have this moving date.
+spec fn may_be_offered_for(plan: Plan, id: HomeId, today: Date, date: Date) -> Bool {
+  is_ready_by(plan.register.value, plan.offers, id, date)
+    and dates.is_lease_day(plan.register.rules, today, date)
+}
+
 // Says whether the household is eligible for the home, and still free.
 spec fn is_candidate(plan: Plan, home: Home, id: HouseholdId) -> Bool {
   plan.register.households.get(id) is some(household)
@@ -94,6 +119,11 @@ pub fn Plan.new(take register: Register) -> Plan { Plan { register: Frozen.of(re
 // Returns the first day on which the home is repainted and empty.
 pub fn Plan.ready_date(self, id: HomeId) -> Date {
   claim if succeeds { is_ready_by(@register.value, @offers, id, result) }
+  claim every date: Date {
+    if is_ready_by(@register.value, @offers, id, date) {
+      succeeds and result.day_number() <= date.day_number()
+    }
+  }
 
   home = @register.homes.get(id) else fail Obstacle.not_vacant
   vacant_from = home.vacant_from else @freed_from(id) else fail Obstacle.not_vacant
@@ -139,6 +169,31 @@ pub fn Plan.offer(edit self, id: HomeId, today: Date) -> Offer {
   claim if fails { identical(self, old self) }
   claim if succeeds {
     is_first(old self, id, result.household) and @offers.get(id) == result
+  }
+
+  // It's for the earliest day that the rules allow, and waits for an answer.
+  claim if succeeds {
+    may_be_offered_for(old self, id, today, result.move_in)
+      and result.made_on == today
+      and not result.is_accepted
+  }
+
+  claim every date: Date {
+    if succeeds and may_be_offered_for(old self, id, today, date) {
+      result.move_in.day_number() <= date.day_number()
+    }
+  }
+
+  // An open home that someone wants can be offered, unless the move would outlast the calendar.
+  claim every date: Date {
+    every household, _ in @register.households {
+      if not (old @offers).has(id)
+          and may_be_offered_for(old self, id, today, date)
+          and date.plus_days(@register.rules.moving_days) is not none
+          and is_candidate(old self, @register.homes[id], household) {
+        succeeds
+      }
+    }
   }
 
   claim every home, offer in old @offers { @offers.get(home) == offer }

@@ -56,6 +56,13 @@ test "a vacancy at the end of the calendar can't be offered" {
   expect plan.offer(HomeId("B-04"), today) fails :no_date
 }
 
+test "a tenant isn't offered a move that they couldn't finish before the calendar ends" {
+  rules = example_rules.replace("moving days: 5", "moving days: 17")
+  homes = example_homes.replace("2027-03-01", "9999-12-01")
+  var plan = Plan.new(read_register(rules, homes, example_applicants))
+  expect plan.offer(HomeId("B-04"), today) fails :no_date
+}
+
 test "passing over someone records why, and proposes the next for that home only" {
   var plan = Plan.new(example())
   expect plan.pass_over(HomeId("B-04"), "In arrears", today) == HouseholdId("101")
@@ -131,6 +138,20 @@ test "a new applicant with more seniority doesn't take an offer that has been ma
   (restored, added) = five_moves()
     .after_edits(example_homes, example_applicants + "1,Old,1950-01-01,1,,urgent,,,,,\n")
   expect restored.offers == five_moves().offers and added.is_empty()
+}
+
+test "a change to the moving days applies to new offers, and not to letters that have been sent" {
+  var plan = Plan.new(example())
+  made = plan.offer(HomeId("B-04"), today)
+  expect made.move_in == date("2027-03-15") and made.frees?.vacant_from == date("2027-03-20")
+
+  rules = example_rules.replace("moving days: 5", "moving days: 30")
+  plan =
+    Plan.restore(read_register(rules, example_homes, example_applicants), plan.records(), today)
+  expect plan.offers.values() == [made]
+
+  next = plan.offer(HomeId("B-03"), today)
+  expect next.move_in == date("2027-04-15") and next.frees?.vacant_from == date("2027-05-15")
 }
 
 test "a home that will be ready too late loses its offer, and those below" {
