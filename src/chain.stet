@@ -23,12 +23,27 @@ spec fn has_closed(before: Map<HomeId, Offer>, after: Map<HomeId, Offer>, home: 
   any id, above in before { above.frees?.home == home and not after.has(id) }
 }
 
+// Says whether `removed` has each offer that has gone, once, and no other.
+spec fn lists_removed(
+  before: Map<HomeId, Offer>,
+  after: Map<HomeId, Offer>,
+  removed: [Offer],
+) -> Bool {
+  removed.size == before.size - after.size
+    and (every home, offer in before { after.has(home) or removed.has(offer) })
+    and every offer in removed {
+      any home, was in before { was == offer and not after.has(home) }
+    }
+}
+
 // Removes the offer for `top` and each one below it, and returns them from the top down.
 pub fn remove_from(edit offers: Map<HomeId, Offer>, top: HomeId) -> List<Offer> {
   claim is_unraveled(old offers, offers, top)
+  claim lists_removed(old offers, offers, result)
 
   var removed = List<Offer>(), next: HomeId? = top
   while next is some(home) and offers.has(home) {
+    invariant lists_removed(old offers, offers, removed)
     invariant next == top or not offers.has(top)
     invariant every id, offer in offers { (old offers).get(id) == offer }
     invariant every id, offer in old offers {

@@ -57,6 +57,35 @@ pub type Plan {
     }
   }
 
+  // Nobody loses an offer or is taken out of a queue without a new line in the history.
+  claim every method {
+    (every id, offer in old @offers {
+      @offers.has(id) or any entry in added(old @history, @history) { ends(entry, offer) }
+    })
+      and every excluded in @exclusions {
+        (old @exclusions).has(excluded)
+          or any entry in added(old @history, @history) { explains(entry, excluded) }
+      }
+  }
+
+// Returns the lines that a history has gained.
+spec fn added(earlier: [Entry], later: [Entry]) -> [Entry] {
+  later[min(earlier.size, later.size)..]
+}
+
+spec fn ends(entry: Entry, offer: Offer) -> Bool {
+  entry.home == offer.home
+    and entry.household == offer.household
+    and entry.event is :refused | :withdrawn(_) | :unraveled(_) | :moved_in
+}
+
+spec fn explains(entry: Entry, excluded: Exclusion) -> Bool {
+  entry.home == excluded.home and entry.household == excluded.household and match excluded.cause {
+    :passed_over(reason) => entry.event == :passed_over(reason)
+    :refused => entry.event == :refused
+  }
+}
+
 spec fn extends(later: [Entry], earlier: [Entry]) -> Bool {
   later.size >= earlier.size and every index, entry in earlier { later[index] == entry }
 }
@@ -196,6 +225,18 @@ pub fn Plan.offer(edit self, id: HomeId, today: Date) -> Offer {
     }
   }
 
+  claim if succeeds {
+    @history
+      == old @history + [
+        Entry {
+          date: today,
+          home: id,
+          household: result.household,
+          event: :offered(result.move_in),
+        },
+      ]
+  }
+
   claim every home, offer in old @offers { @offers.get(home) == offer }
   claim every home, _ in @offers { home == id or (old @offers).has(home) }
   claim @exclusions == old @exclusions
@@ -255,8 +296,21 @@ pub fn Plan.pass_over(edit self, home: HomeId, reason: Reason, today: Date) -> H
 
 // Gives a household its place in this home's queue back. An offer that has been made since stands.
 pub fn Plan.reinstate(edit self, home: HomeId, household: HouseholdId, today: Date) {
+  claim fails == not any excluded in old @exclusions {
+    excluded.home == home and excluded.household == household
+  }
+
+  claim if fails { identical(self, old self) }
   claim identical(@offers, old @offers)
   claim every excluded in @exclusions { (old @exclusions).has(excluded) }
+  claim every excluded in old @exclusions {
+    @exclusions.has(excluded) or excluded.home == home and excluded.household == household
+  }
+
+  claim if succeeds {
+    @exclusions.size == old @exclusions.size - 1
+      and @history == old @history + [Entry { date: today, home, household, event: :reinstated }]
+  }
 
   index = @exclusions.find_where(each => each.home == home and each.household == household)
     else fail Obstacle.not_excluded
@@ -265,6 +319,18 @@ pub fn Plan.reinstate(edit self, home: HomeId, household: HouseholdId, today: Da
 }
 
 pub fn Plan.accept(edit self, home: HomeId, today: Date) {
+  claim succeeds == ((old @offers).get(home)?.is_accepted == false)
+  claim if fails { identical(self, old self) }
+  claim if succeeds and (old @offers).get(home) is some(was) {
+    @offers.get(home) == Offer { ..was, is_accepted: true }
+      and @history
+        == old @history + [Entry { date: today, home, household: was.household, event: :accepted }]
+  }
+
+  claim every other: HomeId {
+    other == home or @offers.get(other) == (old @offers).get(other)
+  }
+
   claim @exclusions == old @exclusions
 
   offer = copy @offers.get(home) else fail Obstacle.no_offer
@@ -277,6 +343,8 @@ pub fn Plan.accept(edit self, home: HomeId, today: Date) {
 // where it is, the offers below are withdrawn.
 pub fn Plan.refuse(edit self, home: HomeId, today: Date) {
   claim fails == not (old @offers).has(home)
+  claim if fails { identical(self, old self) }
+  claim if succeeds { tells_whom(old self, self, home, :refused, today) }
   claim if (old @offers).get(home) is some(refused) {
     is_unraveled(old @offers, @offers, home)
       and @exclusions
@@ -296,7 +364,9 @@ pub fn Plan.refuse(edit self, home: HomeId, today: Date) {
 // one has become free, so this is no way around `pass_over`.
 pub fn Plan.withdraw(edit self, home: HomeId, reason: Reason, today: Date) {
   claim fails == not (old @offers).has(home)
+  claim if fails { identical(self, old self) }
   claim if succeeds { is_unraveled(old @offers, @offers, home) }
+  claim if succeeds { tells_whom(old self, self, home, :withdrawn(reason), today) }
   claim @exclusions == old @exclusions
   claim every id, offer in old @offers {
     @offers.has(id) or is_back_in_line(old self, self, offer.household)
@@ -317,8 +387,24 @@ spec fn is_back_in_line(before: Plan, after: Plan, id: HouseholdId) -> Bool {
   }
 }
 
+// Says whether the history has gained one line for each offer that has gone, and no other. The line
+// for `top` has the event, and those below it say where the chain broke.
+spec fn tells_whom(before: Plan, after: Plan, top: HomeId, event: Event, today: Date) -> Bool {
+  after.history.size - before.history.size == before.offers.size - after.offers.size
+    and every home, offer in before.offers {
+      after.offers.has(home) or any entry in added(before.history, after.history) {
+        entry.date == today
+          and entry.home == home
+          and entry.household == offer.household
+          and entry.event == if home == top { event } else { :unraveled(top) }
+      }
+    }
+}
+
 fn Plan.unravel(edit self, top: HomeId, event: Event, today: Date) {
+  proved require event is :refused | :withdrawn(_)
   claim is_unraveled(old @offers, @offers, top)
+  claim tells_whom(old self, self, top, event, today)
   claim @exclusions == old @exclusions
 
   entries = chain.remove_from(edit @offers, top).map(offer => {
