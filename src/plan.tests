@@ -191,6 +191,28 @@ test "a finished move leaves the rest of its chain standing" {
   expect restored.summary() == ["S-02 103 2027-04-15"]
 }
 
+// The history's new lines for this home, after five moves in which just its offer was accepted.
+fn events_for(home: Str, homes: Str, applicants: Str) -> List<Event> {
+  var plan = five_moves()
+  plan.accept(HomeId(home), today)
+  plan.after_edits(homes, applicants).1
+    .filter_map(((id, event)) => if id == home { event } else { none })
+}
+
+test "a household that leaves the list without accepting hasn't moved in" {
+  homes = example_homes.replace("2027-03-01", "")
+  expect five_moves().after_edits(homes, without_applicant("101")).1[0]
+    == ("B-04", :withdrawn("The household is no longer on the list"))
+  expect events_for("B-04", homes, without_applicant("101")) == [:moved_in]
+}
+
+test "a household that leaves the list hasn't moved into a home that another still lives in" {
+  // The delay withdraws the offer to 101, who therefore stays in B-03.
+  homes = example_homes.replace("2027-03-01", "2027-09-01")
+  expect events_for("B-03", homes, without_applicant("107"))
+    == [:withdrawn("The household is no longer on the list")]
+}
+
 test "a saved file that was edited can't give a household two offers" {
   var saved = five_moves().records()
   saved.offers.push(Offer { ..saved.offers[0], home: HomeId("S-01"), move_in: date("2027-05-01") })

@@ -58,7 +58,7 @@ fn Plan.conflict_with(self, offer: Offer) -> Conflict? {
 }
 
 // The files show a finished move by the household's new home. If it has left the waiting list
-// instead, they show it by a home that's no longer vacant.
+// instead, they show it by a home that's no longer vacant, and that nobody else lives in.
 fn Plan.has_moved_in(self, offer: Offer) -> Bool {
   if @register.households.get(offer.household) is some(household) {
     return household.lives_in == offer.home
@@ -67,5 +67,5 @@ fn Plan.has_moved_in(self, offer: Offer) -> Bool {
   offer.is_accepted
     and @register.homes.get(offer.home) is some(home)
     and home.vacant_from is none
-    and @freed_from(offer.home) is none
+    and not @register.households.any((_, other) => other.lives_in == offer.home)
 }
