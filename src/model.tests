@@ -145,6 +145,7 @@ fn act(edit model: Model, edit actual: Plan, action: Action, place: Int) {
       saved = json.decode_saved<Records>(json.encode(actual.records()))
       restored = Plan.restore(build_register(model.world), saved, today)
       expect restored.offers == actual.offers and restored.history == actual.history
+      expect restored.exclusions == actual.exclusions
       actual = restored
     }
     :wait => model.today += 9 * place

@@ -191,6 +191,17 @@ test "a finished move leaves the rest of its chain standing" {
   expect restored.summary() == ["S-02 103 2027-04-15"]
 }
 
+test "a finished move leaves the refusals and pass-overs for other homes" {
+  var plan = five_moves()
+  plan.refuse(HomeId("M-02"), today)
+  _ = plan.pass_over(HomeId("S-01"), "Abroad", today)
+
+  homes = example_homes.replace("2027-03-01", "").replace("8900,no,", "8900,no,2027-03-20")
+  (restored, added) = plan.after_edits(homes, example_applicants.replace(",B-03,", ",B-04,"))
+  expect added == [("B-04", :moved_in)]
+  expect restored.exclusions.size == 2 and restored.exclusions == plan.exclusions
+}
+
 // The history's new lines for this home, after five moves in which just its offer was accepted.
 fn events_for(home: Str, homes: Str, applicants: Str) -> List<Event> {
   var plan = five_moves()
@@ -217,4 +228,13 @@ test "a saved file that was edited can't give a household two offers" {
   var saved = five_moves().records()
   saved.offers.push(Offer { ..saved.offers[0], home: HomeId("S-01"), move_in: date("2027-05-01") })
   expect Plan.restore(example(), saved, today).offers == five_moves().offers
+}
+
+test "a saved file that was edited can't empty a home before its tenant moves" {
+  var saved = five_moves().records()
+  saved.offers[0].frees = Vacancy { home: HomeId("B-03"), vacant_from: saved.offers[0].move_in }
+  restored = Plan.restore(example(), saved, today)
+  expect restored.offers.is_empty()
+  expect restored.history[saved.history.size].event
+    == :withdrawn("The saved dates are out of order")
 }

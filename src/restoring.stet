@@ -12,11 +12,27 @@ table Conflict    | reason: Reason {
 }
 
 pub fn Plan.records(self) -> Records {
+  claim result.offers == @offers.values()
+  claim result.exclusions == @exclusions and result.history == @history
+
   Records { offers: @offers.values(), exclusions: @exclusions, history: @history }
 }
 
 // Each offer that has been completed or can't stand any more gets a new entry in the history.
 pub fn Plan.restore(take register: Register, saved: Records, today: Date) -> Plan {
+  claim identical(result.register.value, old register)
+
+  // No offer is made up or altered, and one is only dropped if it can't stand.
+  claim every _, offer in result.offers { saved.offers.has(offer) }
+  claim every offer in saved.offers { is_kept(result, offer) or not can_stand(result, offer) }
+
+  // The history is kept, and gains a true line for each dropped offer and nothing else.
+  claim extends(result.history, saved.history)
+  claim reports_dropped(result, saved.history, saved.offers, today)
+
+  // Refusals and pass-overs are kept, except for a home that someone has just moved into.
+  claim keeps_exclusions(result, saved)
+
   var plan = Plan {
     register: Frozen.of(register),
     exclusions: saved.exclusions,
@@ -24,11 +40,117 @@ pub fn Plan.restore(take register: Register, saved: Records, today: Date) -> Pla
   }
 
   // An offer only depends on ones with earlier moving dates.
-  for offer in saved.offers.sorted_by(offer => offer.move_in) { plan.restore_offer(offer, today) }
+  offers = saved.offers.sorted_by(offer => offer.move_in)
+  for at, offer in offers {
+    invariant identical(plan.register.value, old register)
+    invariant every _, kept in plan.offers { saved.offers.has(kept) }
+    invariant every seen in offers[..at] { is_kept(plan, seen) or not can_stand(plan, seen) }
+    invariant extends(plan.history, saved.history)
+    invariant reports_dropped(plan, saved.history, offers[..at], today)
+    invariant keeps_exclusions(plan, saved)
+
+    prove every seen in offers[..at] {
+      seen.move_in.day_number() <= offer.move_in.day_number()
+    } by {
+      time.epoch_day_is_monotonic(offer.move_in, seen.move_in)
+    }
+
+    prove saved.offers.has(offer)
+    spec before = plan
+    plan.restore_offer(offer, today)
+    prove every seen in offers[..at] { is_kept(plan, seen) or not can_stand(plan, seen) } by {
+      stays_settled(before, plan, offer, seen)
+    }
+  }
+
   plan
 }
 
+// Restoring an offer can't revive one with an earlier moving date.
+proof fn stays_settled(before: Plan, after: Plan, offer: Offer, earlier: Offer) {
+  require identical(after.register, before.register)
+  require every home, kept in before.offers { after.offers.get(home) == kept }
+  require every home, kept in after.offers { before.offers.has(home) or kept == offer }
+  require earlier.move_in.day_number() <= offer.move_in.day_number()
+  require is_kept(before, earlier) or not can_stand(before, earlier)
+
+  claim is_kept(after, earlier) or not can_stand(after, earlier)
+}
+
+spec fn is_kept(plan: Plan, offer: Offer) -> Bool { plan.offers.get(offer.home) == offer }
+
+spec fn reports_dropped(plan: Plan, known: [Entry], offers: [Offer], today: Date) -> Bool {
+  lines = added(known, plan.history)
+  lines.size == offers.size - plan.offers.size
+    and (every offer in offers {
+      is_kept(plan, offer)
+        or any entry in lines { reports(plan.register.value, entry, offer, today) }
+    })
+    and every entry in lines {
+      any offer in offers { reports(plan.register.value, entry, offer, today) }
+    }
+}
+
+spec fn keeps_exclusions(plan: Plan, saved: Records) -> Bool {
+  lines = added(saved.history, plan.history)
+  (every excluded in plan.exclusions { saved.exclusions.has(excluded) })
+    and every excluded in saved.exclusions {
+      plan.exclusions.has(excluded)
+        != any entry in lines { entry.home == excluded.home and entry.event is :moved_in }
+    }
+}
+
+// Says whether the plan could have this offer too, and still keep its rules.
+spec fn can_stand(plan: Plan, offer: Offer) -> Bool {
+  not plan.offers.has(offer.home)
+    and (every _, other in plan.offers { other.household != offer.household })
+    and is_ready_by(plan.register.value, plan.offers, offer.home, offer.move_in)
+    and frees_own_home(plan.register.value, offer)
+}
+
+// Says whether the entry records the end of the offer: as a finished move if the files show one,
+// and otherwise as a withdrawal.
+spec fn reports(register: Register, entry: Entry, offer: Offer, today: Date) -> Bool {
+  entry.date == today
+    and entry.home == offer.home
+    and entry.household == offer.household
+    and if shows_move(register, offer) {
+      entry.event is :moved_in
+    } else {
+      entry.event is :withdrawn(_)
+    }
+}
+
+spec fn shows_move(register: Register, offer: Offer) -> Bool {
+  (any id, tenant in register.households {
+    id == offer.household and tenant.lives_in == offer.home
+  })
+    or offer.is_accepted
+      and (every id, other in register.households {
+        id != offer.household and other.lives_in != offer.home
+      })
+      and any id, home in register.homes { id == offer.home and home.vacant_from is none }
+}
+
 fn Plan.restore_offer(edit self, offer: Offer, today: Date) {
+  claim if can_stand(old self, offer) {
+    @offers.get(offer.home) == offer
+      and @offers.size == old @offers.size + 1
+      and (every home: HomeId {
+        home == offer.home or @offers.get(home) == (old @offers).get(home)
+      })
+      and @history == old @history
+      and @exclusions == old @exclusions
+  } else {
+    identical(@offers, old @offers)
+      and @history.last() is some(entry)
+      and @history == old @history + [entry]
+      and reports(@register.value, entry, offer, today)
+      and @exclusions == (old @exclusions).filter(
+        excluded => not (entry.event is :moved_in and excluded.home == offer.home)
+      )
+  }
+
   conflict = @conflict_with(offer) else return @add(offer)
   if @has_moved_in(offer) {
     // The home's next vacancy starts with a whole queue.
@@ -40,6 +162,8 @@ fn Plan.restore_offer(edit self, offer: Offer, today: Date) {
 }
 
 fn Plan.conflict_with(self, offer: Offer) -> Conflict? {
+  claim (result is none) == can_stand(self, offer)
+
   if @offers.has(offer.home) or @offers.any((_, other) => other.household == offer.household) {
     return :second_offer
   }
@@ -60,6 +184,8 @@ fn Plan.conflict_with(self, offer: Offer) -> Conflict? {
 // The files show a finished move by the household's new home. If it has left the waiting list
 // instead, they show it by a home that's no longer vacant, and that nobody else lives in.
 fn Plan.has_moved_in(self, offer: Offer) -> Bool {
+  claim result == shows_move(@register.value, offer)
+
   if @register.households.get(offer.household) is some(household) {
     return household.lives_in == offer.home
   }
@@ -68,4 +194,37 @@ fn Plan.has_moved_in(self, offer: Offer) -> Bool {
     and @register.homes.get(offer.home) is some(home)
     and home.vacant_from is none
     and not @register.households.any((_, other) => other.lives_in == offer.home)
+}
+
+// If the files haven't been edited, a restart changes nothing.
+pub proof fn restart_changes_nothing(plan: Plan, today: Date) {
+  spec restored = Plan.restore(plan.register.value, plan.records(), today)
+  claim restored.offers == plan.offers
+  claim restored.history == plan.history
+  claim every excluded: Exclusion {
+    restored.exclusions.has(excluded) == plan.exclusions.has(excluded)
+  }
+
+  prove every _, offer in plan.offers { is_kept(restored, offer) } by {
+    is_restored(plan, restored, offer)
+  }
+}
+
+// An offer is restored because the one above it in its chain is.
+proof fn is_restored(plan: Plan, restored: Plan, offer: Offer) {
+  require identical(restored.register.value, plan.register.value) and is_kept(plan, offer)
+  require every _, kept in restored.offers { is_kept(plan, kept) }
+  require every _, saved in plan.offers {
+    is_kept(restored, saved) or not can_stand(restored, saved)
+  }
+
+  decreases offer.move_in.day_number() + 719_528
+
+  claim is_kept(restored, offer)
+
+  prove every _, above in plan.offers {
+    if above.move_in.day_number() < offer.move_in.day_number() { is_kept(restored, above) }
+  } by {
+    is_restored(plan, restored, above)
+  }
 }
