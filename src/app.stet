@@ -48,6 +48,17 @@ pub type App {
   // What has been typed in the dialog.
   pub typed: Text = "",
 }
+  // The outline and its proposals are never those of an earlier plan.
+  claim @rows.value == outline.rows(@plan.value)
+  claim every home, proposed in @proposals { proposed == @plan.proposal(home) }
+
+  // No key changes the plan without saving the one that it leaves.
+  claim every method {
+    identical(@plan, old @plan)
+      or last folder.save_records(path, saved) returned _
+        and path == @path
+        and saved == @plan.records()
+  }
 
 pub fn App.new(path: Path, take register: Register, saved: Records, today: Date) -> App {
   plan = Plan.restore(register, saved, today)
@@ -64,6 +75,9 @@ pub fn App.row(self) -> Row? { @rows.get(@selected) }
 
 // Returns the household that holds the row's offer, or else the one that's proposed for it.
 pub fn App.applicant_in(edit self, row: Row) -> HouseholdId? {
+  claim result
+    == if row.offer is some(offer) { some(offer.household) } else { @plan.proposal(row.home) }
+
   if row.offer is some(offer) { return offer.household }
   if not @proposals.has(row.home) { @proposals[row.home] = @plan.proposal(row.home) }
   @proposals[row.home]
@@ -145,7 +159,14 @@ pub fn App.close_dialog(edit self) {
 
 // Saves the plan and then shows it. If it can't be saved, the screen keeps the one that it had.
 fn App.commit(edit self, take plan: Plan) -> Bool {
-  claim if result { folder.save_records returned _ } else { identical(@plan, old @plan) }
+  claim if result {
+    identical(@plan.value, old plan)
+      and last folder.save_records(path, saved) returned _
+      and path == @path
+      and saved == @plan.records()
+  } else {
+    identical(@plan, old @plan)
+  }
 
   folder.save_records(@path, plan.records()) catch e {
     @notice = :problem("Couldn't save, so try again: {e.message}")

@@ -24,8 +24,23 @@ pub fn lock(folder: Path) -> io.Lock {
   }
 }
 
+fn records_path(folder: Path) -> Path { "{folder}/{records_name}" }
+
 pub fn load_records(folder: Path) -> Records {
-  saved = io.read("{folder}/{records_name}") catch e {
+  // Only a file that isn't there counts as empty.
+  claim if succeeds {
+    io.read returned _ or io.read failed io.Error { reason: :missing, .. }
+  }
+
+  claim if succeeds {
+    every io.read(path, _) returned saved {
+      path == records_path(folder) and every records: Records {
+        if json.means_as_saved(saved, records) { result == records }
+      }
+    }
+  }
+
+  saved = io.read(records_path(folder)) catch e {
     if e.reason is :missing { return Records { offers: [], exclusions: [], history: [] } }
     fail problem(e)
   }
@@ -36,9 +51,14 @@ pub fn load_records(folder: Path) -> Records {
 }
 
 pub fn save_records(folder: Path, records: Records) {
-  claim if succeeds { io.save returned _ }
+  claim if succeeds {
+    last io.save(path, saved, is_durable) returned _
+      and path == records_path(folder)
+      and json.means_as_saved(saved, records)
+      and is_durable
+  }
 
-  io.save("{folder}/{records_name}", json.pretty(json.encode(records))) catch e { fail problem(e) }
+  io.save(records_path(folder), json.pretty(json.encode(records))) catch e { fail problem(e) }
 }
 
 pub fn save_letters(folder: Path, letters: Str) {

@@ -21,11 +21,15 @@ pub fn search_key(register: Register, row: Row) -> Text {
 
 // The chain whose home was vacated first comes first.
 pub fn rows(plan: Plan) -> List<Row> {
+  claim every row in result { row.offer == plan.offers.get(row.home) }
+
   tops = plan.register.homes.filter_map((id, home) => home.vacant_from.map(date => (date, id)))
   tops.sorted().flat_map(((_, top)) => chain_rows(plan, top))
 }
 
 fn chain_rows(plan: Plan, top: HomeId) -> List<Row> {
+  claim every row in result { row.offer == plan.offers.get(row.home) }
+
   var found = List<Row>(), next: HomeId? = top
   while next is some(home) {
     row = Row {

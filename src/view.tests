@@ -258,10 +258,15 @@ test "after any keys and clicks, on any screen, what's shown is what's saved" (
     events = desk.session.active_events().filter(event => event != :key(:char('q'), :plain))
     desk.session.send_event(events[choice % events.size])
     _ = desk.press("")
+
+    expect folder.load_records(".") == desk.app.plan.records()
+    expect desk.app.rows.count(row => row.offer is not none) == desk.app.plan.offers.size
+    if copy desk.app.row() is some(row) {
+      // The dialogs name this applicant, so it has to be the one that the decision is about.
+      expect desk.app.applicant == (row.offer?.household else desk.app.plan.proposal(row.home))
+    }
   }
 
-  expect folder.load_records(".") == desk.app.plan.records()
-  expect desk.app.rows.count(row => row.offer is not none) == desk.app.plan.offers.size
   for row in copy desk.app.rows.value {
     if row.offer is none {
       expect desk.app.applicant_in(row) == desk.app.plan.proposal(row.home)
