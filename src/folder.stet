@@ -51,6 +51,8 @@ pub fn load_records(folder: Path) -> Records {
 }
 
 pub fn save_records(folder: Path, records: Records) {
+  claim io.save.calls.size <= 1
+  claim never uses files except [io.save]
   claim if succeeds {
     last io.save(path, saved, is_durable) returned _
       and path == records_path(folder)

@@ -13,6 +13,13 @@ import ./app { App }
 import ./folder { FileProblem }
 import ./view
 
+// The records are only read once the folder is locked, or another administrator's last decision
+// could be overwritten.
+claim before folder.load_records(path) { folder.lock(path) returned _ }
+
+// Nothing is written but the records and the letters.
+claim never uses files except [files.read, folder.lock, folder.save_records, folder.save_letters]
+
 // Plans the offers for the housing association whose files are in FOLDER.
 data Options { folder: cli.File }
 

@@ -1,8 +1,10 @@
 // These tests run the real main on a simulated machine, whose folder "a" has the example's files.
+import json
 import extra/tui
 import server/scenarios {
   HostProcess, becomes_true, power_loss, read_file, run_command, start_command, write_file,
 }
+import ./records { Records }
 
 const homes: [u8] = embed "../example/homes.csv"
 const applicants: [u8] = embed "../example/applicants.csv"
@@ -153,5 +155,76 @@ test "whatever fails, an offer that was shown is kept" with scenarios {
 
     power_loss()
     quit(start(if was_shown { "Offered: Familien Holm" } else { "Familien Holm" }))
+  })
+}
+
+// Each key's notice, and the offers and exclusions that there are once it has been shown.
+const decisions: List<(Text, Text, (Int, Int))> = [
+  ("sIn arrears\r", "Passed over Familien Holm", (0, 1)),
+  ("fy", "Made 4 offers", (4, 1)),
+  ("\x1b[Hry", "Recorded the refusal", (0, 2)),
+]
+
+// Makes the decisions until one isn't shown, kills the program, and returns how many were.
+fn decide_until_failure() -> Size {
+  program = start_command("a", has_terminal: true)
+  var shown = 0
+  for (keys, notice, _) in decisions {
+    program.type_text(keys)
+    if not becomes_true(5s, () => screen(program).contains(notice)) { break }
+    shown += 1
+  }
+
+  program.signal(:kill)
+  _ = program.wait_for_exit(1m)
+  shown
+}
+
+fn saved_counts() -> (Int, Int) {
+  saved = json.decode_saved<Records>(read_file("a/offers.json") else return (0, 0))
+  (saved.offers.size, saved.exclusions.size)
+}
+
+test "a power cut loses none of several decisions" with scenarios {
+  with_example(() => {
+    expect decide_until_failure() == decisions.size
+    power_loss()
+    expect saved_counts() == (0, 2)
+  })
+}
+
+test "whatever fails, each decision that was shown is kept, and none is kept in part"
+    with scenarios {
+  with_example(() => {
+    shown = simulate(() => decide_until_failure())
+    power_loss()
+
+    // The decision that was under way may have been saved too.
+    states = [(0, 0)] + decisions.map(decision => decision.2)
+    expect states[shown..].first_items(2).has(saved_counts())
+    quit(start("Vacancy chains"))
+  })
+}
+
+test "of two administrators who start together, just one gets in" with scenarios {
+  with_example(() => {
+    simulate(only: [], () => {
+      both = [start_command("a", has_terminal: true), start_command("a", has_terminal: true)]
+      for program in both { program.type_text("\r") }
+      expect becomes_true(5s, () => {
+        both.count(program => screen(program).contains("Offered: Familien Holm")) == 1
+          and both.count(program => screen(program).contains("someone else has this folder")) == 1
+      })
+    })
+  })
+}
+
+test "deciding and printing leave the association's own files alone" with scenarios {
+  with_example(() => {
+    program = start("Birkevej 12")
+    press(program, "fyP", "Wrote 5 letters")
+    quit(program)
+    expect read_file("a/homes.csv") == homes.utf8() and read_file("a/rules.txt") == rules.utf8()
+    expect read_file("a/applicants.csv") == applicants.utf8()
   })
 }
