@@ -38,3 +38,11 @@ test "an applicant from outside has no home to leave, and a name can't control t
   expect printed.starts_with("A B\u{fffd}\u{fffd} (applicant 1)\n\n")
   expect not printed.contains("present home")
 }
+
+test "a letter only says that an offer is accepted once it has been" {
+  var plan = Plan.new(example())
+  _ = plan.offer(HomeId("B-04"), date("2027-01-07"))
+  plan.accept(HomeId("B-04"), date("2027-01-08"))
+  printed = pages(plan.register.value, plan.offers.values())
+  expect printed.ends_with("You have accepted this offer.\n") and not printed.contains("Please")
+}

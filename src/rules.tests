@@ -29,6 +29,8 @@ test "case, spaces and Windows line endings don't matter" {
 
 test "a mistake is reported with its line" {
   expect mistake_in("") == `there's no line for "repaint days"`
+  expect mistake_in("repaint days: 0\nnotice days: 0") == `there's no line for "moving days"`
+  expect mistake_in("repaint days: 0\nmoving days: 1") == `there's no line for "notice days"`
   expect mistake_in("repaint days 3") == `expected "name: value", on line 1`
   expect mistake_in("repaint days: -1") == "expected a number of days, on line 1"
   expect mistake_in("moving days: 0") == "expected a number from 1 up, on line 1"

@@ -1,5 +1,5 @@
 import ./rules { Priority }
-import ./samples { date, home, usual_rules }
+import ./samples { date, example, example_applicants, example_homes, home, usual_rules }
 
 const home_header = "id,address,estate,rooms,rent,step_free,vacant_from,repaint_days\n"
 
@@ -96,4 +96,20 @@ test "an applicant has to agree with the other files" {
     == "homes.csv has no estate called Syd, on line 2"
   expect household_mistake("1,Ann,2020-01-02,1,,,3,2,,,")
     == "min_rooms is above max_rooms, on line 2"
+}
+
+// A column that's ignored would silently drop a wish, or a tenant's place in a chain.
+test "a missing or misspelled column is refused, even if its cells may be blank" {
+  for text in [example_homes, example_applicants] {
+    for column in text.lines()[0].split(',') {
+      (before, some(after)) = text.cut_text(column) else panic("the header has that column")
+      misspelled = "{before}{column}_{after}"
+      if text == example_homes {
+        expect read_homes(misspelled) fails Mistake { .. }
+      } else {
+        homes = read_homes(example_homes)
+        expect read_households(misspelled, homes, example().rules) fails Mistake { .. }
+      }
+    }
+  }
 }

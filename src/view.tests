@@ -165,6 +165,16 @@ test "u puts back someone who was passed over, or who refused" {
   expect desk.press("\t{up}u").contains("Proposed: Familien Holm")
 }
 
+test "putting someone back doesn't take away the offer that has been made since" {
+  var desk = Desk.new(example(), (100, 24))
+  screen = desk.press("sOops\r\r{up}\t{up}u")
+  expect screen.contains(
+    "Put Familien Holm back in the queue. The offer that has been made stands."
+  )
+  expect screen.contains("Offered: Familien Nguyen")
+  expect desk.press("h").contains("B-04 · Familien Holm · put back in the queue")
+}
+
 test "Enter in the queue doesn't offer the home to anyone" {
   var desk = Desk.new(example())
   _ = desk.press("\t{down}\ru")
@@ -242,6 +252,29 @@ test "the keys fit on a small terminal" {
   expect desk.press("").contains("? keys  q quit")
   expect desk.press("\r{up}").contains("? keys  q quit")
   expect desk.press("?").contains("which unravels the chain below")
+}
+
+test "until y is pressed, no key or click records what an edit to the files has ended" (
+  choices: List<u8>,
+) {
+  run_as_written()  // A save that fails has its own test.
+  var desk = Desk.new(example())
+  _ = desk.press("fy")
+  saved = folder.load_records(".")
+
+  applicants = example_applicants.replace("107,", "117,")
+  desk.app =
+    App.new(".", read_register(example_rules, example_homes, applicants), saved, desk.today)
+  expect desk.press("").contains("B-03 · applicant 107 · offer withdrawn")
+  for choice in choices {
+    events = desk.session.active_events().filter(event => event is not :key(:char('q' | 'y'), _))
+    desk.session.send_event(events[choice % events.size])
+    expect desk.press("").contains("The files have changed")
+  }
+
+  expect folder.load_records(".") == saved
+  expect not desk.press("y").contains("The files have changed")
+  expect folder.load_records(".").offers.size == 1
 }
 
 test "after any keys and clicks, on any screen, what's shown is what's saved" (
