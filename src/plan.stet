@@ -57,6 +57,13 @@ pub type Plan {
     }
   }
 
+  // Whichever method makes an offer, it goes to the first in line.
+  claim every method except [add, restore_offer] {
+    every id, offer in @offers {
+      (old @offers).has(id) or is_first(old self, id, offer.household)
+    }
+  }
+
   // Nobody loses an offer or is taken out of a queue without a new line in the history.
   claim every method {
     (every id, offer in old @offers {
