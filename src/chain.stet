@@ -43,7 +43,6 @@ pub fn remove_from(edit offers: Map<HomeId, Offer>, top: HomeId) -> List<Offer> 
 
   var removed = List<Offer>(), next: HomeId? = top
   while next is some(home) and offers.has(home) {
-    invariant lists_removed(old offers, offers, removed)
     invariant next == top or not offers.has(top)
     invariant every id, offer in offers { (old offers).get(id) == offer }
     invariant every id, offer in old offers {

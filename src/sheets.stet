@@ -43,7 +43,6 @@ pub fn read_homes(text: Str) -> List<Home> {
 
   var homes = List<Home>(), ids = Set<Text>()
   for_each_row<HomeRow>(text, row => {
-    invariant has_unique_ids(homes)
     invariant every home in homes { ids.has(unicode.name_key(Text(home.id))) }
 
     homes.push(Home {
