@@ -47,19 +47,41 @@ When a move is finished, clear the new home's `vacant_from`, give the old home o
 
 ## What's proved
 
+**Offers and dates**
 - No household holds two offers, and no home has two, even after the files have been edited.
-- No offer's moving date comes before the home is vacant and repainted. A tenant's home only opens after the tenant's own moving date.
+- No offer's moving date comes before the home is vacant and repainted. If an applicant lives in it, they hold an offer of their own, and move out early enough for the repainting.
+- A new offer has the earliest date that the rules allow, and leaves a tenant their old home for just the `moving days`. An offer's household and dates never change.
+- An open home can be offered whenever someone eligible is free, unless the move would end after the year 9999.
+
+**Who goes first**
+- An applicant is eligible exactly when the home meets all of their wishes, has room for them and isn't their own. They rank by their highest priority, then by seniority, and then by id.
 - Nobody who is eligible and free outranks the proposed applicant, and someone is proposed whenever there is such a person. A new offer can only go to an applicant whom no such person outranks.
-- Nobody is proposed for their own home, one above their rent limit, or one with steps that they can't manage.
-- Passing over an applicant records a reason that isn't blank, and no decision erases the history.
-- A refusal or a withdrawal removes that offer and all that depended on it, and no other.
+- A home's queue has everyone who is eligible and nobody else, in that order.
+
+**Decisions and the history**
+- Passing over an applicant records a reason that isn't blank. Nobody loses an offer or is taken out of a queue without a line in the history, and no decision erases the history.
+- A refusal or a withdrawal removes that offer and all that depended on it, and no other. The history gets one line for each, which names the household. The top one has the refusal or the withdrawal's reason, and the others say where the chain broke.
 - A withdrawn offer costs nothing. Nobody's seniority changes, and the household is a candidate again for every home that it's eligible for and hadn't refused or been passed over for.
+- Accepting an offer, or putting someone back in a queue, changes nobody else's offer, refusal or pass-over.
+
+**Saving and restarting**
+- The plan on the screen is only replaced by one that has just been saved to offers.json, and the outline and its proposals are worked out from that plan.
+- offers.json is only read once the folder has been locked. A start that succeeds gets the records that the file holds, and only a missing file counts as empty.
+- If your three files are unchanged, a restart keeps every offer, refusal and pass-over, and the history.
+- After an edit, an offer only ends if its household has left the list or changed homes, if its home won't be vacant and ready in time, or if offers.json itself was edited to break a rule. The history is kept, and gets a line for each offer that ends. That says "moved in" exactly when the files show a finished move, as NOTES.md defines it, and only such a home's refusals and pass-overs are cleared.
+
+## Where the proofs stop
+
+The proofs take the files' cells as they were read, and a household to be its id. The program is proved to refuse an id that's listed twice, two applicants in one home, and one who lives in a vacant or unknown home. But it can't tell that two ids are the same people. The proofs are about calls that return, so they don't rule out a panic or a hang. They rely on the disk to keep what it has saved.
 
 ## What's only tested
 
-The proofs take the files as they were read, and a household to be its id. Reading the files and refusing a household that's listed twice are only tested. So are the other wishes, which priorities apply to whom, how ties are settled, that an offer which can be made is made at the earliest date, and which offers and history are kept after a restart or an edit to the files. Ranks, dates and unraveling are also compared with a plain model.
+- That each cell and rule is read as the right value, that valid files are accepted, and that a misspelled column, estate or group is refused.
+- That each key makes the right decision for the selected home, that every vacancy and offer has a row, and all that the screen, the history and the letters say. That includes which reason is given when an edit ends an offer, and asking before that's saved.
+- That a proposed applicant can always be passed over.
+- That decisions survive kills, power cuts and a full disk, that the lock keeps a second administrator out, and that your three files are left alone.
 
-The screen, the letters and saving are tested, including under kills, power cuts and a full disk. test/large.py runs the built program on 20,000 homes, 300 vacancies and 100,000 applicants, where a decision takes about 0.2 s.
+Ranks, dates and unraveling are also compared with a plain model. test/large.py runs the built program on 20,000 homes, 300 vacancies and 100,000 applicants, where a decision takes about 0.2 s.
 
 ## The code
 
