@@ -211,7 +211,9 @@ test "of two administrators who start together, just one gets in" with scenarios
     simulate(only: [], () => {
       both = [start_command("a", has_terminal: true), start_command("a", has_terminal: true)]
       for program in both { program.type_text("\r") }
-      expect becomes_true(5s, () => {
+
+      // The simulator resumes tasks late, which can add up to several seconds before a first frame.
+      expect becomes_true(1m, () => {
         both.count(program => screen(program).contains("Offered: Familien Holm")) == 1
           and both.count(program => screen(program).contains("someone else has this folder")) == 1
       })
