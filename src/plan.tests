@@ -63,6 +63,14 @@ test "a tenant isn't offered a move that they couldn't finish before the calenda
   expect plan.offer(HomeId("B-04"), today) fails :no_date
 }
 
+test "a home isn't offered while its tenant has let their moving date pass without an answer" {
+  var plan = Plan.new(example())
+  expect plan.offer(HomeId("B-04"), today).move_in == date("2027-03-15")
+
+  // The notice would allow 15 May, but if they left today, B-03 wouldn't be ready until 20 May.
+  expect plan.offer(HomeId("B-03"), date("2027-04-24")) fails _
+}
+
 test "passing over someone records why, and proposes the next for that home only" {
   var plan = Plan.new(example())
   expect plan.pass_over(HomeId("B-04"), "In arrears", today) == HouseholdId("101")
