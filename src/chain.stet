@@ -1,6 +1,27 @@
 // A chain is an offer, the offer for the home that it frees, and so on down.
+import time { Date }
 import ./records { Offer }
 import ./register { HomeId }
+
+// Says whether the move can't happen as planned, because its date has passed without an answer or
+// because that's so of a move that it depends on.
+spec fn is_stalled(offers: Map<HomeId, Offer>, offer: Offer, today: Date) -> Bool {
+  decreases offer.move_in.day_number() + 719_528
+
+  not offer.is_accepted and offer.move_in.day_number() < today.day_number()
+    or any _, above in offers {
+      above.frees?.home == offer.home
+        and above.move_in.day_number() < offer.move_in.day_number()
+        and is_stalled(offers, above, today)
+    }
+}
+
+// Says whether the home is only becoming vacant by such a move.
+pub spec fn hangs_on_missed_move(offers: Map<HomeId, Offer>, home: HomeId, today: Date) -> Bool {
+  any _, above in offers {
+    above.frees?.home == home and is_stalled(offers, above, today)
+  }
+}
 
 // Says whether `after` is `before` without the offer for `top` and those that depended on it.
 pub spec fn is_unraveled(

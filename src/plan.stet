@@ -1,6 +1,6 @@
 // The offers that stand, and the only ways to change them.
 import time { Date }
-import ./chain { is_unraveled }
+import ./chain { hangs_on_missed_move, is_unraveled }
 import ./dates { is_ready }
 import ./ranking { is_suitable, outranks }
 import ./records { Entry, Event, Exclusion, Offer, Reason, Records, Vacancy }
@@ -61,6 +61,13 @@ pub type Plan {
   claim every method except [add, restore_offer] {
     every id, offer in @offers {
       (old @offers).has(id) or is_first(old self, id, offer.household)
+    }
+  }
+
+  // Nor does it promise a date that rests on a move which has already been missed.
+  claim every method except [add, restore_offer] {
+    every id, offer in @offers {
+      (old @offers).has(id) or not hangs_on_missed_move(old @offers, id, offer.made_on)
     }
   }
 
