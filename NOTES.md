@@ -24,7 +24,7 @@
 - A move counts as finished when the household lives in the new home. If it has left the list instead, it must have accepted, and the home must be neither vacant nor another applicant's. Otherwise the offer is withdrawn.
 - Withdrawing an offer doesn't take its household out of the queue, so it's no way to skip someone.
 - Offers in a chain may be accepted in any order. An accepted one can still be refused or withdrawn.
-- An unanswered offer is marked overdue from its moving date on, and stands until the administrator acts.
+- An unanswered offer is marked overdue from its moving date on, and stands until the administrator acts. From the next day, no home further down its chain can be offered until it has been accepted, refused or withdrawn. Offers that were already made there stand.
 - The program won't start if two applicants share an id or a home, if one lives in a home that's listed as vacant, or if one names an unknown home, estate or group.
 - Each print replaces letters.txt, with a page for each offer that stands. There are no letters for withdrawals, but the history says whom to tell.
 - Only one administrator can have a folder open. The program exits with 1 if it can't start, and with 130 at Ctrl-C.

@@ -51,7 +51,8 @@ When a move is finished, clear the new home's `vacant_from`, give the old home o
 - No household holds two offers, and no home has two, even after the files have been edited.
 - No offer's moving date comes before the home is vacant and repainted. If an applicant lives in it, they hold an offer of their own, and move out early enough for the repainting.
 - A new offer has the earliest date that the rules allow, and leaves a tenant their old home for just the `moving days`. An offer's household and dates never change.
-- An open home can be offered whenever someone eligible is free, unless the move would end after the year 9999.
+- No home is offered while an offer further up its chain is unanswered after its moving date.
+- Any other open home can be offered whenever someone eligible is free, unless the move would end after the year 9999.
 
 **Who goes first**
 - An applicant is eligible exactly when the home meets all of their wishes, has room for them and isn't their own. They rank by their highest priority, then by seniority, and then by id.

@@ -4,7 +4,7 @@ import ./records { Offer }
 import ./register { HomeId }
 
 // Says whether the move can't happen as planned, because its date has passed without an answer or
-// because that's so of a move that it depends on.
+// because that's so of an earlier move that it depends on.
 spec fn is_stalled(offers: Map<HomeId, Offer>, offer: Offer, today: Date) -> Bool {
   decreases offer.move_in.day_number() + 719_528
 

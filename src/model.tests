@@ -20,7 +20,7 @@ type Action = offer | fill | pass_over | refuse | withdraw | accept | reinstate 
 data World { homes: [HomeTraits; home_count], households: [HouseholdTraits; 8], any_day: Bool }
 data HomeTraits { extra_rooms: Few, is_south: Bool, repaint_weeks: Few, vacant_in_months: Few }
 data HouseholdTraits { years: Few, is_urgent: Bool, is_choosy: Few }
-data Move { home: Int, household: Int, day: Int }
+data Move { home: Int, household: Int, day: Int, is_accepted: Bool = false }
 
 data Model { world: World, today: Int = 0, moves: List<Move> = [], excluded: List<(Int, Int)> = [] }
 
@@ -33,6 +33,12 @@ fn is_tenant(person: Int) -> Bool { 2 <= person < home_count }
 fn Model.vacant_from(self, place: Int) -> Int? {
   if place < 2 { return 30 * @world.homes[place].vacant_in_months - 30 }
   @moves.first_where(move => move.household == place).map(move => move.day + 3)
+}
+
+// Says whether the tenant's move, or one that it needs, was due before today and has no answer.
+fn Model.is_held_up(self, place: Int) -> Bool {
+  above = @moves.first_where(move => move.household == place and is_tenant(place)) else return false
+  above.day < @today and not above.is_accepted or @is_held_up(above.home)
 }
 
 fn Model.proposed(self, place: Int) -> Int? {
@@ -113,7 +119,9 @@ fn act(edit model: Model, edit actual: Plan, action: Action, place: Int) {
       if held is none
           and model.vacant_from(place) is some(from)
           and model.proposed(place) is some(person) {
-        if action is :offer {
+        if action is :offer and model.is_held_up(place) {
+          expect actual.offer(id, today) fails :missed_move
+        } else if action is :offer {
           model.offer(place, person, from)
           _ = actual.offer(id, today)
         } else {
@@ -137,7 +145,12 @@ fn act(edit model: Model, edit actual: Plan, action: Action, place: Int) {
       model.drop(place)
       actual.withdraw(id, "Why", today)
     }
-    :accept => if actual.offers.get(id)?.is_accepted == false { actual.accept(id, today) }
+    :accept => for edit move in model.moves {
+      if move.home == place and not move.is_accepted {
+        move.is_accepted = true
+        actual.accept(id, today)
+      }
+    }
     :reinstate => if model.excluded.find_where(pair => pair.0 == place) is some(index) {
       actual.reinstate(id, HouseholdId("{model.excluded.remove(index).1}"), today)
     }

@@ -12,6 +12,7 @@ part restoring
 pub table Obstacle | message: Str {
   not_vacant       | "That home isn't becoming vacant."
   already_offered  | "That home already has an offer."
+  missed_move      | "An offer above is overdue. Record its answer first, or withdraw it."
   nobody_eligible  | "No eligible applicant is free for that home."
   no_offer         | "That home has no offer."
   already_accepted | "That offer has already been accepted."
@@ -169,16 +170,34 @@ pub fn Plan.ready_date(self, id: HomeId) -> Date {
   }
 
   home = @register.homes.get(id) else fail Obstacle.not_vacant
-  vacant_from = home.vacant_from else @freed_from(id) else fail Obstacle.not_vacant
+  vacant_from =
+    home.vacant_from else @offer_above(id)?.frees?.vacant_from else fail Obstacle.not_vacant
   dates.ready_date(@register.rules, home, vacant_from) else fail Obstacle.no_date
 }
 
-fn Plan.freed_from(self, id: HomeId) -> Date? {
+// Returns the offer that moves the home's tenant out.
+fn Plan.offer_above(self, id: HomeId) -> read Offer? {
   for _, offer in @offers {
-    if offer.frees is some(freed) and freed.home == id { return freed.vacant_from }
+    if offer.frees is some(freed) and freed.home == id { return offer }
   }
 
   none
+}
+
+// Says whether an offer further up the home's chain is unanswered after its moving date. Until
+// that's settled, there's no telling when the home will be empty.
+pub fn Plan.is_held_up(self, id: HomeId, today: Date) -> Bool {
+  claim result == hangs_on_missed_move(@offers, id, today)
+
+  var home = id
+  while @offer_above(home) is some(above) {
+    invariant hangs_on_missed_move(@offers, home, today) == hangs_on_missed_move(@offers, id, today)
+
+    if not above.is_accepted and above.move_in.day_number() < today.day_number() { return true }
+    home = above.home
+  }
+
+  false
 }
 
 // Returns the highest-ranked eligible applicant who is still free.
@@ -227,10 +246,12 @@ pub fn Plan.offer(edit self, id: HomeId, today: Date) -> Offer {
     }
   }
 
-  // An open home that someone wants can be offered, unless the move would outlast the calendar.
+  // An open home that someone wants can be offered, unless a move above it has been missed or its
+  // own would outlast the calendar.
   claim every date: Date {
     every household, _ in @register.households {
       if not (old @offers).has(id)
+          and not hangs_on_missed_move(old @offers, id, today)
           and may_be_offered_for(old self, id, today, date)
           and date.plus_days(@register.rules.moving_days) is not none
           and is_candidate(old self, @register.homes[id], household) {
@@ -256,6 +277,7 @@ pub fn Plan.offer(edit self, id: HomeId, today: Date) -> Offer {
   claim @exclusions == old @exclusions
 
   if @offers.has(id) { fail Obstacle.already_offered }
+  if @is_held_up(id, today) { fail Obstacle.missed_move }
   rules = @register.rules
   move_in = dates.moving_date(rules, @ready_date(id), today) else fail Obstacle.no_date
   household = @proposal(id) else fail Obstacle.nobody_eligible

@@ -68,7 +68,21 @@ test "a home isn't offered while its tenant has let their moving date pass witho
   expect plan.offer(HomeId("B-04"), today).move_in == date("2027-03-15")
 
   // The notice would allow 15 May, but if they left today, B-03 wouldn't be ready until 20 May.
-  expect plan.offer(HomeId("B-03"), date("2027-04-24")) fails _
+  expect plan.offer(HomeId("B-03"), date("2027-04-24")) fails :missed_move
+}
+
+test "a missed move holds up its whole chain from the next day, and no other chain" {
+  var plan = Plan.new(example())
+  _ = plan.offer(HomeId("B-04"), today)
+  _ = plan.offer(HomeId("B-03"), date("2027-03-15"))
+  plan.accept(HomeId("B-03"), date("2027-03-15"))
+
+  late = date("2027-03-16")
+  expect plan.offer(HomeId("S-02"), late) fails :missed_move
+  _ = plan.offer(HomeId("S-01"), late)
+
+  plan.accept(HomeId("B-04"), late)
+  expect plan.offer(HomeId("S-02"), late).move_in == date("2027-05-15")
 }
 
 test "passing over someone records why, and proposes the next for that home only" {

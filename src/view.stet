@@ -6,6 +6,7 @@ import ./app { App, Notice }
 import ./dates
 import ./dialogs
 import ./outline { Row }
+import ./plan { Plan }
 import ./queue_view
 import ./records { Offer }
 import ./register { HouseholdId, Register }
@@ -39,7 +40,7 @@ fn outline_panel(edit app: App, today: Date) {
       row = app.rows[index]
       applicant = app.applicant_in(row)
       home_line(app.plan.register.value, row)
-      applicant_line(app.plan.register.value, row, applicant, today)
+      applicant_line(app.plan.value, row, applicant, today)
     })
 
     app.select(selected)
@@ -77,7 +78,8 @@ fn home_line(register: Register, row: Row) {
   )
 }
 
-fn applicant_line(register: Register, row: Row, applicant: HouseholdId?, today: Date) {
+fn applicant_line(plan: Plan, row: Row, applicant: HouseholdId?, today: Date) {
+  register = plan.register.value
   var runs: List<Run> = [Run { text: indent(row) + "└ ", style: faint }]
   if row.offer is some(offer) {
     runs.push(offer_label(offer, today))
@@ -86,7 +88,10 @@ fn applicant_line(register: Register, row: Row, applicant: HouseholdId?, today: 
     if offer.frees is none { runs.push(Run { text: " · chain ends", style: faint }) }
   } else if applicant is some(proposed) {
     runs.push(Run { text: "Proposed: {register.name_of(proposed)}", style: suggested })
-    if row.ready is some(ready) and dates.moving_date(register.rules, ready, today) is some(date) {
+    if plan.is_held_up(row.home, today) {
+      runs.push(Run { text: " · waits for an overdue answer", style: bad })
+    } else if row.ready is some(ready)
+        and dates.moving_date(register.rules, ready, today) is some(date) {
       runs.push(Run { text: " · could move {dates.short(date)}", style: faint })
     }
   } else {

@@ -73,6 +73,18 @@ test "an offer that's unanswered on its moving date is overdue" {
   expect desk.press("").contains("Overdue: Familien Holm")
 }
 
+test "a home beneath a missed move has no date until that offer has been made again" {
+  var desk = Desk.new(example())
+  _ = desk.press("\r")
+  desk.today = date("2027-04-24")
+  expect desk.press("").contains("Proposed: Familien Nguyen · waits for an overdue answer")
+  expect desk.press(each("\r", "f")).contains("An offer above is overdue.")
+  expect desk.app.plan.offers.size == 1
+
+  screen = desk.press("{up}wNo answer in time\r\r")
+  expect screen.contains("Proposed: Familien Nguyen · could move 15 Jun 2027")
+}
+
 test "the screen says when there's nothing to offer" {
   unwanted = example_homes.replace("11200", "20000").replace("2027-04-01", "9999-12-31")
   var desk = Desk.new(read_register(example_rules, unwanted, example_applicants))
