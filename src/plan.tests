@@ -246,6 +246,13 @@ test "a household that leaves the list hasn't moved into a home that another sti
     == [:withdrawn("The household is no longer on the list")]
 }
 
+test "a household that leaves the list months before its moving date hasn't moved in" {
+  // Nobody on the list lives in B-03 any more, but 101 never left it.
+  applicants = without_applicant("107").replace(example_applicants.lines()[1], "")
+  expect events_for("B-03", example_homes, applicants)
+    == [:withdrawn("The household is no longer on the list")]
+}
+
 test "a saved file that was edited can't give a household two offers" {
   var saved = five_moves().records()
   saved.offers.push(Offer { ..saved.offers[0], home: HomeId("S-01"), move_in: date("2027-05-01") })
