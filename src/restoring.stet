@@ -30,6 +30,19 @@ pub fn Plan.restore(take register: Register, saved: Records, today: Date) -> Pla
   claim extends(result.history, saved.history)
   claim reports_dropped(result, saved.history, saved.offers, today)
 
+  // The history never says that a household has moved in unless the list gives that as its home,
+  // or it said yes to a lease that has begun.
+  claim every entry in added(saved.history, result.history) {
+    entry.event is not :moved_in
+      or result.register.households.get(entry.household)?.lives_in == entry.home
+      or any offer in saved.offers {
+        offer.home == entry.home
+          and offer.household == entry.household
+          and offer.is_accepted
+          and offer.move_in.day_number() <= today.day_number()
+      }
+  }
+
   // Refusals and pass-overs are kept, except for a home that someone has just moved into.
   claim keeps_exclusions(result, saved)
 
