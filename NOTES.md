@@ -21,7 +21,7 @@
 - An offer stands when someone who ranks higher becomes free, joins the list or is put back, and when wishes or rents are edited. A letter shows the present rent.
 - Open vacancies may propose the same applicant. Whichever is offered first gets them.
 - A refusal or a pass-over lasts until it's undone with `u`, or until a finished move into that home is recorded.
-- A move counts as finished when the household lives in the new home. If it has left the list instead, it must have accepted, and the home must be neither vacant nor another applicant's. Otherwise the offer is withdrawn.
+- A move counts as finished when the household lives in the new home. If it has left the list instead, it must have accepted, its moving date must have come, and the home must be neither vacant nor another applicant's. Otherwise the offer is withdrawn.
 - Withdrawing an offer doesn't take its household out of the queue, so it's no way to skip someone.
 - Offers in a chain may be accepted in any order. An accepted one can still be refused or withdrawn.
 - An unanswered offer is marked overdue from its moving date on, and stands until the administrator acts. From the next day, no home further down its chain can be offered until it has been accepted, refused or withdrawn. Offers that were already made there stand.

@@ -43,7 +43,7 @@ Put commas between several groups or estates. example/rules.txt explains each ru
 
 The program saves each decision in offers.json as it's made. It never changes your three files, and reads them when it starts. If an edit has ended some offers, it lists them and asks before it records that.
 
-When a move is finished, clear the new home's `vacant_from`, give the old home one, and change the household's `lives_in` or remove its row. The rest of the chain stays as it was.
+When a move is finished, clear the new home's `vacant_from`, give the old home one, and change the household's `lives_in`. You can remove its row instead, if its offer is marked accepted and the moving date has come. The rest of the chain stays as it was.
 
 ## What's proved
 
@@ -69,7 +69,7 @@ When a move is finished, clear the new home's `vacant_from`, give the old home o
 - The plan on the screen is only replaced by one that has just been saved to offers.json, and the outline and its proposals are worked out from that plan.
 - offers.json is only read once the folder has been locked. A start that succeeds gets the records that the file holds, and only a missing file counts as empty.
 - If your three files are unchanged, a restart keeps every offer, refusal and pass-over, and the history.
-- After an edit, an offer only ends if its household has left the list or changed homes, if its home won't be vacant and ready in time, or if offers.json itself was edited to break a rule. The history is kept, and gets a line for each offer that ends. That says "moved in" exactly when the files show a finished move, as NOTES.md defines it, and only such a home's refusals and pass-overs are cleared.
+- After an edit, an offer only ends if its household has left the list or changed homes, if its home won't be vacant and ready in time, or if offers.json itself was edited to break a rule. The history is kept, and gets a line for each offer that ends. That says "moved in" exactly when the files show a finished move, as NOTES.md defines it, and only such a home's refusals and pass-overs are cleared. A household that has left the list is never recorded as moved in unless it had accepted and its moving date has come.
 
 ## Where the proofs stop
 

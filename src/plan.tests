@@ -146,8 +146,13 @@ test "an offer is accepted once, and can still be refused after that" {
 }
 
 // Restores the plan's records after an edit to each file, and lists what that adds to the history.
-fn Plan.after_edits(self, homes: Str, applicants: Str) -> (Plan, List<(Text, Event)>) {
-  restored = Plan.restore(read_register(example_rules, homes, applicants), @records(), today)
+fn Plan.after_edits(
+  self,
+  homes: Str,
+  applicants: Str,
+  on: Date = today,
+) -> (Plan, List<(Text, Event)>) {
+  restored = Plan.restore(read_register(example_rules, homes, applicants), @records(), on)
   added = restored.history[@history.size..].map(entry => (Text(entry.home), entry.event))
   (restored, added)
 }
@@ -208,7 +213,7 @@ test "a finished move leaves the rest of its chain standing" {
 
   homes = example_homes.replace("2027-03-01", "").replace("7600,no,", "7600,no,2027-03-20")
   applicants = each(without_applicant("107"), example_applicants.replace(",S-02,", ",B-04,"))
-  (restored, added) = plan.after_edits(homes, applicants)
+  (restored, added) = plan.after_edits(homes, applicants, date("2027-03-15"))
   expect added == [("B-04", :moved_in)] and restored.exclusions.is_empty()
   expect restored.summary() == ["S-02 103 2027-04-15"]
 }
@@ -225,31 +230,31 @@ test "a finished move leaves the refusals and pass-overs for other homes" {
 }
 
 // The history's new lines for this home, after five moves in which just its offer was accepted.
-fn events_for(home: Str, homes: Str, applicants: Str) -> List<Event> {
+fn events_for(home: Str, homes: Str, applicants: Str, on: Str) -> List<Event> {
   var plan = five_moves()
   plan.accept(HomeId(home), today)
-  plan.after_edits(homes, applicants).1
+  plan.after_edits(homes, applicants, date(on)).1
     .filter_map(((id, event)) => if id == home { event } else { none })
 }
 
 test "a household that leaves the list without accepting hasn't moved in" {
   homes = example_homes.replace("2027-03-01", "")
-  expect five_moves().after_edits(homes, without_applicant("101")).1[0]
+  expect five_moves().after_edits(homes, without_applicant("101"), date("2027-03-15")).1[0]
     == ("B-04", :withdrawn("The household is no longer on the list"))
-  expect events_for("B-04", homes, without_applicant("101")) == [:moved_in]
+  expect events_for("B-04", homes, without_applicant("101"), "2027-03-15") == [:moved_in]
 }
 
 test "a household that leaves the list hasn't moved into a home that another still lives in" {
   // The delay withdraws the offer to 101, who therefore stays in B-03.
   homes = example_homes.replace("2027-03-01", "2027-09-01")
-  expect events_for("B-03", homes, without_applicant("107"))
+  expect events_for("B-03", homes, without_applicant("107"), "2027-04-15")
     == [:withdrawn("The household is no longer on the list")]
 }
 
-test "a household that leaves the list months before its moving date hasn't moved in" {
+test "a household that leaves the list before its moving date hasn't moved in" {
   // Nobody on the list lives in B-03 any more, but 101 never left it.
   applicants = without_applicant("107").replace(example_applicants.lines()[1], "")
-  expect events_for("B-03", example_homes, applicants)
+  expect events_for("B-03", example_homes, applicants, each("2027-01-07", "2027-04-14"))
     == [:withdrawn("The household is no longer on the list")]
 }
 

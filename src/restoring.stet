@@ -127,18 +127,19 @@ spec fn reports(register: Register, entry: Entry, offer: Offer, today: Date) -> 
   entry.date == today
     and entry.home == offer.home
     and entry.household == offer.household
-    and if shows_move(register, offer) {
+    and if shows_move(register, offer, today) {
       entry.event is :moved_in
     } else {
       entry.event is :withdrawn(_)
     }
 }
 
-spec fn shows_move(register: Register, offer: Offer) -> Bool {
+spec fn shows_move(register: Register, offer: Offer, today: Date) -> Bool {
   (any id, tenant in register.households {
     id == offer.household and tenant.lives_in == offer.home
   })
     or offer.is_accepted
+      and offer.move_in.day_number() <= today.day_number()
       and (every id, other in register.households {
         id != offer.household and other.lives_in != offer.home
       })
@@ -165,7 +166,7 @@ fn Plan.restore_offer(edit self, offer: Offer, today: Date) {
   }
 
   conflict = @conflict_with(offer) else return @add(offer)
-  if @has_moved_in(offer) {
+  if @has_moved_in(offer, today) {
     // The home's next vacancy starts with a whole queue.
     @exclusions.retain(excluded => excluded.home != offer.home)
     @history.push(offer.entry(:moved_in, today))
@@ -195,15 +196,17 @@ fn Plan.conflict_with(self, offer: Offer) -> Conflict? {
 }
 
 // The files show a finished move by the household's new home. If it has left the waiting list
-// instead, they show it by a home that's no longer vacant, and that nobody else lives in.
-fn Plan.has_moved_in(self, offer: Offer) -> Bool {
-  claim result == shows_move(@register.value, offer)
+// instead, the lease has to have begun, in a home that's no longer vacant and that nobody else
+// lives in.
+fn Plan.has_moved_in(self, offer: Offer, today: Date) -> Bool {
+  claim result == shows_move(@register.value, offer, today)
 
   if @register.households.get(offer.household) is some(household) {
     return household.lives_in == offer.home
   }
 
   offer.is_accepted
+    and offer.move_in.day_number() <= today.day_number()
     and @register.homes.get(offer.home) is some(home)
     and home.vacant_from is none
     and not @register.households.any((_, other) => other.lives_in == offer.home)
