@@ -71,6 +71,14 @@ test "it says why it can't start" with scenarios {
   })
 }
 
+test "an export that failed isn't taken for an empty waiting list" with scenarios {
+  with_example(() => {
+    write_file("a/applicants.csv", "")
+    refused = run_command("a")
+    expect refused.stderr.starts_with("chains: applicants.csv: ") and refused.exit_code == 1
+  })
+}
+
 test "every decision is still there after a kill" with scenarios {
   with_example(() => {
     first = start("Birkevej 12")
