@@ -98,18 +98,26 @@ test "an applicant has to agree with the other files" {
     == "min_rooms is above max_rooms, on line 2"
 }
 
+// Returns the number of rows that are read from `text`, in place of one of the example's sheets.
+fn rows_read(sheet: Str, text: Str) -> Size {
+  if sheet == example_homes { return read_homes(text).size }
+  read_households(text, read_homes(example_homes), example().rules).size
+}
+
 // A column that's ignored would silently drop a wish, or a tenant's place in a chain.
-test "a missing or misspelled column is refused, even if its cells may be blank" {
-  for text in [example_homes, example_applicants] {
-    for column in text.lines()[0].split(',') {
-      (before, some(after)) = text.cut_text(column) else panic("the header has that column")
-      misspelled = "{before}{column}_{after}"
-      if text == example_homes {
-        expect read_homes(misspelled) fails Mistake { .. }
-      } else {
-        homes = read_homes(example_homes)
-        expect read_households(misspelled, homes, example().rules) fails Mistake { .. }
-      }
-    }
+test "a missing or misspelled column is refused, even if its cells may be blank or it has none" {
+  sheet = each(example_homes, example_applicants)
+  text = each(sheet, sheet.lines()[0])
+  for column in text.lines()[0].split(',') {
+    (before, some(after)) = text.cut_text(column) else panic("the header has that column")
+    expect rows_read(sheet, "{before}{column}_{after}") fails Mistake { .. }
   }
+}
+
+test "only a whole header makes a sheet with no rows" {
+  sheet = each(example_homes, example_applicants)
+  header = sheet.lines()[0].replace(",", each(",", ";", " , "))
+  expect rows_read(sheet, header) == 0
+  for size in 0..header.size { expect rows_read(sheet, header[..size]) fails Mistake { .. } }
+  for row in sheet.lines()[1..] { expect rows_read(sheet, row) fails Mistake { .. } }
 }
