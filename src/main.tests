@@ -75,7 +75,8 @@ test "an export that failed isn't taken for an empty waiting list" with scenario
   with_example(() => {
     write_file("a/applicants.csv", "")
     refused = run_command("a")
-    expect refused.stderr.starts_with("chains: applicants.csv: ") and refused.exit_code == 1
+    expect refused.stderr == "chains: applicants.csv: there's no column called id\n"
+    expect refused.exit_code == 1
   })
 }
 

@@ -152,6 +152,13 @@ fn for_each_row<Row: csv.Csv + Owned>(text: Str, handle: fn(Row) fails Mistake) 
     fail Mistake { message: "{e}" }
   }
 
+  // Decoding only misses a column once there's a row, and an empty file mustn't pass for a list.
+  for column in csv.column_names<Row>() {
+    if not reader.names.any(name => name.trim() == column) {
+      fail Mistake { message: "there's no column called {column}" }
+    }
+  }
+
   while reader.next() catch e { fail Mistake { message: "{e}" } } {
     if reader.row.all(cell => cell.is_blank()) { continue }
     row = reader.decode<Row>(csv.RecordOptions { trim_cells: true }) catch e {

@@ -30,6 +30,10 @@ fn inside(screen: Str) -> Text {
   screen.lines().map(line => line.trim_prefix("│").trim_suffix("│").trim_end()).join("\n")
 }
 
+fn empty_register() -> Register {
+  read_register(example_rules, example_homes.lines()[0], example_applicants.lines()[0])
+}
+
 test "each vacancy starts with a proposal" {
   var desk = Desk.new(example())
   expect inside(desk.press("")).contains("""
@@ -91,7 +95,7 @@ test "the screen says when there's nothing to offer" {
   expect desk.press("\r").contains("No eligible applicant is free")
   expect desk.press("{down}\r").contains("That move would fall after the year 9999.")
 
-  var idle = Desk.new(read_register(example_rules, "", ""))
+  var idle = Desk.new(empty_register())
   expect idle.press("\r").contains("Nothing is vacant.")
 }
 
@@ -296,7 +300,7 @@ test "after any keys and clicks, on any screen, what's shown is what's saved" (
   is_empty: Bool,
 ) {
   run_as_written()  // A save that fails has its own test.
-  register = if is_empty { read_register(example_rules, "", "") } else { example() }
+  register = if is_empty { empty_register() } else { example() }
   var desk = Desk.new(register, (Int(columns), Int(rows)))
   _ = desk.press("")
   for choice in choices {
