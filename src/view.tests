@@ -111,6 +111,13 @@ test "nobody is passed over without a reason" {
   expect desk.press("s\r").contains("A reason is required.")
 }
 
+test "an applicant can be passed over for a home whose date isn't known" {
+  homes = example_homes.replace("2027-03-01", "9999-12-31")
+  var desk = Desk.new(read_register(example_rules, homes, example_applicants))
+  expect desk.press("{down}").contains("Proposed: Familien Holm")
+  expect desk.press("sIn arrears\r").contains("Passed over Familien Holm.")
+}
+
 test "a refusal says what it will unravel, and then proposes a replacement" {
   var desk = Desk.new(example())
   expect desk.press("\r\r\r\r\ray").contains("Accepted: Poul Erik Juhl")
