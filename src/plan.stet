@@ -141,6 +141,13 @@ spec fn may_be_offered_for(plan: Plan, id: HomeId, today: Date, date: Date) -> B
     and dates.is_lease_day(plan.register.rules, today, date)
 }
 
+// Says whether the home has no offer, and is listed as vacant or is being left by its tenant.
+spec fn is_open(plan: Plan, id: HomeId) -> Bool {
+  home = plan.register.homes.get(id) else return false
+  not plan.offers.has(id)
+    and (home.vacant_from is not none or any _, above in plan.offers { above.frees?.home == id })
+}
+
 // Says whether the household is eligible for the home, and still free.
 spec fn is_candidate(plan: Plan, home: Home, id: HouseholdId) -> Bool {
   plan.register.households.get(id) is some(household)
@@ -311,6 +318,7 @@ fn Plan.add(edit self, offer: Offer) {
 
 // Takes the proposed applicant out of this home's queue, and returns who that was.
 pub fn Plan.pass_over(edit self, home: HomeId, reason: Reason, today: Date) -> HouseholdId {
+  claim succeeds == (is_open(old self, home) and (old self).proposal(home) is not none)
   claim if fails { identical(self, old self) }
   claim identical(@offers, old @offers)
   claim if succeeds {
