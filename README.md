@@ -60,7 +60,7 @@ When a move is finished, clear the new home's `vacant_from`, give the old home o
 - A home's queue has everyone who is eligible and nobody else, in that order.
 
 **Decisions and the history**
-- Passing over an applicant records a reason that isn't blank. Nobody loses an offer or is taken out of a queue without a line in the history, and no decision erases the history.
+- The applicant who is proposed for an open home can always be passed over, and that records a reason that isn't blank. Nobody loses an offer or is taken out of a queue without a line in the history, and no decision erases the history.
 - A refusal or a withdrawal removes that offer and all that depended on it, and no other. The history gets one line for each, which names the household. The top one has the refusal or the withdrawal's reason, and the others say where the chain broke.
 - A withdrawn offer costs nothing. Nobody's seniority changes, and the household is a candidate again for every home that it's eligible for and hadn't refused or been passed over for.
 - Accepting an offer, or putting someone back in a queue, changes nobody else's offer, refusal or pass-over.
@@ -79,7 +79,6 @@ The proofs take the files' cells as they were read, and a household to be its id
 
 - That each cell and rule is read as the right value, that valid files are accepted with all of their rows, and that a mistake, such as a repeated id or a misspelled column, stops the program with a message.
 - That each key makes the right decision for the selected home, that every vacancy and offer has a row, and all that the screen, the history and the letters say. That includes which reason is given when an edit ends an offer, and asking before that's saved.
-- That a proposed applicant can always be passed over.
 - That decisions survive kills, power cuts and a full disk, that the lock keeps a second administrator out, and that your three files are left alone.
 
 Ranks, dates and unraveling are also compared with a plain model. test/large.py runs the built program on 20,000 homes, 300 vacancies and 100,000 applicants, where a decision takes about 0.2 s.

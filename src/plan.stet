@@ -177,9 +177,14 @@ pub fn Plan.ready_date(self, id: HomeId) -> Date {
   }
 
   home = @register.homes.get(id) else fail Obstacle.not_vacant
-  vacant_from =
-    home.vacant_from else @offer_above(id)?.frees?.vacant_from else fail Obstacle.not_vacant
+  vacant_from = @vacant_from(id) else fail Obstacle.not_vacant
   dates.ready_date(@register.rules, home, vacant_from) else fail Obstacle.no_date
+}
+
+// Returns the first day on which the home is empty, or none if it isn't becoming vacant.
+fn Plan.vacant_from(self, id: HomeId) -> Date? {
+  home = try @register.homes.get(id)
+  home.vacant_from else @offer_above(id)?.frees?.vacant_from
 }
 
 // Returns the offer that moves the home's tenant out.
@@ -331,7 +336,7 @@ pub fn Plan.pass_over(edit self, home: HomeId, reason: Reason, today: Date) -> H
   }
 
   if @offers.has(home) { fail Obstacle.already_offered }
-  _ = @ready_date(home)  // This fails unless the home is open.
+  if @vacant_from(home) is none { fail Obstacle.not_vacant }
   household = @proposal(home) else fail Obstacle.nobody_eligible
   @exclusions.push(Exclusion { home, household, cause: :passed_over(reason) })
   @history.push(Entry { date: today, home, household, event: :passed_over(reason) })
