@@ -74,8 +74,14 @@ fn pass_over_dialog(edit app: App, today: Date) {
 fn accept_dialog(edit app: App, today: Date) {
   (home, name) = subject(app)
   ui.dialog("accept", "Has {name} accepted {home}?", width: width, () => {
-    if app.rows[app.selected].depth > 0 {
+    row = app.rows[app.selected]
+    if row.depth > 0 {
       ui.text("The offer will still be withdrawn if one above it falls through.")
+    }
+
+    if row.offer is some(offer) and offer.move_in < today {
+      ui.text("This keeps the moving date, which has passed.", style: bad)
+      ui.text("If they haven't moved, withdraw the offer and make it again.")
     }
 
     if ask_yes(edit app, "record the acceptance") { app.accept(today) }

@@ -89,6 +89,16 @@ test "a home beneath a missed move has no date until that offer has been made ag
   expect screen.contains("Proposed: Familien Nguyen · could move 15 Jun 2027")
 }
 
+test "a late acceptance warns that it keeps the moving date" {
+  var desk = Desk.new(example())
+  _ = desk.press("\r{up}")
+  desk.today = date("2027-03-15")
+  expect not desk.press("a").contains("has passed")
+  desk.today = date("2027-03-16")
+  expect desk.press("").contains("This keeps the moving date, which has passed.")
+  expect desk.press("y").contains("Proposed: Familien Nguyen · could move 15 Apr 2027")
+}
+
 test "the screen says when there's nothing to offer" {
   unwanted = example_homes.replace("11200", "20000").replace("2027-04-01", "9999-12-31")
   var desk = Desk.new(read_register(example_rules, unwanted, example_applicants))
