@@ -73,13 +73,13 @@ When a move is finished, clear the new home's `vacant_from`, give the old home o
 
 ## Where the proofs stop
 
-The proofs take the files' cells as they were read, and a household to be its id. What's loaded is proved never to have an id twice, two applicants in one home, or one who lives in a vacant or unknown home. But the program can't tell that two ids are the same people. The proofs are about calls that return, so they don't rule out a panic or a hang. They rely on the disk to keep what it has saved.
+The proofs take the files' cells as they were read, and a household to be its id. What's loaded is proved never to have an id twice, two applicants in one home, or one who lives in a vacant or unknown home. But the program can't tell that two ids are the same people, or that an id has passed to someone else. Nor can it see a move, so the dates that are proved are the planned ones, and it takes an accepted offer to be on time. The proofs are about calls that return, so they don't rule out a panic or a hang. They rely on the disk to keep what it has saved.
 
 ## What's only tested
 
 - That each cell and rule is read as the right value, that valid files are accepted with all of their rows, and that a mistake, such as a repeated id or a misspelled column, stops the program with a message.
-- That each key makes the right decision for the selected home, that every vacancy and offer has a row, and all that the screen, the history and the letters say. That includes which reason is given when an edit ends an offer, and asking before that's saved.
-- That decisions survive kills, power cuts and a full disk, that the lock keeps a second administrator out, and that your three files are left alone.
+- That the program starts from the records that it has read and uses today's date, that each key makes the right decision for the selected home, that every vacancy and offer has a row, and all that the screen, the history and the letters say. That includes which reason is given when an edit ends an offer, and asking before that's saved.
+- That decisions survive kills, power cuts and a full disk, that the lock keeps out a second administrator on the same computer, and that your three files are left alone.
 
 Ranks, dates and unraveling are also compared with a plain model. test/large.py runs the built program on 20,000 homes, 300 vacancies and 100,000 applicants, where a decision takes about 0.2 s.
 
