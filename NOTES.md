@@ -34,4 +34,4 @@
 - An unanswered offer is marked overdue from its moving date on, and stands until the administrator acts. From the next day, no home further down its chain can be offered until it has been accepted, refused or withdrawn. Offers that were already made there stand.
 - The program won't start if two applicants share an id or a home, if one lives in a home that's listed as vacant, or if one names an unknown home, estate or group.
 - Each print replaces letters.txt, with a page for each offer that stands. If there's none to print, the file is left as it was. There are no letters for withdrawals, but the history says whom to tell.
-- Only one administrator on a computer can have a folder open. The program exits with 1 if it can't start, and with 130 at Ctrl-C.
+- Only one administrator can have a folder open. The program exits with 1 if it can't start, and with 130 at Ctrl-C.
