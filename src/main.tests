@@ -2,13 +2,16 @@
 import json
 import extra/tui
 import server/scenarios {
-  HostProcess, becomes_true, power_loss, read_file, run_command, start_command, write_file,
+  HostProcess, becomes_true, move_clock, power_loss, read_file, run_command, start_command,
+  write_file,
 }
 import ./records { Records }
+import ./samples { date }
 
 const homes: [u8] = embed "../example/homes.csv"
 const applicants: [u8] = embed "../example/applicants.csv"
 const rules: [u8] = embed "../example/rules.txt"
+const holm = "101,Familien Holm,2012-05-14,5,B-03,children,5,,12000,,"
 
 fn with_example(scene: fn()) {
   scenarios.run(
@@ -237,5 +240,63 @@ test "deciding and printing leave the association's own files alone" with scenar
     quit(program)
     expect read_file("a/homes.csv") == homes.utf8() and read_file("a/rules.txt") == rules.utf8()
     expect read_file("a/applicants.csv") == applicants.utf8()
+  })
+}
+
+// Moves the machine's clock from one day to another. It starts on 1 Mar 2027, at about 09:00.
+fn change_day(to: Str, from: Str = "2027-03-01") {
+  move_clock(24h * (date(to).day_number() - date(from).day_number()))
+}
+
+fn saved_records() -> Records {
+  json.decode_saved<Records>(read_file("a/offers.json") else panic("a decision has been saved"))
+}
+
+test "an offer that's made after midnight counts its notice from the new day" with scenarios {
+  with_example(() => {
+    change_day("2027-02-22")
+    program = start("Proposed: Familien Holm · could move 15 Mar 2027")
+    move_clock(15h + 5m)
+    press(program, "\r", "Offered B-04 to Familien Holm, to move in on 1 Apr 2027.")
+    press(program, "h", "23 Feb 2027 B-04 · Familien Holm · offered")
+  })
+}
+
+test "every kind of decision has the day on which it's made, if its dialog was open overnight"
+    with scenarios {
+  with_example(() => {
+    program = start("Birkevej 12")
+    steps: List<(Str, Str, Str, Str)> = [
+      ("s", "Pass over Familien Holm?", "In arrears\r", "Passed over"),
+      ("\t\x1b[A", "u put back", "u", "back in the queue"),
+      ("\tf", "Make these offers?", "y", "Made 5 offers"),
+      ("a", "accepted B-04?", "y", "is accepted"),
+      ("w", "Withdraw the offer", "Water damage\r", "Recorded the withdrawal"),
+      ("\r\x1b[Ar", "refused B-04?", "y", "Recorded the refusal"),
+    ]
+
+    for nights, (opening, question, answer, notice) in steps {
+      press(program, opening, question)
+      move_clock(24h)
+      press(program, answer, notice)
+      expect saved_records().history.last()?.date == date("2027-03-02").plus_days(nights)
+    }
+  })
+}
+
+test "a household that has left the list is only recorded as moved in from its moving date"
+    with scenarios {
+  with_example(() => {
+    change_day("2027-01-07")
+    first = start("Birkevej 12")
+    press(first, "\r\x1b[Aay", "Accepted: Familien Holm · moves 15 Mar 2027")
+    quit(first)
+
+    write_file("a/homes.csv", homes.replace("2027-03-01", ""))
+    write_file("a/applicants.csv", applicants.replace(holm, ""))
+    change_day("2027-03-14", from: "2027-01-07")
+    quit(start("14 Mar 2027 B-04 · applicant 101 · offer withdrawn"))
+    change_day("2027-03-15", from: "2027-03-14")
+    quit(start("15 Mar 2027 B-04 · applicant 101 · moved in"))
   })
 }
