@@ -12,6 +12,7 @@ const homes: [u8] = embed "../example/homes.csv"
 const applicants: [u8] = embed "../example/applicants.csv"
 const rules: [u8] = embed "../example/rules.txt"
 const holm = "101,Familien Holm,2012-05-14,5,B-03,children,5,,12000,,"
+const juhl = "110,Poul Erik Juhl,2025-04-04,1,,urgent,1,1,3400,Møllegården,"
 
 fn with_example(scene: fn()) {
   scenarios.run(
@@ -298,5 +299,53 @@ test "a household that has left the list is only recorded as moved in from its m
     quit(start("14 Mar 2027 B-04 · applicant 101 · offer withdrawn"))
     change_day("2027-03-15", from: "2027-03-14")
     quit(start("15 Mar 2027 B-04 · applicant 101 · moved in"))
+  })
+}
+
+// Starts the program on 7 Jan 2027, makes the decisions and quits.
+fn decide_on_7_jan(keys: Str, expected: Str) {
+  change_day("2027-01-07")
+  program = start("Birkevej 12")
+  press(program, keys, expected)
+  quit(program)
+}
+
+test "a newcomer doesn't get the offer that was made under their id" with scenarios {
+  with_example(() => {
+    decide_on_7_jan("fy", "Made 5 offers")
+    write_file(
+      "a/applicants.csv",
+      applicants.replace(juhl, "110,Familien Berg,2027-01-05,6,,,4,,,,"),
+    )
+
+    program = start("M-02 · Poul Erik Juhl · offer withdrawn")
+    press(program, "y", "Proposed: Oskar Bech")
+    expect saved_counts() == (4, 0)
+  })
+}
+
+test "a correction to the name or to the date leaves every offer standing" with scenarios {
+  with_example(() => {
+    decide_on_7_jan("fy", "Made 5 offers")
+    corrected = each(juhl.replace("Erik", "E."), juhl.replace("04-04", "04-05"))
+    write_file("a/applicants.csv", applicants.replace(juhl, corrected))
+
+    program = start("Birkevej 12")
+    press(program, "P", "Wrote 5 letters")
+    press(program, "h", "M-02 · {corrected.split(',').list()[1]} · offered")
+  })
+}
+
+test "a newcomer isn't bound by a pass-over under their id, or named in it" with scenarios {
+  with_example(() => {
+    decide_on_7_jan("sIn arrears\r", "Passed over Familien Holm")
+    write_file(
+      "a/applicants.csv",
+      applicants.replace(holm, "101,Familien Berg,2027-01-05,6,,urgent,4,,,,"),
+    )
+
+    program = start("Proposed: Familien Berg")
+    expect not screen(program).contains("passed over")
+    press(program, "h", "B-04 · Familien Holm · passed over (In arrears)")
   })
 }
