@@ -13,16 +13,48 @@ const start = date("2027-01-07")
 
 type Slot = Int where 0 <= it < home_count
 type Few = Int where 0 <= it <= 2
-type Action = offer | fill | pass_over | refuse | withdraw | accept | reinstate | wait | restart
+
+type Action =
+  | offer
+  | fill
+  | pass_over
+  | refuse
+  | withdraw
+  | accept
+  | reinstate
+  | wait
+  | restart
+  | edit_row(RowEdit)
+
+type RowEdit = name | since | both
 
 // Homes 0 and 1 are vacant. Households 2 to 5 live in the homes with their numbers, and the others
 // are from outside.
 data World { homes: [HomeTraits; home_count], households: [HouseholdTraits; 8], any_day: Bool }
 data HomeTraits { extra_rooms: Few, is_south: Bool, repaint_weeks: Few, vacant_in_months: Few }
 data HouseholdTraits { years: Few, is_urgent: Bool, is_choosy: Few }
-data Move { home: Int, household: Int, day: Int, is_accepted: Bool = false }
 
-data Model { world: World, today: Int = 0, moves: List<Move> = [], excluded: List<(Int, Int)> = [] }
+// The cells of a household's row that get edited. A day is counted from `start`.
+data Row { name: Int, since: Int }
+
+// Each decision has the household's row as it was then.
+data Move { home: Int, household: Int, was: Row, day: Int, is_accepted: Bool = false }
+data Excluded { home: Int, household: Int, was: Row }
+
+data Model {
+  world: World,
+  rows: List<Row>,
+  today: Int = 0,
+  moves: List<Move> = [],
+  excluded: List<Excluded> = [],
+}
+
+fn Model.new(world: World) -> Model {
+  Model {
+    world,
+    rows: world.households.map(wants => Row { name: 0, since: -3 - 365 * wants.years }),
+  }
+}
 
 fn day(number: Int) -> Date {
   start.plus_days(number) else panic("a test doesn't last that long")
@@ -41,17 +73,32 @@ fn Model.is_held_up(self, place: Int) -> Bool {
   above.day < @today and not above.is_accepted or @is_held_up(above.home)
 }
 
+fn Model.is_newcomer(self, person: Int, was: Row) -> Bool {
+  @rows[person].name != was.name and @rows[person].since != was.since
+}
+
+fn Model.binds(self, excluded: Excluded, place: Int, person: Int) -> Bool {
+  excluded.home == place and excluded.household == person and not @is_newcomer(person, excluded.was)
+}
+
+fn Model.exclude(edit self, place: Int, person: Int) {
+  @excluded.push(Excluded { home: place, household: person, was: @rows[person] })
+}
+
 fn Model.proposed(self, place: Int) -> Int? {
   traits = @world.homes[place]
   var line = List<(Bool, Bool, Bool, Int, Int)>()
   for person, wants in @world.households {
-    if @moves.any(move => move.household == person) or @excluded.has((place, person)) { continue }
+    if @moves.any(move => move.household == person) { continue }
+    if @excluded.any(excluded => @binds(excluded, place, person)) { continue }
+    if is_tenant(person) and person == place { continue }
     if wants.is_choosy == 2 and traits.extra_rooms == 0 { continue }
 
     is_urgent = wants.is_urgent and traits.extra_rooms > 0
     is_neighbor = is_tenant(person) and @world.homes[person].is_south == traits.is_south
     is_later = not is_urgent and not is_neighbor
-    line.push((not is_urgent, is_later, is_later and not is_tenant(person), -wants.years, person))
+    since = @rows[person].since
+    line.push((not is_urgent, is_later, is_later and not is_tenant(person), since, person))
   }
 
   line.min().map(first => first.4)
@@ -64,7 +111,7 @@ fn Model.offer(edit self, place: Int, person: Int, vacant_from: Int) {
     moving += 1
   }
 
-  @moves.push(Move { home: place, household: person, day: moving })
+  @moves.push(Move { home: place, household: person, was: @rows[person], day: moving })
 }
 
 // Drops the home's offer, and then every offer for a home that nobody is leaving any more.
@@ -76,7 +123,22 @@ fn Model.drop(edit self, place: Int) {
   }
 }
 
-fn build_register(world: World) -> Register {
+// Edits the row of the household that the home's latest decision was about. A name soon comes round
+// again, as when an edit is undone.
+fn Model.edit_row(edit self, place: Int, cells: RowEdit) {
+  person = @moves.first_where(move => move.home == place)?.household
+    else @excluded.last_where(excluded => excluded.home == place)?.household
+    else place
+  if cells is :name | :both { @rows[person].name = (@rows[person].name + 1) % 3 }
+  if cells is :since | :both { @rows[person].since += 1 }
+
+  for move in copy @moves {
+    if @is_newcomer(move.household, move.was) { @drop(move.home) }
+  }
+}
+
+fn build_register(model: Model) -> Register {
+  world = model.world
   priorities = [
     Priority { who: :group("urgent"), from_rooms: 2 },
     Priority { who: :tenants_of_the_estate },
@@ -96,7 +158,8 @@ fn build_register(world: World) -> Register {
 
   for person, wants in reverse world.households {
     households.push(Household {
-      ..household("{person}", "{2020 - wants.years}-01-01"),
+      ..household("{person}", "{day(model.rows[person].since)}"),
+      name: "Name {model.rows[person].name}",
       lives_in: if is_tenant(person) { HomeId("{person}") } else { none },
       group_keys: if wants.is_urgent { ["urgent"] } else { [] },
       wishes: Wishes { min_rooms: if wants.is_choosy == 2 { 2 } else { none } },
@@ -108,6 +171,11 @@ fn build_register(world: World) -> Register {
     homes,
     households,
   )
+}
+
+fn restarted(model: Model, actual: Plan) -> Plan {
+  saved = json.decode_saved<Records>(json.encode(actual.records()))
+  Plan.restore(build_register(model), saved, day(model.today))
 }
 
 // Takes one step in both. Where the model says that it's impossible, the plan has to refuse it.
@@ -125,7 +193,7 @@ fn act(edit model: Model, edit actual: Plan, action: Action, place: Int) {
           model.offer(place, person, from)
           _ = actual.offer(id, today)
         } else {
-          model.excluded.push((place, person))
+          model.exclude(place, person)
           _ = actual.pass_over(id, "Why", today)
         }
       } else {
@@ -137,7 +205,7 @@ fn act(edit model: Model, edit actual: Plan, action: Action, place: Int) {
       for each_place in 0..home_count { act(edit model, edit actual, :offer, each_place) }
     }
     :refuse => if held is some(move) {
-      model.excluded.push((place, move.household))
+      model.exclude(place, move.household)
       model.drop(place)
       actual.refuse(id, today)
     }
@@ -151,12 +219,21 @@ fn act(edit model: Model, edit actual: Plan, action: Action, place: Int) {
         actual.accept(id, today)
       }
     }
-    :reinstate => if model.excluded.find_where(pair => pair.0 == place) is some(index) {
-      actual.reinstate(id, HouseholdId("{model.excluded.remove(index).1}"), today)
+    :reinstate => for person in 0..model.rows.size {
+      before = copy model
+      model.excluded.retain(excluded => not before.binds(excluded, place, person))
+      if model.excluded.size < before.excluded.size {
+        return actual.reinstate(id, HouseholdId("{person}"), today)
+      }
+
+      expect actual.reinstate(id, HouseholdId("{person}"), today) fails :not_excluded
+    }
+    :edit_row(cells) => {
+      model.edit_row(place, cells)
+      actual = restarted(model, actual)
     }
     :restart => {
-      saved = json.decode_saved<Records>(json.encode(actual.records()))
-      restored = Plan.restore(build_register(model.world), saved, today)
+      restored = restarted(model, actual)
       expect restored.offers == actual.offers and restored.history == actual.history
       expect restored.exclusions == actual.exclusions
       actual = restored
@@ -166,10 +243,15 @@ fn act(edit model: Model, edit actual: Plan, action: Action, place: Int) {
 }
 
 test "a plan agrees with the model" (world: World, steps: List<(Action, Slot)>) {
-  var model = Model { world }, actual = Plan.new(build_register(world))
+  var model = Model.new(world)
+  var actual = Plan.new(build_register(model))
   for (action, place) in steps {
     act(edit model, edit actual, action, place)
     expect actual.offers.map((id, offer) => "{id} {offer.household} {offer.move_in}").sorted()
       == model.moves.map(move => "{move.home} {move.household} {day(move.day)}").sorted()
+    for each_place in 0..home_count {
+      expect actual.proposal(HomeId("{each_place}"))
+        == model.proposed(each_place).map(person => HouseholdId("{person}"))
+    }
   }
 }
