@@ -5,7 +5,6 @@
 - **Does a refusal cost seniority?** The spec only says that a withdrawal doesn't. Here a refusal only keeps the household from being proposed for that same home.
 - **What are the association's priority rules?** The spec gives none. Here they're an ordered list of who goes first, and seniority decides among equals.
 - **Should a change to `moving days` reach offers that stand?** Here it doesn't, since the tenant's letter has already named their last day. A longer time for repainting does, and withdraws the offers that it makes too early.
-- **Can an id pass to another household, or a household have two?** Here a household is its id. If the id of someone from outside is given to a newcomer, the newcomer takes over their offer without a warning, eligible or not. Someone who's listed under two ids can get two offers, and one whose id is changed sheds their refusals and pass-overs. The program could instead compare names and `since` dates, and ask.
 - **Should a move use up seniority?** Here it doesn't. A household that stays on the list keeps its `since`, and can be first in line for the home that it has just left, unless the administrator edits its row. A finished move could restart it instead.
 - **How long should a refusal or a pass-over last?** Here it outlives a chain that breaks. So when that home is vacant years later, the household is still skipped, for the old reason. It could end with the vacancy instead.
 - **May an offer be accepted after its moving date?** Here it may, after a warning, since the record may just be late. The dates below it then assume that the household moved on time. It could be refused instead.
@@ -21,6 +20,7 @@
 5. A refusal withdraws every offer that depended on it, and no other.
 6. A withdrawn offer never costs its household its place in any queue.
 7. A decision that the screen has shown as made is never lost.
+8. An offer, refusal or pass-over never passes to someone with both another name and another `since`.
 
 ## Other rules
 - Only a household's highest priority counts. Equal seniority goes to the shorter id and then the lower, so 9 comes before 10.

@@ -45,6 +45,14 @@ The program saves each decision in offers.json as it's made. It never changes yo
 
 When a move is finished, clear the new home's `vacant_from`, give the old home one, and change the household's `lives_in`. You can remove its row instead, if its offer is marked accepted and the moving date has come. The rest of the chain stays as it was.
 
+## Who counts as the same household
+
+Each offer, refusal and pass-over records the household's name and `since`. If both differ from what they were then, that household has left the list, and another has joined under its id. Its offer ends as for a removed row, its refusals and pass-overs don't bind the newcomer, and the history still names it. If just one differs, that's a correction, and everything stands. That has limits:
+- A newcomer who shares the old name or the old `since` is taken for the same household.
+- Correcting both makes a new household, even if you do it on different days. Any change to a name's spelling counts.
+- One household that's listed under two ids counts as two, and can get two offers. One whose id is changed counts as new.
+- Decisions that were saved before the program recorded names go by the id alone. They pass to whoever has that id, and say "applicant 107" if nobody has.
+
 ## What's proved
 
 **Offers and dates**

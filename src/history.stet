@@ -15,5 +15,14 @@ pub fn describe(register: Register, entry: Entry) -> Text {
     :moved_in => "moved in"
   }
 
-  "{entry.home} · {register.name_of(entry.household)} · {what}"
+  "{entry.home} · {name(register, entry)} · {what}"
+}
+
+// A household that's still on the list goes by its present name, which may have been corrected.
+fn name(register: Register, entry: Entry) -> Text {
+  if entry.identity is some(was) and not register.still_lists(entry.household, was) {
+    return was.name
+  }
+
+  register.name_of(entry.household)
 }

@@ -296,9 +296,9 @@ test "a household that has left the list is only recorded as moved in from its m
     write_file("a/homes.csv", homes.replace("2027-03-01", ""))
     write_file("a/applicants.csv", applicants.replace(holm, ""))
     change_day("2027-03-14", from: "2027-01-07")
-    quit(start("14 Mar 2027 B-04 · applicant 101 · offer withdrawn"))
+    quit(start("14 Mar 2027 B-04 · Familien Holm · offer withdrawn"))
     change_day("2027-03-15", from: "2027-03-14")
-    quit(start("15 Mar 2027 B-04 · applicant 101 · moved in"))
+    quit(start("15 Mar 2027 B-04 · Familien Holm · moved in"))
   })
 }
 
@@ -333,6 +333,33 @@ test "a correction to the name or to the date leaves every offer standing" with 
     program = start("Birkevej 12")
     press(program, "P", "Wrote 5 letters")
     press(program, "h", "M-02 · {corrected.split(',').list()[1]} · offered")
+  })
+}
+
+// An offer and a pass-over, as the program saved them before it recorded identities.
+const old_records = """
+  \{"offers":[\{"home":"B-04","household":"107","made_on":"2027-01-07","move_in":"2027-03-15",
+  "frees":\{"home":"S-02","vacant_from":"2027-03-20"},"is_accepted":false}],
+  "exclusions":[\{"home":"B-04","household":"101","cause":\{"passed_over":"In arrears"}}],
+  "history":[
+  \{"date":"2027-01-07","home":"B-04","household":"101","event":\{"passed_over":"In arrears"}},
+  \{"date":"2027-01-07","home":"B-04","household":"107","event":\{"offered":"2027-03-15"}}]}
+  """
+
+test "decisions that were saved without names go by the id alone" with scenarios {
+  with_example(() => {
+    write_file("a/offers.json", old_records)
+    write_file(
+      "a/applicants.csv",
+      applicants.replace("Holm,2012", "Berg,2011").replace("Nguyen,2014", "Tran,2013"),
+    )
+
+    program = start("Offered: Familien Tran")
+    expect screen(program).contains("passed over: In")
+    quit(program)
+
+    write_file("a/applicants.csv", applicants.replace("107,", "117,"))
+    quit(start("B-04 · applicant 107 · offer withdrawn"))
   })
 }
 

@@ -3,8 +3,8 @@ import time { Date }
 import ./chain { hangs_on_missed_move, is_unraveled }
 import ./dates { is_ready }
 import ./ranking { is_suitable, outranks }
-import ./records { Entry, Event, Exclusion, Offer, Reason, Records, Vacancy }
-import ./register { Home, HomeId, Household, HouseholdId, Register }
+import ./records { Cause, Entry, Event, Exclusion, Offer, Reason, Records, Vacancy }
+import ./register { Home, HomeId, Household, HouseholdId, Identity, Register }
 import ./rules { Rules }
 
 part restoring
@@ -35,6 +35,12 @@ pub type Plan {
     every b, second in @offers { a == b or first.household != second.household }
   }
 
+  // No offer has passed to someone with both another name and another `since`.
+  claim every _, offer in @offers {
+    @register.households.get(offer.household) is some(holder)
+      and (offer.identity is not some(was) or holder.name == was.name or holder.since == was.since)
+  }
+
   // No home is promised before it's vacant and ready.
   claim every id, offer in @offers { is_ready_by(@register.value, @offers, id, offer.move_in) }
 
@@ -56,6 +62,20 @@ pub type Plan {
         allows_moving_days(@register.rules, offer)
       }
     }
+  }
+
+  // Each new offer, refusal, pass-over and line has its household's identity as it is today.
+  claim every method except [add, restore_offer] {
+    (every id, offer in @offers {
+      (old @offers).has(id) or identifies(@register.value, offer.household, offer.identity)
+    })
+      and (every excluded in @exclusions {
+        (old @exclusions).has(excluded)
+          or identifies(@register.value, excluded.household, excluded.identity)
+      })
+      and every entry in added(old @history, @history) {
+        identifies(@register.value, entry.household, entry.identity)
+      }
   }
 
   // Whichever method makes an offer, it goes to the first in line.
@@ -86,6 +106,13 @@ pub type Plan {
 // Returns the lines that a history has gained.
 spec fn added(earlier: [Entry], later: [Entry]) -> [Entry] {
   later[min(earlier.size, later.size)..]
+}
+
+spec fn identifies(register: Register, id: HouseholdId, identity: Identity?) -> Bool {
+  register.households.get(id) is some(household)
+    and identity is some(recorded)
+    and recorded.name == household.name
+    and recorded.since == household.since
 }
 
 spec fn ends(entry: Entry, offer: Offer) -> Bool {
@@ -153,7 +180,16 @@ spec fn is_candidate(plan: Plan, home: Home, id: HouseholdId) -> Bool {
   plan.register.households.get(id) is some(household)
     and is_suitable(plan.register.rules, home, household)
     and every _, offer in plan.offers { offer.household != id }
-    and every excluded in plan.exclusions { excluded.home != home.id or excluded.household != id }
+    and not is_excluded(plan, home.id, id)
+}
+
+// Says whether the household that has this id now has refused the home, or been passed over for it.
+spec fn is_excluded(plan: Plan, home: HomeId, id: HouseholdId) -> Bool {
+  any excluded in plan.exclusions {
+    excluded.home == home
+      and excluded.household == id
+      and plan.register.still_lists(id, excluded.identity)
+  }
 }
 
 // Says whether the household is a candidate for the home, and no other candidate outranks it.
@@ -225,14 +261,15 @@ pub fn Plan.proposal(self, id: HomeId) -> HouseholdId? {
 fn Plan.unavailable(self, home: HomeId) -> Set<HouseholdId> {
   claim every id: HouseholdId {
     result.has(id)
-      == ((any _, offer in @offers { offer.household == id })
-        or any excluded in @exclusions { excluded.home == home and excluded.household == id })
+      == ((any _, offer in @offers { offer.household == id }) or is_excluded(self, home, id))
   }
 
   var households = Set<HouseholdId>()
   for _, offer in @offers { households.add(offer.household) }
   for excluded in @exclusions {
-    if excluded.home == home { households.add(excluded.household) }
+    if excluded.binds(@register.value, home, excluded.household) {
+      households.add(excluded.household)
+    }
   }
 
   households
@@ -279,6 +316,7 @@ pub fn Plan.offer(edit self, id: HomeId, today: Date) -> Offer {
           date: today,
           home: id,
           household: result.household,
+          identity: result.identity,
           event: :offered(result.move_in),
         },
       ]
@@ -300,9 +338,10 @@ pub fn Plan.offer(edit self, id: HomeId, today: Date) -> Offer {
     frees = Vacancy { home, vacant_from }
   }
 
-  offer = Offer { home: id, household, made_on: today, move_in, frees }
+  identity = @register.identity_of(household)
+  offer = Offer { home: id, household, identity, made_on: today, move_in, frees }
   @add(offer)
-  @history.push(offer.entry(:offered(move_in), today))
+  @history.push(offer.entry(@register.value, :offered(move_in), today))
   offer
 }
 
@@ -311,6 +350,7 @@ fn Plan.add(edit self, offer: Offer) {
   proved require every _, other in @offers { other.household != offer.household }
   proved require is_ready_by(@register.value, @offers, offer.home, offer.move_in)
   proved require frees_own_home(@register.value, offer)
+  proved require @register.still_lists(offer.household, offer.identity)
 
   spec before = @offers
   @offers[offer.home] = offer
@@ -327,53 +367,68 @@ pub fn Plan.pass_over(edit self, home: HomeId, reason: Reason, today: Date) -> H
   claim if fails { identical(self, old self) }
   claim identical(@offers, old @offers)
   claim if succeeds {
+    identity = @register.identity_of(result)
     is_first(old self, home, result)
       and @exclusions
-        == old @exclusions + [Exclusion { home, household: result, cause: :passed_over(reason) }]
+        == old @exclusions
+          + [Exclusion { home, household: result, identity, cause: :passed_over(reason) }]
       and @history
         == old @history
-          + [Entry { date: today, home, household: result, event: :passed_over(reason) }]
+          + [Entry { date: today, home, household: result, identity, event: :passed_over(reason) }]
   }
 
   if @offers.has(home) { fail Obstacle.already_offered }
   if @vacant_from(home) is none { fail Obstacle.not_vacant }
   household = @proposal(home) else fail Obstacle.nobody_eligible
-  @exclusions.push(Exclusion { home, household, cause: :passed_over(reason) })
-  @history.push(Entry { date: today, home, household, event: :passed_over(reason) })
+  identity = @register.identity_of(household)
+  @exclusions.push(Exclusion { home, household, identity, cause: :passed_over(reason) })
+  @history.push(Entry { date: today, home, household, identity, event: :passed_over(reason) })
   household
 }
 
 // Gives a household its place in this home's queue back. An offer that has been made since stands.
 pub fn Plan.reinstate(edit self, home: HomeId, household: HouseholdId, today: Date) {
-  claim fails == not any excluded in old @exclusions {
-    excluded.home == home and excluded.household == household
-  }
-
+  claim fails == not is_excluded(old self, home, household)
   claim if fails { identical(self, old self) }
   claim identical(@offers, old @offers)
+  claim not is_excluded(self, home, household)
   claim every excluded in @exclusions { (old @exclusions).has(excluded) }
   claim every excluded in old @exclusions {
-    @exclusions.has(excluded) or excluded.home == home and excluded.household == household
+    @exclusions.has(excluded)
+      or excluded.home == home
+        and excluded.household == household
+        and @register.still_lists(household, excluded.identity)
   }
 
   claim if succeeds {
-    @exclusions.size == old @exclusions.size - 1
-      and @history == old @history + [Entry { date: today, home, household, event: :reinstated }]
+    identity = @register.identity_of(household)
+    @history
+      == old @history + [Entry { date: today, home, household, identity, event: :reinstated }]
   }
 
-  index = @exclusions.find_where(each => each.home == home and each.household == household)
-    else fail Obstacle.not_excluded
-  _ = @exclusions.remove(index)
-  @history.push(Entry { date: today, home, household, event: :reinstated })
+  if @exclusion(home, household) is none { fail Obstacle.not_excluded }
+  register = @register.value
+  @exclusions.retain(excluded => not excluded.binds(register, home, household))
+  identity = register.identity_of(household)
+  @history.push(Entry { date: today, home, household, identity, event: :reinstated })
+}
+
+// Returns why the household has been taken out of this home's queue, or none if it hasn't.
+pub fn Plan.exclusion(self, home: HomeId, household: HouseholdId) -> Cause? {
+  claim (result is not none) == is_excluded(self, home, household)
+
+  @exclusions.first_where(excluded => excluded.binds(@register.value, home, household))?.cause
 }
 
 pub fn Plan.accept(edit self, home: HomeId, today: Date) {
   claim succeeds == ((old @offers).get(home)?.is_accepted == false)
   claim if fails { identical(self, old self) }
   claim if succeeds and (old @offers).get(home) is some(was) {
+    identity = @register.identity_of(was.household)
     @offers.get(home) == Offer { ..was, is_accepted: true }
       and @history
-        == old @history + [Entry { date: today, home, household: was.household, event: :accepted }]
+        == old @history
+          + [Entry { date: today, home, household: was.household, identity, event: :accepted }]
   }
 
   claim every other: HomeId {
@@ -385,7 +440,7 @@ pub fn Plan.accept(edit self, home: HomeId, today: Date) {
   offer = copy @offers.get(home) else fail Obstacle.no_offer
   if offer.is_accepted { fail Obstacle.already_accepted }
   @offers[home].is_accepted = true
-  @history.push(offer.entry(:accepted, today))
+  @history.push(offer.entry(@register.value, :accepted, today))
 }
 
 // Records that the household has said no. It isn't proposed for this home again, and since it stays
@@ -395,9 +450,11 @@ pub fn Plan.refuse(edit self, home: HomeId, today: Date) {
   claim if fails { identical(self, old self) }
   claim if succeeds { tells_whom(old self, self, home, :refused, today) }
   claim if (old @offers).get(home) is some(refused) {
+    identity = @register.identity_of(refused.household)
     is_unraveled(old @offers, @offers, home)
       and @exclusions
-        == old @exclusions + [Exclusion { home, household: refused.household, cause: :refused }]
+        == old @exclusions
+          + [Exclusion { home, household: refused.household, identity, cause: :refused }]
   }
 
   claim every id, offer in old @offers {
@@ -406,7 +463,8 @@ pub fn Plan.refuse(edit self, home: HomeId, today: Date) {
 
   household = copy @offers.get(home)?.household else fail Obstacle.no_offer
   @unravel(home, :refused, today)
-  @exclusions.push(Exclusion { home, household, cause: :refused })
+  identity = @register.identity_of(household)
+  @exclusions.push(Exclusion { home, household, identity, cause: :refused })
 }
 
 // Takes an offer back, with those below it. The same household is proposed again unless a better
@@ -432,7 +490,7 @@ spec fn is_back_in_line(before: Plan, after: Plan, id: HouseholdId) -> Bool {
   every _, home in before.register.homes {
     is_candidate(after, home, id)
       or not is_suitable(before.register.rules, home, household)
-      or any excluded in before.exclusions { excluded.home == home.id and excluded.household == id }
+      or is_excluded(before, home.id, id)
   }
 }
 
@@ -457,7 +515,7 @@ fn Plan.unravel(edit self, top: HomeId, event: Event, today: Date) {
   claim @exclusions == old @exclusions
 
   entries = chain.remove_from(edit @offers, top).map(offer => {
-    offer.entry(if offer.home == top { event } else { :unraveled(top) }, today)
+    offer.entry(@register.value, if offer.home == top { event } else { :unraveled(top) }, today)
   })
 
   @history.append(entries)

@@ -272,3 +272,25 @@ test "a saved file that was edited can't empty a home before its tenant moves" {
   expect restored.history[saved.history.size].event
     == :withdrawn("The saved dates are out of order")
 }
+
+test "an offer whose id is reused ends as it would if the row had been removed" {
+  homes = example_homes.replace("2027-03-01", "")
+  replaced = without_applicant("101") + "\n101,Familien Berg,2027-01-05,6,,,4,,,,"
+  on = each("2027-03-14", "2027-03-15")
+  expect events_for("B-04", homes, replaced, on)
+    == events_for("B-04", homes, without_applicant("101"), on)
+
+  // Nobody has moved into a home that the newcomer lives in.
+  expect events_for("B-04", homes, replaced.replace("6,,,4", "6,B-04,,4"), on)
+    == [:withdrawn("The household is no longer on the list")]
+}
+
+test "a refusal goes by the row as it was at the refusal, and an offer as it was at the offer" {
+  renamed = example_applicants.replace("Erik", "E.")
+  redated = renamed.replace("2025-04-04", "2025-04-05")
+  var plan = five_moves().after_edits(example_homes, renamed).0
+  expect plan.after_edits(example_homes, redated).0.offers.size == 4
+
+  plan.refuse(HomeId("M-02"), today)
+  expect plan.after_edits(example_homes, redated).0.proposal(HomeId("M-02")) == HouseholdId("105")
+}

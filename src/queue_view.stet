@@ -5,9 +5,7 @@ import extra/tui { Style }
 import ./app { App }
 import ./dates
 import ./outline { Row }
-import ./plan { Plan }
 import ./ranking
-import ./records { Cause }
 import ./register { Home, Household, HouseholdId, Register }
 import ./styles { bad, faint, pending, suggested }
 
@@ -43,7 +41,7 @@ pub fn show(edit app: App, today: Date) {
 
     app.place = place
 
-    is_excluded = exclusion(app.plan.value, row, app.queue[place]) is not none
+    is_excluded = app.plan.exclusion(row.home, app.queue[place]) is not none
     if is_excluded and ui.is_pressed(:char('u'), help: "put back") { app.reinstate(today) }
     if ui.is_pressed(:tab, help: "outline") or ui.is_pressed(:escape) { ui.focus("outline") }
   })
@@ -58,18 +56,12 @@ fn priority_name(register: Register, home: Home, household: Household) -> Text {
   }
 }
 
-fn exclusion(plan: Plan, row: Row, id: HouseholdId) -> Cause? {
-  plan.exclusions.first_where(
-    excluded => excluded.home == row.home and excluded.household == id
-  )?.cause
-}
-
 fn standing(app: App, row: Row, id: HouseholdId) -> (Text, Style) {
   if app.applicant == id {
     return if row.offer is not none { ("has this offer", pending) } else { ("proposed", suggested) }
   }
 
-  match exclusion(app.plan.value, row, id) {
+  match app.plan.exclusion(row.home, id) {
     some(:refused) => return ("refused", bad)
     some(:passed_over(reason)) => return ("passed over: {reason}", bad)
     none => {}

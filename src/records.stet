@@ -1,8 +1,9 @@
-// The offers and decisions that the program keeps a record of.
+// The offers and decisions that the program keeps a record of. Each has its household's identity as
+// it was then, unless it was saved before identities were.
 import json { Json }
 import time { Date }
 import unicode
-import ./register { HomeId, HouseholdId }
+import ./register { HomeId, HouseholdId, Identity, Register }
 
 pub type Reason = Text where not unicode.trim(it).is_empty(), "can't be blank"
 
@@ -12,6 +13,7 @@ pub data Vacancy { home: HomeId, vacant_from: Date }
 pub data Offer {
   home: HomeId,
   household: HouseholdId,
+  identity: Identity?,
   made_on: Date,
   move_in: Date,
   // This is none for an applicant from outside, who ends the chain.
@@ -22,7 +24,11 @@ pub data Offer {
 pub type Cause = passed_over(Reason) | refused
 
 // Keeps one household from being proposed for one home.
-pub data Exclusion { home: HomeId, household: HouseholdId, cause: Cause }
+pub data Exclusion { home: HomeId, household: HouseholdId, identity: Identity?, cause: Cause }
+
+pub fn Exclusion.binds(self, register: Register, home: HomeId, household: HouseholdId) -> Bool {
+  @home == home and @household == household and register.still_lists(household, @identity)
+}
 
 pub type Event =
   | offered(move_in: Date)
@@ -36,13 +42,22 @@ pub type Event =
   | moved_in
 
 // A line of the history.
-pub data Entry { date: Date, home: HomeId, household: HouseholdId, event: Event }
+pub data Entry {
+  date: Date,
+  home: HomeId,
+  household: HouseholdId,
+  identity: Identity?,
+  event: Event,
+}
 
 // All that's saved between runs.
 pub data Records { offers: List<Offer>, exclusions: List<Exclusion>, history: List<Entry> }
 
 pub Records is Json { is_saved = true }
 
-pub fn Offer.entry(self, take event: Event, date: Date) -> Entry {
-  Entry { date, home: @home, household: @household, event }
+// The line has any correction that has been made since the offer, and never a newcomer's identity.
+pub fn Offer.entry(self, register: Register, take event: Event, date: Date) -> Entry {
+  is_listed = register.still_lists(@household, @identity)
+  identity = if is_listed { register.identity_of(@household) } else { @identity }
+  Entry { date, home: @home, household: @household, identity, event }
 }

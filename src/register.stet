@@ -42,6 +42,9 @@ pub data Household {
   wishes: Wishes = Wishes {},
 }
 
+// What tells a household from a later one that's given the same id.
+pub data Identity { name: Text, since: Date }
+
 pub type Register {
   pub readonly rules: Rules,
   pub readonly homes: Map<HomeId, Home>,
@@ -93,6 +96,22 @@ pub fn Register.new(take rules: Rules, homes: [Home], households: [Household]) -
     homes: Map.of(homes, home => (home.id, home)),
     households: Map.of(households, household => (household.id, household)),
   }
+}
+
+pub fn Register.identity_of(self, id: HouseholdId) -> Identity? {
+  @households.get(id).map(household => Identity { name: household.name, since: household.since })
+}
+
+// Says whether the household that had this id and identity is still on the list. A change to just
+// one of its name and its date is a correction. A record that has no identity goes by the id alone.
+pub fn Register.still_lists(self, id: HouseholdId, identity: Identity?) -> Bool {
+  claim result
+    == (@households.get(id) is some(now)
+      and not (identity is some(was) and now.name != was.name and now.since != was.since))
+
+  household = @households.get(id) else return false
+  was = identity else return true
+  household.name == was.name or household.since == was.since
 }
 
 // The history also mentions households that have left the list.

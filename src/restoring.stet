@@ -34,7 +34,8 @@ pub fn Plan.restore(take register: Register, saved: Records, today: Date) -> Pla
   // or it said yes to a lease that has begun.
   claim every entry in added(saved.history, result.history) {
     entry.event is not :moved_in
-      or result.register.households.get(entry.household)?.lives_in == entry.home
+      or result.register.still_lists(entry.household, entry.identity)
+        and result.register.households.get(entry.household)?.lives_in == entry.home
       or any offer in saved.offers {
         offer.home == entry.home
           and offer.household == entry.household
@@ -119,6 +120,7 @@ spec fn can_stand(plan: Plan, offer: Offer) -> Bool {
     and (every _, other in plan.offers { other.household != offer.household })
     and is_ready_by(plan.register.value, plan.offers, offer.home, offer.move_in)
     and frees_own_home(plan.register.value, offer)
+    and plan.register.still_lists(offer.household, offer.identity)
 }
 
 // Says whether the entry records the end of the offer: as a finished move if the files show one,
@@ -127,6 +129,11 @@ spec fn reports(register: Register, entry: Entry, offer: Offer, today: Date) -> 
   entry.date == today
     and entry.home == offer.home
     and entry.household == offer.household
+    and (if register.still_lists(offer.household, offer.identity) {
+      identifies(register, entry.household, entry.identity)
+    } else {
+      entry.identity == offer.identity
+    })
     and if shows_move(register, offer, today) {
       entry.event is :moved_in
     } else {
@@ -135,14 +142,15 @@ spec fn reports(register: Register, entry: Entry, offer: Offer, today: Date) -> 
 }
 
 spec fn shows_move(register: Register, offer: Offer, today: Date) -> Bool {
-  (any id, tenant in register.households {
-    id == offer.household and tenant.lives_in == offer.home
-  })
-    or offer.is_accepted
-      and offer.move_in.day_number() <= today.day_number()
-      and (every id, other in register.households {
-        id != offer.household and other.lives_in != offer.home
+  is_listed = register.still_lists(offer.household, offer.identity)
+  is_listed
+      and (any id, tenant in register.households {
+        id == offer.household and tenant.lives_in == offer.home
       })
+    or not is_listed
+      and offer.is_accepted
+      and offer.move_in.day_number() <= today.day_number()
+      and (every _, other in register.households { other.lives_in != offer.home })
       and any id, home in register.homes { id == offer.home and home.vacant_from is none }
 }
 
@@ -169,9 +177,9 @@ fn Plan.restore_offer(edit self, offer: Offer, today: Date) {
   if @has_moved_in(offer, today) {
     // The home's next vacancy starts with a whole queue.
     @exclusions.retain(excluded => excluded.home != offer.home)
-    @history.push(offer.entry(:moved_in, today))
+    @history.push(offer.entry(@register.value, :moved_in, today))
   } else {
-    @history.push(offer.entry(:withdrawn(conflict.reason), today))
+    @history.push(offer.entry(@register.value, :withdrawn(conflict.reason), today))
   }
 }
 
@@ -182,8 +190,8 @@ fn Plan.conflict_with(self, offer: Offer) -> Conflict? {
     return :second_offer
   }
 
-  household = @register.households.get(offer.household) else return :household_gone
-  if household.lives_in != offer.frees?.home { return :household_moved }
+  if not @register.still_lists(offer.household, offer.identity) { return :household_gone }
+  if @register.households[offer.household].lives_in != offer.frees?.home { return :household_moved }
   if offer.frees is some(freed) and freed.vacant_from.day_number() <= offer.move_in.day_number() {
     return :bad_dates
   }
@@ -201,8 +209,8 @@ fn Plan.conflict_with(self, offer: Offer) -> Conflict? {
 fn Plan.has_moved_in(self, offer: Offer, today: Date) -> Bool {
   claim result == shows_move(@register.value, offer, today)
 
-  if @register.households.get(offer.household) is some(household) {
-    return household.lives_in == offer.home
+  if @register.still_lists(offer.household, offer.identity) {
+    return @register.households[offer.household].lives_in == offer.home
   }
 
   offer.is_accepted

@@ -298,7 +298,7 @@ test "until y is pressed, no key or click records what an edit to the files has 
   applicants = example_applicants.replace("107,", "117,")
   desk.app =
     App.new(".", read_register(example_rules, example_homes, applicants), saved, desk.today)
-  expect desk.press("").contains("B-03 · applicant 107 · offer withdrawn")
+  expect desk.press("").contains("B-03 · Familien Nguyen · offer withdrawn")
   for choice in choices {
     events = desk.session.active_events().filter(event => event is not :key(:char('q' | 'y'), _))
     desk.session.send_event(events[choice % events.size])
