@@ -376,3 +376,46 @@ test "a newcomer isn't bound by a pass-over under their id, or named in it" with
     press(program, "h", "B-04 · Familien Holm · passed over (In arrears)")
   })
 }
+
+// Edits the files to show that Familien Nguyen has moved from S-02 to B-04.
+fn finish_nguyens_move(since: Str = "2014-03-27") {
+  write_file(
+    "a/homes.csv",
+    homes.replace("2027-03-01", "").replace("7600,no,", "7600,no,2027-03-20"),
+  )
+  write_file("a/applicants.csv", applicants.replace("2014-03-27,5,S-02", "{since},5,B-04"))
+}
+
+// Says whether the queue has Familien Nguyen in this place, with this standing.
+fn has_nguyen(program: HostProcess, place: Int, standing: Str) -> Bool {
+  screen(program).lines().any(line => {
+    line.contains("{place} Familien Nguyen (") and line.contains(" {standing} ")
+  })
+}
+
+test "a household that has moved waits until it has applied again" with scenarios {
+  with_example(() => {
+    decide_on_7_jan("sIn arrears\r\r", "Offered: Familien Nguyen")
+    finish_nguyens_move()
+    first = start("B-04 · Familien Nguyen · moved in")
+    press(first, "y/S-01\r\r", "Queue for S-03")
+    expect screen(first).contains("Proposed: Familien Østergaard")
+    expect has_nguyen(first, 1, "has moved")
+    first.type_text("\t\x1b[Hu")
+    quit(first)
+
+    for (since, place) in [("2014-03-27", 1), ("2027-01-07", 2)] {
+      finish_nguyens_move(since)
+      again = start("Vacancy chains")
+      press(again, "/S-03\r", "Queue for S-03")
+      expect has_nguyen(again, place, "has moved")
+      quit(again)
+    }
+
+    change_day("2027-01-08", from: "2027-01-07")
+    finish_nguyens_move("2027-01-08")
+    last = start("Vacancy chains")
+    press(last, "/S-03\r", "Queue for S-03")
+    expect has_nguyen(last, 2, "free")
+  })
+}
