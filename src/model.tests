@@ -25,51 +25,64 @@ type Action =
   | wait
   | restart
   | edit_row(RowEdit)
+  | finish_move
 
-type RowEdit = name | since | both
+type RowEdit = name | since | both | apply_again(days_after_yesterday: Few)
 
-// Homes 0 and 1 are vacant. Households 2 to 5 live in the homes with their numbers, and the others
-// are from outside.
+// At first, homes 0 and 1 are vacant. Households 2 to 5 live in the homes with their numbers, and
+// the others are from outside.
 data World { homes: [HomeTraits; home_count], households: [HouseholdTraits; 8], any_day: Bool }
 data HomeTraits { extra_rooms: Few, is_south: Bool, repaint_weeks: Few, vacant_in_months: Few }
 data HouseholdTraits { years: Few, is_urgent: Bool, is_choosy: Few }
 
 // The cells of a household's row that get edited. A day is counted from `start`.
-data Row { name: Int, since: Int }
+data Row { name: Int, since: Int, lives_in: Int? }
 
 // Each decision has the household's row as it was then.
-data Move { home: Int, household: Int, was: Row, day: Int, is_accepted: Bool = false }
+data Move { home: Int, household: Int, was: Row, made_on: Int, day: Int, is_accepted: Bool = false }
 data Excluded { home: Int, household: Int, was: Row }
+data Finished { move: Move, was: Row }
 
 data Model {
   world: World,
   rows: List<Row>,
+  // Each home's vacant_from.
+  listed: List<Int?>,
   today: Int = 0,
   moves: List<Move> = [],
   excluded: List<Excluded> = [],
+  finished: List<Finished> = [],
 }
 
 fn Model.new(world: World) -> Model {
-  Model {
-    world,
-    rows: world.households.map(wants => Row { name: 0, since: -3 - 365 * wants.years }),
+  var model = Model { world, rows: [], listed: [] }
+  for person, wants in world.households {
+    lives_in: Int? = if 2 <= person < home_count { person } else { none }
+    model.rows.push(Row { name: 0, since: -3 - 365 * wants.years, lives_in })
   }
+
+  for place, traits in world.homes {
+    model.listed.push(if place < 2 { 30 * traits.vacant_in_months - 30 } else { none })
+  }
+
+  model
 }
 
 fn day(number: Int) -> Date {
   start.plus_days(number) else panic("a test doesn't last that long")
 }
 
-fn is_tenant(person: Int) -> Bool { 2 <= person < home_count }
+fn Model.move_out_of(self, place: Int) -> Move? {
+  @moves.first_where(move => @rows[move.household].lives_in == place)
+}
 
 fn Model.vacant_from(self, place: Int) -> Int? {
-  if place < 2 { return 30 * @world.homes[place].vacant_in_months - 30 }
-  @moves.first_where(move => move.household == place).map(move => move.day + 3)
+  @listed[place] else @move_out_of(place).map(move => move.day + 3)
 }
 
 // Says whether the tenant's move, or one that it needs, was due before today and has no answer.
 fn Model.is_held_up(self, place: Int) -> Bool {
-  above = @moves.first_where(move => move.household == place and is_tenant(place)) else return false
+  above = @move_out_of(place) else return false
   above.day < @today and not above.is_accepted or @is_held_up(above.home)
 }
 
@@ -79,6 +92,14 @@ fn Model.is_newcomer(self, person: Int, was: Row) -> Bool {
 
 fn Model.binds(self, excluded: Excluded, place: Int, person: Int) -> Bool {
   excluded.home == place and excluded.household == person and not @is_newcomer(person, excluded.was)
+}
+
+fn Model.has_moved(self, person: Int) -> Bool {
+  since = @rows[person].since
+  @finished.any(done => {
+    has_applied_again = since > done.move.made_on and since != done.move.was.since
+    done.move.household == person and not @is_newcomer(person, done.was) and not has_applied_again
+  })
 }
 
 fn Model.exclude(edit self, place: Int, person: Int) {
@@ -91,14 +112,14 @@ fn Model.proposed(self, place: Int) -> Int? {
   for person, wants in @world.households {
     if @moves.any(move => move.household == person) { continue }
     if @excluded.any(excluded => @binds(excluded, place, person)) { continue }
-    if is_tenant(person) and person == place { continue }
+    row = @rows[person]
+    if @has_moved(person) or row.lives_in == place { continue }
     if wants.is_choosy == 2 and traits.extra_rooms == 0 { continue }
 
     is_urgent = wants.is_urgent and traits.extra_rooms > 0
-    is_neighbor = is_tenant(person) and @world.homes[person].is_south == traits.is_south
+    is_neighbor = row.lives_in is some(own) and @world.homes[own].is_south == traits.is_south
     is_later = not is_urgent and not is_neighbor
-    since = @rows[person].since
-    line.push((not is_urgent, is_later, is_later and not is_tenant(person), since, person))
+    line.push((not is_urgent, is_later, is_later and row.lives_in is none, row.since, person))
   }
 
   line.min().map(first => first.4)
@@ -111,7 +132,13 @@ fn Model.offer(edit self, place: Int, person: Int, vacant_from: Int) {
     moving += 1
   }
 
-  @moves.push(Move { home: place, household: person, was: @rows[person], day: moving })
+  @moves.push(Move {
+    home: place,
+    household: person,
+    was: @rows[person],
+    made_on: @today,
+    day: moving,
+  })
 }
 
 // Drops the home's offer, and then every offer for a home that nobody is leaving any more.
@@ -123,18 +150,31 @@ fn Model.drop(edit self, place: Int) {
   }
 }
 
-// Edits the row of the household that the home's latest decision was about. A name soon comes round
-// again, as when an edit is undone.
+// Edits the row of the household that the home's latest decision was about, or else its tenant's. A
+// name soon comes round again, as when an edit is undone.
 fn Model.edit_row(edit self, place: Int, cells: RowEdit) {
   person = @moves.first_where(move => move.home == place)?.household
     else @excluded.last_where(excluded => excluded.home == place)?.household
+    else @rows.find_where(row => row.lives_in == place)
     else place
   if cells is :name | :both { @rows[person].name = (@rows[person].name + 1) % 3 }
   if cells is :since | :both { @rows[person].since += 1 }
+  if cells is :apply_again(days) { @rows[person].since = @today - 1 + days }
 
   for move in copy @moves {
     if @is_newcomer(move.household, move.was) { @drop(move.home) }
   }
+}
+
+// Edits the files as README.md says to.
+fn Model.finish(edit self, move: Move) {
+  @listed[move.home] = none
+  if @rows[move.household].lives_in is some(left) { @listed[left] = move.day + 3 }
+  @rows[move.household].lives_in = move.home
+
+  @moves.retain(other => other.home != move.home)
+  @excluded.retain(excluded => excluded.home != move.home)
+  @finished.push(Finished { move, was: @rows[move.household] })
 }
 
 fn build_register(model: Model) -> Register {
@@ -151,7 +191,7 @@ fn build_register(model: Model) -> Register {
     homes.push(Home {
       ..home("{place}", 1 + traits.extra_rooms),
       estate_key: if traits.is_south { "syd" } else { "nord" },
-      vacant_from: if place < 2 { day(30 * traits.vacant_in_months - 30) } else { none },
+      vacant_from: model.listed[place].map(from => day(from)),
       repaint_days: if traits.repaint_weeks == 1 { none } else { 7 * traits.repaint_weeks },
     })
   }
@@ -160,7 +200,7 @@ fn build_register(model: Model) -> Register {
     households.push(Household {
       ..household("{person}", "{day(model.rows[person].since)}"),
       name: "Name {model.rows[person].name}",
-      lives_in: if is_tenant(person) { HomeId("{person}") } else { none },
+      lives_in: model.rows[person].lives_in.map(place => HomeId("{place}")),
       group_keys: if wants.is_urgent { ["urgent"] } else { [] },
       wishes: Wishes { min_rooms: if wants.is_choosy == 2 { 2 } else { none } },
     })
@@ -230,6 +270,10 @@ fn act(edit model: Model, edit actual: Plan, action: Action, place: Int) {
     }
     :edit_row(cells) => {
       model.edit_row(place, cells)
+      actual = restarted(model, actual)
+    }
+    :finish_move => if held is some(move) and model.listed[place] is not none {
+      model.finish(move)
       actual = restarted(model, actual)
     }
     :restart => {
