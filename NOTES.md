@@ -5,7 +5,6 @@
 - **Does a refusal cost seniority?** The spec only says that a withdrawal doesn't. Here a refusal only keeps the household from being proposed for that same home.
 - **What are the association's priority rules?** The spec gives none. Here they're an ordered list of who goes first, and seniority decides among equals.
 - **Should a change to `moving days` reach offers that stand?** Here it doesn't, since the tenant's letter has already named their last day. A longer time for repainting does, and withdraws the offers that it makes too early.
-- **Should a move use up seniority?** Here it doesn't. A household that stays on the list keeps its `since`, and can be first in line for the home that it has just left, unless the administrator edits its row. A finished move could restart it instead.
 - **How long should a refusal or a pass-over last?** Here it outlives a chain that breaks. So when that home is vacant years later, the household is still skipped, for the old reason. It could end with the vacancy instead.
 - **May an offer be accepted after its moving date?** Here it may, after a warning, since the record may just be late. The dates below it then assume that the household moved on time. It could be refused instead.
 - **Should letters.txt be cleared when an offer ends?** Here it keeps the last print, so it can hold a withdrawn offer, which could be posted by mistake. Clearing it would also lose letters that haven't been sent yet, until they're printed again.
@@ -21,6 +20,8 @@
 6. A withdrawn offer never costs its household its place in any queue.
 7. A decision that the screen has shown as made is never lost.
 8. An offer, refusal or pass-over never passes to someone with both another name and another `since`.
+9. A household that has moved is never proposed again on the same application.
+10. Only a finished move uses up an application. A withdrawn or refused offer never does.
 
 ## Other rules
 - Only a household's highest priority counts. Equal seniority goes to the shorter id and then the lower, so 9 comes before 10.
@@ -29,6 +30,7 @@
 - Open vacancies may propose the same applicant. Whichever is offered first gets them.
 - A refusal or a pass-over lasts until it's undone with `u`, or until a finished move into that home is recorded.
 - A move counts as finished when the household lives in the new home. If it has left the list instead, it must have accepted, its moving date must have come, and the home must be neither vacant nor another applicant's. Otherwise the offer is withdrawn.
+- If a household's `since` was in the future at its offer, that date doesn't count as a new application after the move. An offer that a household which has moved already holds stands.
 - Withdrawing an offer doesn't take its household out of the queue, so it's no way to skip someone.
 - Offers in a chain may be accepted in any order. An accepted one can still be refused or withdrawn.
 - An unanswered offer is marked overdue from its moving date on, and stands until the administrator acts. From the next day, no home further down its chain can be offered until it has been accepted, refused or withdrawn. Offers that were already made there stand.

@@ -45,6 +45,8 @@ The program saves each decision in offers.json as it's made. It never changes yo
 
 When a move is finished, clear the new home's `vacant_from`, give the old home one, and change the household's `lives_in`. You can remove its row instead, if its offer is marked accepted and the moving date has come. The rest of the chain stays as it was.
 
+A finished move uses up the application. Queues show the household as "has moved", and it isn't free for any home until you give it a new `since` that's later than the day on which that offer was made.
+
 ## Who counts as the same household
 
 Each offer, refusal and pass-over records the household's name and `since`. If both differ from what they were then, that household has left the list, and another has joined under its id. Its offer ends as for a removed row, its refusals and pass-overs don't bind the newcomer, and the history still names it. If just one differs, that's a correction, and everything stands. That has limits:
@@ -96,6 +98,7 @@ Ranks, dates and unraveling are also compared with a plain model. test/large.py 
 | In src/ | What it has |
 |-|-|
 | plan, restoring, chain | The offers, every way to change them, and the claims |
+| moves | Whose application has been used up |
 | ranking, dates | Who is eligible and in what order, and when they can move |
 | register, rules, records | What's loaded, and what's saved |
 | sheets, mistake, folder | Reading the spreadsheets, and the files |

@@ -285,7 +285,8 @@ pub fn App.reinstate(edit self, today: Date) {
   _ = @decide((edit draft, home) => {
     draft.reinstate(home, household, today)
     standing = if draft.offers.has(home) { " The offer that has been made stands." } else { "" }
-    "Put {draft.register.name_of(household)} back in the queue.{standing}"
+    moved = if draft.moved.has(household) { " They have moved, so they aren't free." } else { "" }
+    "Put {draft.register.name_of(household)} back in the queue.{moved}{standing}"
   })
 }
 

@@ -419,3 +419,35 @@ test "a household that has moved waits until it has applied again" with scenario
     expect has_nguyen(last, 2, "free")
   })
 }
+
+test "a move counts in a history that was saved without names, and u doesn't change that"
+    with scenarios {
+  with_example(() => {
+    // The first offer was withdrawn, so the move was on the one of 7 Jan.
+    write_file(
+      "a/offers.json",
+      """
+        \{"offers":[],"exclusions":[\{"home":"S-02","household":"107","cause":"refused"}],"history":[
+        \{"date":"2026-12-01","home":"S-02","household":"107","event":"refused"},
+        \{"date":"2027-01-02","home":"B-04","household":"107","event":\{"offered":"2027-03-15"}},
+        \{"date":"2027-01-03","home":"B-04","household":"107","event":\{"withdrawn":"Oops"}},
+        \{"date":"2027-01-07","home":"B-04","household":"107","event":\{"offered":"2027-03-15"}},
+        \{"date":"2027-02-20","home":"B-04","household":"107","event":"moved_in"}]}
+        """,
+    )
+
+    // With a fourth room, the home that they've left would suit them.
+    finish_nguyens_move("2027-01-07")
+    write_file(
+      "a/homes.csv",
+      homes.replace("2027-03-01", "").replace("3,7600,no,", "4,7600,no,2027-03-20"),
+    )
+    first = start("Queue for S-02")
+    press(first, "\t\x1b[Fu", "They have moved, so they aren't free.")
+    expect has_nguyen(first, 2, "has moved")
+    quit(first)
+
+    write_file("a/applicants.csv", applicants.replace("2014-03-27,5,S-02", "2027-01-08,5,B-04"))
+    expect has_nguyen(start("Queue for S-02"), 2, "free")
+  })
+}

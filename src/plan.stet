@@ -2,6 +2,7 @@
 import time { Date }
 import ./chain { hangs_on_missed_move, is_unraveled }
 import ./dates { is_ready }
+import ./moves { has_moved }
 import ./ranking { is_suitable, outranks }
 import ./records { Cause, Entry, Event, Exclusion, Offer, Reason, Records, Vacancy }
 import ./register { Home, HomeId, Household, HouseholdId, Identity, Register }
@@ -27,6 +28,8 @@ pub type Plan {
   pub readonly exclusions: List<Exclusion> = [],
   // The oldest comes first.
   pub readonly history: List<Entry> = [],
+  // Those whose application a move has used up. Only a start records a move, so it's found there.
+  pub readonly moved: Frozen<Set<HouseholdId>> = Frozen.of(Set()),
 }
   claim every id, offer in @offers { offer.home == id }
 
@@ -50,6 +53,12 @@ pub type Plan {
   // Nothing changes anyone's seniority, wishes or priority, or erases what has been recorded.
   claim every method {
     identical(@register, old @register) and extends(@history, old @history)
+  }
+
+  // No decision uses up an application, now or at a later start, and none gives one back.
+  claim every method except [restore_offer] {
+    identical(@moved, old @moved)
+      and every entry in added(old @history, @history) { entry.event is not :moved_in }
   }
 
   // A new offer leaves a tenant both homes for the moving days, and an offer's terms never change.
@@ -180,6 +189,7 @@ spec fn is_candidate(plan: Plan, home: Home, id: HouseholdId) -> Bool {
   plan.register.households.get(id) is some(household)
     and is_suitable(plan.register.rules, home, household)
     and every _, offer in plan.offers { offer.household != id }
+    and not plan.moved.has(id)
     and not is_excluded(plan, home.id, id)
 }
 
@@ -261,10 +271,12 @@ pub fn Plan.proposal(self, id: HomeId) -> HouseholdId? {
 fn Plan.unavailable(self, home: HomeId) -> Set<HouseholdId> {
   claim every id: HouseholdId {
     result.has(id)
-      == ((any _, offer in @offers { offer.household == id }) or is_excluded(self, home, id))
+      == ((any _, offer in @offers { offer.household == id })
+        or @moved.has(id)
+        or is_excluded(self, home, id))
   }
 
-  var households = Set<HouseholdId>()
+  var households = copy @moved.value
   for _, offer in @offers { households.add(offer.household) }
   for excluded in @exclusions {
     if excluded.binds(@register.value, home, excluded.household) {
@@ -484,10 +496,10 @@ pub fn Plan.withdraw(edit self, home: HomeId, reason: Reason, today: Date) {
 }
 
 // Says whether the household is a candidate for every home that it's eligible for, apart from those
-// that it had already refused or been passed over for.
+// that it had already refused or been passed over for, unless it had already moved.
 spec fn is_back_in_line(before: Plan, after: Plan, id: HouseholdId) -> Bool {
   household = before.register.households.get(id) else return false
-  every _, home in before.register.homes {
+  before.moved.has(id) or every _, home in before.register.homes {
     is_candidate(after, home, id)
       or not is_suitable(before.register.rules, home, household)
       or is_excluded(before, home.id, id)

@@ -294,3 +294,31 @@ test "a refusal goes by the row as it was at the refusal, and an offer as it was
   plan.refuse(HomeId("M-02"), today)
   expect plan.after_edits(example_homes, redated).0.proposal(HomeId("M-02")) == HouseholdId("105")
 }
+
+// Has the finished move of 110, who lives nowhere, into M-02. It was offered on 7 Jan.
+fn after_move(since_at_offer: Str, row_now: Str) -> Plan {
+  applicants = example_applicants.replace("2025-04-04", since_at_offer)
+  vacant = example_homes.replace("3300,no,", "3300,no,2027-01-01")
+  var plan = Plan.new(read_register(example_rules, vacant, applicants.replace(",M-02,", ",,")))
+  _ = plan.offer(HomeId("M-02"), today)
+  plan.accept(HomeId("M-02"), date("2027-01-20"))
+
+  others = without_applicant("110").replace(",M-02,", ",,")
+  (moved, added) = plan.after_edits(example_homes, others, date("2027-02-01"))
+  expect added == [("M-02", :moved_in)]
+  moved.after_edits(example_homes, "{others}\n110,{row_now},1,,,,,,,", date("2027-02-02")).0
+}
+
+test "a household that left the list by moving can't come back on the same application" {
+  id = HouseholdId("110")
+  expect after_move("2025-04-04", "Poul Erik Juhl,2025-04-04").moved.has(id)
+  expect after_move("2025-04-04", "Poul E. Juhl,2025-04-04").moved.has(id)
+  expect after_move("2025-04-04", "Poul Erik Juhl,2027-01-07").moved.has(id)
+  expect not after_move("2025-04-04", "Poul Erik Juhl,2027-01-08").moved.has(id)
+  expect not after_move("2025-04-04", "Familien Berg,2027-01-05").moved.has(id)
+}
+
+test "a move uses up an application that was dated after its offer" {
+  expect after_move("2072-04-04", "Poul Erik Juhl,2072-04-04").moved.has(HouseholdId("110"))
+  expect after_move("2072-04-04", "Poul Erik Juhl,2027-02-02").moved.is_empty()
+}

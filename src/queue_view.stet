@@ -61,6 +61,8 @@ fn standing(app: App, row: Row, id: HouseholdId) -> (Text, Style) {
     return if row.offer is not none { ("has this offer", pending) } else { ("proposed", suggested) }
   }
 
+  if app.plan.moved.has(id) { return ("has moved", faint) }
+
   match app.plan.exclusion(row.home, id) {
     some(:refused) => return ("refused", bad)
     some(:passed_over(reason)) => return ("passed over: {reason}", bad)

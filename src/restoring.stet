@@ -47,6 +47,11 @@ pub fn Plan.restore(take register: Register, saved: Records, today: Date) -> Pla
   // Refusals and pass-overs are kept, except for a home that someone has just moved into.
   claim keeps_exclusions(result, saved)
 
+  // Every move counts, whether it was recorded just now or years ago.
+  claim every id: HouseholdId {
+    result.moved.has(id) == has_moved(result.register.value, result.history, id)
+  }
+
   var plan = Plan {
     register: Frozen.of(register),
     exclusions: saved.exclusions,
@@ -77,6 +82,7 @@ pub fn Plan.restore(take register: Register, saved: Records, today: Date) -> Pla
     }
   }
 
+  plan.moved = Frozen.of(moves.moved_households(plan.register.value, plan.history))
   plan
 }
 
