@@ -451,3 +451,23 @@ test "a move counts in a history that was saved without names, and u doesn't cha
     expect has_nguyen(start("Queue for S-02"), 2, "free")
   })
 }
+
+test "a pass-over lapses after 365 days, once the administrator agrees" with scenarios {
+  with_example(() => {
+    decide_on_7_jan("\rsAbroad until May\r\x1b[AwWater damage\r", "Recorded the withdrawal")
+    saved = read_file("a/offers.json")
+    change_day("2028-01-07", from: "2027-01-07")
+    quit(start("enter offer"))
+    expect read_file("a/offers.json") == saved and saved_counts() == (0, 1)
+
+    change_day("2028-01-08", from: "2028-01-07")
+    quit(start("8 Jan 2028 B-03 · Familien Nguyen · pass-over lapsed"))
+    expect read_file("a/offers.json") == saved
+
+    program = start("B-03 · Familien Nguyen · pass-over lapsed")
+    expect not screen(program).contains("files have changed")
+    press(program, "y\r", "Proposed: Familien Nguyen")
+    quit(program)
+    quit(start("Proposed: Familien Nguyen"))
+  })
+}
