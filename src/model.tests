@@ -23,6 +23,7 @@ type Action =
   | accept
   | reinstate
   | wait
+  | wait_a_year
   | restart
   | edit_row(RowEdit)
   | finish_move
@@ -40,7 +41,7 @@ data Row { name: Int, since: Int, lives_in: Int? }
 
 // Each decision has the household's row as it was then.
 data Move { home: Int, household: Int, was: Row, made_on: Int, day: Int, is_accepted: Bool = false }
-data Excluded { home: Int, household: Int, was: Row }
+data Excluded { home: Int, household: Int, was: Row, made_on: Int }
 data Finished { move: Move, was: Row }
 
 data Model {
@@ -103,7 +104,7 @@ fn Model.has_moved(self, person: Int) -> Bool {
 }
 
 fn Model.exclude(edit self, place: Int, person: Int) {
-  @excluded.push(Excluded { home: place, household: person, was: @rows[person] })
+  @excluded.push(Excluded { home: place, household: person, was: @rows[person], made_on: @today })
 }
 
 fn Model.proposed(self, place: Int) -> Int? {
@@ -213,9 +214,11 @@ fn build_register(model: Model) -> Register {
   )
 }
 
-fn restarted(model: Model, actual: Plan) -> Plan {
+fn restarted(edit model: Model, actual: Plan) -> Plan {
+  today = model.today
+  model.excluded.retain(excluded => today - excluded.made_on <= 365)
   saved = json.decode_saved<Records>(json.encode(actual.records()))
-  Plan.restore(build_register(model), saved, day(model.today))
+  Plan.restore(build_register(model), saved, day(today))
 }
 
 // Takes one step in both. Where the model says that it's impossible, the plan has to refuse it.
@@ -270,19 +273,26 @@ fn act(edit model: Model, edit actual: Plan, action: Action, place: Int) {
     }
     :edit_row(cells) => {
       model.edit_row(place, cells)
-      actual = restarted(model, actual)
+      actual = restarted(edit model, actual)
     }
     :finish_move => if held is some(move) and model.listed[place] is not none {
       model.finish(move)
-      actual = restarted(model, actual)
+      actual = restarted(edit model, actual)
     }
     :restart => {
-      restored = restarted(model, actual)
-      expect restored.offers == actual.offers and restored.history == actual.history
-      expect restored.exclusions == actual.exclusions
+      before = copy model.excluded
+      restored = restarted(edit model, actual)
+      expect restored.offers == actual.offers
+        and restored.history[..actual.history.size] == actual.history
+      expect restored.history.size - actual.history.size == before.size - model.excluded.size
+      expect restored.exclusions.all(excluded => actual.exclusions.has(excluded))
       actual = restored
     }
     :wait => model.today += 9 * place
+    :wait_a_year => {
+      model.today += 363 + place
+      act(edit model, edit actual, :restart, place)
+    }
   }
 }
 
@@ -293,6 +303,8 @@ test "a plan agrees with the model" (world: World, steps: List<(Action, Slot)>) 
     act(edit model, edit actual, action, place)
     expect actual.offers.map((id, offer) => "{id} {offer.household} {offer.move_in}").sorted()
       == model.moves.map(move => "{move.home} {move.household} {day(move.day)}").sorted()
+    expect actual.exclusions.map(excluded => "{excluded.home} {excluded.household}")
+      == model.excluded.map(excluded => "{excluded.home} {excluded.household}")
     for each_place in 0..home_count {
       expect actual.proposal(HomeId("{each_place}"))
         == model.proposed(each_place).map(person => HouseholdId("{person}"))
