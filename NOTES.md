@@ -5,7 +5,6 @@
 - **Does a refusal cost seniority?** The spec only says that a withdrawal doesn't. Here a refusal only keeps the household from being proposed for that same home.
 - **What are the association's priority rules?** The spec gives none. Here they're an ordered list of who goes first, and seniority decides among equals.
 - **Should a change to `moving days` reach offers that stand?** Here it doesn't, since the tenant's letter has already named their last day. A longer time for repainting does, and withdraws the offers that it makes too early.
-- **How long should a refusal or a pass-over last?** Here it outlives a chain that breaks. So when that home is vacant years later, the household is still skipped, for the old reason. It could end with the vacancy instead.
 - **May an offer be accepted after its moving date?** Here it may, after a warning, since the record may just be late. The dates below it then assume that the household moved on time. It could be refused instead.
 - **Should letters.txt be cleared when an offer ends?** Here it keeps the last print, so it can hold a withdrawn offer, which could be posted by mistake. Clearing it would also lose letters that haven't been sent yet, until they're printed again.
 - **Should a priority for a group that nobody is in be refused?** Here it isn't, since a group such as `urgent` may be empty. So if a group has two lines and one misspells it, or lacks the comma before `from`, that line silently does nothing.
@@ -28,7 +27,7 @@
 - The moving date is the first lease day on which the home is ready and the notice has run. It's fixed once the offer is made.
 - An offer stands when someone who ranks higher becomes free, joins the list or is put back, and when wishes or rents are edited. A letter shows the present rent.
 - Open vacancies may propose the same applicant. Whichever is offered first gets them.
-- A refusal or a pass-over lasts until it's undone with `u`, or until a finished move into that home is recorded.
+- A refusal or a pass-over lasts until it's undone with `u`, until a finished move into that home is recorded, or until it lapses. That only happens at a start, and also if its household has left the list.
 - A move counts as finished when the household lives in the new home. If it has left the list instead, it must have accepted, its moving date must have come, and the home must be neither vacant nor another applicant's. Otherwise the offer is withdrawn.
 - If a household's `since` was in the future at its offer, that date doesn't count as a new application after the move. An offer that a household which has moved already holds stands.
 - Withdrawing an offer doesn't take its household out of the queue, so it's no way to skip someone.

@@ -41,7 +41,7 @@ You write three files, as in example/. They're UTF-8, and cells may be separated
 
 Put commas between several groups or estates. example/rules.txt explains each rule.
 
-The program saves each decision in offers.json as it's made. It never changes your three files, and reads them when it starts. If an edit has ended some offers, it lists them and asks before it records that.
+The program saves each decision in offers.json as it's made. It never changes your three files, and reads them when it starts. If an edit has ended some offers, it lists them and asks before it records that. It does the same for each refusal or pass-over that's more than 365 days old, which lapses.
 
 When a move is finished, clear the new home's `vacant_from`, give the old home one, and change the household's `lives_in`. You can remove its row instead, if its offer is marked accepted and the moving date has come. The rest of the chain stays as it was.
 
@@ -98,7 +98,7 @@ Ranks, dates and unraveling are also compared with a plain model. test/large.py 
 | In src/ | What it has |
 |-|-|
 | plan, restoring, chain | The offers, every way to change them, and the claims |
-| moves | Whose application has been used up |
+| moves, lapsing | Whose application has been used up, and which decisions have lapsed |
 | ranking, dates | Who is eligible and in what order, and when they can move |
 | register, rules, records | What's loaded, and what's saved |
 | sheets, mistake, folder | Reading the spreadsheets, and the files |

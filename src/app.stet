@@ -4,6 +4,7 @@ import time { Date }
 import unicode
 import ./dates
 import ./folder
+import ./lapsing { has_lapsed }
 import ./letters
 import ./outline { Row }
 import ./plan { Obstacle, Plan }
@@ -27,8 +28,9 @@ pub type Dialog =
   | history
   | find
   | help
-  // Edits to the association's files have ended some offers. The history from this entry on says
-  // which, and isn't saved until the administrator agrees.
+  // Some refusals or pass-overs have lapsed, or edits to the association's files have ended some
+  // offers. The history from this entry on says which, and isn't saved until the administrator
+  // agrees.
   | changes(first_entry: Size)
 
 pub type App {
@@ -61,7 +63,9 @@ pub type App {
   }
 
 pub fn App.new(path: Path, take register: Register, saved: Records, today: Date) -> App {
-  plan = Plan.restore(register, saved, today)
+  claim every excluded in result.plan.exclusions { not has_lapsed(saved.history, excluded, today) }
+
+  plan = Plan.restore(register, lapsing.lapse(saved, today), today)
   rows = outline.rows(plan)
   known = saved.history.size
   dialog: Dialog? = if plan.history.size > known { :changes(known) } else { none }

@@ -135,9 +135,22 @@ fn help_dialog(edit app: App) {
 
 // A slip in a spreadsheet could withdraw a whole chain, so there's a way out that saves nothing.
 fn changes_dialog(edit app: App, first_entry: Size) {
-  ui.dialog("changes", "The files have changed", width: width, height: :percent(90), () => {
-    ui.text("They end these offers. If that's a mistake, quit and correct them.")
-    if app.plan.history[first_entry..].any(entry => entry.event is :moved_in) {
+  entries = app.plan.history[first_entry..]
+  lapses = entries.count(entry => entry.event is :refusal_lapsed | :pass_over_lapsed)
+  ends_offers = lapses < entries.size
+  has_move = entries.any(entry => entry.event is :moved_in)
+  title = if ends_offers { "The files have changed" } else { "Old decisions end" }
+  ui.dialog("changes", title, width: width, height: :percent(90), () => {
+    if ends_offers {
+      ui.text("They end these offers. If that's a mistake, quit and correct them.")
+    }
+
+    if lapses > 0 {
+      count = lapses.with_noun("refusal or pass-over is", "refusals or pass-overs are")
+      ui.text("{count} more than a year old{if ends_offers { ", and listed first" } else { "" }}.")
+    }
+
+    if has_move {
       ui.text("A home that a tenant has left only stays in the outline if it has a vacant_from.")
     }
 

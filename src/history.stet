@@ -13,6 +13,8 @@ pub fn describe(register: Register, entry: Entry) -> Text {
     :passed_over(reason) => "passed over ({reason})"
     :reinstated => "put back in the queue"
     :moved_in => "moved in"
+    :refusal_lapsed => "refusal lapsed"
+    :pass_over_lapsed => "pass-over lapsed"
   }
 
   "{entry.home} · {name(register, entry)} · {what}"

@@ -471,3 +471,28 @@ test "a pass-over lapses after 365 days, once the administrator agrees" with sce
     quit(start("Proposed: Familien Nguyen"))
   })
 }
+
+test "a pass-over that was saved without a name lapses too, and the offer made since stands"
+    with scenarios {
+  with_example(() => {
+    write_file("a/offers.json", old_records)
+    change_day("2032-01-07")
+    program = start("B-04 · Familien Holm · pass-over lapsed")
+    expect screen(program).contains("1 refusal or pass-over is more than a year old.")
+    press(program, "y", "Overdue: Familien Nguyen")
+    expect saved_counts() == (1, 0)
+  })
+}
+
+test "what has lapsed and what an edit has ended are confirmed together" with scenarios {
+  with_example(() => {
+    write_file("a/offers.json", old_records)
+    write_file("a/homes.csv", homes.replace("2027-03-01", "2032-03-01"))
+    change_day("2032-01-07")
+    program = start("The files have changed")
+    expect screen(program).contains("B-04 · Familien Holm · pass-over lapsed")
+    expect screen(program).contains("B-04 · Familien Nguyen · offer withdrawn")
+    press(program, "y", "Proposed: Familien Holm")
+    expect saved_counts() == (0, 0)
+  })
+}

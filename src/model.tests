@@ -2,6 +2,7 @@
 // compete for the same homes and often tie. The model calls nothing of the program's.
 import json
 import time { Date }
+import ./lapsing
 import ./plan { Plan }
 import ./records { Records }
 import ./register { Home, HomeId, Household, HouseholdId, Register, Wishes }
@@ -218,7 +219,7 @@ fn restarted(edit model: Model, actual: Plan) -> Plan {
   today = model.today
   model.excluded.retain(excluded => today - excluded.made_on <= 365)
   saved = json.decode_saved<Records>(json.encode(actual.records()))
-  Plan.restore(build_register(model), saved, day(today))
+  Plan.restore(build_register(model), lapsing.lapse(saved, day(today)), day(today))
 }
 
 // Takes one step in both. Where the model says that it's impossible, the plan has to refuse it.

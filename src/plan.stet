@@ -4,7 +4,7 @@ import ./chain { hangs_on_missed_move, is_unraveled }
 import ./dates { is_ready }
 import ./moves { has_moved }
 import ./ranking { is_suitable, outranks }
-import ./records { Cause, Entry, Event, Exclusion, Offer, Reason, Records, Vacancy }
+import ./records { Cause, Entry, Event, Exclusion, Offer, Reason, Records, Vacancy, explains }
 import ./register { Home, HomeId, Household, HouseholdId, Identity, Register }
 import ./rules { Rules }
 
@@ -128,13 +128,6 @@ spec fn ends(entry: Entry, offer: Offer) -> Bool {
   entry.home == offer.home
     and entry.household == offer.household
     and entry.event is :refused | :withdrawn(_) | :unraveled(_) | :moved_in
-}
-
-spec fn explains(entry: Entry, excluded: Exclusion) -> Bool {
-  entry.home == excluded.home and entry.household == excluded.household and match excluded.cause {
-    :passed_over(reason) => entry.event == :passed_over(reason)
-    :refused => entry.event == :refused
-  }
 }
 
 spec fn extends(later: [Entry], earlier: [Entry]) -> Bool {

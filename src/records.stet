@@ -40,6 +40,8 @@ pub type Event =
   | passed_over(Reason)
   | reinstated
   | moved_in
+  | refusal_lapsed
+  | pass_over_lapsed
 
 // A line of the history.
 pub data Entry {
@@ -48,6 +50,17 @@ pub data Entry {
   household: HouseholdId,
   identity: Identity?,
   event: Event,
+}
+
+// Says whether the line records this refusal or pass-over.
+pub spec fn explains(entry: Entry, excluded: Exclusion) -> Bool {
+  entry.home == excluded.home
+    and entry.household == excluded.household
+    and entry.identity == excluded.identity
+    and match excluded.cause {
+      :passed_over(reason) => entry.event == :passed_over(reason)
+      :refused => entry.event == :refused
+    }
 }
 
 // All that's saved between runs.
