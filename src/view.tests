@@ -260,6 +260,16 @@ test "p prints the selected chain's offers, and P prints every chain's" {
   expect desk.press("P").contains("Couldn't write the letters")
 }
 
+test "P doesn't leave the letter of an offer that has been withdrawn" {
+  var desk = Desk.new(example())
+  _ = desk.press("\rP")
+  expect printed_names() == ["Familien Holm"]
+
+  screen = desk.press("{up}wWater damage\rP")
+  expect Fs.files["letters.txt"].is_empty()
+  expect screen.contains("There are no offers to print. letters.txt is now empty.")
+}
+
 fn Desk.selected_home(self) -> Text { Text(@app.rows[@app.selected].home) }
 
 test "n goes round the homes that have no offer" {
