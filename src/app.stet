@@ -294,12 +294,19 @@ pub fn App.reinstate(edit self, today: Date) {
   })
 }
 
+// Whatever there is to print, the last print mustn't be left to be posted.
 pub fn App.print_chain(edit self) {
+  claim folder.save_letters called
+
   depth = @row()?.depth else return
   @print(offers_in(@rows[@selected - depth..@chain_end()]))
 }
 
-pub fn App.print_all(edit self) { @print(offers_in(@rows.value)) }
+pub fn App.print_all(edit self) {
+  claim folder.save_letters called
+
+  @print(offers_in(@rows.value))
+}
 
 fn App.print(edit self, offers: [Offer]) {
   if offers.is_empty() {

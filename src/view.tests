@@ -2,6 +2,7 @@
 import system { FakeDisk }
 import ./folder
 import ./records { Records }
+import ./register { HomeId }
 import ./samples { date, example, example_applicants, example_homes, example_rules, read_register }
 
 const up = "\x1b[A"
@@ -268,6 +269,19 @@ test "P doesn't leave the letter of an offer that has been withdrawn" {
   screen = desk.press("{up}wWater damage\rP")
   expect Fs.files["letters.txt"].is_empty()
   expect screen.contains("There are no offers to print. letters.txt is now empty.")
+}
+
+test "p and P replace the file with just the offers that stand, even if nothing is vacant" {
+  var desk = Desk.new(each(example(), empty_register()))
+  _ = desk.press(each("", "\r", "\r{down}", "fyry", "fy{down}ry"))
+  Fs.files["letters.txt"] = copy "An old letter".bytes
+
+  key = each("p", "P")
+  _ = desk.press(key)
+  printed = Fs.files["letters.txt"].utf8_lossy()
+  is_elsewhere = key == "p" and desk.app.row()?.home == HomeId("S-01")
+  expect printed.count("Moving date:") == if is_elsewhere { 0 } else { desk.app.plan.offers.size }
+  expect not printed.contains("An old letter")
 }
 
 fn Desk.selected_home(self) -> Text { Text(@app.rows[@app.selected].home) }
