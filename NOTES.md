@@ -6,7 +6,6 @@
 - **What are the association's priority rules?** The spec gives none. Here they're an ordered list of who goes first, and seniority decides among equals.
 - **Should a change to `moving days` reach offers that stand?** Here it doesn't, since the tenant's letter has already named their last day. A longer time for repainting does, and withdraws the offers that it makes too early.
 - **May an offer be accepted after its moving date?** Here it may, after a warning, since the record may just be late. The dates below it then assume that the household moved on time. It could be refused instead.
-- **Should letters.txt be cleared when an offer ends?** Here it keeps the last print, so it can hold a withdrawn offer, which could be posted by mistake. Clearing it would also lose letters that haven't been sent yet, until they're printed again.
 - **Should a priority for a group that nobody is in be refused?** Here it isn't, since a group such as `urgent` may be empty. So if a group has two lines and one misspells it, or lacks the comma before `from`, that line silently does nothing.
 - **Will two computers share the folder?** On a network drive, the lock may only keep out programs on the same computer, and two administrators could then overwrite each other's decisions. That would need a lock file which both may write.
 
@@ -34,5 +33,5 @@
 - Offers in a chain may be accepted in any order. An accepted one can still be refused or withdrawn.
 - An unanswered offer is marked overdue from its moving date on, and stands until the administrator acts. From the next day, no home further down its chain can be offered until it has been accepted, refused or withdrawn. Offers that were already made there stand.
 - The program won't start if two applicants share an id or a home, if one lives in a home that's listed as vacant, or if one names an unknown home, estate or group.
-- Each print replaces letters.txt, with a page for each offer that stands. If there's none to print, the file is left as it was. There are no letters for withdrawals, but the history says whom to tell.
+- Each print replaces letters.txt, with a page for each offer that stands. If there's none to print, the file is emptied. Until the next print, it can still hold an offer that has ended. There are no letters for withdrawals, but the history says whom to tell.
 - Only one administrator can have a folder open. The program exits with 1 if it can't start, and with 130 at Ctrl-C.

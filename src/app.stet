@@ -298,7 +298,7 @@ pub fn App.reinstate(edit self, today: Date) {
 pub fn App.print_chain(edit self) {
   claim folder.save_letters called
 
-  depth = @row()?.depth else return
+  depth = @row()?.depth else return @print([])
   @print(offers_in(@rows[@selected - depth..@chain_end()]))
 }
 
@@ -309,17 +309,16 @@ pub fn App.print_all(edit self) {
 }
 
 fn App.print(edit self, offers: [Offer]) {
-  if offers.is_empty() {
-    @notice = :problem("There are no offers to print.")
-    return
-  }
-
   folder.save_letters(@path, letters.pages(@plan.register.value, offers)) catch e {
     @notice = :problem("Couldn't write the letters: {e.message}")
     return
   }
 
-  @notice = :done("Wrote {offers.size.with_noun("letter", "letters")} to {folder.letters_name}.")
+  @notice = if offers.is_empty() {
+    :done("There are no offers to print. {folder.letters_name} is now empty.")
+  } else {
+    :done("Wrote {offers.size.with_noun("letter", "letters")} to {folder.letters_name}.")
+  }
 }
 
 fn App.typed_reason(edit self) -> Reason? {
