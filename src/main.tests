@@ -496,3 +496,24 @@ test "what has lapsed and what an edit has ended are confirmed together" with sc
     expect saved_counts() == (0, 0)
   })
 }
+
+test "a priority that lacks its comma is refused" with scenarios {
+  with_example(() => {
+    write_file("a/rules.txt", concat([rules, "priority: group children from 5 rooms\n"]))
+    refused = run_command("a")
+    expect refused.stderr
+      == "chains: rules.txt: expected a comma before \"from 5 rooms\", on line 21\n"
+    expect refused.exit_code == 1
+  })
+}
+
+test "a notice names a priority's group that nobody is in" with scenarios {
+  with_example(() => {
+    unchanged = start("Birkevej 12")
+    expect not screen(unchanged).contains("Nobody is in")
+    quit(unchanged)
+
+    write_file("a/rules.txt", concat([rules, "priority: group childern\n"]))
+    quit(start("Nobody is in the group childern"))
+  })
+}
