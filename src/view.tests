@@ -3,6 +3,7 @@ import system { FakeDisk }
 import ./folder
 import ./records { Records }
 import ./register { HomeId }
+import ./rules
 import ./samples { date, example, example_applicants, example_homes, example_rules, read_register }
 
 const up = "\x1b[A"
@@ -362,4 +363,15 @@ test "after any keys and clicks, on any screen, what's shown is what's saved" (
       expect desk.app.applicant_in(row) == desk.app.plan.proposal(row.home)
     }
   }
+}
+
+test "a priority that has lost any one character is refused, reported or read the same" {
+  line = "priority: group children, from 5 rooms"
+  at = each(0..line.size)
+  mistyped = example_rules + line[..at] + line[at + 1..]
+  read = rules.parse(mistyped) catch _ { return }
+
+  var desk = Desk.new(read_register(mistyped, example_homes, example_applicants))
+  expect desk.press("").contains("Nobody is in the group")
+    != (read == rules.parse(example_rules + line))
 }
