@@ -6,7 +6,6 @@
 - **What are the association's priority rules?** The spec gives none. Here they're an ordered list of who goes first, and seniority decides among equals.
 - **Should a change to `moving days` reach offers that stand?** Here it doesn't, since the tenant's letter has already named their last day. A longer time for repainting does, and withdraws the offers that it makes too early.
 - **May an offer be accepted after its moving date?** Here it may, after a warning, since the record may just be late. The dates below it then assume that the household moved on time. It could be refused instead.
-- **Should a priority for a group that nobody is in be refused?** Here it isn't, since a group such as `urgent` may be empty. So if a group has two lines and one misspells it, or lacks the comma before `from`, that line silently does nothing.
 - **Will two computers share the folder?** On a network drive, the lock may only keep out programs on the same computer, and two administrators could then overwrite each other's decisions. That would need a lock file which both may write.
 
 ## Rules that must always hold

@@ -39,7 +39,7 @@ You write three files, as in example/. They're UTF-8, and cells may be separated
 | applicants.csv | `id`, `name`, `since` (the day they joined the list), `people` | `lives_in` (a tenant's home), `groups`, and the wishes `min_rooms`, `max_rooms`, `max_rent`, `estates` and `step_free` |
 | rules.txt | `repaint days`, `moving days`, `notice days` | `move in on`, `people per room`, and any number of `priority` lines |
 
-Put commas between several groups or estates. example/rules.txt explains each rule.
+Put commas between several groups or estates. example/rules.txt explains each rule. A group's name can't end in "from N rooms", since that's a missing comma. When the outline opens, a notice names each priority's group that no applicant is in, in case it's misspelled.
 
 The program saves each decision in offers.json as it's made. It never changes your three files, and reads them when it starts. If an edit has ended some offers, it lists them and asks before it records that. It does the same for each refusal or pass-over that's more than 365 days old, which lapses.
 

@@ -71,7 +71,16 @@ pub fn App.new(path: Path, take register: Register, saved: Records, today: Date)
   dialog: Dialog? = if plan.history.size > known { :changes(known) } else { none }
   var app = App { path, plan: Frozen.of(plan), rows: Frozen.of(rows), dialog }
   app.load_queue()
+  if app.dialog is none { app.report_empty_groups() }
   app
+}
+
+// A group such as `urgent` may well be empty, but so is one that rules.txt has misspelled.
+fn App.report_empty_groups(edit self) {
+  empty = @plan.register.empty_groups()
+  if empty.is_empty() { return }
+  noun = if empty.size == 1 { "group" } else { "groups" }
+  @notice = :problem("Nobody is in the {noun} {empty.join(", ")}, which rules.txt gives priority.")
 }
 
 // This is none only if nothing is vacant.
@@ -184,7 +193,9 @@ fn App.commit(edit self, take plan: Plan) -> Bool {
   true
 }
 
-pub fn App.confirm_changes(edit self) { _ = @commit(@plan.value) }
+pub fn App.confirm_changes(edit self) {
+  if @commit(@plan.value) { @report_empty_groups() }
+}
 
 // Applies a decision about the selected home to a copy of the plan, and commits that. The decision
 // returns what to tell the administrator.

@@ -114,6 +114,24 @@ pub fn Register.still_lists(self, id: HouseholdId, identity: Identity?) -> Bool 
   household.name == was.name or household.since == was.since
 }
 
+// Returns each group that has a priority and no applicant, once.
+pub fn Register.empty_groups(self) -> List<Text> {
+  claim every key: Text {
+    result.has(key)
+      == ((any priority in @rules.priorities { priority.who == :group(key) })
+        and every _, household in @households { not household.group_keys.has(key) })
+  }
+
+  var empty = List<Text>()
+  for key in @rules.group_keys() {
+    if not @households.any((_, household) => household.group_keys.has(key)) {
+      empty.push_unique(key)
+    }
+  }
+
+  empty
+}
+
 // The history also mentions households that have left the list.
 pub fn Register.name_of(self, id: HouseholdId) -> Text {
   if @households.get(id) is some(household) { household.name } else { "applicant {id}" }

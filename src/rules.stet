@@ -84,6 +84,12 @@ fn parse_priority(value: Str) -> Priority {
     )
   }
 
+  if who is :group(name)
+      and unicode.words(name) is [.., "from", count, "rooms"]
+      and count.to_int() is not none {
+    fail expected("a comma before \"from {count} rooms\"")
+  }
+
   condition = after else return Priority { who }
   ["from", rooms, "rooms"] = condition.words().list() else fail expected("\"from N rooms\"")
   Priority { who, from_rooms: parse_count(rooms) }

@@ -43,4 +43,11 @@ test "a mistake is reported with its line" {
   expect mistake_in("priority: tenants, big") == `expected "from N rooms", on line 1`
 }
 
+test "a group's name can't end in a number of rooms" {
+  name = each("children from 5 rooms", "Children  From\u{a0}5 Rooms", "from 5 rooms")
+  expect mistake_in("priority: group {name}{each("", ", from 4 rooms")}")
+    == `expected a comma before "from 5 rooms", on line 1`
+  expect mistake_in(shortest + "priority: group moved from damp rooms") == "no mistake"
+}
+
 test "no line makes the reader panic" (line: Text) { _ = mistake_in(shortest + line) }

@@ -375,3 +375,23 @@ test "a priority that has lost any one character is refused, reported or read th
   expect desk.press("").contains("Nobody is in the group")
     != (read == rules.parse(example_rules + line))
 }
+
+test "each empty group is named once, when the outline opens after an edit has been confirmed" {
+  var desk = Desk.new(example())
+  _ = desk.press("fy")
+
+  mistyped = example_rules + "priority: group childern\npriority: group Childern, from 2 rooms"
+  register = read_register(
+    mistyped,
+    example_homes,
+    example_applicants.replace(
+      "110,Poul Erik Juhl,2025-04-04,1,,urgent",
+      "114,Else Juhl,2025-04-04,1,,",
+    ),
+  )
+  desk.app = App.new(".", register, folder.load_records("."), desk.today)
+  expect not desk.press("").contains("Nobody is in")
+  expect desk.press("y")
+    .contains("Nobody is in the groups urgent, childern, which rules.txt gives priority.")
+  expect not desk.press(down).contains("Nobody is in")
+}
