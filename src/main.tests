@@ -517,3 +517,10 @@ test "a notice names a priority's group that nobody is in" with scenarios {
     quit(start("Nobody is in the group childern"))
   })
 }
+
+test "a reason that can't be seen still opens, if it has been saved" with scenarios {
+  with_example(() => {
+    write_file("a/offers.json", old_records.replace("In arrears", "\u{200b}"))
+    press(start("Offered: Familien Nguyen"), "h", "Familien Holm · passed over (")
+  })
+}

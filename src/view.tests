@@ -123,6 +123,14 @@ test "nobody is passed over without a reason" {
   expect desk.press("s\r").contains("A reason is required.")
 }
 
+test "a zero-width space is no reason to pass someone over, or to withdraw their offer" {
+  var desk = Desk.new(example())
+  _ = desk.press(each("s", "\r{up}w"))
+  saved = folder.load_records(".")
+  expect desk.press("\u{200b}\r").contains("A reason is required.")
+  expect folder.load_records(".") == saved and desk.app.plan.records() == saved
+}
+
 test "an applicant can be passed over for a home whose date isn't known" {
   homes = example_homes.replace("2027-03-01", "9999-12-31")
   var desk = Desk.new(read_register(example_rules, homes, example_applicants))
