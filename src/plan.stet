@@ -4,7 +4,9 @@ import ./chain { hangs_on_missed_move, is_unraveled }
 import ./dates { is_ready }
 import ./moves { has_moved }
 import ./ranking { is_suitable, outranks }
-import ./records { Cause, Entry, Event, Exclusion, Offer, Reason, Records, Vacancy, explains }
+import ./records {
+  Cause, Entry, Event, Exclusion, Offer, Reason, Records, Vacancy, VisibleReason, explains,
+}
 import ./register { Home, HomeId, Household, HouseholdId, Identity, Register }
 import ./rules { Rules }
 
@@ -367,7 +369,7 @@ fn Plan.add(edit self, offer: Offer) {
 }
 
 // Takes the proposed applicant out of this home's queue, and returns who that was.
-pub fn Plan.pass_over(edit self, home: HomeId, reason: Reason, today: Date) -> HouseholdId {
+pub fn Plan.pass_over(edit self, home: HomeId, reason: VisibleReason, today: Date) -> HouseholdId {
   claim succeeds == (is_open(old self, home) and (old self).proposal(home) is not none)
   claim if fails { identical(self, old self) }
   claim identical(@offers, old @offers)
@@ -474,7 +476,7 @@ pub fn Plan.refuse(edit self, home: HomeId, today: Date) {
 
 // Takes an offer back, with those below it. The same household is proposed again unless a better
 // one has become free, so this is no way around `pass_over`.
-pub fn Plan.withdraw(edit self, home: HomeId, reason: Reason, today: Date) {
+pub fn Plan.withdraw(edit self, home: HomeId, reason: VisibleReason, today: Date) {
   claim fails == not (old @offers).has(home)
   claim if fails { identical(self, old self) }
   claim if succeeds { is_unraveled(old @offers, @offers, home) }

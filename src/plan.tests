@@ -103,6 +103,22 @@ test "only a proposed applicant can be passed over" {
 
 test "a reason can't be blank" { expect Reason.of(each("", " \t", "\u{a0}")) is none }
 
+test "a new reason needs a character that can be seen, in any script" {
+  unseen = each(
+    " ",
+    "\u{200b}",
+    "\u{2060}",
+    "\u{feff}",
+    "\u{ad}",
+    "\u{3164}",
+    "\u{2800}",
+    "\u{301}",
+    "\x07",
+  )
+  expect VisibleReason.of("{unseen}\u{200d}{unseen}") is none
+  expect VisibleReason.of("{unseen}{each("x", "ø", "?", "7", "税", "ع", "🔥")}") is not none
+}
+
 test "someone who was passed over by mistake gets their place back" {
   var plan = Plan.new(example())
   household = plan.pass_over(HomeId("B-04"), "In arrears", today)

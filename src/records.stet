@@ -7,6 +7,17 @@ import ./register { HomeId, HouseholdId, Identity, Register }
 
 pub type Reason = Text where not unicode.trim(it).is_empty(), "can't be blank"
 
+// What a decision needs. A saved reason may be one that can't be seen, and still has to be read.
+pub type VisibleReason = Reason where it.chars.any(char => is_visible(char))
+
+// Unicode counts the empty Braille cell and the null notehead as symbols, though they're blank.
+fn is_visible(char: Char) -> Bool {
+  unicode.is_printable(char)
+    and unicode.char_width(char) > 0
+    and not unicode.is_default_ignorable(char)
+    and char is not ' ' | '\u{2800}' | '\u{1d159}'
+}
+
 // A tenant's old home, and the first day on which it will be empty.
 pub data Vacancy { home: HomeId, vacant_from: Date }
 
