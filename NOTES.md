@@ -28,6 +28,7 @@
 - A refusal or a pass-over lasts until it's undone with `u`, until a finished move into that home is recorded, or until it lapses. That only happens at a start, and also if its household has left the list.
 - A move counts as finished when the household lives in the new home. If it has left the list instead, it must have accepted, its moving date must have come, and the home must be neither vacant nor another applicant's. Otherwise the offer is withdrawn.
 - If a household's `since` was in the future at its offer, that date doesn't count as a new application after the move. An offer that a household which has moved already holds stands.
+- A new reason needs a visible character.
 - Withdrawing an offer doesn't take its household out of the queue, so it's no way to skip someone.
 - Offers in a chain may be accepted in any order. An accepted one can still be refused or withdrawn.
 - An unanswered offer is marked overdue from its moving date on, and stands until the administrator acts. From the next day, no home further down its chain can be offered until it has been accepted, refused or withdrawn. Offers that were already made there stand.

@@ -9,7 +9,7 @@ import ./letters
 import ./outline { Row }
 import ./plan { Obstacle, Plan }
 import ./ranking
-import ./records { Offer, Reason, Records }
+import ./records { Offer, Records, VisibleReason }
 import ./register { HomeId, HouseholdId, Register }
 
 // A chain can be as long as the list of tenants, and more than this couldn't be read in one dialog.
@@ -332,8 +332,8 @@ fn App.print(edit self, offers: [Offer]) {
   }
 }
 
-fn App.typed_reason(edit self) -> Reason? {
-  reason = Reason.of(Text(unicode.trim(@typed)))
+fn App.typed_reason(edit self) -> VisibleReason? {
+  reason = VisibleReason.of(Text(unicode.trim(@typed)))
   if reason is none { @notice = :problem("A reason is required.") }
   reason
 }
