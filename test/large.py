@@ -14,6 +14,7 @@ import time
 
 HOMES, VACANCIES, APPLICANTS, ESTATES = 20_000, 300, 100_000, 60
 CHAINS = 20
+OLD_MOVES, OLD_REFUSALS = 25_000, 12_500
 
 
 def write_files():
@@ -40,12 +41,12 @@ def write_files():
 
 
 class Program:
-    def __init__(self):
+    def __init__(self, expected="Vacancy chains"):
         self.keyboard, terminal = pty.openpty()
         fcntl.ioctl(terminal, termios.TIOCSWINSZ, struct.pack("4H", 30, 100, 0, 0))
         self.process = subprocess.Popen([os.environ["PROGRAM"], "."], stdin=terminal, stdout=terminal)
         os.close(terminal)
-        self.press("", "Vacancy chains")
+        self.press("", expected)
 
     def press(self, keys, expected):
         """Types the keys, and waits until the program draws the expected text."""
@@ -66,9 +67,31 @@ class Program:
         assert self.process.wait() == 0
 
 
-def saved_offers():
+def saved():
     with open("offers.json") as file:
-        return json.load(file)["offers"]
+        return json.load(file)
+
+
+def write_old_history():
+    """Saves 100,000 old lines that have no names, with each offer far from its answer."""
+    def lines(people, date, event):
+        return [
+            {"date": date, "home": f"H{person % HOMES}", "household": str(person), "event": event}
+            for person in people
+        ]
+
+    moved, refused = range(OLD_MOVES), range(OLD_MOVES, OLD_MOVES + OLD_REFUSALS)
+    history = lines(refused, "2020-09-01", {"offered": "2020-11-01"})
+    history += lines(refused, "2020-09-02", "refused")
+    history += lines(moved, "2025-09-01", {"offered": "2025-11-01"})
+    history += lines(moved, "2025-09-02", "accepted")
+    history += lines(moved, "2025-11-01", "moved_in")
+    exclusions = [
+        {"home": f"H{person % HOMES}", "household": str(person), "cause": "refused"}
+        for person in refused
+    ]
+    with open("offers.json", "w") as file:
+        json.dump({"offers": [], "exclusions": exclusions, "history": history}, file)
 
 
 write_files()
@@ -79,7 +102,7 @@ for _ in range(CHAINS):
     program.press("n", "Queue for")
 program.quit()
 
-offers = saved_offers()
+offers = saved()["offers"]
 assert len({offer["household"] for offer in offers}) == len(offers) > CHAINS
 
 # The first row is the top of the first chain, so its refusal unravels all of that chain.
@@ -89,7 +112,20 @@ program.press("y", "Recorded the refusal")
 program.press("P", "Wrote ")
 program.quit()
 
-remaining = saved_offers()
+remaining = saved()["offers"]
 assert len(remaining) < len(offers) and all(offer in offers for offer in remaining)
 with open("letters.txt") as file:
     assert file.read().count("Moving date:") == len(remaining)
+
+# Every old refusal lapses, and nobody who has moved gets an offer.
+write_old_history()
+program = Program("refusal lapsed")
+program.press("y", "Proposed")
+program.press("f", "Make these offers?")
+program.press("y", "Made ")
+program.quit()
+
+records = saved()
+assert not records["exclusions"]
+assert sum(line["event"] == "refusal_lapsed" for line in records["history"]) == OLD_REFUSALS
+assert records["offers"] and all(int(offer["household"]) >= OLD_MOVES for offer in records["offers"])
