@@ -51,9 +51,8 @@ fn dates_made(history: [Entry]) -> Map<Exclusion, Date> {
       else => continue
     }
 
-    dates[
-      Exclusion { home: line.home, household: line.household, identity: line.identity, cause }
-    ] = line.date
+    made = Exclusion { home: line.home, household: line.household, identity: line.identity, cause }
+    dates[made] = line.date
   }
 
   dates

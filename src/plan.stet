@@ -2,6 +2,7 @@
 import time { Date }
 import ./chain { hangs_on_missed_move, is_unraveled }
 import ./dates { is_ready }
+import ./lapsing
 import ./moves { has_moved }
 import ./ranking { is_suitable, outranks }
 import ./records {

@@ -226,13 +226,15 @@ fn Plan.has_moved_in(self, offer: Offer, today: Date) -> Bool {
     and not @register.households.any((_, other) => other.lives_in == offer.home)
 }
 
-// If the files haven't been edited, a restart changes nothing.
-pub proof fn restart_changes_nothing(plan: Plan, today: Date) {
-  spec restored = Plan.restore(plan.register.value, plan.records(), today)
+// If the files haven't been edited, a restart changes nothing but what has lapsed.
+pub proof fn restart_only_lapses(plan: Plan, today: Date) {
+  spec current = lapsing.lapse(plan.records(), today)
+  spec restored = Plan.restore(plan.register.value, current, today)
   claim restored.offers == plan.offers
-  claim restored.history == plan.history
+  claim restored.history == current.history
   claim every excluded: Exclusion {
-    restored.exclusions.has(excluded) == plan.exclusions.has(excluded)
+    restored.exclusions.has(excluded)
+      == (plan.exclusions.has(excluded) and not lapsing.has_lapsed(plan.history, excluded, today))
   }
 
   prove every _, offer in plan.offers { is_kept(restored, offer) } by {
