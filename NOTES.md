@@ -1,13 +1,5 @@
 # Notes
 
-## Open questions about the spec
-- **What does "promised before it is vacant and ready" forbid?** A chain is offered while its tenants still live in their homes, so it's read as a rule about the moving date. An offer further down a chain is conditional on those above it.
-- **Does a refusal cost seniority?** The spec only says that a withdrawal doesn't. Here a refusal only keeps the household from being proposed for that same home.
-- **What are the association's priority rules?** The spec gives none. Here they're an ordered list of who goes first, and seniority decides among equals.
-- **Should a change to `moving days` reach offers that stand?** Here it doesn't, since the tenant's letter has already named their last day. A longer time for repainting does, and withdraws the offers that it makes too early.
-- **May an offer be accepted after its moving date?** Here it may, after a warning, since the record may just be late. The dates below it then assume that the household moved on time. It could be refused instead.
-- **Will two computers share the folder?** On a network drive, the lock may only keep out programs on the same computer, and two administrators could then overwrite each other's decisions. That would need a lock file which both may write.
-
 ## Rules that must always hold
 1. No household holds two offers, and no home is offered to two households.
 2. Nobody is given a moving date before the home is vacant and repainted.
@@ -21,16 +13,21 @@
 10. Only a finished move uses up an application. A withdrawn or refused offer never does.
 
 ## Other rules
-- Only a household's highest priority counts. Equal seniority goes to the shorter id and then the lower, so 9 comes before 10.
+- "Promised" is about the moving date. A chain is offered while its tenants still live in their homes, and each offer is conditional on those above it.
+- Priorities are an ordered list, and then seniority decides. Only a household's highest priority counts. Equal seniority goes to the shorter id and then the lower, so 9 comes before 10.
 - The moving date is the first lease day on which the home is ready and the notice has run. It's fixed once the offer is made.
+- A change to `moving days` reaches new offers only. A longer time for repainting withdraws the offers that it makes too early.
 - An offer stands when someone who ranks higher becomes free, joins the list or is put back, and when wishes or rents are edited. A letter shows the present rent.
 - Open vacancies may propose the same applicant. Whichever is offered first gets them.
-- A refusal or a pass-over lasts until it's undone with `u`, until a finished move into that home is recorded, or until it lapses. That only happens at a start, and also if its household has left the list.
+- A refusal costs no seniority. It only keeps the household from being proposed for that same home.
+- A refusal or a pass-over lasts until it's undone with `u`, until a finished move into that home is recorded, or until it lapses. It only lapses at a start. If its household leaves the list and comes back before then, it applies again.
 - A move counts as finished when the household lives in the new home. If it has left the list instead, it must have accepted, its moving date must have come, and the home must be neither vacant nor another applicant's. Otherwise the offer is withdrawn.
-- If a household's `since` was in the future at its offer, that date doesn't count as a new application after the move. An offer that a household which has moved already holds stands.
+- If a household's `since` was in the future at its offer, that same date isn't a new application after the move.
+- A household that has moved keeps any later offer that it already holds.
 - A new reason needs a visible character.
 - Withdrawing an offer doesn't take its household out of the queue, so it's no way to skip someone.
 - Offers in a chain may be accepted in any order. An accepted one can still be refused or withdrawn.
+- An offer may be accepted after its moving date, after a warning. It keeps its dates, and so do those below it.
 - An unanswered offer is marked overdue from its moving date on, and stands until the administrator acts. From the next day, no home further down its chain can be offered until it has been accepted, refused or withdrawn. Offers that were already made there stand.
 - The program won't start if two applicants share an id or a home, if one lives in a home that's listed as vacant, or if one names an unknown home, estate or group.
 - Each print replaces letters.txt, with a page for each offer that stands. If there's none to print, the file is emptied. Until the next print, it can still hold an offer that has ended. There are no letters for withdrawals, but the history says whom to tell.

@@ -41,6 +41,8 @@ You write three files, as in example/. They're UTF-8, and cells may be separated
 
 Put commas between several groups or estates. example/rules.txt explains each rule. A group's name can't end in "from N rooms", since that's a missing comma. When the outline opens, a notice names each priority's group that no applicant is in, in case it's misspelled.
 
+Use a folder from one computer only. The program keeps out a second administrator there, but on a network drive it may not keep out another computer.
+
 The program saves each decision in offers.json as it's made. It never changes your three files, and reads them when it starts. If an edit has ended some offers, it lists them and asks before it records that. It does the same for each refusal or pass-over that's more than 365 days old, which lapses.
 
 When a move is finished, clear the new home's `vacant_from`, give the old home one, and change the household's `lives_in`. You can remove its row instead, if its offer is marked accepted and the moving date has come. The rest of the chain stays as it was.
@@ -53,7 +55,7 @@ Each offer, refusal and pass-over records the household's name and `since`. If b
 - A newcomer who shares the old name or the old `since` is taken for the same household.
 - Correcting both makes a new household, even if you do it on different days. Any change to a name's spelling counts.
 - One household that's listed under two ids counts as two, and can get two offers. One whose id is changed counts as new.
-- Decisions that were saved before the program recorded names go by the id alone. They pass to whoever has that id, and say "applicant 107" if nobody has.
+- Decisions and moves that were saved before the program recorded names go by the id alone. They pass to whoever has that id, and say "applicant 107" if nobody has.
 
 ## What's proved
 
@@ -69,29 +71,35 @@ Each offer, refusal and pass-over records the household's name and `since`. If b
 - Nobody who is eligible and free outranks the proposed applicant, and someone is proposed whenever there is such a person. A new offer can only go to an applicant whom no such person outranks.
 - A home's queue has everyone who is eligible and nobody else, in that order.
 
+**Households**
+- Each new offer, refusal and pass-over records its household's name and `since`. It never passes to someone with both another name and another `since`, and a change to just one doesn't end it.
+- A household whose move is in the history is never proposed or given a new offer until it has applied again, with a `since` that's later than the day of that offer. Only a "moved in" line uses up an application, and no decision writes one.
+
 **Decisions and the history**
-- The applicant who is proposed for an open home can always be passed over, and that records a reason that isn't blank. Nobody loses an offer or is taken out of a queue without a line in the history, and no decision erases the history.
+- The applicant who is proposed for an open home can always be passed over, and that records a reason. Every new reason is checked for a visible character. Nobody loses an offer or is taken out of a queue without a line in the history, and no decision erases the history.
 - A refusal or a withdrawal removes that offer and all that depended on it, and no other. The history gets one line for each, which names the household. The top one has the refusal or the withdrawal's reason, and the others say where the chain broke.
-- A withdrawn offer costs nothing. Nobody's seniority changes, and the household is a candidate again for every home that it's eligible for and hadn't refused or been passed over for.
+- A withdrawn offer costs nothing. Nobody's seniority changes, and the household is a candidate again for every home that it's eligible for and hadn't refused or been passed over for, unless it had already moved.
 - Accepting an offer, or putting someone back in a queue, changes nobody else's offer, refusal or pass-over.
 
 **Saving and restarting**
 - The plan on the screen is only replaced by one that has just been saved to offers.json, and the outline and its proposals are worked out from that plan.
 - offers.json is only read once the folder has been locked. A start that succeeds gets the records that the file holds, and only a missing file counts as empty.
-- If your three files are unchanged, a restart keeps every offer, refusal and pass-over, and the history.
-- After an edit, an offer only ends if its household has left the list or changed homes, if its home won't be vacant and ready in time, or if offers.json itself was edited to break a rule. The history is kept, and gets a line for each offer that ends. That says "moved in" exactly when the files show a finished move, as NOTES.md defines it, and only such a home's refusals and pass-overs are cleared. A household that has left the list is never recorded as moved in unless it had accepted and its moving date has come.
+- A refusal or a pass-over lapses at a start exactly when its line in the history is more than 365 days old, and the history gets one line for each.
+- If your three files are unchanged, a restart keeps every offer, every other refusal and pass-over, and the history.
+- After an edit, an offer only ends if its household has left the list or changed homes, if its home won't be vacant and ready in time, or if offers.json itself was edited to break a rule. The history is kept, and gets a line for each offer that ends. That says "moved in" exactly when the files show a finished move, as NOTES.md defines it, and an edit only clears such a home's refusals and pass-overs. A household that has left the list is never recorded as moved in unless it had accepted and its moving date has come.
+- Every print tries to replace letters.txt, even with nothing to print.
 
 ## Where the proofs stop
 
-The proofs take the files' cells as they were read, and a household to be its id. What's loaded is proved never to have an id twice, two applicants in one home, or one who lives in a vacant or unknown home. But the program can't tell that two ids are the same people, or that an id has passed to someone else. Nor can it see a move, so the dates that are proved are the planned ones, and it takes an accepted offer to be on time. The proofs are about calls that return, so they don't rule out a panic or a hang. They rely on the disk to keep what it has saved.
+The proofs take the files' cells as they were read, and a household to be the same within the limits above. What's loaded is proved never to have an id twice, two applicants in one home, or one who lives in a vacant or unknown home. The program can't see a move, so the dates that are proved are the planned ones, and it takes an accepted offer to be on time. The proofs are about calls that return, so they don't rule out a panic or a hang. They rely on the disk to keep what it has saved.
 
 ## What's only tested
 
-- That each cell and rule is read as the right value, that valid files are accepted with all of their rows, and that a mistake, such as a repeated id or a misspelled column, stops the program with a message.
-- That the program starts from the records that it has read and uses today's date, that each key makes the right decision for the selected home, that every vacancy and offer has a row, and all that the screen, the history and the letters say. That includes which reason is given when an edit ends an offer, and asking before that's saved.
+- That each cell and rule is read as the right value, that valid files are accepted with all of their rows, and that a mistake, such as a repeated id, a misspelled column or a missing comma, stops the program with a message.
+- That the program starts from the records that it has read and uses today's date, even after midnight, that each key makes the right decision for the selected home, that every vacancy and offer has a row, and all that the screen, the history and the letters say. That includes which reason is given when an edit ends an offer, asking before that or a lapse is saved, the notice about empty groups, and which characters count as visible.
 - That decisions survive kills, power cuts and a full disk, that the lock keeps out a second administrator on the same computer, and that your three files are left alone.
 
-Ranks, dates and unraveling are also compared with a plain model. test/large.py runs the built program on 20,000 homes, 300 vacancies and 100,000 applicants, where a decision takes about 0.2 s.
+Ranks, dates, unraveling, reused ids, moves and lapses are also compared with a plain model. test/large.py runs the built program on 20,000 homes, 300 vacancies and 100,000 applicants, with up to 100,000 lines of history, where a decision takes about 0.2 s.
 
 ## The code
 
