@@ -11,6 +11,8 @@
 8. An offer, refusal or pass-over never passes to someone with both another name and another `since`.
 9. A household that has moved is never proposed again on the same application.
 10. Only a finished move uses up an application. A withdrawn or refused offer never does.
+11. When we end an offer that its household knew of, that household gets exactly one withdrawal letter, which stays due until it's recorded as sent. Nobody else gets one.
+12. No offer is closed for no answer until the date in its letter has passed.
 
 ## Other rules
 - "Promised" is about the moving date. A chain is offered while its tenants still live in their homes, and each offer is conditional on those above it.
@@ -20,6 +22,7 @@
 - An offer stands when someone who ranks higher becomes free, joins the list or is put back, and when wishes or rents are edited. A letter shows the present rent.
 - Open vacancies may propose the same applicant. Whichever is offered first gets them.
 - A refusal costs no seniority. It only keeps the household from being proposed for that same home.
+- An offer that's closed for no answer counts as a refusal, here and in README.md, though the history and the queue say "no answer". One that lies beneath another such offer is only withdrawn.
 - A refusal or a pass-over lasts until it's undone with `u`, until a finished move into that home is recorded, or until it lapses. It only lapses at a start. If its household leaves the list and comes back before then, it applies again.
 - A move counts as finished when the household lives in the new home. If it has left the list instead, it must have accepted, its moving date must have come, and the home must be neither vacant nor another applicant's. Otherwise the offer is withdrawn.
 - If a household's `since` was in the future at its offer, that same date isn't a new application after the move.
@@ -30,5 +33,10 @@
 - An offer may be accepted after its moving date, after a warning. It keeps its dates, and so do those below it.
 - An unanswered offer is marked overdue from its moving date on, and stands until the administrator acts. From the next day, no home further down its chain can be offered until it has been accepted, refused or withdrawn. Offers that were already made there stand.
 - The program won't start if two applicants share an id or a home, if one lives in a home that's listed as vacant, or if one names an unknown home, estate or group.
-- Each print replaces letters.txt, with a page for each offer that stands. If there's none to print, the file is emptied. Until the next print, it can still hold an offer that has ended. There are no letters for withdrawals, but the history says whom to tell.
+- Each of `o`, `p` and `P` replaces letters.txt, with a page for each letter. If there's none, the file is emptied. Until the next time, it can still hold an offer that has ended.
+- An unsent offer is held back beneath any offer that's unanswered after its moving date, even if that one was sent or the lower one is accepted. It isn't counted as due. Withdrawals are never held back.
+- An answer date is fixed when its letter is recorded as sent. Once the offer is accepted, its letter says that instead.
+- When an edit ends an offer, its letter says that a move fell through if the offer above it was withdrawn at the same start, and otherwise that we withdrew it.
+- A withdrawal letter goes by the list as it is when the letter is written. A household that has left gets its recorded name, and the address that it had at the offer. A home that's no longer in homes.csv is given by its id.
+- If midnight changes what `x` would end while its question is open, `y` records nothing, and shows the new list.
 - Only one administrator can have a folder open. The program exits with 1 if it can't start, and with 130 at Ctrl-C.
