@@ -7,6 +7,9 @@ moving days: 5
 # Nobody is asked to move sooner than this after the offer.
 notice days: 21
 
+# An offer's letter asks for an answer within this many days. Leave it out for no date.
+answer days: 7
+
 # Leases begin on these days of the month. Leave the line out to allow any day.
 move in on: 1, 15
 

@@ -502,7 +502,7 @@ test "a priority that lacks its comma is refused" with scenarios {
     write_file("a/rules.txt", concat([rules, "priority: group children from 5 rooms\n"]))
     refused = run_command("a")
     expect refused.stderr
-      == "chains: rules.txt: expected a comma before \"from 5 rooms\", on line 21\n"
+      == "chains: rules.txt: expected a comma before \"from 5 rooms\", on line 24\n"
     expect refused.exit_code == 1
   })
 }
@@ -522,5 +522,15 @@ test "a reason that can't be seen still opens, if it has been saved" with scenar
   with_example(() => {
     write_file("a/offers.json", old_records.replace("In arrears", "\u{200b}"))
     press(start("Offered: Familien Nguyen"), "h", "Familien Holm · passed over (")
+  })
+}
+
+test "no days to answer in is a mistake" with scenarios {
+  with_example(() => {
+    write_file("a/rules.txt", rules.replace("answer days: 7", "answer days: 0"))
+    refused = run_command("a")
+    expect refused.stderr
+      == "chains: rules.txt: expected a number of days from 1 to 365, on line 11\n"
+    expect refused.exit_code == 1
   })
 }

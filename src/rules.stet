@@ -5,6 +5,7 @@ import ./mistake { Mistake }
 
 pub type Count = Int where it >= 1, "must be at least 1"
 pub type Days = Int where it >= 0, "can't be negative"
+pub type AnswerDays = Int where 1 <= it <= 365
 
 // A group's name is kept as its `unicode.name_key`.
 pub type Who = group(Text) | tenants_of_the_estate | tenants
@@ -18,6 +19,8 @@ pub data Rules {
   moving_days: Count,
   // The least time from an offer to its moving date.
   notice_days: Days,
+  // How long a household has to answer, from the day that its offer is sent.
+  answer_days: AnswerDays? = none,
   // The days of the month on which a lease may begin. If this is empty, any day will do.
   move_in_days: List<time.Day> = [],
   people_per_room: Count? = none,
@@ -34,6 +37,7 @@ data Draft {
   repaint_days: Days? = none,
   moving_days: Count? = none,
   notice_days: Days? = none,
+  answer_days: AnswerDays? = none,
   move_in_days: List<time.Day> = [],
   people_per_room: Count? = none,
   priorities: List<Priority> = [],
@@ -50,6 +54,7 @@ pub fn parse(text: Str) -> Rules {
     repaint_days: draft.repaint_days else fail missing("repaint days"),
     moving_days: draft.moving_days else fail missing("moving days"),
     notice_days: draft.notice_days else fail missing("notice days"),
+    answer_days: draft.answer_days,
     move_in_days: draft.move_in_days,
     people_per_room: draft.people_per_room,
     priorities: draft.priorities,
@@ -65,6 +70,7 @@ fn Draft.read_line(edit self, line: Str, edit seen: Set<Text>) {
     "repaint days" => @repaint_days = parse_days(value)
     "moving days" => @moving_days = parse_count(value)
     "notice days" => @notice_days = parse_days(value)
+    "answer days" => @answer_days = parse_answer_days(value)
     "move in on" => for day in value.split(',') { @move_in_days.push(parse_day_of_month(day)) }
     "people per room" => @people_per_room = parse_count(value)
     "priority" => @priorities.push(parse_priority(value))
@@ -103,6 +109,11 @@ fn parse_days(value: Str) -> Days {
 fn parse_count(value: Str) -> Count {
   if value.to_int() is some(number) and Count.of(number) is some(count) { return count }
   fail expected("a number from 1 up")
+}
+
+fn parse_answer_days(value: Str) -> AnswerDays {
+  if value.to_int() is some(number) and AnswerDays.of(number) is some(days) { return days }
+  fail expected("a number of days from 1 to 365")
 }
 
 fn parse_day_of_month(value: Str) -> time.Day {

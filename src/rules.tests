@@ -11,6 +11,7 @@ test "the example's rules are read" {
     repaint_days: 14,
     moving_days: 5,
     notice_days: 21,
+    answer_days: 7,
     move_in_days: [1, 15],
     people_per_room: 2,
     priorities: [
@@ -41,6 +42,14 @@ test "a mistake is reported with its line" {
   expect mistake_in("priority: friends").starts_with(`expected "tenants"`)
   expect mistake_in("priority: group , from 2 rooms").starts_with(`expected "tenants"`)
   expect mistake_in("priority: tenants, big") == `expected "from N rooms", on line 1`
+}
+
+test "the answer days are optional, and from 1 to 365" {
+  expect parse(shortest).answer_days is none
+  days = each(1, 365)
+  expect parse(shortest + "answer days: {days}").answer_days == days
+  expect mistake_in(shortest + "answer days: {each("0", "366", "-7", "", "a week")}")
+    == "expected a number of days from 1 to 365, on line 4"
 }
 
 test "a group's name can't end in a number of rooms" {
