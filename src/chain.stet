@@ -5,7 +5,7 @@ import ./register { HomeId }
 
 // Says whether the move can't happen as planned, because its date has passed without an answer or
 // because that's so of an earlier move that it depends on.
-spec fn is_stalled(offers: Map<HomeId, Offer>, offer: Offer, today: Date) -> Bool {
+pub spec fn is_stalled(offers: Map<HomeId, Offer>, offer: Offer, today: Date) -> Bool {
   decreases offer.move_in.day_number() + 719_528
 
   not offer.is_accepted and offer.move_in.day_number() < today.day_number()

@@ -1,5 +1,5 @@
-// When a home is ready, and when someone can move in. A result is none if it would fall after the
-// year 9999, which some registers use to mean "not known".
+// When a home is ready, and when someone can move in. Such a date is none if it would fall after
+// the year 9999, which some registers use to mean "not known".
 import time { Date }
 import ./register { Home }
 import ./rules { Rules }
@@ -50,6 +50,23 @@ pub fn moving_date(rules: Rules, ready: Date, today: Date) -> Date? {
   }
 
   date
+}
+
+// Returns the date for an answer to an offer that's sent today, or none if the rules have none.
+pub fn answer_date(rules: Rules, today: Date, move_in: Date) -> Date? {
+  claim if rules.answer_days is some(days) {
+    result is some(date)
+      and date.day_number() == min(today.day_number() + days, move_in.day_number())
+  } else {
+    result is none
+  }
+
+  days = try rules.answer_days
+  if today.plus_days(days) is some(date) and date.day_number() < move_in.day_number() {
+    return date
+  }
+
+  move_in
 }
 
 // As in "1 Mar 2027".

@@ -31,3 +31,13 @@ test "there are no dates after the calendar's end" {
 }
 
 expect short(date("2027-03-01")) == "1 Mar 2027"
+
+test "an answer is due after the answer days, or on the moving date if that's sooner" {
+  rules = Rules { ..usual_rules(), answer_days: 7 }
+  move_in = date("2027-03-15")
+  expect answer_date(rules, date("2027-03-07"), move_in) == date("2027-03-14")
+  expect answer_date(rules, date(each("2027-03-08", "2027-03-09", "2027-03-15")), move_in)
+    == move_in
+  expect answer_date(rules, date("9999-12-30"), date("9999-12-31")) == date("9999-12-31")
+  expect answer_date(usual_rules(), date("2027-03-07"), move_in) is none
+}

@@ -6,6 +6,8 @@ import ./register { Register }
 pub fn describe(register: Register, entry: Entry) -> Text {
   what = match entry.event {
     :offered(move_in) => "offered, to move in on {dates.short(move_in)}"
+    :offer_sent(none) => "offer sent"
+    :offer_sent(some(date)) => "offer sent, to answer by {dates.short(date)}"
     :accepted => "accepted"
     :refused => "refused"
     :withdrawn(reason) => "offer withdrawn ({reason})"

@@ -15,9 +15,10 @@ fn letter(register: Register, offer: Offer) -> Text {
   var lines: List<Text> = ["{household.name} (applicant {household.id})"]
   if offer.frees is some(freed) { lines.push(register.homes[freed.home].address) }
 
+  draft = if offer.mailing is :unsent { "DRAFT " } else { "" }
   lines.append([
     "",
-    "OFFER OF A HOME, made on {dates.short(offer.made_on)}",
+    "{draft}OFFER OF A HOME, made on {dates.short(offer.made_on)}",
     "",
     "  Home:         {home.address}, {home.estate} ({home.id})",
     "  Rooms:        {home.rooms}",
@@ -42,6 +43,8 @@ fn letter(register: Register, offer: Offer) -> Text {
   lines.push(
     if offer.is_accepted {
       "You have accepted this offer."
+    } else if offer.awaited_by() is some(date) {
+      "Please answer by {dates.short(date)}, and tell us whether you accept."
     } else {
       "Please tell us whether you accept."
     }

@@ -15,7 +15,7 @@ test "a letter further down a chain has both dates, and says that it's condition
     Familien Nguyen (applicant 107)
     Søgade 3, 2. tv
 
-    OFFER OF A HOME, made on 7 Jan 2027
+    DRAFT OFFER OF A HOME, made on 7 Jan 2027
 
       Home:         Birkevej 5, 1. tv, Birkeparken (B-03)
       Rooms:        4
@@ -45,4 +45,20 @@ test "a letter only says that an offer is accepted once it has been" {
   plan.accept(HomeId("B-04"), date("2027-01-08"))
   printed = pages(plan.register.value, plan.offers.values())
   expect printed.ends_with("You have accepted this offer.\n") and not printed.contains("Please")
+}
+
+// Returns the letter of an offer of B-04 that's sent on 7 Jan, with this line in rules.txt.
+fn sent_letter(rule: Str) -> Text {
+  rules = example_rules.replace("answer days: 7", rule)
+  var plan = Plan.new(read_register(rules, example_homes, example_applicants))
+  _ = plan.offer(HomeId("B-04"), date("2027-01-07"))
+  sent = plan.send_offer(HomeId("B-04"), date("2027-01-07"))
+  pages(plan.register.value, [sent])
+}
+
+test "a letter that has been sent is no draft, and has a date to answer by if there's a rule" {
+  expect not sent_letter(each("", "answer days: 7")).contains("DRAFT")
+  expect sent_letter("answer days: 7")
+    .ends_with("\nPlease answer by 14 Jan 2027, and tell us whether you accept.\n")
+  expect sent_letter("").ends_with("\nPlease tell us whether you accept.\n")
 }

@@ -1,6 +1,6 @@
 // The offers that stand, and the only ways to change them.
 import time { Date }
-import ./chain { hangs_on_missed_move, is_unraveled }
+import ./chain { hangs_on_missed_move, is_stalled, is_unraveled }
 import ./dates { is_ready }
 import ./lapsing
 import ./moves { has_moved }
@@ -20,6 +20,8 @@ pub table Obstacle | message: Str {
   nobody_eligible  | "No eligible applicant is free for that home."
   no_offer         | "That home has no offer."
   already_accepted | "That offer has already been accepted."
+  already_sent     | "That offer has already been sent."
+  held_back        | "That offer is overdue, or depends on one that is."
   not_excluded     | "That applicant hasn't been taken out of this queue."
   no_date          | "That move would fall after the year 9999."
 }
@@ -65,13 +67,16 @@ pub type Plan {
   }
 
   // A new offer leaves a tenant both homes for the moving days, and an offer's terms never change.
+  // A new one hasn't been sent, and the date in a letter that has been sent never changes.
   // A saved offer is restored with the last day that its letter gave, even if the rule has changed.
   claim every method except [add, restore_offer] {
     every id, offer in @offers {
       if (old @offers).get(id) is some(was) {
-        offer == was or offer == Offer { ..was, is_accepted: true }
+        offer == was
+          or offer == Offer { ..was, is_accepted: true }
+          or was.mailing is :unsent and offer == Offer { ..was, mailing: offer.mailing }
       } else {
-        allows_moving_days(@register.rules, offer)
+        allows_moving_days(@register.rules, offer) and offer.mailing is :unsent
       }
     }
   }
@@ -247,7 +252,7 @@ pub fn Plan.is_held_up(self, id: HomeId, today: Date) -> Bool {
   while @offer_above(home) is some(above) {
     invariant hangs_on_missed_move(@offers, home, today) == hangs_on_missed_move(@offers, id, today)
 
-    if not above.is_accepted and above.move_in.day_number() < today.day_number() { return true }
+    if above.has_missed_move(today) { return true }
     home = above.home
   }
 
@@ -347,7 +352,7 @@ pub fn Plan.offer(edit self, id: HomeId, today: Date) -> Offer {
   }
 
   identity = @register.identity_of(household)
-  offer = Offer { home: id, household, identity, made_on: today, move_in, frees }
+  offer = Offer { home: id, household, identity, made_on: today, move_in, frees, mailing: :unsent }
   @add(offer)
   @history.push(offer.entry(@register.value, :offered(move_in), today))
   offer
@@ -426,6 +431,60 @@ pub fn Plan.exclusion(self, home: HomeId, household: HouseholdId) -> Cause? {
   claim (result is not none) == is_excluded(self, home, household)
 
   @exclusions.first_where(excluded => excluded.binds(@register.value, home, household))?.cause
+}
+
+// Records that the offer's letter has been posted, and returns the offer as that letter has it.
+pub fn Plan.send_offer(edit self, home: HomeId, today: Date) -> Offer {
+  claim succeeds
+    == ((old @offers).get(home) is some(was)
+      and was.mailing is :unsent
+      and not is_stalled(old @offers, was, today))
+  claim if fails { identical(self, old self) }
+  claim if succeeds and (old @offers).get(home) is some(was) {
+    answer_by = if was.is_accepted {
+      none
+    } else {
+      dates.answer_date(@register.rules, today, was.move_in)
+    }
+
+    identity = @register.identity_of(was.household)
+    result == Offer { ..was, mailing: :sent(answer_by) }
+      and @offers.get(home) == result
+      and @history
+        == old @history + [
+          Entry {
+            date: today,
+            home,
+            household: was.household,
+            identity,
+            event: :offer_sent(answer_by),
+          },
+        ]
+  }
+
+  // Nobody is asked to answer by a day that has passed, or that's after their move.
+  claim if succeeds and result.mailing is :sent(some(date)) {
+    today.day_number() <= date.day_number() <= result.move_in.day_number()
+  }
+
+  claim every other: HomeId {
+    other == home or @offers.get(other) == (old @offers).get(other)
+  }
+
+  claim @exclusions == old @exclusions
+
+  offer = copy @offers.get(home) else fail Obstacle.no_offer
+  if offer.mailing is not :unsent { fail Obstacle.already_sent }
+  if offer.has_missed_move(today) or @is_held_up(home, today) { fail Obstacle.held_back }
+  answer_by = if offer.is_accepted {
+    none
+  } else {
+    dates.answer_date(@register.rules, today, offer.move_in)
+  }
+
+  @offers[home].mailing = :sent(answer_by)
+  @history.push(offer.entry(@register.value, :offer_sent(answer_by), today))
+  @offers[home]
 }
 
 pub fn Plan.accept(edit self, home: HomeId, today: Date) {

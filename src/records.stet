@@ -21,6 +21,9 @@ fn is_visible(char: Char) -> Bool {
 // A tenant's old home, and the first day on which it will be empty.
 pub data Vacancy { home: HomeId, vacant_from: Date }
 
+// Whether an offer's letter has been posted, and the date in it.
+pub type Mailing = unsent | sent(answer_by: Date?)
+
 pub data Offer {
   home: HomeId,
   household: HouseholdId,
@@ -30,6 +33,17 @@ pub data Offer {
   // This is none for an applicant from outside, who ends the chain.
   frees: Vacancy?,
   is_accepted: Bool = false,
+  // The default is for offers that were saved before the post was recorded.
+  mailing: Mailing = :sent(none),
+}
+
+pub fn Offer.has_missed_move(self, today: Date) -> Bool {
+  not @is_accepted and @move_in.day_number() < today.day_number()
+}
+
+// Returns the date by which its letter asked for an answer, unless that has come.
+pub fn Offer.awaited_by(self) -> Date? {
+  if not @is_accepted and @mailing is :sent(answer_by) { answer_by } else { none }
 }
 
 pub type Cause = passed_over(Reason) | refused
@@ -53,6 +67,7 @@ pub type Event =
   | moved_in
   | refusal_lapsed
   | pass_over_lapsed
+  | offer_sent(answer_by: Date?)
 
 // A line of the history.
 pub data Entry {
