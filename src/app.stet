@@ -8,6 +8,7 @@ import ./lapsing { has_lapsed }
 import ./letters
 import ./outline { Row }
 import ./plan { Obstacle, Plan }
+import ./post { Post }
 import ./ranking
 import ./records { Offer, Records, VisibleReason }
 import ./register { HomeId, HouseholdId, Register }
@@ -25,6 +26,8 @@ pub type Dialog =
   | accept
   | refuse
   | withdraw
+  // These letters have been written, and wait to be recorded as sent.
+  | post(Frozen<Post>)
   | history
   | find
   | help
@@ -320,15 +323,51 @@ pub fn App.print_all(edit self) {
 }
 
 fn App.print(edit self, offers: [Offer]) {
-  folder.save_letters(@path, letters.pages(@plan.register.value, offers)) catch e {
-    @notice = :problem("Couldn't write the letters: {e.message}")
-    return
-  }
-
+  if not @save_letters(letters.pages(@plan.register.value, offers)) { return }
   @notice = if offers.is_empty() {
     :done("There are no offers to print. {folder.letters_name} is now empty.")
   } else {
     :done("Wrote {offers.size.with_noun("letter", "letters")} to {folder.letters_name}.")
+  }
+}
+
+fn App.save_letters(edit self, pages: Str) -> Bool {
+  folder.save_letters(@path, pages) catch e {
+    @notice = :problem("Couldn't write the letters: {e.message}")
+    return false
+  }
+
+  true
+}
+
+// Writes the letters that are due, and asks whether they've been posted.
+pub fn App.write_post(edit self, today: Date) {
+  claim folder.save_letters called
+  claim folder.save_records never called
+  claim @dialog is none or last folder.save_letters returned _
+
+  @close_dialog()
+  var draft = copy @plan.value
+  due = post.send(edit draft, @rows.value, today)
+  if not @save_letters(letters.pages(@plan.register.value, due.offers)) { return }
+  if due.size() > 0 { return @open_dialog(:post(Frozen.of(due))) }
+
+  held_back = if due.held_back > 0 { " {post.describe_held_back(due.held_back)}" } else { "" }
+  @notice = :done("No letters are due. {folder.letters_name} is now empty.{held_back}")
+}
+
+// What's recorded has to be what was written, and the dates in a letter depend on the day.
+pub fn App.record_post(edit self, written: Post, today: Date) {
+  claim if written.day != today { folder.save_records never called }
+
+  var draft = copy @plan.value
+  if post.send(edit draft, @rows.value, today) != written {
+    @write_post(today)
+    if @dialog is not none {
+      @notice = :problem("The day has changed, so the letters were written afresh.")
+    }
+  } else if @commit(draft) {
+    @notice = :done("Recorded {written.size().with_noun("letter", "letters")} as sent.")
   }
 }
 

@@ -3,7 +3,9 @@ import time { Date }
 import extra/term_ui as ui
 import ./app { App }
 import ./dates
+import ./folder
 import ./history
+import ./post { Post }
 import ./records { Offer }
 import ./register { HomeId }
 import ./styles { bad, faint }
@@ -22,7 +24,8 @@ const keys: List<(Text, Text)> = [
   ("w", "Withdraw it and those below, and record why"),
   ("Tab", "Switch between the outline and the queue"),
   ("u", "In the queue, put back someone who refused or was skipped"),
-  ("p P", "Write letters.txt, for this chain or for all of them"),
+  ("o", "Write the letters that are due, and record that they're sent"),
+  ("p P", "Print the offers of this chain or of all, and record nothing"),
   ("h", "Show the history"),
   ("q", "Quit. Every decision has been saved"),
 ]
@@ -34,6 +37,7 @@ pub fn show(edit app: App, today: Date) {
     :accept => accept_dialog(edit app, today)
     :refuse => refuse_dialog(edit app, today)
     :withdraw => withdraw_dialog(edit app, today)
+    :post(written) => post_dialog(edit app, copy written, today)
     :history => history_dialog(edit app)
     :find => find_dialog(edit app)
     :help => help_dialog(edit app)
@@ -103,6 +107,24 @@ fn withdraw_dialog(edit app: App, today: Date) {
     ui.text("They keep their place in every queue, including the one for {home}.")
     offers_below(app)
     if ask_reason(edit app) { app.withdraw(today) }
+  })
+}
+
+fn post_dialog(edit app: App, written: Frozen<Post>, today: Date) {
+  ui.dialog("post", "Have these letters been posted?", width: width, height: :percent(90), () => {
+    ui.text("Wrote {written.size().with_noun("letter", "letters")} to {folder.letters_name}.")
+    if written.held_back > 0 {
+      ui.text(post.describe_held_back(written.held_back), style: bad)
+    }
+
+    ui.label("")
+    ui.scroll_list("letters", written.size(), index => {
+      offer = written.offers[index]
+      date = if offer.awaited_by() is some(by) { " · answer by {dates.short(by)}" } else { "" }
+      ui.text("Offer of {offer.home} to {app.plan.register.name_of(offer.household)}{date}")
+    })
+
+    if ask_yes(edit app, "record them as sent") { app.record_post(written.value, today) }
   })
 }
 

@@ -534,3 +534,15 @@ test "no days to answer in is a mistake" with scenarios {
     expect refused.exit_code == 1
   })
 }
+
+test "if the letters can't be written, o doesn't ask, and they stay due" with scenarios {
+  with_example(() => {
+    write_file("a/letters.txt/note", "This makes it a folder.")
+    program = start("Birkevej 12")
+    press(program, "\ro", "Couldn't write the letters")
+    expect not screen(program).contains("been posted")
+    program.type_text("y")
+    quit(program)
+    quit(start("1 letter due"))
+  })
+}

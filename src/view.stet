@@ -7,6 +7,7 @@ import ./dates
 import ./dialogs
 import ./outline { Row }
 import ./plan { Plan }
+import ./post
 import ./queue_view
 import ./records { Offer }
 import ./register { HouseholdId, Register }
@@ -19,6 +20,7 @@ pub fn show(edit app: App, today: Date) {
   outline_panel(edit app, today)
   queue_view.show(edit app, today)
   notice_line(if app.dialog is none { app.notice } else { :quiet })
+  if ui.is_pressed(:char('o'), help: "post") { app.write_post(today) }
   if ui.is_pressed(:char('p'), help: "print") { app.print_chain() }
   if ui.is_pressed(:char('P')) { app.print_all() }
   if ui.is_pressed(:char('h')) { app.open_dialog(:history) }
@@ -31,7 +33,8 @@ pub fn show(edit app: App, today: Date) {
 }
 
 fn outline_panel(edit app: App, today: Date) {
-  ui.panel("Vacancy chains · {dates.short(today)}", height: :fill, () => {
+  due = post.count_due(app.rows.value, today).with_noun("letter", "letters")
+  ui.panel("Vacancy chains · {dates.short(today)} · {due} due", height: :fill, () => {
     if app.rows.is_empty() {
       return ui.text("Nothing is vacant. To start a chain, give a home a vacant_from in homes.csv.")
     }

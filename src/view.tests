@@ -287,10 +287,9 @@ test "p and P replace the file with just the offers that stand, even if nothing 
 
   key = each("p", "P")
   _ = desk.press(key)
-  printed = Fs.files["letters.txt"].utf8_lossy()
   is_elsewhere = key == "p" and desk.app.row()?.home == HomeId("S-01")
-  expect printed.count("Moving date:") == if is_elsewhere { 0 } else { desk.app.plan.offers.size }
-  expect not printed.contains("An old letter")
+  expect printed().count("Moving date:") == if is_elsewhere { 0 } else { desk.app.plan.offers.size }
+  expect not printed().contains("An old letter")
 }
 
 fn Desk.selected_home(self) -> Text { Text(@app.rows[@app.selected].home) }
@@ -402,4 +401,98 @@ test "each empty group is named once, when the outline opens after an edit has b
   expect desk.press("y")
     .contains("Nobody is in the groups urgent, childern, which rules.txt gives priority.")
   expect not desk.press(down).contains("Nobody is in")
+}
+
+fn printed() -> Text { Fs.files["letters.txt"].utf8_lossy() }
+
+test "o writes the letters that are due, and only y records them as sent" {
+  var desk = Desk.new(example())
+  expect desk.press("fy").contains("5 letters due")
+  saved = folder.load_records(".")
+  expect desk.press("o").contains("Offer of M-02 to Poul Erik Juhl · answer by 14 Jan 2027")
+  expect printed_names().size == 5 and printed_names()[0] == "Familien Holm"
+  expect printed().count("Please answer by 14 Jan 2027") == 5 and not printed().contains("DRAFT")
+  expect desk.press(escape).contains("5 letters due") and folder.load_records(".") == saved
+
+  screen = desk.press("oy")
+  expect screen.contains("Recorded 5 letters as sent.") and screen.contains("0 letters due")
+  expect desk.press("h").count("offer sent, to answer by") == 5
+  expect desk.press("ho").contains("No letters are due. letters.txt is now empty.")
+  expect printed().is_empty()
+}
+
+test "p and P print drafts until the offers are sent, and record nothing" {
+  var desk = Desk.new(example())
+  _ = desk.press("fy/S-02\ray")
+  key = each("p", "P")
+  expect desk.press(key).contains("5 letters due")
+  expect printed().count("DRAFT") == 5 and not printed().contains("answer by")
+
+  _ = desk.press("oy")
+  posted = printed()
+  desk.today = date("2027-01-20")
+  _ = desk.press(key)
+  expect printed() == posted
+}
+
+test "an offer that's unanswered after its moving date is held back, with those beneath it" {
+  var desk = Desk.new(example())
+  _ = desk.press("\r\r")
+  desk.today = date("2027-03-10")
+  _ = desk.press("o")
+  [holm, nguyen] = printed().split('\x0c').map(page => Text(page)) else panic("two are due")
+  expect holm.contains("answer by 15 Mar 2027") and nguyen.contains("answer by 17 Mar 2027")
+
+  _ = desk.press(escape)
+  desk.today = date("2027-03-16")
+  screen = desk.press("o")
+  expect screen.contains("2 offers are held back") and screen.contains("0 letters due")
+  expect printed().is_empty()
+
+  expect desk.press("/B-04\ray").contains("2 letters due")
+  _ = desk.press("o")
+  expect printed().contains("You have accepted this offer.\n\x0cFamilien Nguyen")
+  expect printed().count("answer by") == 1 and printed().contains("answer by 23 Mar 2027")
+}
+
+test "an overdue offer that was sent holds back those beneath it, and no other chain's" {
+  var desk = Desk.new(example())
+  _ = desk.press("\roy\r/S-01\r\r")
+  desk.today = date("2027-03-16")
+  expect desk.press("o").contains("1 offer is held back")
+  expect printed_names() == ["Inger Mortensen"]
+}
+
+test "after midnight, y writes the letters afresh and asks again" {
+  var desk = Desk.new(example())
+  _ = desk.press("\ro")
+  saved = folder.load_records(".")
+  desk.today = date("2027-01-08")
+  expect desk.press("y").contains("The day has changed") and folder.load_records(".") == saved
+  expect printed().contains("Please answer by 15 Jan 2027")
+
+  _ = desk.press("y")
+  expect folder.load_records(".").offers[0].mailing == :sent(date("2027-01-15"))
+}
+
+test "a letter that midnight has held back is taken out of the file" {
+  var desk = Desk.new(example())
+  _ = desk.press("\r")
+  desk.today = date("2027-03-15")
+  _ = desk.press("o")
+  desk.today = date("2027-03-16")
+  expect desk.press("y").contains("1 offer is held back") and printed().is_empty()
+  expect desk.app.dialog is none and desk.app.plan.history.size == 1
+}
+
+test "letters stay due if they can't be saved as sent, or written afresh" {
+  var desk = Desk.new(example())
+  _ = desk.press("\ro")
+  Fs.free_bytes = 0
+  expect desk.press("y").contains("Couldn't save")
+
+  desk.today = date("2027-01-08")
+  screen = desk.press("y")
+  expect screen.contains("Couldn't write the letters") and screen.contains("1 letter due")
+  expect desk.app.dialog is none and desk.app.plan.history.size == 1
 }

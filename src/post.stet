@@ -1,0 +1,39 @@
+// The letters that are due, which are all sent together.
+import time { Date }
+import ./outline { Row }
+import ./plan { Plan }
+import ./records { Offer }
+import ./register { HomeId }
+
+// One day's letters. Each offer is as it will be recorded, with its date to answer by.
+pub data Post { day: Date, offers: List<Offer>, held_back: Size }
+
+pub fn Post.size(self) -> Int { @offers.size }
+
+pub fn count_due(rows: [Row], today: Date) -> Int { unsent(rows, today).due.size }
+
+// Records every letter that's due as sent, and returns them. The rows are the plan's outline.
+pub fn send(edit plan: Plan, rows: [Row], today: Date) -> Post {
+  Unsent { due, held_back } = unsent(rows, today)
+  offers = due.map(home => plan.send_offer(home, today) catch _ { panic("that offer is due") })
+  Post { day: today, offers, held_back }
+}
+
+data Unsent { due: List<HomeId> = [], held_back: Size = 0 }
+
+// This runs for every frame, so it goes down each chain once and doesn't ask `Plan.is_held_up`.
+fn unsent(rows: [Row], today: Date) -> Unsent {
+  var found = Unsent {}, is_stalled = false
+  for row in rows {
+    offer = row.offer else continue
+    is_stalled = row.depth > 0 and is_stalled or offer.has_missed_move(today)
+    if offer.mailing is not :unsent { continue }
+    if is_stalled { found.held_back += 1 } else { found.due.push(row.home) }
+  }
+
+  found
+}
+
+pub fn describe_held_back(count: Size) -> Text {
+  "{count.with_noun("offer is", "offers are")} held back by an overdue answer."
+}
