@@ -546,3 +546,20 @@ test "if the letters can't be written, o doesn't ask, and they stay due" with sc
     quit(start("1 letter due"))
   })
 }
+
+fn letters() -> Text {
+  read_file("a/letters.txt") else panic("letters have been written")
+}
+
+test "a date that has been sent outlasts a restart with other answer days" with scenarios {
+  with_example(() => {
+    decide_on_7_jan("fyoy", "Recorded 5 letters as sent.")
+    write_file("a/rules.txt", rules.replace("answer days: 7", "answer days: 3"))
+    program = start("0 letters due")
+    expect screen(program).count("answer by 14 Jan 2027") == 5
+    press(program, "P", "Wrote 5 letters")
+    expect letters().count("Please answer by 14 Jan 2027") == 5
+    press(program, "o", "No letters are due.")
+    expect letters() == ""
+  })
+}

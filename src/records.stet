@@ -37,6 +37,16 @@ pub data Offer {
   mailing: Mailing = :sent(none),
 }
 
+// Says whether the date in its letter has passed without an answer.
+pub fn Offer.has_no_answer(self, today: Date) -> Bool {
+  claim result
+    == (not @is_accepted
+      and @mailing is :sent(some(date))
+      and date.day_number() < today.day_number())
+
+  @awaited_by() is some(date) and date.day_number() < today.day_number()
+}
+
 pub fn Offer.has_missed_move(self, today: Date) -> Bool {
   not @is_accepted and @move_in.day_number() < today.day_number()
 }

@@ -1,5 +1,6 @@
 // What the screen shows, and what each key does.
 import time { Date }
+import unicode
 import extra/term_ui as ui
 import extra/tui { Run }
 import ./app { App, Notice }
@@ -89,6 +90,7 @@ fn applicant_line(plan: Plan, row: Row, applicant: HouseholdId?, today: Date) {
     runs.push(Run { text: " {register.name_of(offer.household)}" })
     runs.push(Run { text: " · moves {dates.short(offer.move_in)}" })
     if offer.frees is none { runs.push(Run { text: " · chain ends", style: faint }) }
+    if mailing_label(offer, today) is some(label) { return line_with_label(row, runs, label) }
   } else if applicant is some(proposed) {
     runs.push(Run { text: "Proposed: {register.name_of(proposed)}", style: suggested })
     if plan.is_held_up(row.home, today) {
@@ -108,6 +110,25 @@ fn offer_label(offer: Offer, today: Date) -> Run {
   if offer.is_accepted { return Run { text: "Accepted:", style: good } }
   if offer.move_in <= today { return Run { text: "Overdue:", style: bad } }
   Run { text: "Offered:", style: pending }
+}
+
+fn mailing_label(offer: Offer, today: Date) -> Run? {
+  if offer.mailing is :unsent { return Run { text: "not sent", style: pending } }
+  if offer.has_no_answer(today) { return Run { text: "no answer", style: bad } }
+  offer.awaited_by().map(date => Run { text: "answer by {dates.short(date)}" })
+}
+
+// The label goes beneath the line if it would otherwise be cut off.
+fn line_with_label(row: Row, runs: List<Run>, label: Run) {
+  whole = runs + [Run { text: " · " }, label]
+  ui.with_size(height: :fit, (columns, _) => {
+    if whole.sum(run => unicode.display_width(run.text)) <= columns {
+      return ui.styled_text(whole, wraps: false)
+    }
+
+    ui.styled_text(runs, wraps: false)
+    ui.styled_text([Run { text: indent(row) + "  " }, label], wraps: false)
+  })
 }
 
 fn notice_line(notice: Notice) {

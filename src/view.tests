@@ -51,9 +51,9 @@ test "Enter nests the applicant, and goes on to the home that opens beneath" {
   screen = desk.press("\r\r")
   expect inside(screen).contains("""
     B-04 Birkevej 12 · 5 rooms · ready 15 Mar 2027
-    └ Offered: Familien Holm · moves 15 Mar 2027
+    └ Offered: Familien Holm · moves 15 Mar 2027 · not sent
       └ B-03 Birkevej 5, 1. tv · 4 rooms · ready 10 Apr 2027
-        └ Offered: Familien Nguyen · moves 15 Apr 2027
+        └ Offered: Familien Nguyen · moves 15 Apr 2027 · not sent
           └ S-02 Søgade 3, 2. tv · 3 rooms · ready 4 May 2027
             └ Proposed: Mette og Jonas Krogh · could move 15 May 2027
     """)
@@ -495,4 +495,41 @@ test "letters stay due if they can't be saved as sent, or written afresh" {
   screen = desk.press("y")
   expect screen.contains("Couldn't write the letters") and screen.contains("1 letter due")
   expect desk.app.dialog is none and desk.app.plan.history.size == 1
+}
+
+test "the outline says which offers aren't sent, and when each answer is due" {
+  var desk = Desk.new(example())
+  expect desk.press("fy").count("not sent") == 5
+  expect inside(desk.press("oy").replace("┃", " ")).contains("""
+    B-04 Birkevej 12 · 5 rooms · ready 15 Mar 2027
+    └ Offered: Familien Holm · moves 15 Mar 2027 · answer by 14 Jan 2027
+      └ B-03 Birkevej 5, 1. tv · 4 rooms · ready 10 Apr 2027
+        └ Offered: Familien Nguyen · moves 15 Apr 2027 · answer by 14 Jan 2027
+          └ S-02 Søgade 3, 2. tv · 3 rooms · ready 4 May 2027
+            └ Offered: Mette og Jonas Krogh · moves 15 May 2027
+              answer by 14 Jan 2027
+    """)
+
+  desk.today = date("2027-01-14")
+  expect desk.press("").count("answer by 14 Jan 2027") == 5
+
+  desk.today = date("2027-01-15")
+  screen = desk.press("")
+  expect screen.count("no answer") == 5 and not screen.contains("answer by")
+  expect desk.press("ay").count("no answer") == 4
+}
+
+test "an answer date can be read in full at 80 columns, however long the name is" {
+  applicants =
+    example_applicants.replace(each("Freja Lund", "Poul Erik Juhl"), "Ø".repeat(each(1..70)))
+  var desk = Desk.new(read_register(example_rules, example_homes, applicants))
+  expect desk.press("fyoy").count("answer by 14 Jan 2027") == 5
+}
+
+test "without the rule, a sent offer has no date to miss" {
+  rules = example_rules.replace("answer days: 7", "")
+  var desk = Desk.new(read_register(rules, example_homes, example_applicants))
+  _ = desk.press("\roy")
+  desk.today = date(each("2027-01-07", "2029-01-07"))
+  expect inside(desk.press("")).contains("Familien Holm · moves 15 Mar 2027\n")
 }
