@@ -19,7 +19,7 @@ pub spec fn has_lapsed(history: [Entry], excluded: Exclusion, today: Date) -> Bo
 // history for each.
 pub fn lapse(saved: Records, today: Date) -> Records {
   spec lapsed = saved.exclusions.filter(excluded => has_lapsed(saved.history, excluded, today))
-  claim result.offers == saved.offers
+  claim result.offers == saved.offers and result.withdrawals == saved.withdrawals
   claim result.exclusions
     == saved.exclusions.filter(excluded => not has_lapsed(saved.history, excluded, today))
   claim result.history == saved.history + lapsed.map(excluded => lapse_entry(excluded, today))

@@ -6,7 +6,8 @@ import ./lapsing
 import ./moves { has_moved }
 import ./ranking { is_suitable, outranks }
 import ./records {
-  Cause, Entry, Event, Exclusion, Offer, Reason, Records, Vacancy, VisibleReason, explains,
+  Cause, Entry, Event, Exclusion, Ground, Offer, Reason, Records, Vacancy, VisibleReason,
+  Withdrawal, explains,
 }
 import ./register { Home, HomeId, Household, HouseholdId, Identity, Register }
 import ./rules { Rules }
@@ -33,6 +34,8 @@ pub type Plan {
   pub readonly exclusions: List<Exclusion> = [],
   // The oldest comes first.
   pub readonly history: List<Entry> = [],
+  // The withdrawal letters that are due. The oldest comes first.
+  pub readonly withdrawals: List<Withdrawal> = [],
   // Those whose application a move has used up. Only a start records a move, so it's found there.
   pub readonly moved: Frozen<Set<HouseholdId>> = Frozen.of(Set()),
 }
@@ -581,11 +584,17 @@ fn Plan.unravel(edit self, top: HomeId, event: Event, today: Date) {
   claim tells_whom(old self, self, top, event, today)
   claim @exclusions == old @exclusions
 
-  entries = chain.remove_from(edit @offers, top).map(offer => {
+  removed = chain.remove_from(edit @offers, top)
+  entries = removed.map(offer => {
     offer.entry(@register.value, if offer.home == top { event } else { :unraveled(top) }, today)
   })
 
   @history.append(entries)
+  for offer in removed {
+    if not offer.is_known() or offer.home == top and event is :refused { continue }
+    ground: Ground = if offer.home == top { :withdrawn } else { :fell_through }
+    @withdrawals.push(offer.withdrawal(@register.value, ground))
+  }
 }
 
 // Whoever lives in an offered home holds an offer of their own, and moves early enough for the home

@@ -355,3 +355,52 @@ test "a missed move keeps its own offer from being sent, and all of those beneat
   expect plan.send_offer(home, date("2027-03-16")) fails :held_back
   _ = plan.send_offer(home, date("2027-03-15"))
 }
+
+fn five_sent() -> Plan {
+  var plan = five_moves()
+  for home in plan.offers.keys() { _ = plan.send_offer(home, today) }
+  plan
+}
+
+fn Plan.owed(self) -> List<Text> {
+  @withdrawals.map(letter => "{letter.offer.household} {letter.ground}")
+}
+
+test "a refusal needs no letter, but each offer beneath it does" {
+  var plan = five_sent()
+  plan.refuse(HomeId("S-02"), today)
+  expect plan.owed() == ["104 fell_through", "110 fell_through"]
+
+  plan.withdraw(HomeId("B-03"), "Water damage", today)
+  expect plan.owed() == ["104 fell_through", "110 fell_through", "107 withdrawn"]
+  expect plan.after_edits(example_homes, without_applicant("104")).0.withdrawals == plan.withdrawals
+}
+
+test "only those who knew of an offer are owed a letter, even if it's made again" {
+  var plan = five_moves()
+  plan.accept(HomeId("S-02"), today)
+  _ = plan.send_offer(HomeId("M-02"), today)
+  for _ in 0..2 {
+    plan.withdraw(HomeId("B-04"), "Water damage", today)
+    for home in ["B-04", "B-03", "S-02", "M-01", "M-02"] { _ = plan.offer(HomeId(home), today) }
+    expect plan.owed() == ["103 fell_through", "110 fell_through"]
+  }
+}
+
+test "an edit withdraws the top offer that it ends, and those beneath it fall through" {
+  homes = example_homes.replace("7600,no,,", "7600,no,,26")
+  expect five_sent().after_edits(homes, example_applicants).0.owed()
+    == ["103 withdrawn", "104 fell_through", "110 fell_through"]
+  expect five_sent().after_edits(example_homes, without_applicant("104")).0.owed()
+    == ["104 withdrawn", "110 fell_through"]
+  expect five_moves().after_edits(homes, example_applicants).0.owed().is_empty()
+}
+
+test "a finished move needs no letter, and hasn't fallen through if the old home isn't listed" {
+  homes = example_homes.replace("2027-03-01", "")
+  applicants = example_applicants.replace(",B-03,", ",B-04,")
+  listed = homes.replace("8900,no,", "8900,no,2027-03-20")
+  expect five_sent().after_edits(listed, applicants).0.owed().is_empty()
+  expect five_sent().after_edits(homes, applicants).0.owed()
+    == ["107 withdrawn", "103 fell_through", "104 fell_through", "110 fell_through"]
+}

@@ -56,6 +56,20 @@ pub fn Offer.awaited_by(self) -> Date? {
   if not @is_accepted and @mailing is :sent(answer_by) { answer_by } else { none }
 }
 
+// Says whether its household has heard of it.
+pub fn Offer.is_known(self) -> Bool {
+  claim result == (@is_accepted or @mailing is :sent(_))
+
+  @is_accepted or @mailing is not :unsent
+}
+
+// All that a withdrawal letter says about why. A typed reason is only for the history.
+pub type Ground = withdrawn | fell_through
+
+// A letter that's due, because we ended an offer that its household knew of. The identity is the
+// household's when the offer ended.
+pub data Withdrawal { offer: Offer, identity: Identity?, ground: Ground }
+
 pub type Cause = passed_over(Reason) | refused
 
 // Keeps one household from being proposed for one home.
@@ -100,13 +114,20 @@ pub spec fn explains(entry: Entry, excluded: Exclusion) -> Bool {
 }
 
 // All that's saved between runs.
-pub data Records { offers: List<Offer>, exclusions: List<Exclusion>, history: List<Entry> }
+pub data Records {
+  offers: List<Offer>,
+  exclusions: List<Exclusion>,
+  history: List<Entry>,
+  withdrawals: List<Withdrawal> = [],
+}
 
 pub Records is Json { is_saved = true }
 
-// The line has any correction that has been made since the offer, and never a newcomer's identity.
 pub fn Offer.entry(self, register: Register, take event: Event, date: Date) -> Entry {
-  is_listed = register.still_lists(@household, @identity)
-  identity = if is_listed { register.identity_of(@household) } else { @identity }
+  identity = register.latest_identity(@household, @identity)
   Entry { date, home: @home, household: @household, identity, event }
+}
+
+pub fn Offer.withdrawal(self, register: Register, ground: Ground) -> Withdrawal {
+  Withdrawal { offer: self, identity: register.latest_identity(@household, @identity), ground }
 }

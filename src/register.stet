@@ -114,6 +114,11 @@ pub fn Register.still_lists(self, id: HouseholdId, identity: Identity?) -> Bool 
   household.name == was.name or household.since == was.since
 }
 
+// This has any correction that has been made since, and is never a newcomer's identity.
+pub fn Register.latest_identity(self, id: HouseholdId, was: Identity?) -> Identity? {
+  if @still_lists(id, was) { @identity_of(id) } else { was }
+}
+
 // Returns each group that has a priority and no applicant, once.
 pub fn Register.empty_groups(self) -> List<Text> {
   claim every key: Text {

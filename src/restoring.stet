@@ -14,8 +14,14 @@ table Conflict    | reason: Reason {
 pub fn Plan.records(self) -> Records {
   claim result.offers == @offers.values()
   claim result.exclusions == @exclusions and result.history == @history
+  claim result.withdrawals == @withdrawals
 
-  Records { offers: @offers.values(), exclusions: @exclusions, history: @history }
+  Records {
+    offers: @offers.values(),
+    exclusions: @exclusions,
+    history: @history,
+    withdrawals: @withdrawals,
+  }
 }
 
 // Each offer that has been completed or can't stand any more gets a new entry in the history.
@@ -56,6 +62,7 @@ pub fn Plan.restore(take register: Register, saved: Records, today: Date) -> Pla
     register: Frozen.of(register),
     exclusions: saved.exclusions,
     history: saved.history,
+    withdrawals: saved.withdrawals,
   }
 
   // An offer only depends on ones with earlier moving dates.
@@ -76,7 +83,7 @@ pub fn Plan.restore(take register: Register, saved: Records, today: Date) -> Pla
 
     prove saved.offers.has(offer)
     spec before = plan
-    plan.restore_offer(offer, today)
+    plan.restore_offer(offer, offers[..at], today)
     prove every seen in offers[..at] { is_kept(plan, seen) or not can_stand(plan, seen) } by {
       stays_settled(before, plan, offer, seen)
     }
@@ -160,7 +167,8 @@ spec fn shows_move(register: Register, offer: Offer, today: Date) -> Bool {
       and any id, home in register.homes { id == offer.home and home.vacant_from is none }
 }
 
-fn Plan.restore_offer(edit self, offer: Offer, today: Date) {
+// The earlier offers are those that have been restored or dropped so far.
+fn Plan.restore_offer(edit self, offer: Offer, earlier: [Offer], today: Date) {
   claim if can_stand(old self, offer) {
     @offers.get(offer.home) == offer
       and @offers.size == old @offers.size + 1
@@ -186,7 +194,16 @@ fn Plan.restore_offer(edit self, offer: Offer, today: Date) {
     @history.push(offer.entry(@register.value, :moved_in, today))
   } else {
     @history.push(offer.entry(@register.value, :withdrawn(conflict.reason), today))
+    if offer.is_known() {
+      @withdrawals.push(offer.withdrawal(@register.value, @ground_for(offer, earlier, today)))
+    }
   }
+}
+
+// A move that it depended on has fallen through if the offer above it was dropped and not finished.
+fn Plan.ground_for(self, offer: Offer, earlier: [Offer], today: Date) -> Ground {
+  above = earlier.first_where(other => other.frees?.home == offer.home) else return :withdrawn
+  if @offers.has(above.home) or @has_moved_in(above, today) { :withdrawn } else { :fell_through }
 }
 
 fn Plan.conflict_with(self, offer: Offer) -> Conflict? {
