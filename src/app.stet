@@ -349,7 +349,7 @@ pub fn App.write_post(edit self, today: Date) {
   @close_dialog()
   var draft = copy @plan.value
   due = post.send(edit draft, @rows.value, today)
-  if not @save_letters(letters.pages(@plan.register.value, due.offers)) { return }
+  if not @save_letters(letters.pages(@plan.register.value, due.offers, due.withdrawals)) { return }
   if due.size() > 0 { return @open_dialog(:post(Frozen.of(due))) }
 
   held_back = if due.held_back > 0 { " {post.describe_held_back(due.held_back)}" } else { "" }

@@ -7,7 +7,7 @@ import ./folder
 import ./history
 import ./post { Post }
 import ./records { Offer }
-import ./register { HomeId }
+import ./register { HomeId, Register }
 import ./styles { bad, faint }
 
 const width: ui.Length = :percent(90)
@@ -119,13 +119,28 @@ fn post_dialog(edit app: App, written: Frozen<Post>, today: Date) {
 
     ui.label("")
     ui.scroll_list("letters", written.size(), index => {
-      offer = written.offers[index]
-      date = if offer.awaited_by() is some(by) { " · answer by {dates.short(by)}" } else { "" }
-      ui.text("Offer of {offer.home} to {app.plan.register.name_of(offer.household)}{date}")
+      ui.text(describe_letter(app.plan.register.value, written.value, index))
     })
 
     if ask_yes(edit app, "record them as sent") { app.record_post(written.value, today) }
   })
+}
+
+fn describe_letter(register: Register, written: Post, index: Size) -> Text {
+  if written.withdrawals.get(index) is some(letter) {
+    household = letter.offer.household
+    left = if register.still_lists(household, letter.identity) {
+      ""
+    } else {
+      ", who has left the list"
+    }
+
+    return "Withdrawal of {letter.offer.home} to {register.latest_name(household, letter.identity)}{left}"
+  }
+
+  offer = written.offers[index - written.withdrawals.size]
+  date = if offer.awaited_by() is some(by) { " · answer by {dates.short(by)}" } else { "" }
+  "Offer of {offer.home} to {register.name_of(offer.household)}{date}"
 }
 
 fn history_dialog(edit app: App) {

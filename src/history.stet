@@ -12,6 +12,7 @@ pub fn describe(register: Register, entry: Entry) -> Text {
     :refused => "refused"
     :withdrawn(reason) => "offer withdrawn ({reason})"
     :unraveled(top) => "offer withdrawn (the chain broke at {top})"
+    :withdrawal_sent => "withdrawal letter sent"
     :passed_over(reason) => "passed over ({reason})"
     :reinstated => "put back in the queue"
     :moved_in => "moved in"
@@ -19,14 +20,5 @@ pub fn describe(register: Register, entry: Entry) -> Text {
     :pass_over_lapsed => "pass-over lapsed"
   }
 
-  "{entry.home} · {name(register, entry)} · {what}"
-}
-
-// A household that's still on the list goes by its present name, which may have been corrected.
-fn name(register: Register, entry: Entry) -> Text {
-  if entry.identity is some(was) and not register.still_lists(entry.household, was) {
-    return was.name
-  }
-
-  register.name_of(entry.household)
+  "{entry.home} · {register.latest_name(entry.household, entry.identity)} · {what}"
 }

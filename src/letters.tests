@@ -62,3 +62,47 @@ test "a letter that has been sent is no draft, and has a date to answer by if th
     .ends_with("\nPlease answer by 14 Jan 2027, and tell us whether you accept.\n")
   expect sent_letter("").ends_with("\nPlease tell us whether you accept.\n")
 }
+
+// Returns the letter to Familien Nguyen after B-04 was withdrawn, and then the files were edited.
+fn withdrawal_after(homes: Str, applicants: Str) -> Text {
+  today = date("2027-01-07")
+  var plan = Plan.new(example())
+  for home in ["B-04", "B-03"] { _ = plan.offer(HomeId(home), today) }
+  plan.accept(HomeId("B-03"), today)
+  plan.withdraw(HomeId("B-04"), "Water damage", today)
+  restored = Plan.restore(read_register(example_rules, homes, applicants), plan.records(), today)
+  pages(restored.register.value, [], restored.withdrawals)
+}
+
+test "a withdrawal letter has the home, the date and why, and no typed reason or other name" {
+  expect withdrawal_after(example_homes, example_applicants) == """
+    Familien Nguyen (applicant 107)
+    Søgade 3, 2. tv
+
+    WITHDRAWAL OF OUR OFFER of 7 Jan 2027
+
+      Home:                  Birkevej 5, 1. tv, Birkeparken (B-03)
+      Canceled moving date:  15 Apr 2027
+
+    This offer has ended, because a move that it depended on fell through.
+
+    You keep your seniority, and this doesn't affect any later offer.
+
+    """
+}
+
+test "a withdrawal letter follows a correction, and never goes to a newcomer" {
+  corrected = example_applicants.replace("Nguyen,2014-03-27,5,S-02", "Ng\x1b,2014-03-27,5,B-01")
+  expect withdrawal_after(example_homes, corrected)
+    .starts_with("Familien Ng\u{fffd} (applicant 107)\nBirkevej 1, st. tv\n")
+
+  replaced = example_applicants.replace("Nguyen,2014-03-27,5,S-02", "Berg,2027-01-05,5,B-01")
+  printed = withdrawal_after(example_homes, each(replaced, example_applicants.lines()[0]))
+  expect printed.starts_with("Familien Nguyen (applicant 107)\nSøgade 3, 2. tv\n")
+  expect not printed.contains("seniority")
+}
+
+test "a withdrawal letter is still written when its homes have left homes.csv" {
+  printed = withdrawal_after(example_homes.lines()[0], example_applicants.lines()[0])
+  expect printed.starts_with("Familien Nguyen (applicant 107)\n\n") and printed.contains("  B-03\n")
+}

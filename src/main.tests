@@ -563,3 +563,58 @@ test "a date that has been sent outlasts a restart with other answer days" with 
     expect letters() == ""
   })
 }
+
+test "a household whose row was replaced is owed a letter until it's sent" with scenarios {
+  with_example(() => {
+    decide_on_7_jan("fyoy", "Recorded 5 letters as sent.")
+    write_file(
+      "a/applicants.csv",
+      applicants.replace(juhl, "110,Familien Berg,2027-01-05,6,,,4,,,,"),
+    )
+    first = start("The files have changed")
+    press(first, "y", "Proposed: Oskar Bech")
+    expect screen(first).contains("1 letter due")
+    quit(first)
+
+    second = start("1 letter due")
+    press(second, "o", "Withdrawal of M-02 to Poul Erik Juhl, who has left the list")
+    expect letters().starts_with("Poul Erik Juhl") and not letters().contains("seniority")
+    press(second, "yh", "M-02 · Poul Erik Juhl · withdrawal letter sent")
+    press(second, "h", "0 letters due")
+    quit(second)
+    quit(start("0 letters due"))
+  })
+}
+
+test "a finished move needs no letter" with scenarios {
+  with_example(() => {
+    decide_on_7_jan("fyoy", "Recorded 5 letters as sent.")
+    write_file(
+      "a/homes.csv",
+      homes.replace("2027-03-01", "").replace("8900,no,", "8900,no,2027-03-20"),
+    )
+    write_file("a/applicants.csv", applicants.replace("B-03", "B-04"))
+    program = start("B-04 · Familien Holm · moved in")
+    press(program, "yo", "No letters are due.")
+  })
+}
+
+test "whatever fails, letters are recorded as sent all together, and only once they're written"
+    with scenarios {
+  with_example(() => {
+    decide_on_7_jan("fyoy/M-01\rwOops\rfy", "4 letters due")
+    was_shown = simulate(() => {
+      program = start_command("a", has_terminal: true)
+      program.type_text("oy")
+      is_shown = becomes_true(5s, () => screen(program).contains("Recorded 4 letters as sent."))
+      program.signal(:kill)
+      _ = program.wait_for_exit(1m)
+      is_shown
+    })
+
+    power_loss()
+    saved = saved_records()
+    due = (saved.withdrawals.size, saved.offers.count(offer => offer.mailing is :unsent))
+    expect due == (0, 0) and letters().count("WITHDRAWAL") == 2 or due == (2, 2) and not was_shown
+  })
+}

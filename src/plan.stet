@@ -84,8 +84,9 @@ pub type Plan {
     }
   }
 
-  // Each new offer, refusal, pass-over and line has its household's identity as it is today.
-  claim every method except [add, restore_offer] {
+  // Each new offer, refusal, pass-over and line has its household's identity as it is today. Only a
+  // withdrawal letter can be for a household that has left the list.
+  claim every method except [add, restore_offer, send_withdrawals] {
     (every id, offer in @offers {
       (old @offers).has(id) or identifies(@register.value, offer.household, offer.identity)
     })
@@ -488,6 +489,17 @@ pub fn Plan.send_offer(edit self, home: HomeId, today: Date) -> Offer {
   @offers[home].mailing = :sent(answer_by)
   @history.push(offer.entry(@register.value, :offer_sent(answer_by), today))
   @offers[home]
+}
+
+// Records that the withdrawal letters have been posted, and returns them.
+pub fn Plan.send_withdrawals(edit self, today: Date) -> List<Withdrawal> {
+  claim result == old @withdrawals and @withdrawals.is_empty()
+  claim @history == old @history + result.map(letter => letter.sent_entry(@register.value, today))
+  claim identical(@offers, old @offers) and @exclusions == old @exclusions
+
+  sent = replace(edit @withdrawals, [])
+  @history.append(sent.map(letter => letter.sent_entry(@register.value, today)))
+  sent
 }
 
 pub fn Plan.accept(edit self, home: HomeId, today: Date) {

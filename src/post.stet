@@ -2,21 +2,24 @@
 import time { Date }
 import ./outline { Row }
 import ./plan { Plan }
-import ./records { Offer }
+import ./records { Offer, Withdrawal }
 import ./register { HomeId }
 
 // One day's letters. Each offer is as it will be recorded, with its date to answer by.
-pub data Post { day: Date, offers: List<Offer>, held_back: Size }
+pub data Post { day: Date, withdrawals: List<Withdrawal>, offers: List<Offer>, held_back: Size }
 
-pub fn Post.size(self) -> Int { @offers.size }
+pub fn Post.size(self) -> Int { @withdrawals.size + @offers.size }
 
-pub fn count_due(rows: [Row], today: Date) -> Int { unsent(rows, today).due.size }
+pub fn count_due(plan: Plan, rows: [Row], today: Date) -> Int {
+  plan.withdrawals.size + unsent(rows, today).due.size
+}
 
 // Records every letter that's due as sent, and returns them. The rows are the plan's outline.
 pub fn send(edit plan: Plan, rows: [Row], today: Date) -> Post {
+  withdrawals = plan.send_withdrawals(today)
   Unsent { due, held_back } = unsent(rows, today)
   offers = due.map(home => plan.send_offer(home, today) catch _ { panic("that offer is due") })
-  Post { day: today, offers, held_back }
+  Post { day: today, withdrawals, offers, held_back }
 }
 
 data Unsent { due: List<HomeId> = [], held_back: Size = 0 }

@@ -92,6 +92,7 @@ pub type Event =
   | refusal_lapsed
   | pass_over_lapsed
   | offer_sent(answer_by: Date?)
+  | withdrawal_sent
 
 // A line of the history.
 pub data Entry {
@@ -130,4 +131,9 @@ pub fn Offer.entry(self, register: Register, take event: Event, date: Date) -> E
 
 pub fn Offer.withdrawal(self, register: Register, ground: Ground) -> Withdrawal {
   Withdrawal { offer: self, identity: register.latest_identity(@household, @identity), ground }
+}
+
+pub fn Withdrawal.sent_entry(self, register: Register, date: Date) -> Entry {
+  identity = register.latest_identity(@offer.household, @identity)
+  Entry { date, home: @offer.home, household: @offer.household, identity, event: :withdrawal_sent }
 }

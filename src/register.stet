@@ -141,3 +141,8 @@ pub fn Register.empty_groups(self) -> List<Text> {
 pub fn Register.name_of(self, id: HouseholdId) -> Text {
   if @households.get(id) is some(household) { household.name } else { "applicant {id}" }
 }
+
+// A household that's still on the list goes by its present name, which may have been corrected.
+pub fn Register.latest_name(self, id: HouseholdId, was: Identity?) -> Text {
+  @latest_identity(id, was)?.name else @name_of(id)
+}

@@ -34,7 +34,7 @@ pub fn show(edit app: App, today: Date) {
 }
 
 fn outline_panel(edit app: App, today: Date) {
-  due = post.count_due(app.rows.value, today).with_noun("letter", "letters")
+  due = post.count_due(app.plan.value, app.rows.value, today).with_noun("letter", "letters")
   ui.panel("Vacancy chains · {dates.short(today)} · {due} due", height: :fill, () => {
     if app.rows.is_empty() {
       return ui.text("Nothing is vacant. To start a chain, give a home a vacant_from in homes.csv.")

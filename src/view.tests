@@ -533,3 +533,40 @@ test "without the rule, a sent offer has no date to miss" {
   desk.today = date(each("2027-01-07", "2029-01-07"))
   expect inside(desk.press("")).contains("Familien Holm · moves 15 Mar 2027\n")
 }
+
+test "when a chain breaks, the withdrawals are posted before the new offer" {
+  var desk = Desk.new(example())
+  expect desk.press("fyoy/S-02\ray/B-03\rry").contains("3 letters due")
+  expect desk.press("\ro").contains("Withdrawal of S-02 to Mette og Jonas Krogh")
+  expect printed_names()
+    == ["Mette og Jonas Krogh", "Freja Lund", "Poul Erik Juhl", "Familien Østergaard"]
+  first = Text(printed().cut('\x0c').0)
+  expect ["Søgade 3, 2. tv", "15 May 2027", "keep your seniority"].all(part => first.contains(part))
+  expect not printed().contains("Nguyen")
+
+  expect desk.press("y").contains("0 letters due")
+  expect desk.press("h").count("withdrawal letter sent") == 3
+}
+
+test "of offers that were never sent, only an accepted one needs a withdrawal letter" {
+  var desk = Desk.new(example())
+  expect desk.press("fy/S-02\ray/B-04\rwWater damage\r").contains("1 letter due")
+  _ = desk.press("o")
+  expect printed_names() == ["Mette og Jonas Krogh"] and not printed().contains("Water damage")
+
+  _ = desk.press(escape)
+  expect desk.press("fyP").contains("6 letters due") and not printed().contains("WITHDRAWAL")
+  _ = desk.press("o")
+  expect printed_names()[..2] == ["Mette og Jonas Krogh", "Familien Holm"]
+  expect printed().count("OFFER OF A HOME") == 5
+}
+
+test "withdrawals are counted and posted when nothing is vacant" {
+  var desk = Desk.new(example())
+  _ = desk.press("\roy")
+  desk.app = App.new(".", empty_register(), folder.load_records("."), desk.today)
+  screen = desk.press("y")
+  expect screen.contains("Nothing is vacant.") and screen.contains("1 letter due")
+  expect desk.press("oy").contains("0 letters due") and printed_names() == ["Familien Holm"]
+  expect printed().contains("We have withdrawn this offer.")
+}
