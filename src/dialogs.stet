@@ -173,7 +173,8 @@ fn help_dialog(edit app: App) {
 // A slip in a spreadsheet could withdraw a whole chain, so there's a way out that saves nothing.
 fn changes_dialog(edit app: App, first_entry: Size) {
   entries = app.plan.history[first_entry..]
-  lapses = entries.count(entry => entry.event is :refusal_lapsed | :pass_over_lapsed)
+  lapses =
+    entries.count(entry => entry.event is :refusal_lapsed | :no_answer_lapsed | :pass_over_lapsed)
   ends_offers = lapses < entries.size
   has_move = entries.any(entry => entry.event is :moved_in)
   title = if ends_offers { "The files have changed" } else { "Old decisions end" }

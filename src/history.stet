@@ -10,6 +10,7 @@ pub fn describe(register: Register, entry: Entry) -> Text {
     :offer_sent(some(date)) => "offer sent, to answer by {dates.short(date)}"
     :accepted => "accepted"
     :refused => "refused"
+    :no_answer => "no answer"
     :withdrawn(reason) => "offer withdrawn ({reason})"
     :unraveled(top) => "offer withdrawn (the chain broke at {top})"
     :withdrawal_sent => "withdrawal letter sent"
@@ -17,6 +18,7 @@ pub fn describe(register: Register, entry: Entry) -> Text {
     :reinstated => "put back in the queue"
     :moved_in => "moved in"
     :refusal_lapsed => "refusal lapsed"
+    :no_answer_lapsed => "no answer lapsed"
     :pass_over_lapsed => "pass-over lapsed"
   }
 

@@ -47,6 +47,7 @@ fn dates_made(history: [Entry]) -> Map<Exclusion, Date> {
 
     cause: Cause = match line.event {
       :refused => :refused
+      :no_answer => :no_answer
       :passed_over(reason) => :passed_over(reason)
       else => continue
     }
@@ -61,6 +62,7 @@ fn dates_made(history: [Entry]) -> Map<Exclusion, Date> {
 fn lapse_entry(excluded: Exclusion, today: Date) -> Entry {
   event: Event = match excluded.cause {
     :refused => :refusal_lapsed
+    :no_answer => :no_answer_lapsed
     :passed_over(_) => :pass_over_lapsed
   }
 

@@ -57,6 +57,7 @@ fn offer_letter(register: Register, offer: Offer) -> Text {
 table explanation(ground: Ground) -> Str {
   :withdrawn    => "We have withdrawn this offer."
   :fell_through => "This offer has ended, because a move that it depended on fell through."
+  :no_answer    => "We have closed this offer, because no answer came."
 }
 
 // The household and the homes may have been taken out of the association's files since the offer.

@@ -23,6 +23,7 @@ pub table Obstacle | message: Str {
   already_accepted | "That offer has already been accepted."
   already_sent     | "That offer has already been sent."
   held_back        | "That offer is overdue, or depends on one that is."
+  not_late         | "No answer to that offer is late."
   not_excluded     | "That applicant hasn't been taken out of this queue."
   no_date          | "That move would fall after the year 9999."
 }
@@ -139,7 +140,7 @@ spec fn identifies(register: Register, id: HouseholdId, identity: Identity?) -> 
 spec fn ends(entry: Entry, offer: Offer) -> Bool {
   entry.home == offer.home
     and entry.household == offer.household
-    and entry.event is :refused | :withdrawn(_) | :unraveled(_) | :moved_in
+    and entry.event is :refused | :no_answer | :withdrawn(_) | :unraveled(_) | :moved_in
 }
 
 spec fn extends(later: [Entry], earlier: [Entry]) -> Bool {
@@ -549,6 +550,30 @@ pub fn Plan.refuse(edit self, home: HomeId, today: Date) {
   @exclusions.push(Exclusion { home, household, identity, cause: :refused })
 }
 
+// Ends an offer whose answer date has passed, with all that a refusal does.
+pub fn Plan.close(edit self, home: HomeId, today: Date) {
+  claim succeeds == ((old @offers).get(home)?.has_no_answer(today) == true)
+  claim if fails { identical(self, old self) }
+  claim if succeeds { tells_whom(old self, self, home, :no_answer, today) }
+  claim if succeeds and (old @offers).get(home) is some(closed) {
+    identity = @register.identity_of(closed.household)
+    is_unraveled(old @offers, @offers, home)
+      and @exclusions
+        == old @exclusions
+          + [Exclusion { home, household: closed.household, identity, cause: :no_answer }]
+  }
+
+  claim every id, offer in old @offers {
+    id == home or @offers.has(id) or is_back_in_line(old self, self, offer.household)
+  }
+
+  offer = copy @offers.get(home) else fail Obstacle.no_offer
+  if not offer.has_no_answer(today) { fail Obstacle.not_late }
+  @unravel(home, :no_answer, today)
+  identity = @register.identity_of(offer.household)
+  @exclusions.push(Exclusion { home, household: offer.household, identity, cause: :no_answer })
+}
+
 // Takes an offer back, with those below it. The same household is proposed again unless a better
 // one has become free, so this is no way around `pass_over`.
 pub fn Plan.withdraw(edit self, home: HomeId, reason: VisibleReason, today: Date) {
@@ -592,6 +617,7 @@ spec fn tells_whom(before: Plan, after: Plan, top: HomeId, event: Event, today: 
 
 fn Plan.unravel(edit self, top: HomeId, event: Event, today: Date) {
   proved require event is :refused | :withdrawn(_)
+    or event is :no_answer and @offers.get(top) is some(late) and late.has_no_answer(today)
   claim is_unraveled(old @offers, @offers, top)
   claim tells_whom(old self, self, top, event, today)
   claim @exclusions == old @exclusions
@@ -604,7 +630,14 @@ fn Plan.unravel(edit self, top: HomeId, event: Event, today: Date) {
   @history.append(entries)
   for offer in removed {
     if not offer.is_known() or offer.home == top and event is :refused { continue }
-    ground: Ground = if offer.home == top { :withdrawn } else { :fell_through }
+    ground: Ground = if offer.home != top {
+      :fell_through
+    } else if event is :no_answer {
+      :no_answer
+    } else {
+      :withdrawn
+    }
+
     @withdrawals.push(offer.withdrawal(@register.value, ground))
   }
 }

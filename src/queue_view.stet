@@ -65,6 +65,7 @@ fn standing(app: App, row: Row, id: HouseholdId) -> (Text, Style) {
 
   match app.plan.exclusion(row.home, id) {
     some(:refused) => return ("refused", bad)
+    some(:no_answer) => return ("no answer", bad)
     some(:passed_over(reason)) => return ("passed over: {reason}", bad)
     none => {}
   }

@@ -64,15 +64,15 @@ pub fn Offer.is_known(self) -> Bool {
 }
 
 // All that a withdrawal letter says about why. A typed reason is only for the history.
-pub type Ground = withdrawn | fell_through
+pub type Ground = withdrawn | fell_through | no_answer
 
 // A letter that's due, because we ended an offer that its household knew of. The identity is the
 // household's when the offer ended.
 pub data Withdrawal { offer: Offer, identity: Identity?, ground: Ground }
 
-pub type Cause = passed_over(Reason) | refused
+pub type Cause = passed_over(Reason) | refused | no_answer
 
-// Keeps one household from being proposed for one home.
+// Keeps one household from being proposed for one home. No answer counts as a refusal.
 pub data Exclusion { home: HomeId, household: HouseholdId, identity: Identity?, cause: Cause }
 
 pub fn Exclusion.binds(self, register: Register, home: HomeId, household: HouseholdId) -> Bool {
@@ -93,6 +93,8 @@ pub type Event =
   | pass_over_lapsed
   | offer_sent(answer_by: Date?)
   | withdrawal_sent
+  | no_answer
+  | no_answer_lapsed
 
 // A line of the history.
 pub data Entry {
@@ -111,6 +113,7 @@ pub spec fn explains(entry: Entry, excluded: Exclusion) -> Bool {
     and match excluded.cause {
       :passed_over(reason) => entry.event == :passed_over(reason)
       :refused => entry.event == :refused
+      :no_answer => entry.event == :no_answer
     }
 }
 
