@@ -2,6 +2,7 @@
 // key, so its large parts are frozen.
 import time { Date }
 import unicode
+import ./closing
 import ./dates
 import ./folder
 import ./lapsing { has_lapsed }
@@ -26,6 +27,8 @@ pub type Dialog =
   | accept
   | refuse
   | withdraw
+  // The offers that have had no answer and those that depend on them, in the outline's order.
+  | close(Frozen<List<Offer>>)
   // These letters have been written, and wait to be recorded as sent.
   | post(Frozen<Post>)
   | history
@@ -282,7 +285,7 @@ pub fn App.accept(edit self, today: Date) {
 }
 
 pub fn App.refuse(edit self, today: Date) {
-  unraveled = @describe_unraveling()
+  unraveled = describe_unraveling(@offers_below().size)
   _ = @decide((edit draft, home) => {
     draft.refuse(home, today)
     "Recorded the refusal{unraveled}. {replacement(draft, home)}"
@@ -291,11 +294,45 @@ pub fn App.refuse(edit self, today: Date) {
 
 pub fn App.withdraw(edit self, today: Date) {
   reason = @typed_reason() else return
-  unraveled = @describe_unraveling()
+  unraveled = describe_unraveling(@offers_below().size)
   _ = @decide((edit draft, home) => {
     draft.withdraw(home, reason, today)
     "Recorded the withdrawal{unraveled}."
   })
+}
+
+// Shows the offers that `close_unanswered` would end.
+pub fn App.propose_closing(edit self, today: Date) {
+  @close_dialog()
+  var draft = copy @plan.value
+  closing.close_unanswered(edit draft, today)
+  ended = @offers_ended_by(draft)
+  if not ended.is_empty() { return @open_dialog(:close(Frozen.of(ended))) }
+  @notice = :done("No offer has passed its answer date without an answer.")
+}
+
+// The dialog may have been open since yesterday, and no offer is ended that it didn't list.
+pub fn App.close_unanswered(edit self, listed: [Offer], today: Date) {
+  var draft = copy @plan.value
+  closing.close_unanswered(edit draft, today)
+  if @offers_ended_by(draft) != listed {
+    @propose_closing(today)
+    if @dialog is not none {
+      @notice = :problem("The day has changed, and so has this list.")
+    }
+
+    return
+  }
+
+  closed = draft.exclusions.size - @plan.exclusions.size
+  unraveled = describe_unraveling(listed.size - closed)
+  if not @commit(draft) { return }
+  @select_home(listed[0].home)
+  @notice = :done("Closed {closed.with_noun("offer", "offers")} for no answer{unraveled}.")
+}
+
+fn App.offers_ended_by(self, draft: Plan) -> List<Offer> {
+  offers_in(@rows.value).filter(offer => not draft.offers.has(offer.home))
 }
 
 pub fn App.reinstate(edit self, today: Date) {
@@ -377,8 +414,7 @@ fn App.typed_reason(edit self) -> VisibleReason? {
   reason
 }
 
-fn App.describe_unraveling(self) -> Text {
-  count = @offers_below().size
+fn describe_unraveling(count: Int) -> Text {
   if count == 0 { "" } else { ", and withdrew {count.with_noun("offer", "offers")} below" }
 }
 

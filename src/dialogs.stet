@@ -22,6 +22,7 @@ const keys: List<(Text, Text)> = [
   ("a", "Record that the offer was accepted"),
   ("r", "Record that it was refused, which unravels the chain below"),
   ("w", "Withdraw it and those below, and record why"),
+  ("x", "Close every offer whose answer date has passed"),
   ("Tab", "Switch between the outline and the queue"),
   ("u", "In the queue, put back someone who refused or was skipped"),
   ("o", "Write the letters that are due, and record that they're sent"),
@@ -37,6 +38,7 @@ pub fn show(edit app: App, today: Date) {
     :accept => accept_dialog(edit app, today)
     :refuse => refuse_dialog(edit app, today)
     :withdraw => withdraw_dialog(edit app, today)
+    :close(offers) => close_dialog(edit app, copy offers, today)
     :post(written) => post_dialog(edit app, copy written, today)
     :history => history_dialog(edit app)
     :find => find_dialog(edit app)
@@ -108,6 +110,27 @@ fn withdraw_dialog(edit app: App, today: Date) {
     offers_below(app)
     if ask_reason(edit app) { app.withdraw(today) }
   })
+}
+
+fn close_dialog(edit app: App, offers: Frozen<List<Offer>>, today: Date) {
+  ui.dialog(
+    "close",
+    "Close these offers for no answer?",
+    width: width,
+    height: :percent(90),
+    () => {
+      ui.text("No answer counts as a refusal. The offers beneath one are withdrawn, at no cost.")
+      ui.label("")
+      ui.scroll_list("offers", offers.size, index => {
+        offer = offers[index]
+        line = describe_offer(app.plan.register.value, offer)
+        is_beneath = index > 0 and offers[index - 1].frees?.home == offer.home
+        ui.text(if is_beneath { "  {line} · withdrawn" } else { "{line} · no answer" })
+      })
+
+      if ask_yes(edit app, "end them all") { app.close_unanswered(offers.value, today) }
+    },
+  )
 }
 
 fn post_dialog(edit app: App, written: Frozen<Post>, today: Date) {
@@ -227,12 +250,13 @@ fn offers_below(app: App) {
     below.size,
     takes_focus: false,
     height: :fixed(min(below.size, 8)),
-    index => {
-      offer = below[index]
-      accepted = if offer.is_accepted { ", who had accepted" } else { "" }
-      ui.label("  {offer.home} to {app.plan.register.name_of(offer.household)}{accepted}")
-    },
+    index => ui.label("  {describe_offer(app.plan.register.value, below[index])}"),
   )
+}
+
+fn describe_offer(register: Register, offer: Offer) -> Text {
+  accepted = if offer.is_accepted { ", who had accepted" } else { "" }
+  "{offer.home} to {register.name_of(offer.household)}{accepted}"
 }
 
 fn ask_yes(edit app: App, help: Str) -> Bool {

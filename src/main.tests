@@ -618,3 +618,46 @@ test "whatever fails, letters are recorded as sent all together, and only once t
     expect due == (0, 0) and letters().count("WITHDRAWAL") == 2 or due == (2, 2) and not was_shown
   })
 }
+
+test "a silent household's offer is closed, and it can be put back" with scenarios {
+  with_example(() => {
+    decide_on_7_jan("fyoy/B-04\ray/S-02\ray/S-01\r\r", "Offered S-01 to Inger Mortensen")
+    change_day("2027-01-14", from: "2027-01-07")
+    early = start("answer by 14 Jan 2027")
+    press(early, "x", "No offer has passed its answer date")
+    quit(early)
+
+    change_day("2027-01-15", from: "2027-01-14")
+    program = start("1 letter due")
+    expect screen(program).count("no answer") == 3 and saved_counts() == (6, 0)
+    press(program, "x", "S-02 to Mette og Jonas Krogh, who had accepted · withdrawn")
+    press(program, "y", "Proposed: Familien Østergaard")
+    expect has_nguyen(program, 1, "no answer") and screen(program).contains("5 letters due")
+    expect saved_records().offers.map(offer => Text(offer.home)).sorted() == ["B-04", "S-01"]
+
+    press(program, "h", "B-03 · Familien Nguyen · no answer")
+    expect screen(program).count("no answer") == 1 and screen(program).count("offer withdrawn") == 3
+    press(program, "ho", "Offer of S-01 to Inger Mortensen")
+    expect letters().count("no answer came") == 1 and letters().count("fell through") == 3
+
+    press(program, "n\t\x1b[Hu\tf", "Make these offers?")
+    for offer in ["B-03 to Familien Nguyen", "S-02 to Mette", "M-01 to Freja", "M-02 to Poul"] {
+      expect screen(program).contains(offer)
+    }
+  })
+}
+
+test "no answer lapses after a year, which isn't called an edit to the files" with scenarios {
+  with_example(() => {
+    decide_on_7_jan("\roy", "Recorded 1 letter as sent.")
+    change_day("2027-01-15", from: "2027-01-07")
+    first = start("no answer")
+    press(first, "xy", "Proposed: Familien Nguyen")
+    quit(first)
+
+    change_day("2028-01-16", from: "2027-01-15")
+    second = start("B-04 · Familien Holm · no answer lapsed")
+    expect screen(second).contains("Old decisions end")
+    press(second, "y", "Proposed: Familien Holm")
+  })
+}

@@ -24,6 +24,7 @@ pub fn show(edit app: App, today: Date) {
   if ui.is_pressed(:char('o'), help: "post") { app.write_post(today) }
   if ui.is_pressed(:char('p'), help: "print") { app.print_chain() }
   if ui.is_pressed(:char('P')) { app.print_all() }
+  if ui.is_pressed(:char('x')) { app.propose_closing(today) }
   if ui.is_pressed(:char('h')) { app.open_dialog(:history) }
   if ui.is_pressed(:char('n')) { app.select_next_open() }
   if ui.is_pressed(:char('/')) { app.open_dialog(:find) }

@@ -532,6 +532,7 @@ test "without the rule, a sent offer has no date to miss" {
   _ = desk.press("\roy")
   desk.today = date(each("2027-01-07", "2029-01-07"))
   expect inside(desk.press("")).contains("Familien Holm · moves 15 Mar 2027\n")
+  expect desk.press("x").contains("No offer has passed its answer date")
 }
 
 test "when a chain breaks, the withdrawals are posted before the new offer" {
@@ -569,4 +570,44 @@ test "withdrawals are counted and posted when nothing is vacant" {
   expect screen.contains("Nothing is vacant.") and screen.contains("1 letter due")
   expect desk.press("oy").contains("0 letters due") and printed_names() == ["Familien Holm"]
   expect printed().contains("We have withdrawn this offer.")
+}
+
+test "an offer with no answer can still be accepted, refused or withdrawn" {
+  var desk = Desk.new(example())
+  _ = desk.press("\roy{up}")
+  desk.today = date("2027-01-15")
+  (keys, due) = each(("ay", "0 letters due"), ("ry", "0 letters due"), ("wOops\r", "1 letter due"))
+  screen = desk.press(keys)
+  expect screen.contains(due) and not screen.contains("no answer")
+}
+
+test "x ends the silent offers of all chains as one decision, or none of them" {
+  var desk = Desk.new(example())
+  _ = desk.press("fy/S-01\r\r\roy")
+  saved = folder.load_records(".")
+  desk.today = date("2027-01-15")
+  question = desk.press("x")
+  expect question.count("· no answer  ") == 2 and question.count("· withdrawn") == 5
+  expect desk.press(escape).contains("Offered: Inger Mortensen")
+
+  Fs.free_bytes = 0
+  expect desk.press("xy").contains("Couldn't save") and desk.app.plan.records() == saved
+  Fs.free_bytes = 1 << 20
+  expect desk.press("y").contains("Closed 2 offers for no answer, and withdrew 5 offers below.")
+  expect desk.selected_home() == "B-04" and folder.load_records(".").offers.is_empty()
+}
+
+test "x ends no offer that it didn't list, or whose date has no longer passed" {
+  var desk = Desk.new(example())
+  _ = desk.press("\roy")
+  desk.today = date("2027-01-08")
+  _ = desk.press("/S-01\r\roy")
+  desk.today = date("2027-01-15")
+  expect not desk.press("x").contains("S-01 to")
+
+  desk.today = date("2027-01-16")
+  expect desk.press("y").contains("S-01 to Inger Mortensen · no answer")
+  desk.today = date("2027-01-14")
+  expect desk.press("y").contains("No offer has passed its answer date")
+  expect desk.app.plan.offers.size == 2
 }
