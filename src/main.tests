@@ -661,3 +661,60 @@ test "no answer lapses after a year, which isn't called an edit to the files" wi
     press(second, "y", "Proposed: Familien Holm")
   })
 }
+
+// As the program saved it before it recorded the post: B-04's chain, and S-01 offered and
+// withdrawn.
+const unposted_records = """
+  \{"offers":[
+  \{"home":"B-04","household":"101","identity":\{"name":"Familien Holm","since":"2012-05-14"},
+  "made_on":"2027-01-07","move_in":"2027-03-15","frees":\{"home":"B-03","vacant_from":"2027-03-20"},
+  "is_accepted":false},
+  \{"home":"B-03","household":"107","identity":\{"name":"Familien Nguyen","since":"2014-03-27"},
+  "made_on":"2027-01-07","move_in":"2027-04-15","frees":\{"home":"S-02","vacant_from":"2027-04-20"},
+  "is_accepted":false},
+  \{"home":"S-02","household":"103","identity":\{"name":"Mette og Jonas Krogh","since":"2018-02-20"},
+  "made_on":"2027-01-07","move_in":"2027-05-15","frees":\{"home":"M-01","vacant_from":"2027-05-20"},
+  "is_accepted":false},
+  \{"home":"M-01","household":"104","identity":\{"name":"Freja Lund","since":"2021-08-09"},
+  "made_on":"2027-01-07","move_in":"2027-06-15","frees":\{"home":"M-02","vacant_from":"2027-06-20"},
+  "is_accepted":false},
+  \{"home":"M-02","household":"110","identity":\{"name":"Poul Erik Juhl","since":"2025-04-04"},
+  "made_on":"2027-01-07","move_in":"2027-07-15","is_accepted":false}],"exclusions":[],"history":[
+  \{"date":"2027-01-07","home":"B-04","household":"101",
+  "identity":\{"name":"Familien Holm","since":"2012-05-14"},"event":\{"offered":"2027-03-15"}},
+  \{"date":"2027-01-07","home":"B-03","household":"107",
+  "identity":\{"name":"Familien Nguyen","since":"2014-03-27"},"event":\{"offered":"2027-04-15"}},
+  \{"date":"2027-01-07","home":"S-02","household":"103",
+  "identity":\{"name":"Mette og Jonas Krogh","since":"2018-02-20"},"event":\{"offered":"2027-05-15"}},
+  \{"date":"2027-01-07","home":"M-01","household":"104",
+  "identity":\{"name":"Freja Lund","since":"2021-08-09"},"event":\{"offered":"2027-06-15"}},
+  \{"date":"2027-01-07","home":"M-02","household":"110",
+  "identity":\{"name":"Poul Erik Juhl","since":"2025-04-04"},"event":\{"offered":"2027-07-15"}},
+  \{"date":"2027-01-07","home":"S-01","household":"106",
+  "identity":\{"name":"Inger Mortensen","since":"1998-11-02"},"event":\{"offered":"2027-04-15"}},
+  \{"date":"2027-01-07","home":"S-01","household":"106",
+  "identity":\{"name":"Inger Mortensen","since":"1998-11-02"},"event":\{"withdrawn":"Oops"}}]}
+  """
+
+test "offers that were saved before the post was recorded count as sent, with no date"
+    with scenarios {
+  with_example(() => {
+    write_file("a/offers.json", unposted_records)
+    change_day("2027-02-01")
+    program = start("0 letters due")
+    expect not ["not sent", "answer"].any(label => screen(program).contains(label))
+    press(program, "x", "No offer has passed its answer date")
+    press(program, "/M-01\rwOops\r", "2 letters due")
+    press(program, "o", "Withdrawal of M-01 to Freja Lund")
+    expect screen(program).contains("Withdrawal of M-02 to Poul Erik Juhl")
+  })
+}
+
+test "a household that left before its name was recorded gets its letter by its id" with scenarios {
+  with_example(() => {
+    write_file("a/offers.json", old_records)
+    write_file("a/applicants.csv", applicants.replace("107,", "117,"))
+    press(start("The files have changed"), "yo", "Withdrawal of B-04 to applicant 107")
+    expect letters().starts_with("Applicant 107\nSøgade 3, 2. tv\n")
+  })
+}
