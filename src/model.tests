@@ -2,11 +2,14 @@
 // compete for the same homes and often tie. The model calls nothing of the program's.
 import json
 import time { Date }
+import ./closing
 import ./lapsing
+import ./outline
 import ./plan { Plan }
+import ./post
 import ./records { Records }
 import ./register { Home, HomeId, Household, HouseholdId, Register, Wishes }
-import ./rules { Priority, Rules }
+import ./rules { AnswerDays, Priority, Rules }
 import ./samples { date, home, household }
 
 const home_count = 6
@@ -23,6 +26,8 @@ type Action =
   | withdraw
   | accept
   | reinstate
+  | send
+  | close_silent
   | wait
   | wait_a_year
   | restart
@@ -33,7 +38,13 @@ type RowEdit = name | since | both | apply_again(days_after_yesterday: Few)
 
 // At first, homes 0 and 1 are vacant. Households 2 to 5 live in the homes with their numbers, and
 // the others are from outside.
-data World { homes: [HomeTraits; home_count], households: [HouseholdTraits; 8], any_day: Bool }
+data World {
+  homes: [HomeTraits; home_count],
+  households: [HouseholdTraits; 8],
+  any_day: Bool,
+  answer_weeks: Few,
+}
+
 data HomeTraits { extra_rooms: Few, is_south: Bool, repaint_weeks: Few, vacant_in_months: Few }
 data HouseholdTraits { years: Few, is_urgent: Bool, is_choosy: Few }
 
@@ -41,7 +52,17 @@ data HouseholdTraits { years: Few, is_urgent: Bool, is_choosy: Few }
 data Row { name: Int, since: Int, lives_in: Int? }
 
 // Each decision has the household's row as it was then.
-data Move { home: Int, household: Int, was: Row, made_on: Int, day: Int, is_accepted: Bool = false }
+data Move {
+  home: Int,
+  household: Int,
+  was: Row,
+  made_on: Int,
+  day: Int,
+  is_accepted: Bool = false,
+  is_sent: Bool = false,
+  answer_by: Int? = none,
+}
+
 data Excluded { home: Int, household: Int, was: Row, made_on: Int }
 data Finished { move: Move, was: Row }
 
@@ -54,6 +75,9 @@ data Model {
   moves: List<Move> = [],
   excluded: List<Excluded> = [],
   finished: List<Finished> = [],
+  // The withdrawal letters that are due, each with the step at which its offer ended.
+  owed: List<(Int, Text)> = [],
+  step: Int = 0,
 }
 
 fn Model.new(world: World) -> Model {
@@ -143,12 +167,58 @@ fn Model.offer(edit self, place: Int, person: Int, vacant_from: Int) {
   })
 }
 
-// Drops the home's offer, and then every offer for a home that nobody is leaving any more.
-fn Model.drop(edit self, place: Int) {
+// Drops the home's offer, and then every offer for a home that nobody is leaving any more. Those
+// who knew are owed a letter, apart from a household that refused.
+fn Model.drop(edit self, place: Int, why: Str) {
+  stood = copy @moves
   @moves.retain(move => move.home != place)
   for _ in 0..home_count {
     before = copy self
     @moves.retain(move => before.vacant_from(move.home) is not none)
+  }
+
+  for move in stood {
+    ground = if move.home == place { why } else { "fell_through" }
+    if not @moves.has(move) and (move.is_sent or move.is_accepted) and ground != "refused" {
+      @owed.push((@step, "{move.home} {move.household} {day(move.day)} {ground}"))
+    }
+  }
+}
+
+fn Model.is_held_back(self, move: Move) -> Bool {
+  move.day < @today and not move.is_accepted or @is_held_up(move.home)
+}
+
+fn Model.count_due(self) -> Int {
+  @owed.size + @moves.count(move => not move.is_sent and not @is_held_back(move))
+}
+
+fn Model.send(edit self) {
+  before = copy self
+  @owed.clear()
+  for edit move in @moves {
+    if move.is_sent or before.is_held_back(move) { continue }
+    move.is_sent = true
+    if before.world.answer_weeks > 0 and not move.is_accepted {
+      move.answer_by = min(before.today + 7 * before.world.answer_weeks, move.day)
+    }
+  }
+}
+
+fn Model.is_silent(self, move: Move) -> Bool {
+  not move.is_accepted and move.answer_by is some(last) and @today > last
+}
+
+fn Model.is_beneath_silence(self, place: Int) -> Bool {
+  above = @move_out_of(place) else return false
+  @is_silent(above) or @is_beneath_silence(above.home)
+}
+
+fn Model.close_silent(edit self) {
+  tops = @moves.filter(move => @is_silent(move) and not @is_beneath_silence(move.home))
+  for move in tops.sorted_by(top => (top.day, top.home)) {
+    @exclude(move.home, move.household)
+    @drop(move.home, "no_answer")
   }
 }
 
@@ -164,7 +234,7 @@ fn Model.edit_row(edit self, place: Int, cells: RowEdit) {
   if cells is :apply_again(days) { @rows[person].since = @today - 1 + days }
 
   for move in copy @moves {
-    if @is_newcomer(move.household, move.was) { @drop(move.home) }
+    if @is_newcomer(move.household, move.was) { @drop(move.home, "withdrawn") }
   }
 }
 
@@ -208,8 +278,16 @@ fn build_register(model: Model) -> Register {
     })
   }
 
+  answer_days: AnswerDays? = if world.answer_weeks == 0 { none } else { 7 * world.answer_weeks }
   Register.new(
-    Rules { repaint_days: 7, moving_days: 3, notice_days: 10, move_in_days, priorities },
+    Rules {
+      repaint_days: 7,
+      moving_days: 3,
+      notice_days: 10,
+      answer_days,
+      move_in_days,
+      priorities,
+    },
     homes,
     households,
   )
@@ -250,11 +328,11 @@ fn act(edit model: Model, edit actual: Plan, action: Action, place: Int) {
     }
     :refuse => if held is some(move) {
       model.exclude(place, move.household)
-      model.drop(place)
+      model.drop(place, "refused")
       actual.refuse(id, today)
     }
     :withdraw => if held is not none {
-      model.drop(place)
+      model.drop(place, "withdrawn")
       actual.withdraw(id, "Why", today)
     }
     :accept => for edit move in model.moves {
@@ -271,6 +349,18 @@ fn act(edit model: Model, edit actual: Plan, action: Action, place: Int) {
       }
 
       expect actual.reinstate(id, HouseholdId("{person}"), today) fails :not_excluded
+    }
+    :send => {
+      sent = post.send(edit actual, outline.rows(actual), today)
+      expect sent.size() == model.count_due()
+      model.send()
+      expect sent.held_back == model.moves.count(move => not move.is_sent)
+    }
+    :close_silent => {
+      // It waits first, or few offers would be old enough.
+      model.today += 3 * place
+      model.close_silent()
+      closing.close_unanswered(edit actual, day(model.today))
     }
     :edit_row(cells) => {
       model.edit_row(place, cells)
@@ -297,11 +387,31 @@ fn act(edit model: Model, edit actual: Plan, action: Action, place: Int) {
   }
 }
 
+fn expect_same_post(model: Model, actual: Plan) {
+  expect post.count_due(actual, outline.rows(actual), day(model.today)) == model.count_due()
+  for move in model.moves {
+    expect actual.offers.get(HomeId("{move.home}"))?.mailing
+      == if move.is_sent { :sent(move.answer_by.map(last => day(last))) } else { :unsent }
+  }
+
+  // The oldest come first, and those of one step may be in any order.
+  expect actual.withdrawals.size == model.owed.size
+  var owed = List<(Int, Text)>()
+  for at, letter in actual.withdrawals {
+    offer = letter.offer
+    owed.push((model.owed[at].0, "{offer.home} {offer.household} {offer.move_in} {letter.ground}"))
+  }
+
+  expect owed.sorted() == model.owed.sorted()
+}
+
 test "a plan agrees with the model" (world: World, steps: List<(Action, Slot)>) {
   var model = Model.new(world)
   var actual = Plan.new(build_register(model))
   for (action, place) in steps {
+    model.step += 1
     act(edit model, edit actual, action, place)
+    expect_same_post(model, actual)
     expect actual.offers.map((id, offer) => "{id} {offer.household} {offer.move_in}").sorted()
       == model.moves.map(move => "{move.home} {move.household} {day(move.day)}").sorted()
     expect actual.exclusions.map(excluded => "{excluded.home} {excluded.household}")
