@@ -21,6 +21,7 @@ def write_files():
     rng = random.Random(1)
     with open("rules.txt", "w") as file:
         file.write("repaint days: 14\nmoving days: 5\nnotice days: 21\nmove in on: 1, 15\n")
+        file.write("answer days: 7\n")
         file.write("priority: group urgent\npriority: tenants of the estate\npriority: tenants\n")
 
     with open("homes.csv", "w") as file:
@@ -129,3 +130,39 @@ records = saved()
 assert not records["exclusions"]
 assert sum(line["event"] == "refusal_lapsed" for line in records["history"]) == OLD_REFUSALS
 assert records["offers"] and all(int(offer["household"]) >= OLD_MOVES for offer in records["offers"])
+
+# Beside that history, more chains are filled, and all of their letters are posted at once.
+program = Program()
+for _ in range(CHAINS):
+    program.press("n", "Queue for")
+    program.press("f", "Make these offers?")
+    program.press("y", "Made ")
+program.press("o", "been posted?")
+program.press("y", "Recorded ")
+program.quit()
+
+records = saved()
+sent = len(records["offers"])
+with open("letters.txt") as file:
+    assert file.read().count("Please answer by") == sent > CHAINS
+
+# Nobody answers. Each chain's top offer is closed, and every household gets one letter.
+for offer in records["offers"]:
+    offer["mailing"] = {"sent": "2020-01-01"}
+with open("offers.json", "w") as file:
+    json.dump(records, file)
+
+program = Program()
+program.press("x", "Close these offers")
+program.press("y", "Closed ")
+program.press("o", "been posted?")
+program.press("y", "Recorded ")
+program.quit()
+
+records = saved()
+assert not records["offers"] and not records["withdrawals"]
+assert sum(line["event"] == "withdrawal_sent" for line in records["history"]) == sent
+with open("letters.txt") as file:
+    letters = file.read()
+assert letters.count("WITHDRAWAL") == sent
+assert letters.count("no answer came") == len(records["exclusions"]) == CHAINS + 1
