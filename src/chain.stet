@@ -40,7 +40,11 @@ pub spec fn is_unraveled(
 }
 
 // Says whether the offer that freed this home has gone.
-spec fn has_closed(before: Map<HomeId, Offer>, after: Map<HomeId, Offer>, home: HomeId) -> Bool {
+pub spec fn has_closed(
+  before: Map<HomeId, Offer>,
+  after: Map<HomeId, Offer>,
+  home: HomeId,
+) -> Bool {
   any id, above in before { above.frees?.home == home and not after.has(id) }
 }
 
@@ -59,8 +63,10 @@ spec fn lists_removed(
 
 // Removes the offer for `top` and each one below it, and returns them from the top down.
 pub fn remove_from(edit offers: Map<HomeId, Offer>, top: HomeId) -> List<Offer> {
+  proved require every home, offer in offers { offer.home == home }
   claim is_unraveled(old offers, offers, top)
   claim lists_removed(old offers, offers, result)
+  claim every offer: Offer { result.count(each => each == offer) <= 1 }
 
   var removed = List<Offer>(), next: HomeId? = top
   while next is some(home) and offers.has(home) {
@@ -71,6 +77,10 @@ pub fn remove_from(edit offers: Map<HomeId, Offer>, top: HomeId) -> List<Offer> 
         or offer.frees is not some(freed)
         or not offers.has(freed.home)
         or next == freed.home
+    }
+
+    invariant every offer: Offer {
+      removed.count(each => each == offer) <= if offers.has(offer.home) { 0 } else { 1 }
     }
 
     invariant next is not some(id) or id == top or has_closed(old offers, offers, id)

@@ -1,6 +1,6 @@
 import ./history
 import ./lapsing
-import ./register { HomeId, HouseholdId }
+import ./register { HouseholdId }
 import ./samples { date, example }
 
 // Has both of the example's chains, sent on 7 Jan.

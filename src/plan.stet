@@ -125,6 +125,45 @@ pub type Plan {
       }
   }
 
+  // A household that knew of an offer that we've ended gets exactly one letter, and nobody else
+  // gets one. It stays due until it's sent.
+  claim every method except [restore_offer, send_withdrawals] {
+    keeps_letters(@withdrawals, old @withdrawals) and every offer: Offer {
+      letters_for(@withdrawals, offer) - letters_for(old @withdrawals, offer)
+        == if is_owed(old self, self, offer) { 1 } else { 0 }
+    }
+  }
+
+  // No offer is closed for no answer until the date in its letter has passed.
+  claim every method {
+    every entry in added(old @history, @history) {
+      entry.event is not :no_answer
+        or (old @offers).get(entry.home) is some(offer)
+          and offer.household == entry.household
+          and not offer.is_accepted
+          and offer.mailing is :sent(some(answer_by))
+          and answer_by.day_number() < entry.date.day_number()
+    }
+  }
+
+spec fn keeps_letters(later: [Withdrawal], earlier: [Withdrawal]) -> Bool {
+  later.size >= earlier.size and every index, letter in earlier { later[index] == letter }
+}
+
+spec fn letters_for(letters: [Withdrawal], offer: Offer) -> Int {
+  letters.count(letter => letter.offer == offer)
+}
+
+// Says whether the offer was sent or accepted, and has ended without its household refusing it.
+spec fn is_owed(before: Plan, after: Plan, offer: Offer) -> Bool {
+  before.offers.get(offer.home) == offer
+    and (offer.is_accepted or offer.mailing is :sent(_))
+    and not after.offers.has(offer.home)
+    and not any entry in added(before.history, after.history) {
+      entry.home == offer.home and entry.event is :refused
+    }
+}
+
 // Returns the lines that a history has gained.
 spec fn added(earlier: [Entry], later: [Entry]) -> [Entry] {
   later[min(earlier.size, later.size)..]
@@ -628,7 +667,17 @@ fn Plan.unravel(edit self, top: HomeId, event: Event, today: Date) {
   })
 
   @history.append(entries)
-  for offer in removed {
+  for at, offer in removed {
+    invariant keeps_letters(@withdrawals, old @withdrawals)
+    invariant every other: Offer {
+      letters_for(@withdrawals, other) - letters_for(old @withdrawals, other)
+        == if other.is_known() and not (other.home == top and event is :refused) {
+          removed[..at].count(each => each == other)
+        } else {
+          0
+        }
+    }
+
     if not offer.is_known() or offer.home == top and event is :refused { continue }
     ground: Ground = if offer.home != top {
       :fell_through

@@ -53,6 +53,10 @@ pub fn Plan.restore(take register: Register, saved: Records, today: Date) -> Pla
   // Refusals and pass-overs are kept, except for a home that someone has just moved into.
   claim keeps_exclusions(result, saved)
 
+  // The letters that were due still are. Each dropped offer that its household knew of adds one,
+  // unless the move is finished.
+  claim owes_dropped(result, saved, saved.offers, today)
+
   // Every move counts, whether it was recorded just now or years ago.
   claim every id: HouseholdId {
     result.moved.has(id) == has_moved(result.register.value, result.history, id)
@@ -74,6 +78,7 @@ pub fn Plan.restore(take register: Register, saved: Records, today: Date) -> Pla
     invariant extends(plan.history, saved.history)
     invariant reports_dropped(plan, saved.history, offers[..at], today)
     invariant keeps_exclusions(plan, saved)
+    invariant owes_dropped(plan, saved, offers[..at], today)
 
     prove every seen in offers[..at] {
       seen.move_in.day_number() <= offer.move_in.day_number()
@@ -116,6 +121,21 @@ spec fn reports_dropped(plan: Plan, known: [Entry], offers: [Offer], today: Date
     and every entry in lines {
       any offer in offers { reports(plan.register.value, entry, offer, today) }
     }
+}
+
+// An offer is only saved more than once if offers.json was edited.
+spec fn owes_dropped(plan: Plan, saved: Records, offers: [Offer], today: Date) -> Bool {
+  keeps_letters(plan.withdrawals, saved.withdrawals)
+    and plan.withdrawals.size - saved.withdrawals.size <= offers.size - plan.offers.size
+    and every offer: Offer {
+      dropped = offers.count(each => each == offer) - if is_kept(plan, offer) { 1 } else { 0 }
+      letters_for(plan.withdrawals, offer) - letters_for(saved.withdrawals, offer)
+        == if needs_letter(plan.register.value, offer, today) { dropped } else { 0 }
+    }
+}
+
+spec fn needs_letter(register: Register, offer: Offer, today: Date) -> Bool {
+  (offer.is_accepted or offer.mailing is :sent(_)) and not shows_move(register, offer, today)
 }
 
 spec fn keeps_exclusions(plan: Plan, saved: Records) -> Bool {
@@ -187,6 +207,14 @@ fn Plan.restore_offer(edit self, offer: Offer, earlier: [Offer], today: Date) {
       )
   }
 
+  claim if not can_stand(old self, offer) and needs_letter(@register.value, offer, today) {
+    @withdrawals.last() is some(letter)
+      and @withdrawals == old @withdrawals + [letter]
+      and letter.offer == offer
+  } else {
+    @withdrawals == old @withdrawals
+  }
+
   conflict = @conflict_with(offer) else return @add(offer)
   if @has_moved_in(offer, today) {
     // The home's next vacancy starts with a whole queue.
@@ -249,6 +277,7 @@ pub proof fn restart_only_lapses(plan: Plan, today: Date) {
   spec restored = Plan.restore(plan.register.value, current, today)
   claim restored.offers == plan.offers
   claim restored.history == current.history
+  claim restored.withdrawals == plan.withdrawals
   claim every excluded: Exclusion {
     restored.exclusions.has(excluded)
       == (plan.exclusions.has(excluded) and not lapsing.has_lapsed(plan.history, excluded, today))
