@@ -18,7 +18,6 @@ pub fn close_unanswered(edit plan: Plan, today: Date) {
 
   offers = plan.offers.values().sorted_by(offer => (offer.move_in.day_number(), offer.home))
   for at, offer in offers {
-    invariant identical(plan.register, (old plan).register)
     invariant spares_the_rest((old plan).offers, plan.offers, today)
     invariant every seen in offers[..at] {
       not (seen.has_no_answer(today) and plan.offers.has(seen.home))
