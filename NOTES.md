@@ -22,7 +22,7 @@
 - An offer stands when someone who ranks higher becomes free, joins the list or is put back, and when wishes or rents are edited. A letter shows the present rent.
 - Open vacancies may propose the same applicant. Whichever is offered first gets them.
 - A refusal costs no seniority. It only keeps the household from being proposed for that same home.
-- An offer that's closed for no answer counts as a refusal, here and in README.md, though the history and the queue say "no answer". One that lies beneath another such offer is only withdrawn.
+- An offer that's closed for no answer counts as a refusal in every rule about queues, though the history and the queue say "no answer". Its 365 days run from the day that it's closed.
 - A refusal or a pass-over lasts until it's undone with `u`, until a finished move into that home is recorded, or until it lapses. It only lapses at a start. If its household leaves the list and comes back before then, it applies again.
 - A move counts as finished when the household lives in the new home. If it has left the list instead, it must have accepted, its moving date must have come, and the home must be neither vacant nor another applicant's. Otherwise the offer is withdrawn.
 - If a household's `since` was in the future at its offer, that same date isn't a new application after the move.
@@ -38,5 +38,7 @@
 - An answer date is fixed when its letter is recorded as sent. Once the offer is accepted, its letter says that instead.
 - When an edit ends an offer, its letter says that a move fell through if the offer above it was withdrawn at the same start, and otherwise that we withdrew it.
 - A withdrawal letter goes by the list as it is when the letter is written. A household that has left gets its recorded name, and the address that it had at the offer. A home that's no longer in homes.csv is given by its id.
+- Within one decision, withdrawal letters go down each chain, and `x` takes the chain with the earliest silent move first. Those from one start go by moving date.
+- An offer's "not sent", "answer by" or "no answer" gets a line of its own in the outline if it wouldn't fit.
 - If midnight changes what `x` would end while its question is open, `y` records nothing, and shows the new list.
 - Only one administrator can have a folder open. The program exits with 1 if it can't start, and with 130 at Ctrl-C.

@@ -3,9 +3,9 @@
 A full-screen terminal program for the administrator of a housing association. It proposes an applicant for each vacancy. If that's a tenant, their home opens beneath them, and so on down the chain. A refusal unravels the offers below it, and the program proposes replacements.
 
     B-04 Birkevej 12 · 5 rooms · ready 15 Mar 2027
-    └ Offered: Familien Holm · moves 15 Mar 2027
+    └ Offered: Familien Holm · moves 15 Mar 2027 · answer by 14 Jan 2027
       └ B-03 Birkevej 5, 1. tv · 4 rooms · ready 10 Apr 2027
-        └ Offered: Familien Nguyen · moves 15 Apr 2027
+        └ Offered: Familien Nguyen · moves 15 Apr 2027 · not sent
           └ S-02 Søgade 3, 2. tv · 3 rooms · ready 4 May 2027
             └ Proposed: Mette og Jonas Krogh · could move 15 May 2027
 
@@ -25,9 +25,24 @@ Press Enter five times to build a chain of five moves. Then go up to one of them
 | `s` | Skip the proposed applicant, which needs a reason |
 | `a`, `r` | Record that the offer was accepted, or refused |
 | `w` | Withdraw the offer, which needs a reason |
-| Tab, `u` | Go to the home's queue, and there put back someone who refused or was skipped |
-| `p`, `P` | Write the letters for this chain, or for all chains, to letters.txt |
+| `x` | List the offers that have had no answer, in all chains, and close them |
+| Tab, `u` | Go to the home's queue, and there put back someone who refused, didn't answer or was skipped |
+| `o` | Write the letters that are due to letters.txt, and record that they've been posted |
+| `p`, `P` | Print the offers of this chain, or of all chains, to letters.txt, and record nothing |
 | `h`, `?`, `q` | Show the history, list the keys, or quit |
+
+## The post
+
+The top line says how many letters are due. `o` replaces letters.txt with them and lists them, and `y` records them all as sent, each with a line in the history. Esc records nothing, and nor does a failure to write or save. If the day has changed meanwhile, `y` writes them afresh and asks again. Two kinds are due, in this order:
+
+1. **Withdrawals, oldest first.** A household knows of an offer once it's sent or accepted. If that offer is then withdrawn, by `w`, a broken chain or an edit, or is closed for no answer, the household gets a letter, even if it has left the list or been offered the same home again. Its own refusal or finished move needs none. The letter gives the home and the canceled moving date, and says whether we withdrew the offer, a move that it depended on fell through, or no answer came. It tells those still on the list that they keep their seniority. It never gives a typed reason or names another household.
+2. **Offers that haven't been sent,** in the outline's order. One that's unanswered after its moving date is held back, as are those beneath it, and `o` says how many. Until an offer is sent, the outline shows "not sent", and `p` and `P` mark its letter "DRAFT".
+
+If rules.txt has `answer days`, from 1 to 365, an unanswered offer's letter asks for an answer by the day of sending plus that many days, or by the moving date if that's sooner. The outline shows "answer by" that date, and from the next day "no answer".
+
+Nothing ends by itself, and such an offer can still be accepted, refused or withdrawn. `x` lists them all, with the offers that depend on them, and `y` ends them as one decision. Each counts as a refusal of that home. Where one lies beneath another, the lower is only withdrawn, and costs its household nothing.
+
+Offers that were saved before the program recorded the post count as sent, with no answer date. Those that had already ended get no letter.
 
 ## The association's folder
 
@@ -37,7 +52,7 @@ You write three files, as in example/. They're UTF-8, and cells may be separated
 |-|-|-|
 | homes.csv | `id`, `address`, `estate`, `rooms`, `rent` | `step_free` (yes or no), `vacant_from` (the first empty day, which starts a chain), `repaint_days` |
 | applicants.csv | `id`, `name`, `since` (the day they joined the list), `people` | `lives_in` (a tenant's home), `groups`, and the wishes `min_rooms`, `max_rooms`, `max_rent`, `estates` and `step_free` |
-| rules.txt | `repaint days`, `moving days`, `notice days` | `move in on`, `people per room`, and any number of `priority` lines |
+| rules.txt | `repaint days`, `moving days`, `notice days` | `answer days`, `move in on`, `people per room`, and any number of `priority` lines |
 
 Put commas between several groups or estates. example/rules.txt explains each rule. A group's name can't end in "from N rooms", since that's a missing comma. When the outline opens, a notice names each priority's group that no applicant is in, in case it's misspelled.
 
@@ -55,7 +70,7 @@ Each offer, refusal and pass-over records the household's name and `since`. If b
 - A newcomer who shares the old name or the old `since` is taken for the same household.
 - Correcting both makes a new household, even if you do it on different days. Any change to a name's spelling counts.
 - One household that's listed under two ids counts as two, and can get two offers. One whose id is changed counts as new.
-- Decisions and moves that were saved before the program recorded names go by the id alone. They pass to whoever has that id, and say "applicant 107" if nobody has.
+- Decisions and moves that were saved before the program recorded names go by the id alone. They pass to whoever has that id, and say "applicant 107" if nobody has. So does the withdrawal letter for such an offer, if its household had left the list when it ended.
 
 ## What's proved
 
@@ -81,11 +96,19 @@ Each offer, refusal and pass-over records the household's name and `since`. If b
 - A withdrawn offer costs nothing. Nobody's seniority changes, and the household is a candidate again for every home that it's eligible for and hadn't refused or been passed over for, unless it had already moved.
 - Accepting an offer, or putting someone back in a queue, changes nobody else's offer, refusal or pass-over.
 
+**Letters and answers**
+- When a decision or an edit ends an offer that was sent or accepted, exactly one withdrawal letter for that offer becomes due, unless its household refused it or has moved in. No other does, and only recording it as sent removes it. Whom it's addressed to, and the ground that it gives, are only tested.
+- A new offer is unsent, and can be recorded as sent once. That's refused exactly while it, or an offer above it, is unanswered after its moving date.
+- Its answer date is the day of sending plus the `answer days`, or the moving date if that's sooner. There's none without the rule, or if it had been accepted. That date never changes.
+- No offer is closed for no answer unless it's unanswered and its recorded answer date has passed. That the letter has the same date is only tested.
+- Closing ends every such offer and those that depend on them, and no other. It only keeps a household from a home if its own answer is late and any offer above it still stands.
+- `o` saves no records, and only asks once letters.txt has been written. `y` records nothing on another day than the one on which it was written.
+
 **Saving and restarting**
 - The plan on the screen is only replaced by one that has just been saved to offers.json, and the outline and its proposals are worked out from that plan.
 - offers.json is only read once the folder has been locked. A start that succeeds gets the records that the file holds, and only a missing file counts as empty.
 - A refusal or a pass-over lapses at a start exactly when its line in the history is more than 365 days old, and the history gets one line for each.
-- If your three files are unchanged, a restart keeps every offer, every other refusal and pass-over, and the history.
+- If your three files are unchanged, a restart keeps every offer, every other refusal and pass-over, the withdrawal letters that are due, and the history.
 - After an edit, an offer only ends if its household has left the list or changed homes, if its home won't be vacant and ready in time, or if offers.json itself was edited to break a rule. The history is kept, and gets a line for each offer that ends. That says "moved in" exactly when the files show a finished move, as NOTES.md defines it, and an edit only clears such a home's refusals and pass-overs. A household that has left the list is never recorded as moved in unless it had accepted and its moving date has come.
 - Every print tries to replace letters.txt, even with nothing to print.
 
@@ -97,9 +120,10 @@ The proofs take the files' cells as they were read, and a household to be the sa
 
 - That each cell and rule is read as the right value, that valid files are accepted with all of their rows, and that a mistake, such as a repeated id, a misspelled column or a missing comma, stops the program with a message.
 - That the program starts from the records that it has read and uses today's date, even after midnight, that each key makes the right decision for the selected home, that every vacancy and offer has a row, and all that the screen, the history and the letters say. That includes which reason is given when an edit ends an offer, asking before that or a lapse is saved, the notice about empty groups, and which characters count as visible.
+- That the count and `o` find all the letters that are due, in order, that what `y` records is what was written or listed, and that offers which were saved earlier count as sent.
 - That decisions survive kills, power cuts and a full disk, that the lock keeps out a second administrator on the same computer, and that your three files are left alone.
 
-Ranks, dates, unraveling, reused ids, moves and lapses are also compared with a plain model. test/large.py runs the built program on 20,000 homes, 300 vacancies and 100,000 applicants, with up to 100,000 lines of history, where a decision takes about 0.2 s.
+Ranks, dates, unraveling, reused ids, moves, lapses, the post and closing for no answer are also compared with a plain model. test/large.py runs the built program on 20,000 homes, 300 vacancies and 100,000 applicants, with up to 100,000 lines of history, where a decision takes about 0.2 s.
 
 ## The code
 
@@ -107,6 +131,7 @@ Ranks, dates, unraveling, reused ids, moves and lapses are also compared with a 
 |-|-|
 | plan, restoring, chain | The offers, every way to change them, and the claims |
 | moves, lapsing | Whose application has been used up, and which decisions have lapsed |
+| post, closing | Sending all the letters that are due, and closing all the offers that have no answer |
 | ranking, dates | Who is eligible and in what order, and when they can move |
 | register, rules, records | What's loaded, and what's saved |
 | sheets, mistake, folder | Reading the spreadsheets, and the files |
