@@ -1,5 +1,9 @@
 # Notes
 
+## Open questions
+- **Should putting off a move also put off those beneath it?** The ticket doesn't say, and a later move can leave the tenant's home unready for its own offer, against rule 2. For now such a date is refused, since the other households haven't asked to move later. The administrator can put their moves off first, from the bottom up, or withdraw them.
+- **Should the letter for a new date go out beneath an overdue offer?** For now the date is recorded, and its letter is held back like any other there, and counted once that offer is settled. Refusing the date would leave no way to make room for putting off the overdue move itself.
+
 ## Rules that must always hold
 1. No household holds two offers, and no home is offered to two households.
 2. Nobody is given a moving date before the home is vacant and repainted.
@@ -13,12 +17,14 @@
 10. Only a finished move uses up an application. A withdrawn or refused offer never does.
 11. When we end an offer that its household knew of, that household gets exactly one withdrawal letter, which stays due until it's recorded as sent. Nobody else gets one.
 12. No offer is closed for no answer until the date in its letter has passed.
+13. A move is never brought forward, and putting it off costs the household neither its offer nor its seniority.
+14. No moving date changes without a line in the history and a letter becoming due.
 
 ## Other rules
 - "Promised" is about the moving date. A chain is offered while its tenants still live in their homes, and each offer is conditional on those above it.
 - Priorities are an ordered list, and then seniority decides. Only a household's highest priority counts. Equal seniority goes to the shorter id and then the lower, so 9 comes before 10.
-- The moving date is the first lease day on which the home is ready and the notice has run. It's fixed once the offer is made.
-- A change to `moving days` reaches new offers only. A longer time for repainting withdraws the offers that it makes too early.
+- The moving date is the first lease day on which the home is ready and the notice has run. Once the offer is made, only `d` changes it.
+- A change to `moving days` reaches only new offers, and moves that are put off after it. If it has been cut, a tenant who puts off a move can get an earlier last day than before. A longer time for repainting withdraws the offers that it makes too early.
 - An offer stands when someone who ranks higher becomes free, joins the list or is put back, and when wishes or rents are edited. A letter shows the present rent.
 - Open vacancies may propose the same applicant. Whichever is offered first gets them.
 - A refusal costs no seniority. It only keeps the household from being proposed for that same home.
@@ -31,11 +37,12 @@
 - Withdrawing an offer doesn't take its household out of the queue, so it's no way to skip someone.
 - Offers in a chain may be accepted in any order. An accepted one can still be refused or withdrawn.
 - An offer may be accepted after its moving date, after a warning. It keeps its dates, and so do those below it.
-- An unanswered offer is marked overdue from its moving date on, and stands until the administrator acts. From the next day, no home further down its chain can be offered until it has been accepted, refused or withdrawn. Offers that were already made there stand.
+- An unanswered offer is marked overdue from its moving date on, and stands until the administrator acts. From the next day, no home further down its chain can be offered until it has been accepted, refused, withdrawn or put off. Offers that were already made there stand.
 - The program won't start if two applicants share an id or a home, if one lives in a home that's listed as vacant, or if one names an unknown home, estate or group.
-- Each of `o`, `p` and `P` replaces letters.txt, with a page for each letter. If there's none, the file is emptied. Until the next time, it can still hold an offer that has ended.
+- Each of `o`, `p` and `P` replaces letters.txt, with a page for each letter. If there's none, the file is emptied. Until the next time, it can still hold an offer that has ended, or a date that has been put off.
 - An unsent offer is held back beneath any offer that's unanswered after its moving date, even if that one was sent or the lower one is accepted. It isn't counted as due. Withdrawals are never held back.
-- An answer date is fixed when its letter is recorded as sent. Once the offer is accepted, its letter says that instead.
+- An answer date is fixed when its letter is recorded as sent, and counts until the move is put off. Once the offer is accepted, its letter says that instead.
+- A household that was sent an offer still knows of it once its move is put off, though it shows "not sent". If we end it then, the withdrawal letter cancels the new date, which the household asked for.
 - When an edit ends an offer, its letter says that a move fell through if the offer above it was withdrawn at the same start, and otherwise that we withdrew it.
 - A withdrawal letter goes by the list as it is when the letter is written. A household that has left gets its recorded name, and the address that it had at the offer. A home that's no longer in homes.csv is given by its id.
 - Within one decision, withdrawal letters go down each chain, and `x` takes the chain with the earliest silent move first. Those from one start go by moving date.
