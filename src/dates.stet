@@ -39,7 +39,7 @@ pub fn moving_date(rules: Rules, ready: Date, today: Date) -> Date? {
 
   var date = try today.plus_days(rules.notice_days)
   if date.day_number() < ready.day_number() { date = ready }
-  while not rules.move_in_days.is_empty() and not rules.move_in_days.has(date.day) {
+  while not rules.begins_leases_on(date.day) {
     invariant every other: Date {
       if other.day_number() >= ready.day_number() and is_lease_day(rules, today, other) {
         date.day_number() <= other.day_number()

@@ -8,6 +8,7 @@ pub fn describe(register: Register, entry: Entry) -> Text {
     :offered(move_in) => "offered, to move in on {dates.short(move_in)}"
     :offer_sent(none) => "offer sent"
     :offer_sent(some(date)) => "offer sent, to answer by {dates.short(date)}"
+    :put_off(from, to) => "move put off from {dates.short(from)} to {dates.short(to)}"
     :accepted => "accepted"
     :refused => "refused"
     :no_answer => "no answer"

@@ -16,7 +16,7 @@ fn offer_letter(register: Register, offer: Offer) -> Text {
   var lines: List<Text> = ["{household.name} (applicant {household.id})"]
   if offer.frees is some(freed) { lines.push(register.homes[freed.home].address) }
 
-  draft = if offer.mailing is :unsent { "DRAFT " } else { "" }
+  draft = if offer.mailing is :sent(_) { "" } else { "DRAFT " }
   lines.append([
     "",
     "{draft}OFFER OF A HOME, made on {dates.short(offer.made_on)}",

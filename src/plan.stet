@@ -6,13 +6,15 @@ import ./lapsing
 import ./moves { has_moved }
 import ./ranking { is_suitable, outranks }
 import ./records {
-  Cause, Entry, Event, Exclusion, Ground, Offer, Reason, Records, Vacancy, VisibleReason,
+  Cause, Entry, Event, Exclusion, Ground, Mailing, Offer, Reason, Records, Vacancy, VisibleReason,
   Withdrawal, explains,
 }
 import ./register { Home, HomeId, Household, HouseholdId, Identity, Register }
 import ./rules { Rules }
 
 part restoring
+
+const most_days_put_off = 90
 
 pub table Obstacle | message: Str {
   not_vacant       | "That home isn't becoming vacant."
@@ -26,6 +28,11 @@ pub table Obstacle | message: Str {
   not_late         | "No answer to that offer is late."
   not_excluded     | "That applicant hasn't been taken out of this queue."
   no_date          | "That move would fall after the year 9999."
+  not_later        | "The new date must be later than the present moving date."
+  not_after_today  | "The new date must be later than today."
+  too_much_later   | "A move can be put off by at most 90 days at a time."
+  not_a_lease_day  | "Leases don't begin on that day of the month."
+  blocks_next_move | "Their home wouldn't be ready for the offer below. Put that off first, or withdraw it."
 }
 
 pub type Plan {
@@ -389,17 +396,19 @@ pub fn Plan.offer(edit self, id: HomeId, today: Date) -> Offer {
   move_in = dates.moving_date(rules, @ready_date(id), today) else fail Obstacle.no_date
   household = @proposal(id) else fail Obstacle.nobody_eligible
 
-  var frees: Vacancy? = none
-  if @register.households[household].lives_in is some(home) {
-    vacant_from = move_in.plus_days(rules.moving_days) else fail Obstacle.no_date
-    frees = Vacancy { home, vacant_from }
-  }
-
+  frees = @vacancy_left_by(household, move_in)
   identity = @register.identity_of(household)
   offer = Offer { home: id, household, identity, made_on: today, move_in, frees, mailing: :unsent }
   @add(offer)
   @history.push(offer.entry(@register.value, :offered(move_in), today))
   offer
+}
+
+// This is none for an applicant from outside.
+fn Plan.vacancy_left_by(self, household: HouseholdId, move_in: Date) -> Vacancy? {
+  home = try @register.households[household].lives_in
+  vacant_from = move_in.plus_days(@register.rules.moving_days) else fail Obstacle.no_date
+  Vacancy { home, vacant_from }
 }
 
 fn Plan.add(edit self, offer: Offer) {
@@ -518,7 +527,7 @@ pub fn Plan.send_offer(edit self, home: HomeId, today: Date) -> Offer {
   claim @exclusions == old @exclusions
 
   offer = copy @offers.get(home) else fail Obstacle.no_offer
-  if offer.mailing is not :unsent { fail Obstacle.already_sent }
+  if offer.mailing is :sent(_) { fail Obstacle.already_sent }
   if offer.has_missed_move(today) or @is_held_up(home, today) { fail Obstacle.held_back }
   answer_by = if offer.is_accepted {
     none
@@ -563,6 +572,30 @@ pub fn Plan.accept(edit self, home: HomeId, today: Date) {
   if offer.is_accepted { fail Obstacle.already_accepted }
   @offers[home].is_accepted = true
   @history.push(offer.entry(@register.value, :accepted, today))
+}
+
+// Gives the offer the later moving date that its household has asked for. Nobody else's date
+// changes, so a tenant has to be out in time for any offer of their own home.
+pub fn Plan.put_off(edit self, home: HomeId, move_in: Date, today: Date) {
+  offer = copy @offers.get(home) else fail Obstacle.no_offer
+  delay = move_in.day_number() - offer.move_in.day_number()
+  if delay <= 0 { fail Obstacle.not_later }
+  if move_in.day_number() <= today.day_number() { fail Obstacle.not_after_today }
+  if delay > most_days_put_off { fail Obstacle.too_much_later }
+  if not @register.rules.begins_leases_on(move_in.day) { fail Obstacle.not_a_lease_day }
+  frees = @vacancy_left_by(offer.household, move_in)
+  if frees is some(vacancy) and @is_too_late_for_offer(vacancy) { fail Obstacle.blocks_next_move }
+
+  mailing: Mailing = if offer.mailing is :unsent { :unsent } else { :outdated }
+  @offers[home] = Offer { ..offer, move_in, frees, mailing }
+  @history.push(offer.entry(@register.value, :put_off(offer.move_in, move_in), today))
+}
+
+// Says whether the home has an offer that it wouldn't be ready for, if it were only empty by then.
+fn Plan.is_too_late_for_offer(self, vacancy: Vacancy) -> Bool {
+  next = @offers.get(vacancy.home) else return false
+  ready = dates.ready_date(@register.rules, @register.homes[vacancy.home], vacancy.vacant_from)
+  ready is not some(date) or date.day_number() > next.move_in.day_number()
 }
 
 // Records that the household has said no. It isn't proposed for this home again, and since it stays

@@ -30,7 +30,7 @@ fn unsent(rows: [Row], today: Date) -> Unsent {
   for row in rows {
     offer = row.offer else continue
     is_stalled = row.depth > 0 and is_stalled or offer.has_missed_move(today)
-    if offer.mailing is not :unsent { continue }
+    if offer.mailing is :sent(_) { continue }
     if is_stalled { found.held_back += 1 } else { found.due.push(row.home) }
   }
 

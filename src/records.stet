@@ -22,7 +22,12 @@ fn is_visible(char: Char) -> Bool {
 pub data Vacancy { home: HomeId, vacant_from: Date }
 
 // Whether an offer's letter has been posted, and the date in it.
-pub type Mailing = unsent | sent(answer_by: Date?)
+pub type Mailing =
+  | unsent
+  | sent(answer_by: Date?)
+  // The move has been put off since a letter was posted. So the household knows of the offer, and
+  // needs a new letter.
+  | outdated
 
 pub data Offer {
   home: HomeId,
@@ -58,7 +63,7 @@ pub fn Offer.awaited_by(self) -> Date? {
 
 // Says whether its household has heard of it.
 pub fn Offer.is_known(self) -> Bool {
-  claim result == (@is_accepted or @mailing is :sent(_))
+  claim result == (@is_accepted or @mailing is :sent(_) | :outdated)
 
   @is_accepted or @mailing is not :unsent
 }
@@ -95,6 +100,7 @@ pub type Event =
   | withdrawal_sent
   | no_answer
   | no_answer_lapsed
+  | put_off(from: Date, to: Date)
 
 // A line of the history.
 pub data Entry {

@@ -28,6 +28,10 @@ pub data Rules {
   priorities: List<Priority> = [],
 }
 
+pub fn Rules.begins_leases_on(self, day: time.Day) -> Bool {
+  @move_in_days.is_empty() or @move_in_days.has(day)
+}
+
 pub fn Rules.group_keys(self) -> List<Text> {
   @priorities.filter_map(priority => if priority.who is :group(key) { key } else { none })
 }

@@ -114,7 +114,7 @@ fn offer_label(offer: Offer, today: Date) -> Run {
 }
 
 fn mailing_label(offer: Offer, today: Date) -> Run? {
-  if offer.mailing is :unsent { return Run { text: "not sent", style: pending } }
+  if offer.mailing is not :sent(_) { return Run { text: "not sent", style: pending } }
   if offer.has_no_answer(today) { return Run { text: "no answer", style: bad } }
   offer.awaited_by().map(date => Run { text: "answer by {dates.short(date)}" })
 }
