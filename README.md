@@ -25,6 +25,7 @@ Press Enter five times to build a chain of five moves. Then go up to one of them
 | `s` | Skip the proposed applicant, which needs a reason |
 | `a`, `r` | Record that the offer was accepted, or refused |
 | `w` | Withdraw the offer, which needs a reason |
+| `d` | Put off the offer's move to a later date |
 | `x` | List the offers that have had no answer, in all chains, and close them |
 | Tab, `u` | Go to the home's queue, and there put back someone who refused, didn't answer or was skipped |
 | `o` | Write the letters that are due to letters.txt, and record that they've been posted |

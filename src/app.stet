@@ -25,6 +25,7 @@ pub type Dialog =
   | fill(List<Offer>)
   | pass_over
   | accept
+  | put_off
   | refuse
   | withdraw
   // The offers that have had no answer and those that depend on them, in the outline's order.
@@ -281,6 +282,19 @@ pub fn App.accept(edit self, today: Date) {
   _ = @decide((edit draft, home) => {
     draft.accept(home, today)
     "Recorded that {home} is accepted."
+  })
+}
+
+pub fn App.put_off(edit self, today: Date) {
+  move_in = Date.parse(unicode.trim(@typed)) else {
+    @notice = :problem("That isn't a date. Write one like 2027-04-01.")
+    return
+  }
+
+  _ = @decide((edit draft, home) => {
+    draft.put_off(home, move_in, today)
+    letter = if draft.is_held_up(home, today) { "held back by an overdue answer" } else { "due" }
+    "Put off the move into {home} until {dates.short(move_in)}. Its letter is {letter}."
   })
 }
 

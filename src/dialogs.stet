@@ -22,6 +22,7 @@ const keys: List<(Text, Text)> = [
   ("a", "Record that the offer was accepted"),
   ("r", "Record that it was refused, which unravels the chain below"),
   ("w", "Withdraw it and those below, and record why"),
+  ("d", "Put off its move to a later date"),
   ("x", "Close every offer whose answer date has passed"),
   ("Tab", "Switch between the outline and the queue"),
   ("u", "In the queue, put back someone who refused or was skipped"),
@@ -36,6 +37,7 @@ pub fn show(edit app: App, today: Date) {
     :fill(offers) => fill_dialog(edit app, offers, today)
     :pass_over => pass_over_dialog(edit app, today)
     :accept => accept_dialog(edit app, today)
+    :put_off => put_off_dialog(edit app, today)
     :refuse => refuse_dialog(edit app, today)
     :withdraw => withdraw_dialog(edit app, today)
     :close(offers) => close_dialog(edit app, copy offers, today)
@@ -73,7 +75,7 @@ fn pass_over_dialog(edit app: App, today: Date) {
   (home, name) = subject(app)
   ui.dialog("pass over", "Pass over {name}?", width: width, () => {
     ui.text("They'll be left out of the queue for {home}, and keep their place in all others.")
-    if ask_reason(edit app) { app.pass_over(today) }
+    if ask_text(edit app, "Reason:") { app.pass_over(today) }
   })
 }
 
@@ -94,6 +96,20 @@ fn accept_dialog(edit app: App, today: Date) {
   })
 }
 
+fn put_off_dialog(edit app: App, today: Date) {
+  (home, name) = subject(app)
+  move_in = app.plan.offers[home].move_in
+  ui.dialog("put off", "Put off the move for {name}?", width: width, () => {
+    ui.text("Their moving date for {home} is {dates.short(move_in)}.")
+    if app.offers_below().first() is some(next) {
+      offered = describe_offer(app.plan.register.value, next)
+      ui.text("The offer below, {offered}, is for {dates.short(next.move_in)}.")
+    }
+
+    if ask_text(edit app, "New date, like 2027-04-01:") { app.put_off(today) }
+  })
+}
+
 fn refuse_dialog(edit app: App, today: Date) {
   (home, name) = subject(app)
   ui.dialog("refuse", "Has {name} refused {home}?", width: width, () => {
@@ -108,7 +124,7 @@ fn withdraw_dialog(edit app: App, today: Date) {
   ui.dialog("withdraw", "Withdraw the offer to {name}?", width: width, () => {
     ui.text("They keep their place in every queue, including the one for {home}.")
     offers_below(app)
-    if ask_reason(edit app) { app.withdraw(today) }
+    if ask_text(edit app, "Reason:") { app.withdraw(today) }
   })
 }
 
@@ -268,12 +284,12 @@ fn ask_yes(edit app: App, help: Str) -> Bool {
 }
 
 // Returns true when Enter is pressed.
-fn ask_reason(edit app: App) -> Bool {
+fn ask_text(edit app: App, label: Str) -> Bool {
   var is_entered = false
   ui.label("")
   ui.row(gap: 1, () => {
-    ui.label("Reason:")
-    is_entered = ui.text_input("reason", edit app.typed, max_rows: 4)
+    ui.label(label)
+    is_entered = ui.text_input("answer", edit app.typed, max_rows: 4)
   })
 
   problem_line(app)

@@ -718,3 +718,17 @@ test "a household that left before its name was recorded gets its letter by its 
     expect letters().starts_with("Applicant 107\nSøgade 3, 2. tv\n")
   })
 }
+
+test "a move that was put off is the same after a restart, which asks nothing" with scenarios {
+  with_example(() => {
+    (post, due_if_withdrawn) = each(("", "0 letters due"), ("oy", "1 letter due"))
+    decide_on_7_jan("\r{post}\x1b[Ad2027-04-01\r", "Put off the move")
+    program = start("Offered: Familien Holm · moves 1 Apr 2027 · not sent")
+    for part in ["1 letter due", "ready 27 Apr 2027", "Familien Nguyen · could move 1 May 2027"] {
+      expect screen(program).contains(part)
+    }
+
+    press(program, "wWater damage\r", "Recorded the withdrawal")
+    expect screen(program).contains(due_if_withdrawn)
+  })
+}

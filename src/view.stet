@@ -60,6 +60,7 @@ fn row_keys(edit app: App, today: Date) {
     if not is_accepted and ui.is_pressed(:char('a'), help: "accepted") { app.open_dialog(:accept) }
     if ui.is_pressed(:char('r'), help: "refused") { app.open_dialog(:refuse) }
     if ui.is_pressed(:char('w'), help: "withdraw") { app.open_dialog(:withdraw) }
+    if ui.is_pressed(:char('d')) { app.open_dialog(:put_off) }
   } else if app.applicant is not none {
     if ui.is_pressed(:enter, help: "offer") { app.offer(today) }
     if ui.is_pressed(:char('f'), help: "fill") { app.propose_chain(today) }
