@@ -7,7 +7,7 @@ import ./lapsing
 import ./outline
 import ./plan { Plan }
 import ./post
-import ./records { Records }
+import ./records { Mailing, Records }
 import ./register { Home, HomeId, Household, HouseholdId, Register, Wishes }
 import ./rules { AnswerDays, Priority, Rules }
 import ./samples { date, home, household }
@@ -17,6 +17,7 @@ const start = date("2027-01-07")
 
 type Slot = Int where 0 <= it < home_count
 type Few = Int where 0 <= it <= 2
+type Delay = Int where -1 <= it <= 91
 
 type Action =
   | offer
@@ -25,6 +26,7 @@ type Action =
   | refuse
   | withdraw
   | accept
+  | put_off(days: Delay, to_next_month: Bool)
   | reinstate
   | send
   | close_silent
@@ -60,6 +62,7 @@ data Move {
   day: Int,
   is_accepted: Bool = false,
   is_sent: Bool = false,
+  was_ever_sent: Bool = false,
   answer_by: Int? = none,
 }
 
@@ -167,6 +170,23 @@ fn Model.offer(edit self, place: Int, person: Int, vacant_from: Int) {
   })
 }
 
+// Returns false, and changes nothing, if the date isn't allowed or would leave any home unready.
+fn Model.put_off(edit self, at: Size, moving: Int) -> Bool {
+  move = @moves[at]
+  is_lease_day = @world.any_day or day(moving).day == 1
+  if not (is_lease_day and max(@today, move.day) < moving <= move.day + 90) { return false }
+
+  var after = copy self
+  after.moves[at] = Move { ..move, day: moving, is_sent: false, answer_by: none }
+  for other in after.moves {
+    from = after.vacant_from(other.home) else panic("an offered home is becoming vacant")
+    if other.day < from + 7 * @world.homes[other.home].repaint_weeks { return false }
+  }
+
+  @moves = after.moves
+  true
+}
+
 // Drops the home's offer, and then every offer for a home that nobody is leaving any more. Those
 // who knew are owed a letter, apart from a household that refused.
 fn Model.drop(edit self, place: Int, why: Str) {
@@ -179,7 +199,7 @@ fn Model.drop(edit self, place: Int, why: Str) {
 
   for move in stood {
     ground = if move.home == place { why } else { "fell_through" }
-    if not @moves.has(move) and (move.is_sent or move.is_accepted) and ground != "refused" {
+    if not @moves.has(move) and (move.was_ever_sent or move.is_accepted) and ground != "refused" {
       @owed.push((@step, "{move.home} {move.household} {day(move.day)} {ground}"))
     }
   }
@@ -199,6 +219,7 @@ fn Model.send(edit self) {
   for edit move in @moves {
     if move.is_sent or before.is_held_back(move) { continue }
     move.is_sent = true
+    move.was_ever_sent = true
     if before.world.answer_weeks > 0 and not move.is_accepted {
       move.answer_by = min(before.today + 7 * before.world.answer_weeks, move.day)
     }
@@ -341,6 +362,16 @@ fn act(edit model: Model, edit actual: Plan, action: Action, place: Int) {
         actual.accept(id, today)
       }
     }
+    :put_off(days, to_next_month) => {
+      at = model.moves.find_where(move => move.home == place) else return
+      var moving = model.moves[at].day + days
+      while to_next_month and day(moving).day != 1 { moving += 1 }
+      if model.put_off(at, moving) {
+        actual.put_off(id, day(moving), today)
+      } else {
+        expect actual.put_off(id, day(moving), today) fails _
+      }
+    }
     :reinstate => for person in 0..model.rows.size {
       before = copy model
       model.excluded.retain(excluded => not before.binds(excluded, place, person))
@@ -390,8 +421,9 @@ fn act(edit model: Model, edit actual: Plan, action: Action, place: Int) {
 fn expect_same_post(model: Model, actual: Plan) {
   expect post.count_due(actual, outline.rows(actual), day(model.today)) == model.count_due()
   for move in model.moves {
+    not_sent: Mailing = if move.was_ever_sent { :outdated } else { :unsent }
     expect actual.offers.get(HomeId("{move.home}"))?.mailing
-      == if move.is_sent { :sent(move.answer_by.map(last => day(last))) } else { :unsent }
+      == if move.is_sent { :sent(move.answer_by.map(last => day(last))) } else { not_sent }
   }
 
   // The oldest come first, and those of one step may be in any order.
