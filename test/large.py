@@ -146,6 +146,23 @@ sent = len(records["offers"])
 with open("letters.txt") as file:
     assert file.read().count("Please answer by") == sent > CHAINS
 
+# The latest move is put off until the next month, and its letter is sent. No other offer changes.
+*others, last = sorted(records["offers"], key=lambda offer: offer["move_in"])
+month = datetime.date.fromisoformat(last["move_in"]).replace(day=1)
+later = (month + datetime.timedelta(days=31)).replace(day=1)
+program = Program()
+program.press(f"/{last['home']} Vej\rd", "2027-04-01:")
+program.press(f"{later}\r", "Its letter is due")
+program.press("o", "been posted?")
+program.press("y", "Recorded ")
+program.quit()
+
+records = saved()
+[changed] = [offer for offer in records["offers"] if offer not in others]
+assert (changed["home"], changed["move_in"]) == (last["home"], str(later))
+with open("letters.txt") as file:
+    assert file.read().count("Please answer by") == 1
+
 # Nobody answers. Each chain's top offer is closed, and every household gets one letter.
 for offer in records["offers"]:
     offer["mailing"] = {"sent": "2020-01-01"}
