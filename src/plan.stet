@@ -77,17 +77,39 @@ pub type Plan {
       and every entry in added(old @history, @history) { entry.event is not :moved_in }
   }
 
-  // A new offer leaves a tenant both homes for the moving days, and an offer's terms never change.
-  // A new one hasn't been sent, and the date in a letter that has been sent never changes.
+  // A new offer leaves a tenant both homes for the moving days, and hasn't been sent. Only putting
+  // off a move changes an offer's terms, or the date in a letter that has been sent.
   // A saved offer is restored with the last day that its letter gave, even if the rule has changed.
-  claim every method except [add, restore_offer] {
+  claim every method except [add, restore_offer, put_off] {
     every id, offer in @offers {
       if (old @offers).get(id) is some(was) {
         offer == was
           or offer == Offer { ..was, is_accepted: true }
-          or was.mailing is :unsent and offer == Offer { ..was, mailing: offer.mailing }
+          or was.mailing is not :sent(_) and offer == Offer { ..was, mailing: offer.mailing }
       } else {
         allows_moving_days(@register.rules, offer) and offer.mailing is :unsent
+      }
+    }
+  }
+
+  // A move is never brought forward, and we never forget that a household knows of its offer.
+  claim every method {
+    every id, was in old @offers {
+      @offers.get(id) is not some(offer)
+        or offer.move_in.day_number() >= was.move_in.day_number()
+          and (offer.is_known() or not was.is_known())
+    }
+  }
+
+  // No moving date changes without a line in the history and a letter that has to be sent.
+  claim every method {
+    every id, was in old @offers {
+      if @offers.get(id) is some(offer) and offer.move_in != was.move_in {
+        offer.mailing is not :sent(_) and any entry in added(old @history, @history) {
+          entry.home == id
+            and entry.household == offer.household
+            and entry.event == :put_off(was.move_in, offer.move_in)
+        }
       }
     }
   }
@@ -164,7 +186,7 @@ spec fn letters_for(letters: [Withdrawal], offer: Offer) -> Int {
 // Says whether the offer was sent or accepted, and has ended without its household refusing it.
 spec fn is_owed(before: Plan, after: Plan, offer: Offer) -> Bool {
   before.offers.get(offer.home) == offer
-    and (offer.is_accepted or offer.mailing is :sent(_))
+    and (offer.is_accepted or offer.mailing is :sent(_) | :outdated)
     and not after.offers.has(offer.home)
     and not any entry in added(before.history, after.history) {
       entry.home == offer.home and entry.event is :refused
@@ -227,6 +249,23 @@ spec fn allows_moving_days(rules: Rules, offer: Offer) -> Bool {
 spec fn may_be_offered_for(plan: Plan, id: HomeId, today: Date, date: Date) -> Bool {
   is_ready_by(plan.register.value, plan.offers, id, date)
     and dates.is_lease_day(plan.register.rules, today, date)
+}
+
+// Says whether the offer may be given this moving date today.
+spec fn may_be_put_off(plan: Plan, offer: Offer, today: Date, date: Date) -> Bool {
+  rules = plan.register.rules
+  present = offer.move_in.day_number()
+  max(today.day_number(), present) < date.day_number() <= present + 90
+    and (rules.move_in_days.is_empty() or rules.move_in_days.has(date.day))
+    and (offer.frees is not some(freed) or may_be_left(plan, freed.home, date))
+}
+
+// Says whether a tenant who moves on this date is out in time for any offer of their home, and
+// before the calendar ends.
+spec fn may_be_left(plan: Plan, id: HomeId, date: Date) -> Bool {
+  home = plan.register.homes.get(id) else return false
+  empty = date.plus_days(plan.register.rules.moving_days) else return false
+  plan.offers.get(id) is not some(next) or is_ready(plan.register.rules, home, empty, next.move_in)
 }
 
 // Says whether the home has no offer, and is listed as vacant or is being left by its tenant.
@@ -490,7 +529,7 @@ pub fn Plan.exclusion(self, home: HomeId, household: HouseholdId) -> Cause? {
 pub fn Plan.send_offer(edit self, home: HomeId, today: Date) -> Offer {
   claim succeeds
     == ((old @offers).get(home) is some(was)
-      and was.mailing is :unsent
+      and was.mailing is not :sent(_)
       and not is_stalled(old @offers, was, today))
   claim if fails { identical(self, old self) }
   claim if succeeds and (old @offers).get(home) is some(was) {
@@ -577,6 +616,24 @@ pub fn Plan.accept(edit self, home: HomeId, today: Date) {
 // Gives the offer the later moving date that its household has asked for. Nobody else's date
 // changes, so a tenant has to be out in time for any offer of their own home.
 pub fn Plan.put_off(edit self, home: HomeId, move_in: Date, today: Date) {
+  claim succeeds
+    == ((old @offers).get(home) is some(was) and may_be_put_off(old self, was, today, move_in))
+  claim if fails { identical(self, old self) }
+  claim if succeeds and (old @offers).get(home) is some(was) {
+    @offers.get(home) is some(now)
+      and now == Offer { ..was, move_in, frees: now.frees, mailing: now.mailing }
+      and allows_moving_days(@register.rules, now)
+      and now.is_known() == was.is_known()
+      and @history
+        == old @history + [was.entry(@register.value, :put_off(was.move_in, move_in), today)]
+  }
+
+  claim every other: HomeId {
+    other == home or @offers.get(other) == (old @offers).get(other)
+  }
+
+  claim @exclusions == old @exclusions
+
   offer = copy @offers.get(home) else fail Obstacle.no_offer
   delay = move_in.day_number() - offer.move_in.day_number()
   if delay <= 0 { fail Obstacle.not_later }

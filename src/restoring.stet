@@ -135,7 +135,8 @@ spec fn owes_dropped(plan: Plan, saved: Records, offers: [Offer], today: Date) -
 }
 
 spec fn needs_letter(register: Register, offer: Offer, today: Date) -> Bool {
-  (offer.is_accepted or offer.mailing is :sent(_)) and not shows_move(register, offer, today)
+  (offer.is_accepted or offer.mailing is :sent(_) | :outdated)
+    and not shows_move(register, offer, today)
 }
 
 spec fn keeps_exclusions(plan: Plan, saved: Records) -> Bool {
