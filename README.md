@@ -45,6 +45,14 @@ Nothing ends by itself, and such an offer can still be accepted, refused or with
 
 Offers that were saved before the program recorded the post count as sent, with no answer date. Those that had already ended get no letter.
 
+## Putting off a move
+
+`d` on an offer, accepted or not, shows its moving date and asks for a new one, written like 2027-04-01. It has to be a day on which leases begin, later than both today and the present moving date, and at most 90 days after the present one. `notice days` doesn't apply, and a move can be put off more than once.
+
+Nobody else's date changes. So if a tenant's own home has been offered, a date is also refused unless that home would still be ready in time. Put off the moves below first, from the bottom up, or withdraw them.
+
+The offer keeps its household, the day on which it was made and any acceptance, and a tenant gets the `moving days` from the new date. The history gets a line with both dates. The offer shows "not sent", and one letter is due, though it's held back beneath an overdue offer like any other. Its old answer date no longer counts, and it gets a new one when that letter is sent. A household that was sent the earlier letter still gets a withdrawal letter if we end the offer meanwhile.
+
 ## The association's folder
 
 You write three files, as in example/. They're UTF-8, and cells may be separated by commas or semicolons. Dates are written 2027-03-01, and rents in whole kroner. Every column has to be there, but the optional ones may be blank.
@@ -78,7 +86,9 @@ Each offer, refusal and pass-over records the household's name and `since`. If b
 **Offers and dates**
 - No household holds two offers, and no home has two, even after the files have been edited.
 - No offer's moving date comes before the home is vacant and repainted. If an applicant lives in it, they hold an offer of their own, and move out early enough for the repainting.
-- A new offer has the earliest date that the rules allow, and leaves a tenant their old home for just the `moving days`. An offer's household and dates never change.
+- A new offer has the earliest date that the rules allow, and leaves a tenant their old home for just the `moving days`. An offer's household never changes, and its dates only do when its move is put off.
+- A move can be put off to exactly the dates that are described above, unless it would end after the year 9999. The offer keeps its household, its day and any acceptance, and leaves a tenant just the `moving days`. No other offer, refusal or pass-over changes, and nor does anyone's seniority.
+- No offer's move is ever brought forward. Whenever its date changes, the history gets a line with both dates, and the offer no longer counts as sent.
 - No home is offered while an offer further up its chain is unanswered after its moving date.
 - Any other open home can be offered whenever someone eligible is free, unless the move would end after the year 9999.
 
@@ -98,9 +108,9 @@ Each offer, refusal and pass-over records the household's name and `since`. If b
 - Accepting an offer, or putting someone back in a queue, changes nobody else's offer, refusal or pass-over.
 
 **Letters and answers**
-- When a decision or an edit ends an offer that was sent or accepted, exactly one withdrawal letter for that offer becomes due, unless its household refused it or has moved in. No other does, and only recording it as sent removes it. Whom it's addressed to, and the ground that it gives, are only tested.
-- A new offer is unsent, and can be recorded as sent once. That's refused exactly while it, or an offer above it, is unanswered after its moving date.
-- Its answer date is the day of sending plus the `answer days`, or the moving date if that's sooner. There's none without the rule, or if it had been accepted. That date never changes.
+- When a decision or an edit ends an offer that was sent or accepted, even if it has been put off since, exactly one withdrawal letter for that offer becomes due, unless its household refused it or has moved in. No other does, and only recording it as sent removes it. Whom it's addressed to, and the ground that it gives, are only tested.
+- A new offer is unsent, and can be recorded as sent once, and once more after its move is put off. That's refused exactly while it, or an offer above it, is unanswered after its moving date.
+- Its answer date is the day of sending plus the `answer days`, or the moving date if that's sooner. There's none without the rule, or if it had been accepted. That date stands until the move is put off.
 - No offer is closed for no answer unless it's unanswered and its recorded answer date has passed. That the letter has the same date is only tested.
 - Closing ends every such offer and those that depend on them, and no other. It only keeps a household from a home if its own answer is late and any offer above it still stands.
 - `o` saves no records, and only asks once letters.txt has been written. `y` records nothing on another day than the one on which it was written.
@@ -124,7 +134,7 @@ The proofs take the files' cells as they were read, and a household to be the sa
 - That the count and `o` find all the letters that are due, in order, that what `y` records is what was written or listed, and that offers which were saved earlier count as sent.
 - That decisions survive kills, power cuts and a full disk, that the lock keeps out a second administrator on the same computer, and that your three files are left alone.
 
-Ranks, dates, unraveling, reused ids, moves, lapses, the post and closing for no answer are also compared with a plain model. test/large.py runs the built program on 20,000 homes, 300 vacancies and 100,000 applicants, with up to 100,000 lines of history, where a decision takes about 0.2 s.
+Ranks, dates, unraveling, reused ids, moves, lapses, putting off, the post and closing for no answer are also compared with a plain model. test/large.py runs the built program on 20,000 homes, 300 vacancies and 100,000 applicants, with up to 100,000 lines of history, where a decision takes about 0.2 s.
 
 ## The code
 
