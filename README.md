@@ -86,9 +86,9 @@ Each offer, refusal and pass-over records the household's name and `since`. If b
 **Offers and dates**
 - No household holds two offers, and no home has two, even after the files have been edited.
 - No offer's moving date comes before the home is vacant and repainted. If an applicant lives in it, they hold an offer of their own, and move out early enough for the repainting.
-- A new offer has the earliest date that the rules allow, and leaves a tenant their old home for just the `moving days`. An offer's household never changes, and its dates only do when its move is put off.
-- A move can be put off to exactly the dates that are described above, unless it would end after the year 9999. The offer keeps its household, its day and any acceptance, and leaves a tenant just the `moving days`. No other offer, refusal or pass-over changes, and nor does anyone's seniority.
-- No offer's move is ever brought forward. Whenever its date changes, the history gets a line with both dates, and the offer no longer counts as sent.
+- A new offer has the earliest date that the rules allow, even if it replaces one that had been put off. It leaves a tenant their old home for just the `moving days`. An offer's household never changes, and its dates only do when its move is put off.
+- A move can be put off to exactly the dates that are described above, unless it would end after the year 9999. The offer keeps its household, its day and any acceptance, and leaves a tenant just the present `moving days`. If those have been cut, the tenant's last day can come sooner than before. No other offer, refusal or pass-over changes, and nor does anyone's seniority.
+- While an offer stands, its moving date is never brought forward. Whenever that date changes, the history gets a line with both dates, and the offer no longer counts as sent.
 - No home is offered while an offer further up its chain is unanswered after its moving date.
 - Any other open home can be offered whenever someone eligible is free, unless the move would end after the year 9999.
 
@@ -102,30 +102,34 @@ Each offer, refusal and pass-over records the household's name and `since`. If b
 - A household whose move is in the history is never proposed or given a new offer until it has applied again, with a `since` that's later than the day of that offer. Only a "moved in" line uses up an application, and no decision writes one.
 
 **Decisions and the history**
-- The applicant who is proposed for an open home can always be passed over, and that records a reason. Every new reason is checked for a visible character. Nobody loses an offer or is taken out of a queue without a line in the history, and no decision erases the history.
+- The applicant who is proposed for an open home can always be passed over, and that records a reason. Every new reason is checked for a visible character. No decision ends an offer or takes someone out of a queue without a line in the history, and none erases the history. Editing your three files can change a queue without any line.
 - A refusal or a withdrawal removes that offer and all that depended on it, and no other. The history gets one line for each, which names the household. The top one has the refusal or the withdrawal's reason, and the others say where the chain broke.
 - A withdrawn offer costs nothing. Nobody's seniority changes, and the household is a candidate again for every home that it's eligible for and hadn't refused or been passed over for, unless it had already moved.
 - Accepting an offer, or putting someone back in a queue, changes nobody else's offer, refusal or pass-over.
 
 **Letters and answers**
-- When a decision or an edit ends an offer that was sent or accepted, even if it has been put off since, exactly one withdrawal letter for that offer becomes due, unless its household refused it or has moved in. No other does, and only recording it as sent removes it. Whom it's addressed to, and the ground that it gives, are only tested.
-- A new offer is unsent, and can be recorded as sent once, and once more after its move is put off. That's refused exactly while it, or an offer above it, is unanswered after its moving date.
-- Its answer date is the day of sending plus the `answer days`, or the moving date if that's sooner. There's none without the rule, or if it had been accepted. That date stands until the move is put off.
+- When a decision or an edit ends an offer that was sent or accepted, even if it has been put off since, exactly one withdrawal letter for that offer becomes due, unless its household refused it or has moved in. No other withdrawal letter becomes due, and each stays due until it's recorded as sent. Whom it's addressed to, and the ground that it gives, are only tested.
+- An offer is unsent when it's new, and again after its move is put off. It can be recorded as sent exactly when it's unsent, and neither it nor an offer above it is unanswered after its moving date.
+- An offer's answer date is the day of sending plus the `answer days`, or the moving date if that's sooner. There's none without the rule, or if it had been accepted. That date stands until the move is put off.
 - No offer is closed for no answer unless it's unanswered and its recorded answer date has passed. That the letter has the same date is only tested.
 - Closing ends every such offer and those that depend on them, and no other. It only keeps a household from a home if its own answer is late and any offer above it still stands.
-- `o` saves no records, and only asks once letters.txt has been written. `y` records nothing on another day than the one on which it was written.
+- `o`, `p` and `P` always try to write the letters, even if there are none. `o` saves no records, and only asks once that write has reported success. `y` only records letters on the day that they were written. That the write really replaces letters.txt is only tested.
 
 **Saving and restarting**
 - The plan on the screen is only replaced by one that has just been saved to offers.json, and the outline and its proposals are worked out from that plan.
-- offers.json is only read once the folder has been locked. A start that succeeds gets the records that the file holds, and only a missing file counts as empty.
+- offers.json is only read once the folder has been locked. Reading it gives the records that it holds, or fails, and only a missing file counts as empty.
 - A refusal or a pass-over lapses at a start exactly when its line in the history is more than 365 days old, and the history gets one line for each.
 - If your three files are unchanged, a restart keeps every offer, every other refusal and pass-over, the withdrawal letters that are due, and the history.
-- After an edit, an offer only ends if its household has left the list or changed homes, if its home won't be vacant and ready in time, or if offers.json itself was edited to break a rule. The history is kept, and gets a line for each offer that ends. That says "moved in" exactly when the files show a finished move, as NOTES.md defines it, and an edit only clears such a home's refusals and pass-overs. A household that has left the list is never recorded as moved in unless it had accepted and its moving date has come.
-- Every print tries to replace letters.txt, even with nothing to print.
+- After an edit, an offer only ends if its household has left the list or changed homes, if its home won't be vacant and ready in time, or if offers.json itself was edited to break a rule. The history is kept, and gets a line for each offer that ends.
+- That line says "moved in" exactly when the files show a finished move, as NOTES.md defines it. An edit only clears the refusals and pass-overs for a home that has just been moved into. A household that has left the list is never recorded as moved in unless it had accepted and its moving date has come.
 
 ## Where the proofs stop
 
-The proofs take the files' cells as they were read, and a household to be the same within the limits above. What's loaded is proved never to have an id twice, two applicants in one home, or one who lives in a vacant or unknown home. The program can't see a move, so the dates that are proved are the planned ones, and it takes an accepted offer to be on time. The proofs are about calls that return, so they don't rule out a panic or a hang. They rely on the disk to keep what it has saved.
+The proofs take the files' cells as they were read, and a household to be the same within the limits above. A home is known by its id alone, so if you give that id to another apartment, the offer goes with it. What's loaded is proved never to have an id twice, two applicants in one home, or one who lives in a vacant or unknown home. The program can't see a move, so the dates that are proved are the planned ones, and it takes an accepted offer to be on time. The proofs are about calls that return, so they don't rule out a panic or a hang. They rely on the disk to keep what it has saved.
+
+The rules about restarting are proved for each step of a start: reading offers.json, lapsing, and checking the offers against your files. That each step is handed the right records and date is only tested.
+
+Nothing checks that offers.json is still the file that was read. If it or the folder is replaced while the program is open, the next decision overwrites what's there, so quit before you put back a backup. REVIEWS.md has the cases.
 
 ## What's only tested
 
