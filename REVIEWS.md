@@ -33,3 +33,42 @@ The two open questions in NOTES.md behave as it says.
 - Danish numbers and dates, stray quotes, a byte-order mark, control codes in names and reasons, the years 0 and 9999, and the largest numbers in the rules. Each is read or refused with its line.
 - An offers.json that's empty, cut short or doubled, a closed terminal, and a second administrator through a link to the folder. An offers.json that links out of the folder is refused.
 - 20,000 homes, 100,000 applicants and 4,416 offers. A start, sending them all and closing them all each take under a second.
+
+## 7 Jan 2027, second review, at 5387f3c
+
+I ran the built program as above, and looked where the first review didn't. The code hasn't changed since, so its bug is still open.
+
+### Bug
+
+**A tie in seniority can go to the longer id, if an id has a letter such as Æ, Ø or Å.** It's rare, but the wrong household gets the home. Add these rows to applicants.csv, and press Enter on B-04:
+
+    B10,Bo Berg,2020-01-01,1,,urgent,,,,,
+    Ø9,Ida Dam,2020-01-01,1,,urgent,,,,,
+
+Ida Dam should get the offer, since NOTES.md says that "equal seniority goes to the shorter id". Bo Berg gets it. With `Z9` in place of `Ø9`, she does.
+
+### For the owner to decide
+
+I saw each of these. They're deliberate, documented or left open by the spec, but they could hurt someone. The worst comes first.
+
+1. **How should a tenant's notice be recorded?** Offer S-01 to Inger Mortensen, send it and accept it. She gives notice, so give S-03 the `vacant_from` 2027-04-20, which agrees with her letter. The program won't start, since she lives there. Clear her `lives_in`, and the start lists her accepted offer as withdrawn. After `y`, a withdrawal letter is due, she has no priority as a tenant, and S-01 proposes Karim Haddad.
+2. **Should a mistaken "moved in" be undoable?** Offer B-04 to Familien Holm, set their `lives_in` to B-04, clear its `vacant_from`, start and press `y`. That's recorded as a move, though it's unsent, unaccepted and 67 days early. Put both files back. They still live in B-03 but stay "has moved", and B-04 proposes Familien Nguyen. The documented way back is a new `since`, which costs them 14 years. Nor can a mistaken `a` be undone: withdrawing B-04's sent chain and filling it again makes ten letters due.
+3. **Should a start say how many applicants and which estates it read?** Each of these takes S-01 from Inger Mortensen without a word:
+   - Misspell S-01's estate as `Søhusne` in homes.csv. Karim Haddad is proposed.
+   - Add a `note` column to applicants.csv by hand, with a ditto mark (`"`) in rows 105 and 106. Her row is read as part of the note above it, and Karim Haddad is proposed.
+   - Cut applicants.csv off after row 105.
+4. **Should a changed or reused id get a notice?** After Familien Nguyen's move into B-04 is recorded, change their id from `107` to `0107`. The start asks nothing, and once S-03 opens they're proposed for it, on their used application. The same edit to `101` ends a pass-over for arrears. And once Poul Erik Juhl has accepted M-02, give his row to Familien Berg, six people with his `since`. Their letter says that they have accepted one room, and his lines in the history now name them.
+5. **Should holding an unsent offer cost a household another home?** Offer S-01, S-03, B-04 and B-03, in that order, and withdraw S-03's offer. Familien Østergaard keeps B-03, though Familien Nguyen outranks them, never heard of S-03, and now has nothing. `r` also takes a refusal of an offer that was never sent, which skips a household with no reason and no letter.
+6. **Should a move count as finished beneath one that fell through?** Fill and send B-04's chain, and accept just B-03. On 17 Apr, remove rows 101 and 107. The start withdraws Familien Holm's move out of B-03, and yet lists Familien Nguyen as "moved in" there. They alone get no withdrawal letter.
+7. **Should an edit be noticed while the program is open?** Start it, change B-04's `vacant_from` to 2027-09-01, and then offer and send it. The letter promises 15 Mar.
+8. **Should a missing offers.json get a notice?** Fill and send B-04's chain, quit, and remove the file, or leave a broken link in its place. The start shows no offers, and says nothing. `o` then empties letters.txt, which had the last copy of them.
+9. **Should the history show ids?** Rename row 107 to Familien Holm too, skip 101 with "In arrears", and offer B-04. The history reads as if one family was passed over and then given the home.
+
+### Tried, with no bug found
+
+- Files with CR line ends, in Windows-1252, with a `sep=` line, with a column twice and with all of their content twice. Each is refused. So is a wish for an estate whose name has a comma, so nobody can wish for one.
+- Odd paths to the folder, piping the program into itself, several values of `TZ`, `TERM=dumb` and `NO_COLOR`. A letters.txt that links to applicants.csv is refused, and the list is unharmed.
+- Keys typed before the start's question, many keys in one burst, `n` from the queue to a home with an empty one, Ctrl-Z in the middle of a reason, and a reason of 200,000 characters.
+- A save that meets a limit on file size, and 25 kills amid a stream of offers. The folder opened each time, and no stray file was left at the end.
+- Finishing a whole chain in one edit, and leases that only begin on the 31st.
+- Sending and refusing a chain of 1,000, finishing 3,000 moves beside 97,000 applicants, and 100 presses of ↓ with 100,000 in each queue. Each takes under a second.
