@@ -1,9 +1,10 @@
 // These tests run the real main on a simulated machine, whose folder "a" has the example's files.
+import io
 import json
 import extra/tui
 import server/scenarios {
-  HostProcess, becomes_true, move_clock, power_loss, read_file, run_command, start_command,
-  write_file,
+  HostProcess, becomes_true, move_clock, power_loss, main_host, read_file, read_file_bytes,
+  remove_file, run_command, start_command, write_file,
 }
 import ./records { Records }
 import ./samples { date }
@@ -730,5 +731,62 @@ test "a move that was put off is the same after a restart, which asks nothing" w
 
     press(program, "wWater damage\r", "Recorded the withdrawal")
     expect screen(program).contains(due_if_withdrawn)
+  })
+}
+
+const records_changed = "offers.json has changed, so quit and start again."
+
+test "an offers.json that's put back while the program is open isn't overwritten" with scenarios {
+  with_example(() => {
+    decide_on_7_jan("fyoy", "Recorded 5 letters as sent.")
+    backup = read_file_bytes("a/offers.json") else panic("the offers have been saved")
+    posted = letters()
+    remove_file("a/offers.json")
+
+    program = start("Proposed: Familien Holm")
+    write_file("a/offers.json", backup)
+    press(program, "/S-01\r\r", records_changed)
+    expect screen(program).contains("Proposed: Inger Mortensen")
+    press(program, "P", "Couldn't write the letters: {records_changed}")
+    quit(program)
+
+    expect read_file_bytes("a/offers.json") == backup and letters() == posted
+    expect screen(start("0 letters due")).count("answer by 14 Jan 2027") == 5
+  })
+}
+
+test "an offers.json that's simply gone is written again" with scenarios {
+  with_example(() => {
+    program = start("Birkevej 12")
+    press(program, "\r", "Offered: Familien Holm")
+    remove_file("a/offers.json")
+    press(program, "\r", "Offered: Familien Nguyen")
+    expect saved_counts() == (2, 0)
+  })
+}
+
+// Puts a copy in the folder's place, which the lock on the original doesn't cover.
+fn replace_folder() {
+  main_host().run_function(() => {
+    io.rename("a", "old")
+    io.make_folders("a")
+    for name in io.list_names("old") { io.copy_file("old/{name}", "a/{name}") }
+  })
+}
+
+test "what was decided in a copy that replaced the folder isn't overwritten" with scenarios {
+  with_example(() => {
+    first = start("Birkevej 12")
+    replace_folder()
+    second = start("Birkevej 12")
+    press(second, "/S-01\r\roy", "Recorded 1 letter as sent.")
+    quit(second)
+
+    press(first, "\r", records_changed)
+    quit(first)
+
+    third = start("Offered: Inger Mortensen")
+    expect screen(third).contains("Proposed: Familien Holm") and saved_records().history.size == 2
+    press(third, "h", "S-01 · Inger Mortensen · offer sent")
   })
 }
