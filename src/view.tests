@@ -1,4 +1,5 @@
 // A Session runs the view with no terminal.
+import io
 import system { FakeDisk }
 import ./folder
 import ./records { Records }
@@ -748,4 +749,105 @@ test "a household whose offer ends before its new date is sent gets just a withd
   expect desk.press("\roy{up}d2027-04-01\rwWater damage\r").contains("1 letter due")
   _ = desk.press("o")
   expect printed().contains("Canceled moving date:  1 Apr 2027")
+}
+
+// Starts on the files that are there, as main does.
+fn Desk.start(today: Date) -> Desk {
+  app = App.new(".", folder.load_register("."), folder.load_records("."), today)
+  Desk { app, session: ui.Session.new((80, 24)), today }
+}
+
+// B-04 has a pass-over, and an offer that has had no answer. The home beneath it is selected.
+fn busy_desk() -> Desk {
+  Fs.write_file("rules.txt", example_rules)
+  Fs.write_file("homes.csv", example_homes)
+  Fs.write_file("applicants.csv", example_applicants)
+  var desk = Desk.start(date("2027-01-07"))
+  _ = desk.press("sIn arrears\r\roy")
+  desk.today = date("2027-01-15")
+  desk
+}
+
+fn contents(name: Str) -> List<u8>? { Fs.files.get(name) }
+
+// All that a decision or a print can change.
+fn Desk.written(self) -> (Records, List<u8>?, List<u8>?) {
+  (@app.plan.records(), contents("offers.json"), contents("letters.txt"))
+}
+
+// Each way to write something at a busy desk: the keys that lead up to it, and the one that does
+// it.
+const writes: List<(Text, Text)> = [
+  ("", "\r"),
+  ("f", "y"),
+  ("sAbroad", "\r"),
+  ("{up}a", "y"),
+  ("{up}r", "y"),
+  ("{up}wWater damage", "\r"),
+  ("{up}d2027-04-01", "\r"),
+  ("x", "y"),
+  ("{up}\t{up}", "u"),
+  ("\ro", "y"),
+  ("\r", "o"),
+  ("\r", "p"),
+  ("\r", "P"),
+]
+
+const no_decisions = `{"offers":[],"exclusions":[],"history":[]}`
+
+test "no key writes anything while offers.json has changed, and each does once it's put back" {
+  var desk = busy_desk()
+  (opening, key) = writes[each(0..writes.size)]
+  _ = desk.press(opening)
+  original = copy Fs.files["offers.json"]
+  Fs.write_file("offers.json", each(no_decisions, "", original.utf8_lossy().replace("107", "111")))
+
+  before = desk.written()
+  expect desk.press(key).contains("offers.json has changed, so quit and start again.")
+  expect desk.written() == before
+
+  Fs.write_file("offers.json", original)
+  before_retry = desk.written()
+  expect not desk.press(key).contains("start again") and desk.written() != before_retry
+}
+
+// What the administrator does next, at the desk or behind its back. Each number chooses one.
+type Step = any_event(u8) | write(u8) | put_back_records(u8) | remove_records
+
+test "whatever is pressed or put back, nothing is written over or beside unread decisions" (
+  steps: List<Step>,
+) {
+  run_as_written()  // A save that fails has its own test.
+  var desk = busy_desk()
+  var last_saved = copy Fs.files["offers.json"]
+  var backups: List<List<u8>> = [copy no_decisions.bytes, last_saved]
+  for step in steps {
+    before = desk.written()
+    is_unread = contents("offers.json") is some(there) and there != last_saved
+    match step {
+      :put_back_records(choice) => {
+        Fs.write_file("offers.json", backups[choice % backups.size])
+        continue
+      }
+      :remove_records => {
+        io.remove("offers.json")
+        continue
+      }
+      :write(choice) => {
+        (opening, key) = writes[choice % writes.size]
+        _ = desk.press(opening + key)
+      }
+      :any_event(choice) => {
+        events = desk.session.active_events().filter(event => event != :key(:char('q'), :plain))
+        if not events.is_empty() { desk.session.send_event(events[choice % events.size]) }
+        _ = desk.press("")
+      }
+    }
+
+    if is_unread { expect desk.written() == before }
+    if desk.app.plan.records() != before.0 {
+      last_saved = copy Fs.files["offers.json"]
+      backups.push(last_saved)
+    }
+  }
 }
