@@ -19,6 +19,7 @@
 12. No offer is closed for no answer until the date in its letter has passed.
 13. A move is never brought forward, and putting it off costs the household neither its offer nor its seniority.
 14. No moving date changes without a line in the history and a letter becoming due.
+15. The program never overwrites saved decisions that it hasn't read.
 
 ## Other rules
 - "Promised" is about the moving date. A chain is offered while its tenants still live in their homes, and each offer is conditional on those above it.

@@ -73,6 +73,10 @@ When a move is finished, clear the new home's `vacant_from`, give the old home o
 
 A finished move uses up the application. Queues show the household as "has moved", and it isn't free for any home until you give it a new `since` that's later than the day on which that offer was made.
 
+## If a file changes while the program is open
+
+Before it saves a decision or writes letters, the program reads offers.json again. If that differs from what this run last read or saved, has appeared since the start or can't be read, it records nothing, writes no letters, and tells you to quit and start again. If it's simply gone, the next save writes it again.
+
 ## Who counts as the same household
 
 Each offer, refusal and pass-over records the household's name and `since`. If both differ from what they were then, that household has left the list, and another has joined under its id. Its offer ends as for a removed row, its refusals and pass-overs don't bind the newcomer, and the history still names it. If just one differs, that's a correction, and everything stands. That has limits:
@@ -128,8 +132,6 @@ Each offer, refusal and pass-over records the household's name and `since`. If b
 The proofs take the files' cells as they were read, and a household to be the same within the limits above. A home is known by its id alone, so if you give that id to another apartment, the offer goes with it. What's loaded is proved never to have an id twice, two applicants in one home, or one who lives in a vacant or unknown home. The program can't see a move, so the dates that are proved are the planned ones, and it takes an accepted offer to be on time. The proofs are about calls that return, so they don't rule out a panic or a hang. They rely on the disk to keep what it has saved.
 
 The rules about restarting are proved for each step of a start: reading offers.json, lapsing, and checking the offers against your files. That each step is handed the right records and date is only tested.
-
-Nothing checks that offers.json is still the file that was read. If it or the folder is replaced while the program is open, the next decision overwrites what's there, so quit before you put back a backup. REVIEWS.md has the cases.
 
 ## What's only tested
 

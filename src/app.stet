@@ -4,7 +4,7 @@ import time { Date }
 import unicode
 import ./closing
 import ./dates
-import ./folder
+import ./folder { Changed, FileProblem, Folder }
 import ./lapsing { has_lapsed }
 import ./letters
 import ./outline { Row }
@@ -41,7 +41,7 @@ pub type Dialog =
   | changes(first_entry: Size)
 
 pub type App {
-  path: Path,
+  folder: Folder,
   pub readonly plan: Frozen<Plan>,
   pub readonly rows: Frozen<List<Row>>,
   // A proposal takes a look at every applicant, so it's only worked out once its row is shown.
@@ -64,19 +64,19 @@ pub type App {
   // No key changes the plan without saving the one that it leaves.
   claim every method {
     identical(@plan, old @plan)
-      or last folder.save_records(path, saved) returned _
-        and path == @path
+      or last Folder.save_records(used, saved) returned _
+        and used.path == @folder.path
         and saved == @plan.records()
   }
 
-pub fn App.new(path: Path, take register: Register, saved: Records, today: Date) -> App {
+pub fn App.new(take opened: Folder, take register: Register, saved: Records, today: Date) -> App {
   claim every excluded in result.plan.exclusions { not has_lapsed(saved.history, excluded, today) }
 
   plan = Plan.restore(register, lapsing.lapse(saved, today), today)
   rows = outline.rows(plan)
   known = saved.history.size
   dialog: Dialog? = if plan.history.size > known { :changes(known) } else { none }
-  var app = App { path, plan: Frozen.of(plan), rows: Frozen.of(rows), dialog }
+  var app = App { folder: opened, plan: Frozen.of(plan), rows: Frozen.of(rows), dialog }
   app.load_queue()
   if app.dialog is none { app.report_empty_groups() }
   app
@@ -181,15 +181,19 @@ pub fn App.close_dialog(edit self) {
 fn App.commit(edit self, take plan: Plan) -> Bool {
   claim if result {
     identical(@plan.value, old plan)
-      and last folder.save_records(path, saved) returned _
-      and path == @path
+      and last Folder.save_records(used, saved) returned _
+      and used.path == @folder.path
       and saved == @plan.records()
   } else {
     identical(@plan, old @plan)
   }
 
-  folder.save_records(@path, plan.records()) catch e {
-    @notice = :problem("Couldn't save, so try again: {e.message}")
+  @folder.save_records(plan.records()) catch e {
+    @notice = match e {
+      Changed(change) => :problem("Couldn't save: {change.message}")
+      FileProblem(problem) => :problem("Couldn't save, so try again: {problem.message}")
+    }
+
     return false
   }
 
@@ -361,14 +365,14 @@ pub fn App.reinstate(edit self, today: Date) {
 
 // Whatever there is to print, the last print mustn't be left to be posted.
 pub fn App.print_chain(edit self) {
-  claim folder.save_letters called
+  claim Folder.save_letters called
 
   depth = @row()?.depth else return @print([])
   @print(offers_in(@rows[@selected - depth..@chain_end()]))
 }
 
 pub fn App.print_all(edit self) {
-  claim folder.save_letters called
+  claim Folder.save_letters called
 
   @print(offers_in(@rows.value))
 }
@@ -383,8 +387,13 @@ fn App.print(edit self, offers: [Offer]) {
 }
 
 fn App.save_letters(edit self, pages: Str) -> Bool {
-  folder.save_letters(@path, pages) catch e {
-    @notice = :problem("Couldn't write the letters: {e.message}")
+  @folder.save_letters(pages) catch e {
+    message = match e {
+      Changed(change) => change.message
+      FileProblem(problem) => problem.message
+    }
+
+    @notice = :problem("Couldn't write the letters: {message}")
     return false
   }
 
@@ -393,9 +402,9 @@ fn App.save_letters(edit self, pages: Str) -> Bool {
 
 // Writes the letters that are due, and asks whether they've been posted.
 pub fn App.write_post(edit self, today: Date) {
-  claim folder.save_letters called
-  claim folder.save_records never called
-  claim @dialog is none or last folder.save_letters returned _
+  claim Folder.save_letters called
+  claim Folder.save_records never called
+  claim @dialog is none or last Folder.save_letters returned _
 
   @close_dialog()
   var draft = copy @plan.value
@@ -409,7 +418,7 @@ pub fn App.write_post(edit self, today: Date) {
 
 // What's recorded has to be what was written, and the dates in a letter depend on the day.
 pub fn App.record_post(edit self, written: Post, today: Date) {
-  claim if written.day != today { folder.save_records never called }
+  claim if written.day != today { Folder.save_records never called }
 
   var draft = copy @plan.value
   if post.send(edit draft, @rows.value, today) != written {

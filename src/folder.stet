@@ -1,4 +1,5 @@
 // The association's folder. This is the only module that writes files.
+import file_changes
 import io
 import json
 import ./mistake { Mistake }
@@ -13,6 +14,17 @@ pub const letters_name = "letters.txt"
 // A file that can't be used. The message is for the administrator.
 pub data FileProblem { message: Text }
 
+// A file is no longer what this run has read, so trying again won't help.
+pub data Changed { message: Text }
+
+pub type Folder {
+  pub readonly path: Path,
+  // What offers.json held when this run last read or saved it, if it has been there.
+  known_records: Frozen<List<u8>?> = Frozen.of(none),
+}
+
+pub fn Folder.new(path: Path) -> Folder { Folder { path } }
+
 // Two administrators at once could give one household two offers, so the second is kept out.
 pub fn lock(folder: Path) -> io.Lock {
   io.lock("{folder}/", wait: 0s) catch e {
@@ -26,7 +38,7 @@ pub fn lock(folder: Path) -> io.Lock {
 
 fn records_path(folder: Path) -> Path { "{folder}/{records_name}" }
 
-pub fn load_records(folder: Path) -> Records {
+pub fn Folder.load_records(edit self) -> Records {
   // Only a file that isn't there counts as empty.
   claim if succeeds {
     io.read returned _ or io.read failed io.Error { reason: :missing, .. }
@@ -34,38 +46,68 @@ pub fn load_records(folder: Path) -> Records {
 
   claim if succeeds {
     every io.read(path, _) returned saved {
-      path == records_path(folder) and every records: Records {
+      path == records_path(@path) and every records: Records {
         if json.means_as_saved(saved, records) { result == records }
       }
     }
   }
 
-  saved = io.read(records_path(folder)) catch e {
+  saved = io.read(records_path(@path)) catch e {
     if e.reason is :missing { return Records { offers: [], exclusions: [], history: [] } }
     fail problem(e)
   }
 
+  @known_records = Frozen.of(saved)
   json.decode_saved<Records>(saved) catch e {
     fail FileProblem { message: "{records_name} is damaged: {e}" }
   }
 }
 
-pub fn save_records(folder: Path, records: Records) {
-  claim io.save.calls.size <= 1
-  claim never uses files except [io.save]
+pub fn Folder.save_records(edit self, records: Records) {
+  claim file_changes.Snapshot.replace_if_unchanged.calls.size <= 1
+  claim never uses files except [files.read, file_changes.Snapshot.replace_if_unchanged]
   claim if succeeds {
-    last io.save(path, saved, is_durable) returned _
-      and path == records_path(folder)
+    last file_changes.Snapshot.replace_if_unchanged(_, path, saved, _) returned _
+      and path == records_path(@path)
       and json.means_as_saved(saved, records)
-      and is_durable
   }
 
-  io.save(records_path(folder), json.pretty(json.encode(records))) catch e { fail problem(e) }
+  contents = json.pretty(json.encode(records)).into_bytes()
+  path = records_path(@path)
+
+  // The lock doesn't cover a copy that has taken the folder's place, so a second administrator may
+  // be saving there. This takes turns with them.
+  @check_records().replace_if_unchanged(path, contents) catch io.Error(e) {
+    if e.reason is :changed { fail changed("{records_name} has changed") }
+
+    // A save can fail after it has replaced the file, and that's no change by someone else.
+    is_replaced = (io.read(path) == contents) catch _ { false }
+    if is_replaced { @known_records = Frozen.of(contents) }
+    fail problem(e)
+  }
+
+  @known_records = Frozen.of(contents)
 }
 
-pub fn save_letters(folder: Path, letters: Str) {
-  io.save("{folder}/{letters_name}", letters) catch e { fail problem(e) }
+pub fn Folder.save_letters(self, letters: Str) {
+  _ = @check_records()
+  io.save("{@path}/{letters_name}", letters) catch e { fail problem(e) }
 }
+
+// Fails unless offers.json is as this run left it, or is simply gone.
+fn Folder.check_records(self) -> file_changes.Snapshot {
+  found = file_changes.snapshot(records_path(@path)) catch _ {
+    fail changed("{records_name} can't be read")
+  }
+
+  if found.bytes is not none and found.bytes != @known_records.value {
+    fail changed("{records_name} has changed")
+  }
+
+  found
+}
+
+fn changed(what: Str) -> Changed { Changed { message: "{what}, so quit and start again." } }
 
 fn problem(error: io.Error) -> FileProblem { FileProblem { message: "{error.unquoted()}" } }
 

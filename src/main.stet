@@ -10,15 +10,15 @@ import time { Date }
 import zone { Zone }
 import extra/term_ui as ui
 import ./app { App }
-import ./folder { FileProblem }
+import ./folder { FileProblem, Folder }
 import ./view
 
 // The records are only read once the folder is locked, or another administrator's last decision
 // could be overwritten.
-claim before folder.load_records(path) { folder.lock(path) returned _ }
+claim before Folder.load_records(opened) { folder.lock(opened.path) returned _ }
 
 // Nothing is written but the records and the letters.
-claim never uses files except [files.read, folder.lock, folder.save_records, folder.save_letters]
+claim never uses files except [files.read, folder.lock, Folder.save_records, Folder.save_letters]
 
 // Plans the offers for the housing association whose files are in FOLDER.
 data Options { folder: cli.File }
@@ -45,7 +45,10 @@ fn today(local: Zone) -> Date { local.to_local(Clock.now()).date }
 
 fn run(path: Path, local: Zone) -> u8 {
   _lock = folder.lock(path)
-  var app = App.new(path, folder.load_register(path), folder.load_records(path), today(local))
+  var opened = Folder.new(path)
+  register = folder.load_register(path)
+  saved = opened.load_records()
+  var app = App.new(opened, register, saved, today(local))
   ending = run_on_screen(edit app, local) catch e {
     return io.report(1, "chains: can't use the terminal: {e}")
   }

@@ -790,3 +790,24 @@ test "what was decided in a copy that replaced the folder isn't overwritten" wit
     press(third, "h", "S-01 · Inger Mortensen · offer sent")
   })
 }
+
+test "of two administrators who save together in a replaced folder, neither loses a decision"
+    with scenarios {
+  with_example(() => {
+    first = start("Birkevej 12")
+    replace_folder()
+    second = start("Birkevej 12")
+    press(second, "/S-01\r", "Queue for S-01")
+    both = [first, second]
+    simulate(only: [], () => {
+      for program in both { program.type_text("\r") }
+      expect becomes_true(1m, () => {
+        both.count(program => screen(program).contains("Offered:")) == 1
+          and both.count(program => screen(program).contains(records_changed)) == 1
+      })
+    })
+
+    shown = if screen(first).contains("Offered:") { "B-04" } else { "S-01" }
+    expect saved_records().offers.map(offer => Text(offer.home)) == [shown]
+  })
+}

@@ -1,7 +1,7 @@
 // A Session runs the view with no terminal.
 import io
 import system { FakeDisk }
-import ./folder
+import ./folder { Folder }
 import ./records { Records }
 import ./register { HomeId }
 import ./rules
@@ -17,8 +17,19 @@ with Fs, Disk, FileInfo, FileControl = FakeDisk.new()
 type Desk { app: App, session: ui.Session, today: Date = date("2027-01-07") }
 
 fn Desk.new(take register: Register, size: (Int, Int) = (80, 24)) -> Desk {
-  saved = Records { offers: [], exclusions: [], history: [] }
-  Desk { app: App.new(".", register, saved, date("2027-01-07")), session: ui.Session.new(size) }
+  Desk { app: start_with(register, date("2027-01-07")), session: ui.Session.new(size) }
+}
+
+// Starts on the saved records, with a register that no files are needed for.
+fn start_with(take register: Register, today: Date) -> App {
+  var opened = Folder.new(".")
+  saved = opened.load_records()
+  App.new(opened, register, saved, today)
+}
+
+fn saved_records() -> Records {
+  var opened = Folder.new(".")
+  opened.load_records()
 }
 
 // Returns the screen after these keys.
@@ -128,9 +139,9 @@ test "nobody is passed over without a reason" {
 test "a zero-width space is no reason to pass someone over, or to withdraw their offer" {
   var desk = Desk.new(example())
   _ = desk.press(each("s", "\r{up}w"))
-  saved = folder.load_records(".")
+  saved = saved_records()
   expect desk.press("\u{200b}\r").contains("A reason is required.")
-  expect folder.load_records(".") == saved and desk.app.plan.records() == saved
+  expect saved_records() == saved and desk.app.plan.records() == saved
 }
 
 test "an applicant can be passed over for a home whose date isn't known" {
@@ -337,11 +348,10 @@ test "until y is pressed, no key or click records what an edit to the files has 
   run_as_written()  // A save that fails has its own test.
   var desk = Desk.new(example())
   _ = desk.press("fy")
-  saved = folder.load_records(".")
+  saved = saved_records()
 
   applicants = example_applicants.replace("107,", "117,")
-  desk.app =
-    App.new(".", read_register(example_rules, example_homes, applicants), saved, desk.today)
+  desk.app = start_with(read_register(example_rules, example_homes, applicants), desk.today)
   expect desk.press("").contains("B-03 · Familien Nguyen · offer withdrawn")
   for choice in choices {
     events = desk.session.active_events().filter(event => event is not :key(:char('q' | 'y'), _))
@@ -349,9 +359,9 @@ test "until y is pressed, no key or click records what an edit to the files has 
     expect desk.press("").contains("The files have changed")
   }
 
-  expect folder.load_records(".") == saved
+  expect saved_records() == saved
   expect not desk.press("y").contains("The files have changed")
-  expect folder.load_records(".").offers.size == 1
+  expect saved_records().offers.size == 1
 }
 
 test "after any keys and clicks, on any screen, what's shown is what's saved" (
@@ -369,7 +379,7 @@ test "after any keys and clicks, on any screen, what's shown is what's saved" (
     desk.session.send_event(events[choice % events.size])
     _ = desk.press("")
 
-    expect folder.load_records(".") == desk.app.plan.records()
+    expect saved_records() == desk.app.plan.records()
     expect desk.app.rows.count(row => row.offer is not none) == desk.app.plan.offers.size
     if copy desk.app.row() is some(row) {
       // The dialogs name this applicant, so it has to be the one that the decision is about.
@@ -408,7 +418,7 @@ test "each empty group is named once, when the outline opens after an edit has b
       "114,Else Juhl,2025-04-04,1,,",
     ),
   )
-  desk.app = App.new(".", register, folder.load_records("."), desk.today)
+  desk.app = start_with(register, desk.today)
   expect not desk.press("").contains("Nobody is in")
   expect desk.press("y")
     .contains("Nobody is in the groups urgent, childern, which rules.txt gives priority.")
@@ -420,11 +430,11 @@ fn printed() -> Text { Fs.files["letters.txt"].utf8_lossy() }
 test "o writes the letters that are due, and only y records them as sent" {
   var desk = Desk.new(example())
   expect desk.press("fy").contains("5 letters due")
-  saved = folder.load_records(".")
+  saved = saved_records()
   expect desk.press("o").contains("Offer of M-02 to Poul Erik Juhl · answer by 14 Jan 2027")
   expect printed_names().size == 5 and printed_names()[0] == "Familien Holm"
   expect printed().count("Please answer by 14 Jan 2027") == 5 and not printed().contains("DRAFT")
-  expect desk.press(escape).contains("5 letters due") and folder.load_records(".") == saved
+  expect desk.press(escape).contains("5 letters due") and saved_records() == saved
 
   screen = desk.press("oy")
   expect screen.contains("Recorded 5 letters as sent.") and screen.contains("0 letters due")
@@ -478,13 +488,13 @@ test "an overdue offer that was sent holds back those beneath it, and no other c
 test "after midnight, y writes the letters afresh and asks again" {
   var desk = Desk.new(example())
   _ = desk.press("\ro")
-  saved = folder.load_records(".")
+  saved = saved_records()
   desk.today = date("2027-01-08")
-  expect desk.press("y").contains("The day has changed") and folder.load_records(".") == saved
+  expect desk.press("y").contains("The day has changed") and saved_records() == saved
   expect printed().contains("Please answer by 15 Jan 2027")
 
   _ = desk.press("y")
-  expect folder.load_records(".").offers[0].mailing == :sent(date("2027-01-15"))
+  expect saved_records().offers[0].mailing == :sent(date("2027-01-15"))
 }
 
 test "a letter that midnight has held back is taken out of the file" {
@@ -577,7 +587,7 @@ test "of offers that were never sent, only an accepted one needs a withdrawal le
 test "withdrawals are counted and posted when nothing is vacant" {
   var desk = Desk.new(example())
   _ = desk.press("\roy")
-  desk.app = App.new(".", empty_register(), folder.load_records("."), desk.today)
+  desk.app = start_with(empty_register(), desk.today)
   screen = desk.press("y")
   expect screen.contains("Nothing is vacant.") and screen.contains("1 letter due")
   expect desk.press("oy").contains("0 letters due") and printed_names() == ["Familien Holm"]
@@ -596,7 +606,7 @@ test "an offer with no answer can still be accepted, refused or withdrawn" {
 test "x ends the silent offers of all chains as one decision, or none of them" {
   var desk = Desk.new(example())
   _ = desk.press("fy/S-01\r\r\roy")
-  saved = folder.load_records(".")
+  saved = saved_records()
   desk.today = date("2027-01-15")
   question = desk.press("x")
   expect question.count("· no answer  ") == 2 and question.count("· withdrawn") == 5
@@ -606,7 +616,7 @@ test "x ends the silent offers of all chains as one decision, or none of them" {
   expect desk.press("xy").contains("Couldn't save") and desk.app.plan.records() == saved
   Fs.free_bytes = 1 << 20
   expect desk.press("y").contains("Closed 2 offers for no answer, and withdrew 5 offers below.")
-  expect desk.selected_home() == "B-04" and folder.load_records(".").offers.is_empty()
+  expect desk.selected_home() == "B-04" and saved_records().offers.is_empty()
 }
 
 test "x ends no offer that it didn't list, or whose date has no longer passed" {
@@ -723,21 +733,21 @@ test "d does nothing without an offer, and nor does Esc or a date that can't be 
   expect desk.press("d") == before
 
   _ = desk.press("\r{up}")
-  saved = folder.load_records(".")
+  saved = saved_records()
   expect desk.press("d2027-04-01{escape}").contains("moves 15 Mar 2027") and desk.app.dialog is none
   Fs.free_bytes = 0
   expect desk.press("d2027-04-01\r").contains("Couldn't save")
-  expect folder.load_records(".") == saved and desk.app.plan.records() == saved
+  expect saved_records() == saved and desk.app.plan.records() == saved
 }
 
 test "d names the offer that's in the way, whose own new letter waits for an overdue move" {
   var desk = Desk.new(example())
   _ = desk.press("\r\roy{up}{up}")
-  saved = folder.load_records(".")
+  saved = saved_records()
   desk.today = date("2027-03-20")
   refused = desk.press("d2027-04-01\r")
   expect refused.contains("The offer below, B-03 to Familien Nguyen, is for 15 Apr 2027.")
-  expect refused.contains("wouldn't be ready") and folder.load_records(".") == saved
+  expect refused.contains("wouldn't be ready") and saved_records() == saved
 
   _ = desk.press(escape)
   expect desk.press("{down}d2027-05-01\r").contains("Its letter is held back")
@@ -753,7 +763,7 @@ test "a household whose offer ends before its new date is sent gets just a withd
 
 // Starts on the files that are there, as main does.
 fn Desk.start(today: Date) -> Desk {
-  app = App.new(".", folder.load_register("."), folder.load_records("."), today)
+  app = start_with(folder.load_register("."), today)
   Desk { app, session: ui.Session.new((80, 24)), today }
 }
 
@@ -809,6 +819,26 @@ test "no key writes anything while offers.json has changed, and each does once i
   Fs.write_file("offers.json", original)
   before_retry = desk.written()
   expect not desk.press(key).contains("start again") and desk.written() != before_retry
+}
+
+test "an offers.json that can't be read isn't written over" {
+  var desk = busy_desk()
+  before = desk.written()
+  Fs.denied.push("offers.json")
+  expect desk.press(each("\r", "P")).contains("offers.json can't be read, so quit and start again.")
+  expect desk.written() == before
+}
+
+test "a save that fails, even after it has replaced the file, isn't taken for a change" {
+  var desk = busy_desk()
+  good_syncs = each(0, 1)
+  Fs.syncs_before_failure = good_syncs
+  expect desk.press("\r").contains("Couldn't save, so try again")
+  expect (desk.app.plan.offers.size, saved_records().offers.size) == (1, 1 + good_syncs)
+
+  Fs.syncs_before_failure = none
+  expect desk.press("sAbroad\r").contains("Passed over Mette og Jonas Krogh.")
+  expect saved_records() == desk.app.plan.records()
 }
 
 // What the administrator does next, at the desk or behind its back. Each number chooses one.
