@@ -811,3 +811,72 @@ test "of two administrators who save together in a replaced folder, neither lose
     expect saved_records().offers.map(offer => Text(offer.home)) == [shown]
   })
 }
+
+const homes_changed = "homes.csv has changed, so quit and start again."
+
+fn delay_b04() {
+  write_file("a/homes.csv", homes.replace("2027-03-01", "2027-09-01"))
+}
+
+test "a home whose date was changed after the start isn't offered for the old one" with scenarios {
+  with_example(() => {
+    change_day("2027-01-07")
+    program = start("Birkevej 12")
+    delay_b04()
+    press(program, "\r", homes_changed)
+    press(program, "P", "Couldn't write the letters: {homes_changed}")
+    expect read_file("a/offers.json") is none and read_file("a/letters.txt") is none
+
+    press(program, "\x1b[B", "Queue for S-01")
+    press(program, "\x1b[A\t", "tab outline")
+    press(program, "\th", "Nothing has been decided yet.")
+    press(program, "h", "enter offer")
+    if each(true, false) {
+      quit(program)
+      quit(start("Proposed: Familien Holm · could move 15 Sep 2027"))
+    } else {
+      write_file("a/homes.csv", homes)
+      press(program, "\r", "Offered B-04 to Familien Holm, to move in on 15 Mar 2027.")
+    }
+  })
+}
+
+test "whichever of the three files is edited or moved away, it's named" with scenarios {
+  with_example(() => {
+    (name, edited) = each(
+      ("homes.csv", homes.replace("11200", "11300")),
+      ("applicants.csv", applicants.replace("{holm}\n", "")),
+      ("rules.txt", rules.replace("notice days: 21", "notice days: 90")),
+    )
+
+    program = start("Birkevej 12")
+    is_moved = each(false, true)
+    if is_moved { remove_file("a/{name}") } else { write_file("a/{name}", edited) }
+    what = if is_moved { "can't be read" } else { "has changed" }
+    press(program, "\r", "{name} {what}, so quit and start again.")
+    press(program, "P", "Couldn't write the letters: {name} {what}")
+    quit(program)
+    expect read_file("a/offers.json") is none and read_file("a/letters.txt") is none
+  })
+}
+
+test "after an edit, written letters can be recorded, but not what a start has listed"
+    with scenarios {
+  with_example(() => {
+    change_day("2027-01-07")
+    first = start("Birkevej 12")
+    press(first, "\ro", "been posted?")
+    delay_b04()
+    press(first, "y", "Recorded 1 letter as sent.")
+    press(first, "\r", homes_changed)
+    quit(first)
+    saved = read_file("a/offers.json")
+
+    second = start("B-04 · Familien Holm · offer withdrawn")
+    write_file("a/homes.csv", homes)
+    press(second, "y", homes_changed)
+    quit(second)
+    expect read_file("a/offers.json") == saved
+    quit(start("Offered: Familien Holm · moves 15 Mar 2027 · answer by 14 Jan 2027"))
+  })
+}
