@@ -767,11 +767,19 @@ fn Desk.start(today: Date) -> Desk {
   Desk { app, session: ui.Session.new((80, 24)), today }
 }
 
+const sources: List<(Text, Text)> = [
+  ("rules.txt", example_rules),
+  ("homes.csv", example_homes),
+  ("applicants.csv", example_applicants),
+]
+
+fn write_sources() {
+  for (name, text) in sources { Fs.write_file(name, text) }
+}
+
 // B-04 has a pass-over, and an offer that has had no answer. The home beneath it is selected.
 fn busy_desk() -> Desk {
-  Fs.write_file("rules.txt", example_rules)
-  Fs.write_file("homes.csv", example_homes)
-  Fs.write_file("applicants.csv", example_applicants)
+  write_sources()
   var desk = Desk.start(date("2027-01-07"))
   _ = desk.press("sIn arrears\r\roy")
   desk.today = date("2027-01-15")
@@ -805,18 +813,25 @@ const writes: List<(Text, Text)> = [
 
 const no_decisions = `{"offers":[],"exclusions":[],"history":[]}`
 
-test "no key writes anything while offers.json has changed, and each does once it's put back" {
+test "no key writes anything while a file has changed, and each does once it's put back" {
   var desk = busy_desk()
   (opening, key) = writes[each(0..writes.size)]
   _ = desk.press(opening)
-  original = copy Fs.files["offers.json"]
-  Fs.write_file("offers.json", each(no_decisions, "", original.utf8_lossy().replace("107", "111")))
+  name = each("offers.json", "rules.txt", "homes.csv", "applicants.csv")
+  original = copy Fs.files[name]
+  Fs.write_file(name, each(no_decisions, "", original.utf8_lossy().replace("1", "2")))
 
   before = desk.written()
-  expect desk.press(key).contains("offers.json has changed, so quit and start again.")
+  if opening == "\ro" and name != "offers.json" {
+    // Those letters may be in the post.
+    expect desk.press(key).contains("Recorded 1 letter as sent.") and desk.written().2 == before.2
+    return
+  }
+
+  expect desk.press(key).contains("{name} has changed, so quit and start again.")
   expect desk.written() == before
 
-  Fs.write_file("offers.json", original)
+  Fs.write_file(name, original)
   before_retry = desk.written()
   expect not desk.press(key).contains("start again") and desk.written() != before_retry
 }
@@ -842,9 +857,33 @@ test "a save that fails, even after it has replaced the file, isn't taken for a 
 }
 
 // What the administrator does next, at the desk or behind its back. Each number chooses one.
-type Step = any_event(u8) | write(u8) | put_back_records(u8) | remove_records
+type Step =
+  | any_event(u8)
+  | write(u8)
+  | put_back_records(u8)
+  | remove_records
+  | edit_source(u8, added: List<u8>)
+  | remove_source(u8)
+  | put_back_sources
 
-test "whatever is pressed or put back, nothing is written over or beside unread decisions" (
+// Returns false for a step that's taken at the desk.
+fn change_files(step: Step, backups: [List<u8>]) -> Bool {
+  match step {
+    :any_event(_) | :write(_) => return false
+    :put_back_records(choice) => Fs.write_file("offers.json", backups[choice % backups.size])
+    :remove_records => io.remove("offers.json")
+    :edit_source(choice, added) => {
+      (name, text) = sources[choice % sources.size]
+      Fs.write_file(name, concat([text, added]))
+    }
+    :remove_source(choice) => io.remove("./{sources[choice % sources.size].0}")
+    :put_back_sources => write_sources()
+  }
+
+  true
+}
+
+test "whatever is pressed, edited or put back, nothing is written from files that have changed" (
   steps: List<Step>,
 ) {
   run_as_written()  // A save that fails has its own test.
@@ -852,29 +891,29 @@ test "whatever is pressed or put back, nothing is written over or beside unread 
   var last_saved = copy Fs.files["offers.json"]
   var backups: List<List<u8>> = [copy no_decisions.bytes, last_saved]
   for step in steps {
+    if change_files(step, backups) { continue }
     before = desk.written()
     is_unread = contents("offers.json") is some(there) and there != last_saved
-    match step {
-      :put_back_records(choice) => {
-        Fs.write_file("offers.json", backups[choice % backups.size])
-        continue
-      }
-      :remove_records => {
-        io.remove("offers.json")
-        continue
-      }
-      :write(choice) => {
-        (opening, key) = writes[choice % writes.size]
-        _ = desk.press(opening + key)
-      }
-      :any_event(choice) => {
-        events = desk.session.active_events().filter(event => event != :key(:char('q'), :plain))
-        if not events.is_empty() { desk.session.send_event(events[choice % events.size]) }
-        _ = desk.press("")
-      }
+    is_edited = sources.any(((name, text)) => contents(name) != text.bytes)
+    was_posting = desk.app.dialog is some(:post(_))
+    if step is :write(choice) {
+      (opening, key) = writes[choice % writes.size]
+      _ = desk.press(opening + key)
+    } else if step is :any_event(choice) {
+      events = desk.session.active_events().filter(event => event != :key(:char('q'), :plain))
+      if not events.is_empty() { desk.session.send_event(events[choice % events.size]) }
+      _ = desk.press("")
     }
 
-    if is_unread { expect desk.written() == before }
+    if is_unread or is_edited and not was_posting {
+      expect desk.written() == before
+    } else if is_edited {
+      expect desk.written().2 == before.2
+      expect desk.app.plan.history[before.0.history.size..].all(
+        entry => entry.event is :offer_sent(_) | :withdrawal_sent
+      )
+    }
+
     if desk.app.plan.records() != before.0 {
       last_saved = copy Fs.files["offers.json"]
       backups.push(last_saved)
