@@ -3,6 +3,7 @@
 ## Open questions
 - **Should putting off a move also put off those beneath it?** The ticket doesn't say, and a later move can leave the tenant's home unready for its own offer, against rule 2. For now such a date is refused, since the other households haven't asked to move later. The administrator can put their moves off first, from the bottom up, or withdraw them.
 - **Should the letter for a new date go out beneath an overdue offer?** For now the date is recorded, and its letter is held back like any other there, and counted once that offer is settled. Refusing the date would leave no way to make room for putting off the overdue move itself.
+- **Should letters be recorded as sent if both the day and one of the three files have changed since `o` wrote them?** They may be in the post, but `y` has never recorded another day's letters, and it can't write them afresh from changed files. For now it records nothing and names the file, and they stay due.
 
 ## Rules that must always hold
 1. No household holds two offers, and no home is offered to two households.
@@ -20,6 +21,7 @@
 13. A move is never brought forward, and putting it off costs the household neither its offer nor its seniority.
 14. No moving date changes without a line in the history and a letter becoming due.
 15. The program never overwrites saved decisions that it hasn't read.
+16. No offer is made, and no letter is written, from files that have changed since they were read.
 
 ## Other rules
 - "Promised" is about the moving date. A chain is offered while its tenants still live in their homes, and each offer is conditional on those above it.
@@ -49,4 +51,4 @@
 - Within one decision, withdrawal letters go down each chain, and `x` takes the chain with the earliest silent move first. Those from one start go by moving date.
 - An offer's "not sent", "answer by" or "no answer" gets a line of its own in the outline if it wouldn't fit.
 - If midnight changes what `x` would end while its question is open, `y` records nothing, and shows the new list.
-- Only one administrator can have a folder open. The program exits with 1 if it can't start, and with 130 at Ctrl-C.
+- Only one administrator can have a folder open. If a copy takes its place, a second can get in, and whichever of them saves first can go on. The program exits with 1 if it can't start, and with 130 at Ctrl-C.

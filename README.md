@@ -75,7 +75,17 @@ A finished move uses up the application. Queues show the household as "has moved
 
 ## If a file changes while the program is open
 
-Before it saves a decision or writes letters, the program reads offers.json again. If that differs from what this run last read or saved, has appeared since the start or can't be read, it records nothing, writes no letters, and tells you to quit and start again. If it's simply gone, the next save writes it again.
+Before it records a decision or writes letters, the program reads its four files again. If any has changed or can't be read, it does neither, names each such file, and tells you to quit and start again. You can still look around. Only the contents count, byte for byte, so if you put the file back as it was, you can go on.
+
+- **offers.json** has changed if it differs from what this run last read or saved, or has appeared since the start. If it's simply gone, the next save writes it again.
+- **Your three files** have changed if they differ from what was read at the start. That also stops `p`, `P` and `y` at a start's question. Letters that `o` has already written that day can still be recorded as sent, since they may be in the post, unless offers.json has changed.
+
+It can't notice:
+- A change during the save itself. A backup that lands in the instant before offers.json is replaced is lost, so it's still best to quit before you put one back. An edit to your files in that moment is only noticed at the next decision or print.
+- An edit that your spreadsheet hasn't saved yet, or that a network drive doesn't show yet.
+- A file that was replaced or removed while the program was closed. A start takes the files as it finds them.
+
+Nothing is checked until you decide or print, so the screen goes on showing what was read, and letters.txt keeps what was written.
 
 ## Who counts as the same household
 

@@ -177,8 +177,18 @@ pub fn App.close_dialog(edit self) {
   @notice = :quiet
 }
 
-// Saves the plan and then shows it. If it can't be saved, the screen keeps the one that it had.
+// Saves a decision, unless the files that it was made from have changed.
 fn App.commit(edit self, take plan: Plan) -> Bool {
+  @folder.check_files() catch e {
+    @notice = :problem("Couldn't save: {e.message()}")
+    return false
+  }
+
+  @save_plan(plan)
+}
+
+// Saves the plan and then shows it. If it can't be saved, the screen keeps the one that it had.
+fn App.save_plan(edit self, take plan: Plan) -> Bool {
   claim if result {
     identical(@plan.value, old plan)
       and last Folder.save_records(used, saved) returned _
@@ -190,7 +200,7 @@ fn App.commit(edit self, take plan: Plan) -> Bool {
 
   @folder.save_records(plan.records()) catch e {
     @notice = match e {
-      Changed(change) => :problem("Couldn't save: {change.message}")
+      Changed(change) => :problem("Couldn't save: {change.message()}")
       FileProblem(problem) => :problem("Couldn't save, so try again: {problem.message}")
     }
 
@@ -389,7 +399,7 @@ fn App.print(edit self, offers: [Offer]) {
 fn App.save_letters(edit self, pages: Str) -> Bool {
   @folder.save_letters(pages) catch e {
     message = match e {
-      Changed(change) => change.message
+      Changed(change) => change.message()
       FileProblem(problem) => problem.message
     }
 
@@ -416,7 +426,8 @@ pub fn App.write_post(edit self, today: Date) {
   @notice = :done("No letters are due. {folder.letters_name} is now empty.{held_back}")
 }
 
-// What's recorded has to be what was written, and the dates in a letter depend on the day.
+// What's recorded has to be what was written, and the dates in a letter depend on the day. The
+// letters may be in the post, so they're recorded even if the association's files have changed.
 pub fn App.record_post(edit self, written: Post, today: Date) {
   claim if written.day != today { Folder.save_records never called }
 
@@ -426,7 +437,7 @@ pub fn App.record_post(edit self, written: Post, today: Date) {
     if @dialog is not none {
       @notice = :problem("The day has changed, so the letters were written afresh.")
     }
-  } else if @commit(draft) {
+  } else if @save_plan(draft) {
     @notice = :done("Recorded {written.size().with_noun("letter", "letters")} as sent.")
   }
 }

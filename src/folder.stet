@@ -14,11 +14,17 @@ pub const letters_name = "letters.txt"
 // A file that can't be used. The message is for the administrator.
 pub data FileProblem { message: Text }
 
-// A file is no longer what this run has read, so trying again won't help.
-pub data Changed { message: Text }
+// Some files are no longer what this run has read. The text says which.
+pub data Changed { what: Text }
+
+pub fn Changed.message(self) -> Text { "{@what}, so quit and start again." }
+
+// One of the association's own files, as it was read at the start.
+data Source { name: Text, text: Text }
 
 pub type Folder {
   pub readonly path: Path,
+  sources: List<Frozen<Source>> = [],
   // What offers.json held when this run last read or saved it, if it has been there.
   known_records: Frozen<List<u8>?> = Frozen.of(none),
 }
@@ -78,7 +84,7 @@ pub fn Folder.save_records(edit self, records: Records) {
   // The lock doesn't cover a copy that has taken the folder's place, so a second administrator may
   // be saving there. This takes turns with them.
   @check_records().replace_if_unchanged(path, contents) catch io.Error(e) {
-    if e.reason is :changed { fail changed("{records_name} has changed") }
+    if e.reason is :changed { fail differs(records_name) }
 
     // A save can fail after it has replaced the file, and that's no change by someone else.
     is_replaced = (io.read(path) == contents) catch _ { false }
@@ -90,38 +96,52 @@ pub fn Folder.save_records(edit self, records: Records) {
 }
 
 pub fn Folder.save_letters(self, letters: Str) {
-  _ = @check_records()
+  @check_files()
   io.save("{@path}/{letters_name}", letters) catch e { fail problem(e) }
+}
+
+// Fails if offers.json or any of the association's files has changed, and names each that has.
+pub fn Folder.check_files(self) {
+  var changes = List<Text>()
+  _ = @check_records() catch e { changes.push(e.what) }
+  for source in @sources {
+    @check_source(source.value) catch e { changes.push(e.what) }
+  }
+
+  if not changes.is_empty() { fail Changed { what: changes.join(" and ") } }
 }
 
 // Fails unless offers.json is as this run left it, or is simply gone.
 fn Folder.check_records(self) -> file_changes.Snapshot {
-  found = file_changes.snapshot(records_path(@path)) catch _ {
-    fail changed("{records_name} can't be read")
-  }
+  found = file_changes.snapshot(records_path(@path)) catch _ { fail unreadable(records_name) }
 
-  if found.bytes is not none and found.bytes != @known_records.value {
-    fail changed("{records_name} has changed")
-  }
+  if found.bytes is not none and found.bytes != @known_records.value { fail differs(records_name) }
 
   found
 }
 
-fn changed(what: Str) -> Changed { Changed { message: "{what}, so quit and start again." } }
+fn Folder.check_source(self, source: Source) {
+  text = io.read_text("{@path}/{source.name}") catch _ { fail unreadable(source.name) }
+  if text != source.text { fail differs(source.name) }
+}
+
+fn differs(name: Str) -> Changed { Changed { what: "{name} has changed" } }
+
+fn unreadable(name: Str) -> Changed { Changed { what: "{name} can't be read" } }
 
 fn problem(error: io.Error) -> FileProblem { FileProblem { message: "{error.unquoted()}" } }
 
-pub fn load_register(folder: Path) -> Register {
-  house_rules = parse_file(folder, "rules.txt", text => rules.parse(text))
-  homes = parse_file(folder, "homes.csv", text => sheets.read_homes(text))
-  households = parse_file(folder, "applicants.csv", text => {
-    sheets.read_households(text, homes, house_rules)
-  })
+pub fn Folder.load_register(edit self) -> Register {
+  house_rules = @parse_file("rules.txt", text => rules.parse(text))
+  homes = @parse_file("homes.csv", text => sheets.read_homes(text))
+  households =
+    @parse_file("applicants.csv", text => { sheets.read_households(text, homes, house_rules) })
 
   Register.new(house_rules, homes, households)
 }
 
-fn parse_file<T: Owned>(folder: Path, name: Str, parse: fn(Str) -> T fails Mistake) -> T {
-  text = io.read_text("{folder}/{name}") catch e { fail problem(e) }
+fn Folder.parse_file<T: Owned>(edit self, name: Str, parse: fn(Str) -> T fails Mistake) -> T {
+  text = io.read_text("{@path}/{name}") catch e { fail problem(e) }
+  @sources.push(Frozen.of(Source { name, text }))
   parse(text) catch e { fail FileProblem { message: "{name}: {e.message}" } }
 }

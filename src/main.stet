@@ -46,7 +46,7 @@ fn today(local: Zone) -> Date { local.to_local(Clock.now()).date }
 fn run(path: Path, local: Zone) -> u8 {
   _lock = folder.lock(path)
   var opened = Folder.new(path)
-  register = folder.load_register(path)
+  register = opened.load_register()
   saved = opened.load_records()
   var app = App.new(opened, register, saved, today(local))
   ending = run_on_screen(edit app, local) catch e {

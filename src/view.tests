@@ -763,7 +763,10 @@ test "a household whose offer ends before its new date is sent gets just a withd
 
 // Starts on the files that are there, as main does.
 fn Desk.start(today: Date) -> Desk {
-  app = start_with(folder.load_register("."), today)
+  var opened = Folder.new(".")
+  register = opened.load_register()
+  saved = opened.load_records()
+  app = App.new(opened, register, saved, today)
   Desk { app, session: ui.Session.new((80, 24)), today }
 }
 
@@ -834,6 +837,23 @@ test "no key writes anything while a file has changed, and each does once it's p
   Fs.write_file(name, original)
   before_retry = desk.written()
   expect not desk.press(key).contains("start again") and desk.written() != before_retry
+}
+
+test "if several files have changed, each is named" {
+  var desk = busy_desk()
+  Fs.write_file("offers.json", no_decisions)
+  io.remove("rules.txt")
+  expect squeezed(desk.press(each("\r", "P")))
+    .contains("offers.json has changed and rules.txt can't be read, so quit and start again.")
+}
+
+test "after midnight and an edit, y neither writes the letters afresh nor records the old ones" {
+  var desk = busy_desk()
+  _ = desk.press("\ro")
+  before = desk.written()
+  desk.today = date("2027-01-16")
+  Fs.write_file("homes.csv", example_homes.replace("7600", "7700"))
+  expect desk.press("y").contains("homes.csv has changed") and desk.written() == before
 }
 
 test "an offers.json that can't be read isn't written over" {
