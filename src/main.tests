@@ -880,3 +880,38 @@ test "after an edit, written letters can be recorded, but not what a start has l
     quit(start("Offered: Familien Holm · moves 15 Mar 2027 · answer by 14 Jan 2027"))
   })
 }
+
+// Edits the files to show a move from B-03 to B-04, by a row that has another name and `since`.
+fn finish_as_holm_berg(id: Str, on: Str) {
+  write_file(
+    "a/homes.csv",
+    homes.replace("2027-03-01", "").replace("8900,no,", "8900,no,2027-03-20"),
+  )
+  write_file(
+    "a/applicants.csv",
+    applicants.replace(holm, "{id},Familien Holm-Berg,2027-03-14,5,B-04,children,5,,12000,,"),
+  )
+  change_day(on, from: "2027-01-07")
+}
+
+test "a family that has moved in gets no withdrawal letter for a new name and since"
+    with scenarios {
+  with_example(() => {
+    decide_on_7_jan("\roy\x1b[Aay", "Accepted: Familien Holm")
+    finish_as_holm_berg("101", on: "2027-03-15")
+    program = start("B-04 · Familien Holm · moved in")
+    press(program, "yo", "No letters are due.")
+  })
+}
+
+test "a new name and since only show a move with an acceptance, its date and the same id"
+    with scenarios {
+  with_example(() => {
+    (accept, id, on) =
+      each(("ay", "101", "2027-03-14"), ("", "101", "2027-03-15"), ("ay", "201", "2027-03-15"))
+    decide_on_7_jan("\roy\x1b[A{accept}", "{if accept == "" { "Offered" } else { "Accepted" }}:")
+    finish_as_holm_berg(id, on)
+    program = start("B-04 · Familien Holm · offer withdrawn")
+    press(program, "yo", "Withdrawal of B-04 to Familien Holm")
+  })
+}
