@@ -35,6 +35,7 @@ type Action =
   | restart
   | edit_row(RowEdit)
   | finish_move
+  | finish_and_edit(RowEdit, days_after_eve: Few)
 
 type RowEdit = name | since | both | apply_again(days_after_yesterday: Few)
 
@@ -243,31 +244,40 @@ fn Model.close_silent(edit self) {
   }
 }
 
-// Edits the row of the household that the home's latest decision was about, or else its tenant's. A
-// name soon comes round again, as when an edit is undone.
+// Edits the row of the household that the home's latest decision was about, or else its tenant's.
 fn Model.edit_row(edit self, place: Int, cells: RowEdit) {
   person = @moves.first_where(move => move.home == place)?.household
     else @excluded.last_where(excluded => excluded.home == place)?.household
     else @rows.find_where(row => row.lives_in == place)
     else place
-  if cells is :name | :both { @rows[person].name = (@rows[person].name + 1) % 3 }
-  if cells is :since | :both { @rows[person].since += 1 }
-  if cells is :apply_again(days) { @rows[person].since = @today - 1 + days }
-
+  @edit_cells(person, cells)
   for move in copy @moves {
     if @is_newcomer(move.household, move.was) { @drop(move.home, "withdrawn") }
   }
 }
 
-// Edits the files as README.md says to.
+// A name soon comes round again, as when an edit is undone.
+fn Model.edit_cells(edit self, person: Int, cells: RowEdit) {
+  if cells is :name | :both { @rows[person].name = (@rows[person].name + 1) % 3 }
+  if cells is :since | :both { @rows[person].since += 1 }
+  if cells is :apply_again(days) { @rows[person].since = @today - 1 + days }
+}
+
+// Edits the files as README.md says to. If the row has become a newcomer's, that's only a sign of
+// the move once it's accepted and its day has come.
 fn Model.finish(edit self, move: Move) {
   @listed[move.home] = none
   if @rows[move.household].lives_in is some(left) { @listed[left] = move.day + 3 }
   @rows[move.household].lives_in = move.home
 
+  has_left = @is_newcomer(move.household, move.was)
+  if has_left and not (move.is_accepted and move.day <= @today) {
+    return @drop(move.home, "withdrawn")
+  }
+
   @moves.retain(other => other.home != move.home)
   @excluded.retain(excluded => excluded.home != move.home)
-  @finished.push(Finished { move, was: @rows[move.household] })
+  @finished.push(Finished { move, was: if has_left { move.was } else { @rows[move.household] } })
 }
 
 fn build_register(model: Model) -> Register {
@@ -400,6 +410,11 @@ fn act(edit model: Model, edit actual: Plan, action: Action, place: Int) {
     :finish_move => if held is some(move) and model.listed[place] is not none {
       model.finish(move)
       actual = restarted(edit model, actual)
+    }
+    :finish_and_edit(cells, days) => if held is some(move) and model.listed[place] is not none {
+      model.today = max(model.today, move.day - 1 + days)
+      model.edit_cells(move.household, cells)
+      act(edit model, edit actual, :finish_move, place)
     }
     :restart => {
       before = copy model.excluded

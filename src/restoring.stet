@@ -57,6 +57,16 @@ pub fn Plan.restore(take register: Register, saved: Records, today: Date) -> Pla
   // unless the move is finished.
   claim owes_dropped(result, saved, saved.offers, today)
 
+  // Nobody who has moved in as agreed gets a letter that cancels the move, whatever has been done
+  // to their name and `since`.
+  claim every offer in saved.offers {
+    if offer.is_accepted
+        and offer.move_in.day_number() <= today.day_number()
+        and result.register.households.get(offer.household)?.lives_in == offer.home {
+      letters_for(result.withdrawals, offer) == letters_for(saved.withdrawals, offer)
+    }
+  }
+
   // Every move counts, whether it was recorded just now or years ago.
   claim every id: HouseholdId {
     result.moved.has(id) == has_moved(result.register.value, result.history, id)
