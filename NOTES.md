@@ -33,7 +33,7 @@
 - A refusal costs no seniority. It only keeps the household from being proposed for that same home.
 - An offer that's closed for no answer counts as a refusal in every rule about queues, though the history and the queue say "no answer". Its 365 days run from the day that it's closed.
 - A refusal or a pass-over lasts until it's undone with `u`, until a finished move into that home is recorded, or until it lapses. It only lapses at a start. If its household leaves the list and comes back before then, it applies again.
-- A move counts as finished when the household lives in the new home. If it has left the list instead, it must have accepted, its moving date must have come, and the home must be neither vacant nor another applicant's. Otherwise the offer is withdrawn.
+- A move counts as finished when the household lives in the new home. If it has left the list instead, it must have accepted, its moving date must have come, and the home must be neither vacant nor the home of an applicant with another id. Otherwise the offer is withdrawn.
 - If a household's `since` was in the future at its offer, that same date isn't a new application after the move.
 - A household that has moved keeps any later offer that it already holds.
 - A new reason needs a visible character.

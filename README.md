@@ -92,6 +92,7 @@ Nothing is checked until you decide or print, so the screen goes on showing what
 Each offer, refusal and pass-over records the household's name and `since`. If both differ from what they were then, that household has left the list, and another has joined under its id. Its offer ends as for a removed row, its refusals and pass-overs don't bind the newcomer, and the history still names it. If just one differs, that's a correction, and everything stands. That has limits:
 - A newcomer who shares the old name or the old `since` is taken for the same household.
 - Correcting both makes a new household, even if you do it on different days. Any change to a name's spelling counts.
+- If the old household had accepted, its moving date has come, and the row with its id lives in the new home, it's recorded as moved in under its recorded name, and gets no withdrawal letter. In every other way that row is a new household. So a true newcomer with that id in that home is taken as a sign of the move.
 - One household that's listed under two ids counts as two, and can get two offers. One whose id is changed counts as new.
 - Decisions and moves that were saved before the program recorded names go by the id alone. They pass to whoever has that id, and say "applicant 107" if nobody has. So does the withdrawal letter for such an offer, if its household had left the list when it ended.
 
@@ -136,6 +137,7 @@ Each offer, refusal and pass-over records the household's name and `since`. If b
 - If your three files are unchanged, a restart keeps every offer, every other refusal and pass-over, the withdrawal letters that are due, and the history.
 - After an edit, an offer only ends if its household has left the list or changed homes, if its home won't be vacant and ready in time, or if offers.json itself was edited to break a rule. The history is kept, and gets a line for each offer that ends.
 - That line says "moved in" exactly when the files show a finished move, as NOTES.md defines it. An edit only clears the refusals and pass-overs for a home that has just been moved into. A household that has left the list is never recorded as moved in unless it had accepted and its moving date has come.
+- If an offer was accepted, its moving date has come and the row with its id lives in the new home, a start makes no withdrawal letter due for it, whatever that row's name and `since` are.
 
 ## Where the proofs stop
 

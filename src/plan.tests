@@ -296,9 +296,26 @@ test "an offer whose id is reused ends as it would if the row had been removed" 
   expect events_for("B-04", homes, replaced, on)
     == events_for("B-04", homes, without_applicant("101"), on)
 
-  // Nobody has moved into a home that the newcomer lives in.
-  expect events_for("B-04", homes, replaced.replace("6,,,4", "6,B-04,,4"), on)
+  // A row that lives in the home is a sign of the move under that id, and rules it out under
+  // another.
+  living_there = replaced.replace("6,,,4", "6,B-04,,4")
+  expect events_for("B-04", homes, living_there, on) == events_for("B-04", homes, replaced, on)
+  expect events_for("B-04", homes, living_there.replace("101,", "201,"), on)
     == [:withdrawn("The household is no longer on the list")]
+}
+
+test "a row that shows a move under a new name and since is a new household in every other way" {
+  var plan = Plan.new(example())
+  made = plan.offer(HomeId("B-04"), today)
+  plan.accept(HomeId("B-04"), today)
+
+  // This `since` is from before the offer, so it would be no new application for the same
+  // household.
+  homes = example_homes.replace("2027-03-01", "").replace("8900,no,", "8900,no,2027-03-20")
+  applicants = without_applicant("101") + "\n101,Familien Berg,2020-01-01,1,B-04,urgent,,,,,"
+  (restored, added) = plan.after_edits(homes, applicants, date("2027-03-15"))
+  expect added == [("B-04", :moved_in)] and restored.history.last()?.identity == made.identity
+  expect restored.withdrawals.is_empty() and restored.proposal(HomeId("B-03")) == HouseholdId("101")
 }
 
 test "a refusal goes by the row as it was at the refusal, and an offer as it was at the offer" {

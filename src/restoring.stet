@@ -194,7 +194,9 @@ spec fn shows_move(register: Register, offer: Offer, today: Date) -> Bool {
     or not is_listed
       and offer.is_accepted
       and offer.move_in.day_number() <= today.day_number()
-      and (every _, other in register.households { other.lives_in != offer.home })
+      and (every id, other in register.households {
+        id == offer.household or other.lives_in != offer.home
+      })
       and any id, home in register.homes { id == offer.home and home.vacant_from is none }
 }
 
@@ -267,7 +269,7 @@ fn Plan.conflict_with(self, offer: Offer) -> Conflict? {
 
 // The files show a finished move by the household's new home. If it has left the waiting list
 // instead, the lease has to have begun, in a home that's no longer vacant and that nobody else
-// lives in.
+// lives in. A row that lives there under its id may be the same family, with both cells edited.
 fn Plan.has_moved_in(self, offer: Offer, today: Date) -> Bool {
   claim result == shows_move(@register.value, offer, today)
 
@@ -279,7 +281,9 @@ fn Plan.has_moved_in(self, offer: Offer, today: Date) -> Bool {
     and offer.move_in.day_number() <= today.day_number()
     and @register.homes.get(offer.home) is some(home)
     and home.vacant_from is none
-    and not @register.households.any((_, other) => other.lives_in == offer.home)
+    and not @register.households.any(
+      (id, other) => id != offer.household and other.lives_in == offer.home
+    )
 }
 
 // If the files haven't been edited, a restart changes nothing but what has lapsed.
