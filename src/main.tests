@@ -915,3 +915,25 @@ test "a new name and since only show a move with an acceptance, its date and the
     press(program, "yo", "Withdrawal of B-04 to Familien Holm")
   })
 }
+
+test "a tenant keeps their last day if the moving days are cut and the move is put off"
+    with scenarios {
+  with_example(() => {
+    write_file("a/rules.txt", rules.replace("moving days: 5", "moving days: 30"))
+    decide_on_7_jan("\roy", "Recorded 1 letter as sent.")
+    expect letters().contains("present home will be 13 Apr 2027.")
+
+    write_file("a/rules.txt", rules)
+    program = start("ready 5 May 2027")
+    for (typed, moving, last_day, ready) in [
+      ("2027-04-01", "1 Apr 2027", "13 Apr 2027", "5 May 2027"),
+      ("2027-04-15", "15 Apr 2027", "19 Apr 2027", "11 May 2027"),
+    ] {
+      press(program, "d{typed}\r", "until {moving}.")
+      press(program, "oy", "Recorded 1 letter as sent.")
+      expect letters().contains("Moving date:  {moving}")
+      expect letters().contains("present home will be {last_day}.")
+      expect screen(program).contains("4 rooms · ready {ready}")
+    }
+  })
+}
