@@ -17,6 +17,7 @@ const start = date("2027-01-07")
 
 type Slot = Int where 0 <= it < home_count
 type Few = Int where 0 <= it <= 2
+type MovingDays = Int where 1 <= it <= 60
 type Delay = Int where -1 <= it <= 91
 
 type Action =
@@ -34,6 +35,7 @@ type Action =
   | wait_a_year
   | restart
   | edit_row(RowEdit)
+  | change_moving_days(MovingDays)
   | finish_move
   | finish_and_edit(RowEdit, days_after_eve: Few)
 
@@ -46,6 +48,7 @@ data World {
   households: [HouseholdTraits; 8],
   any_day: Bool,
   answer_weeks: Few,
+  moving_days: MovingDays,
 }
 
 data HomeTraits { extra_rooms: Few, is_south: Bool, repaint_weeks: Few, vacant_in_months: Few }
@@ -61,6 +64,8 @@ data Move {
   was: Row,
   made_on: Int,
   day: Int,
+  // This only matters for a tenant.
+  last_day: Int,
   is_accepted: Bool = false,
   is_sent: Bool = false,
   was_ever_sent: Bool = false,
@@ -75,6 +80,7 @@ data Model {
   rows: List<Row>,
   // Each home's vacant_from.
   listed: List<Int?>,
+  moving_days: MovingDays,
   today: Int = 0,
   moves: List<Move> = [],
   excluded: List<Excluded> = [],
@@ -85,7 +91,7 @@ data Model {
 }
 
 fn Model.new(world: World) -> Model {
-  var model = Model { world, rows: [], listed: [] }
+  var model = Model { world, rows: [], listed: [], moving_days: world.moving_days }
   for person, wants in world.households {
     lives_in: Int? = if 2 <= person < home_count { person } else { none }
     model.rows.push(Row { name: 0, since: -3 - 365 * wants.years, lives_in })
@@ -107,7 +113,7 @@ fn Model.move_out_of(self, place: Int) -> Move? {
 }
 
 fn Model.vacant_from(self, place: Int) -> Int? {
-  @listed[place] else @move_out_of(place).map(move => move.day + 3)
+  @listed[place] else @move_out_of(place).map(move => move.last_day + 1)
 }
 
 // Says whether the tenant's move, or one that it needs, was due before today and has no answer.
@@ -168,6 +174,7 @@ fn Model.offer(edit self, place: Int, person: Int, vacant_from: Int) {
     was: @rows[person],
     made_on: @today,
     day: moving,
+    last_day: moving + @moving_days - 1,
   })
 }
 
@@ -178,7 +185,8 @@ fn Model.put_off(edit self, at: Size, moving: Int) -> Bool {
   if not (is_lease_day and max(@today, move.day) < moving <= move.day + 90) { return false }
 
   var after = copy self
-  after.moves[at] = Move { ..move, day: moving, is_sent: false, answer_by: none }
+  last_day = max(move.last_day, moving + @moving_days - 1)
+  after.moves[at] = Move { ..move, day: moving, last_day, is_sent: false, answer_by: none }
   for other in after.moves {
     from = after.vacant_from(other.home) else panic("an offered home is becoming vacant")
     if other.day < from + 7 * @world.homes[other.home].repaint_weeks { return false }
@@ -267,7 +275,7 @@ fn Model.edit_cells(edit self, person: Int, cells: RowEdit) {
 // the move once it's accepted and its day has come.
 fn Model.finish(edit self, move: Move) {
   @listed[move.home] = none
-  if @rows[move.household].lives_in is some(left) { @listed[left] = move.day + 3 }
+  if @rows[move.household].lives_in is some(left) { @listed[left] = move.last_day + 1 }
   @rows[move.household].lives_in = move.home
 
   has_left = @is_newcomer(move.household, move.was)
@@ -313,7 +321,7 @@ fn build_register(model: Model) -> Register {
   Register.new(
     Rules {
       repaint_days: 7,
-      moving_days: 3,
+      moving_days: model.moving_days,
       notice_days: 10,
       answer_days,
       move_in_days,
@@ -407,6 +415,10 @@ fn act(edit model: Model, edit actual: Plan, action: Action, place: Int) {
       model.edit_row(place, cells)
       actual = restarted(edit model, actual)
     }
+    :change_moving_days(days) => {
+      model.moving_days = days
+      actual = restarted(edit model, actual)
+    }
     :finish_move => if held is some(move) and model.listed[place] is not none {
       model.finish(move)
       actual = restarted(edit model, actual)
@@ -461,6 +473,12 @@ test "a plan agrees with the model" (world: World, steps: List<(Action, Slot)>) 
     expect_same_post(model, actual)
     expect actual.offers.map((id, offer) => "{id} {offer.household} {offer.move_in}").sorted()
       == model.moves.map(move => "{move.home} {move.household} {day(move.day)}").sorted()
+    for move in model.moves {
+      is_tenant = model.rows[move.household].lives_in is not none
+      expect actual.offers[HomeId("{move.home}")].frees?.vacant_from
+        == if is_tenant { some(day(move.last_day + 1)) } else { none }
+    }
+
     expect actual.exclusions.map(excluded => "{excluded.home} {excluded.household}")
       == model.excluded.map(excluded => "{excluded.home} {excluded.household}")
     for each_place in 0..home_count {

@@ -101,6 +101,16 @@ pub type Plan {
     }
   }
 
+  // Nor is a tenant's last day in their old home.
+  claim every method {
+    every id, was in old @offers {
+      if @offers.get(id) is some(offer) and was.frees is some(promised) {
+        offer.frees is some(freed)
+          and freed.vacant_from.day_number() >= promised.vacant_from.day_number()
+      }
+    }
+  }
+
   // No moving date changes without a line in the history and a letter that has to be sent.
   claim every method {
     every id, was in old @offers {
