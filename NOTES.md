@@ -22,12 +22,13 @@
 14. No moving date changes without a line in the history and a letter becoming due.
 15. The program never overwrites saved decisions that it hasn't read.
 16. No offer is made, and no letter is written, from files that have changed since they were read.
+17. Putting off a move never brings forward a tenant's last day.
 
 ## Other rules
 - "Promised" is about the moving date. A chain is offered while its tenants still live in their homes, and each offer is conditional on those above it.
 - Priorities are an ordered list, and then seniority decides. Only a household's highest priority counts. Equal seniority goes to the shorter id and then the lower, so 9 comes before 10.
 - The moving date is the first lease day on which the home is ready and the notice has run. Once the offer is made, only `d` changes it.
-- A change to `moving days` reaches only new offers, and moves that are put off after it. If it has been cut, a tenant who puts off a move can get an earlier last day than before. A longer time for repainting withdraws the offers that it makes too early.
+- A change to `moving days` reaches only new offers, and moves that are put off after it. A longer time for repainting withdraws the offers that it makes too early.
 - An offer stands when someone who ranks higher becomes free, joins the list or is put back, and when wishes or rents are edited. A letter shows the present rent.
 - Open vacancies may propose the same applicant. Whichever is offered first gets them.
 - A refusal costs no seniority. It only keeps the household from being proposed for that same home.

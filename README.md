@@ -51,7 +51,7 @@ Offers that were saved before the program recorded the post count as sent, with 
 
 Nobody else's date changes. So if a tenant's own home has been offered, a date is also refused unless that home would still be ready in time. Put off the moves below first, from the bottom up, or withdraw them.
 
-The offer keeps its household, the day on which it was made and any acceptance, and a tenant gets the `moving days` from the new date. The history gets a line with both dates. The offer shows "not sent", and one letter is due, though it's held back beneath an overdue offer like any other. Its old answer date no longer counts, and it gets a new one when that letter is sent. A household that was sent the earlier letter still gets a withdrawal letter if we end the offer meanwhile.
+The offer keeps its household, the day on which it was made and any acceptance. A tenant's last day is the later of the one that the offer had and the one that the present `moving days` give, and their old home's ready date follows it. The history gets a line with both dates. The offer shows "not sent", and one letter is due, though it's held back beneath an overdue offer like any other. Its old answer date no longer counts, and it gets a new one when that letter is sent. A household that was sent the earlier letter still gets a withdrawal letter if we end the offer meanwhile.
 
 ## The association's folder
 
@@ -102,8 +102,8 @@ Each offer, refusal and pass-over records the household's name and `since`. If b
 - No household holds two offers, and no home has two, even after the files have been edited.
 - No offer's moving date comes before the home is vacant and repainted. If an applicant lives in it, they hold an offer of their own, and move out early enough for the repainting.
 - A new offer has the earliest date that the rules allow, even if it replaces one that had been put off. It leaves a tenant their old home for just the `moving days`. An offer's household never changes, and its dates only do when its move is put off.
-- A move can be put off to exactly the dates that are described above, unless it would end after the year 9999. The offer keeps its household, its day and any acceptance, and leaves a tenant just the present `moving days`. If those have been cut, the tenant's last day can come sooner than before. No other offer, refusal or pass-over changes, and nor does anyone's seniority.
-- While an offer stands, its moving date is never brought forward. Whenever that date changes, the history gets a line with both dates, and the offer no longer counts as sent.
+- A move can be put off to exactly the dates that are described above, unless it would end after the year 9999. The offer keeps its household, its day and any acceptance, and a tenant's last day becomes the later of the one that it had and the one that the present `moving days` give. No other offer, refusal or pass-over changes, and nor does anyone's seniority.
+- While an offer stands, neither its moving date nor a tenant's last day is ever brought forward. Whenever the moving date changes, the history gets a line with both dates, and the offer no longer counts as sent.
 - No home is offered while an offer further up its chain is unanswered after its moving date.
 - Any other open home can be offered whenever someone eligible is free, unless the move would end after the year 9999.
 

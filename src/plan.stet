@@ -255,6 +255,15 @@ spec fn allows_moving_days(rules: Rules, offer: Offer) -> Bool {
     or freed.vacant_from.day_number() == offer.move_in.day_number() + rules.moving_days
 }
 
+// Says whether a tenant's last day is the later of the one that they had, and the one that the
+// association's moving days give.
+spec fn has_later_last_day(rules: Rules, was: Offer, now: Offer) -> Bool {
+  now.frees is not some(freed)
+    or was.frees is some(promised)
+      and freed.vacant_from.day_number()
+        == max(promised.vacant_from.day_number(), now.move_in.day_number() + rules.moving_days)
+}
+
 // Says whether an offer that's made today may have this moving date.
 spec fn may_be_offered_for(plan: Plan, id: HomeId, today: Date, date: Date) -> Bool {
   is_ready_by(plan.register.value, plan.offers, id, date)
@@ -632,7 +641,7 @@ pub fn Plan.put_off(edit self, home: HomeId, move_in: Date, today: Date) {
   claim if succeeds and (old @offers).get(home) is some(was) {
     @offers.get(home) is some(now)
       and now == Offer { ..was, move_in, frees: now.frees, mailing: now.mailing }
-      and allows_moving_days(@register.rules, now)
+      and has_later_last_day(@register.rules, was, now)
       and now.is_known() == was.is_known()
       and @history
         == old @history + [was.entry(@register.value, :put_off(was.move_in, move_in), today)]
@@ -650,8 +659,15 @@ pub fn Plan.put_off(edit self, home: HomeId, move_in: Date, today: Date) {
   if move_in.day_number() <= today.day_number() { fail Obstacle.not_after_today }
   if delay > most_days_put_off { fail Obstacle.too_much_later }
   if not @register.rules.begins_leases_on(move_in.day) { fail Obstacle.not_a_lease_day }
-  frees = @vacancy_left_by(offer.household, move_in)
+  var frees = @vacancy_left_by(offer.household, move_in)
   if frees is some(vacancy) and @is_too_late_for_offer(vacancy) { fail Obstacle.blocks_next_move }
+
+  // If the moving days have been cut, the last day that the tenant already has may be the later.
+  if frees is some(vacancy)
+      and offer.frees is some(promised)
+      and promised.vacant_from.day_number() > vacancy.vacant_from.day_number() {
+    frees = promised
+  }
 
   mailing: Mailing = if offer.mailing is :unsent { :unsent } else { :outdated }
   @offers[home] = Offer { ..offer, move_in, frees, mailing }

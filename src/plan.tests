@@ -467,11 +467,13 @@ test "a whole chain can be put off from the bottom up, even if its first move is
   expect restored.offers == plan.offers and plan.offers.size == 5 and added.is_empty()
 }
 
-test "a move that's put off gets the present moving days" {
-  saved = one_move(example_rules.replace("moving days: 5", "moving days: 30")).records()
+test "a move that's put off gets the present moving days, unless its last day was later" {
+  (days_then, vacant_from) =
+    each((1, "2027-04-06"), (22, "2027-04-06"), (23, "2027-04-07"), (30, "2027-04-14"))
+  saved = one_move(example_rules.replace("moving days: 5", "moving days: {days_then}")).records()
   var plan = Plan.restore(example(), saved, today)
   plan.put_off(HomeId("B-04"), date("2027-04-01"), today)
-  expect plan.offers[HomeId("B-04")].frees?.vacant_from == date("2027-04-06")
+  expect plan.offers[HomeId("B-04")].frees?.vacant_from == date(vacant_from)
 }
 
 test "a move isn't put off so far that it couldn't be finished before the calendar ends" {
