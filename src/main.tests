@@ -937,3 +937,11 @@ test "a tenant keeps their last day if the moving days are cut and the move is p
     }
   })
 }
+
+test "a tie goes to the shorter id, even if it has a Danish letter" with scenarios {
+  with_example(() => {
+    tied = "B10,Bo Berg,2020-01-01,1,,urgent,,,,,\nØ9,Ida Dam,2020-01-01,1,,urgent,,,,,\n"
+    write_file("a/applicants.csv", concat([applicants, tied]))
+    press(start("Proposed: Ida Dam"), "\r", "Offered B-04 to Ida Dam")
+  })
+}

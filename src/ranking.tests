@@ -41,6 +41,18 @@ test "a tie goes to the lower id, whatever the order of the rows" {
   expect first_in_line(register, home("A", 1), Set()) == HouseholdId("9")
 }
 
+test "a letter in an id counts as one however it's encoded, and equal lengths go by code" {
+  // Some programs write Å as an A and a combining ring.
+  in_order = ["A\u{30a}9", "Z9", "Å9", "Æ9", "Ø9", "€9", "B10"]
+  register =
+    Register.new(usual_rules(), [], in_order.reversed().map(id => household(id, "2020-01-01")))
+  expect queue(register, home("A", 1)).map(id => Text(id)) == in_order.map(id => Text(id))
+
+  ahead = each(0..in_order.size)
+  unavailable = Set.of(in_order[..ahead].map(id => HouseholdId(id)))
+  expect first_in_line(register, home("A", 1), unavailable) == HouseholdId(in_order[ahead])
+}
+
 test "the first in line is the first in the queue who is available" {
   register = example()
   for _, vacant in register.homes {
