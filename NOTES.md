@@ -26,7 +26,7 @@
 
 ## Other rules
 - "Promised" is about the moving date. A chain is offered while its tenants still live in their homes, and each offer is conditional on those above it.
-- Priorities are an ordered list, and then seniority decides. Only a household's highest priority counts. Equal seniority goes to the shorter id and then the lower, so 9 comes before 10.
+- Priorities are an ordered list, and then seniority decides. Only a household's highest priority counts. Equal seniority goes to the shorter id and then the lower, so 9 comes before 10. Length counts the characters that a person sees, so Æ, Ø and Å are one each, even if Å is saved as an A and a ring. Lower goes by character code, so Z, Å, Æ and Ø come in that order.
 - The moving date is the first lease day on which the home is ready and the notice has run. Once the offer is made, only `d` changes it.
 - A change to `moving days` reaches only new offers, and moves that are put off after it. A longer time for repainting withdraws the offers that it makes too early.
 - An offer stands when someone who ranks higher becomes free, joins the list or is put back, and when wishes or rents are edited. A letter shows the present rent.

@@ -1,5 +1,6 @@
 // Who is eligible for a home, and in what order. This depends on the association's files alone, so
 // nothing that happens to an offer can change anyone's rank.
+import unicode
 import ./register { Home, Household, HouseholdId, Register }
 import ./rules { Priority, Rules }
 
@@ -81,12 +82,13 @@ pub fn tier(register: Register, home: Home, household: Household) -> Size {
 }
 
 // Says whether `a` has a better claim to the home than `b`: a higher priority, or else more
-// seniority, or else a shorter id, or else a lower one.
+// seniority, or else an id with fewer characters, or else a lower one.
 pub spec fn outranks(register: Register, home: Home, a: Household, b: Household) -> Bool {
   (tier_a, tier_b) = (tier(register, home, a), tier(register, home, b))
   if tier_a != tier_b { return tier_a < tier_b }
   if a.since != b.since { return a.since.day_number() < b.since.day_number() }
-  if Text(a.id).size != Text(b.id).size { return Text(a.id).size < Text(b.id).size }
+  (length_a, length_b) = (unicode.grapheme_count(Text(a.id)), unicode.grapheme_count(Text(b.id)))
+  if length_a != length_b { return length_a < length_b }
   a.id < b.id
 }
 
@@ -94,7 +96,8 @@ pub spec fn outranks(register: Register, home: Home, a: Household, b: Household)
 // Its length is there to put 9 before 10.
 fn sort_key(register: Register, home: Home, household: Household) -> (Int, Int, Int, HouseholdId) {
   id = household.id
-  (tier(register, home, household), household.since.day_number(), Text(id).size, id)
+  length = unicode.grapheme_count(Text(id))
+  (tier(register, home, household), household.since.day_number(), length, id)
 }
 
 spec fn is_key_of_eligible(
@@ -106,7 +109,7 @@ spec fn is_key_of_eligible(
   is_suitable(register.rules, home, household)
     and key.0 == tier(register, home, household)
     and key.1 == household.since.day_number()
-    and key.2 == Text(key.3).size
+    and key.2 == unicode.grapheme_count(Text(key.3))
 }
 
 // Returns everyone who is eligible for the home, from the highest rank down.
