@@ -133,6 +133,8 @@ Each offer, refusal and pass-over records the household's name and `since`. If b
 **Saving and restarting**
 - The plan on the screen is only replaced by one that has just been saved to offers.json, and the outline and its proposals are worked out from that plan.
 - offers.json is only read once the folder has been locked. Reading it gives the records that it holds, or fails, and only a missing file counts as empty.
+- offers.json is only replaced after a fresh read has found it missing, or found just what this run last read or wrote there.
+- No decision is saved, and letters.txt isn't written, until a fresh read has found the same of offers.json, and found each of your three files as it was loaded. The one exception is recording letters as sent, which only looks at offers.json, and makes no offer. That unchanged files are never refused is only tested.
 - A refusal or a pass-over lapses at a start exactly when its line in the history is more than 365 days old, and the history gets one line for each.
 - If your three files are unchanged, a restart keeps every offer, every other refusal and pass-over, the withdrawal letters that are due, and the history.
 - After an edit, an offer only ends if its household has left the list or changed homes, if its home won't be vacant and ready in time, or if offers.json itself was edited to break a rule. The history is kept, and gets a line for each offer that ends.
@@ -145,12 +147,14 @@ The proofs take the files' cells as they were read, and a household to be the sa
 
 The rules about restarting are proved for each step of a start: reading offers.json, lapsing, and checking the offers against your files. That each step is handed the right records and date is only tested.
 
+The rules about changed files are proved of what a read finds just before the write, so they leave out a change in between. That the screen is handed the same files that were loaded is only tested.
+
 ## What's only tested
 
 - That each cell and rule is read as the right value, that valid files are accepted with all of their rows, and that a mistake, such as a repeated id, a misspelled column or a missing comma, stops the program with a message.
 - That the program starts from the records that it has read and uses today's date, even after midnight, that each key makes the right decision for the selected home, that every vacancy and offer has a row, and all that the screen, the history and the letters say. That includes which reason is given when an edit ends an offer, asking before that or a lapse is saved, the notice about empty groups, and which characters count as visible.
 - That the count and `o` find all the letters that are due, in order, that what `y` records is what was written or listed, and that offers which were saved earlier count as sent.
-- That decisions survive kills, power cuts and a full disk, that the lock keeps out a second administrator on the same computer, and that your three files are left alone.
+- That decisions survive kills, power cuts and a full disk, that the lock keeps out a second administrator on the same computer, that two who share a replaced folder can't overwrite each other's decisions, and that your three files are left alone.
 
 Ranks, dates, unraveling, reused ids, moves, lapses, putting off, the post and closing for no answer are also compared with a plain model. test/large.py runs the built program on 20,000 homes, 300 vacancies and 100,000 applicants, with up to 100,000 lines of history, where a decision takes about 0.2 s.
 
@@ -163,7 +167,7 @@ Ranks, dates, unraveling, reused ids, moves, lapses, putting off, the post and c
 | post, closing | Sending all the letters that are due, and closing all the offers that have no answer |
 | ranking, dates | Who is eligible and in what order, and when they can move |
 | register, rules, records | What's loaded, and what's saved |
-| sheets, mistake, folder | Reading the spreadsheets, and the files |
+| sheets, mistake, folder | Reading the spreadsheets, and the files, and noticing when they change |
 | app, outline | The interface's state |
 | view, queue_view, dialogs, styles | The screen and its keys |
 | letters, history | The wording of letters and decisions |

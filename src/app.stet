@@ -179,6 +179,10 @@ pub fn App.close_dialog(edit self) {
 
 // Saves a decision, unless the files that it was made from have changed.
 fn App.commit(edit self, take plan: Plan) -> Bool {
+  claim before Folder.save_records(used, _) {
+    last Folder.check_files(checked) returned _ and identical(checked, used)
+  }
+
   @folder.check_files() catch e {
     @notice = :problem("Couldn't save: {e.message()}")
     return false
@@ -430,6 +434,7 @@ pub fn App.write_post(edit self, today: Date) {
 // letters may be in the post, so they're recorded even if the association's files have changed.
 pub fn App.record_post(edit self, written: Post, today: Date) {
   claim if written.day != today { Folder.save_records never called }
+  claim every home, _ in @plan.offers { (old @plan).offers.has(home) }
 
   var draft = copy @plan.value
   if post.send(edit draft, @rows.value, today) != written {

@@ -1,5 +1,5 @@
 // The association's folder. This is the only module that writes files.
-import file_changes
+import file_changes { Snapshot }
 import io
 import json
 import ./mistake { Mistake }
@@ -28,6 +28,11 @@ pub type Folder {
   // What offers.json held when this run last read or saved it, if it has been there.
   known_records: Frozen<List<u8>?> = Frozen.of(none),
 }
+  // Only loading takes a file's contents as read. Saving can only make its own records known.
+  claim every method except [load_register, parse_file] { identical(@sources, old @sources) }
+  claim every method except [load_records, save_records] {
+    identical(@known_records, old @known_records)
+  }
 
 pub fn Folder.new(path: Path) -> Folder { Folder { path } }
 
@@ -44,6 +49,8 @@ pub fn lock(folder: Path) -> io.Lock {
 
 fn records_path(folder: Path) -> Path { "{folder}/{records_name}" }
 
+fn source_path(folder: Path, name: Str) -> Path { "{folder}/{name}" }
+
 pub fn Folder.load_records(edit self) -> Records {
   // Only a file that isn't there counts as empty.
   claim if succeeds {
@@ -58,6 +65,9 @@ pub fn Folder.load_records(edit self) -> Records {
     }
   }
 
+  claim identical(@known_records, old @known_records)
+    or any io.read(_, _) returned saved { @known_records.value == saved }
+
   saved = io.read(records_path(@path)) catch e {
     if e.reason is :missing { return Records { offers: [], exclusions: [], history: [] } }
     fail problem(e)
@@ -70,13 +80,27 @@ pub fn Folder.load_records(edit self) -> Records {
 }
 
 pub fn Folder.save_records(edit self, records: Records) {
-  claim file_changes.Snapshot.replace_if_unchanged.calls.size <= 1
-  claim never uses files except [files.read, file_changes.Snapshot.replace_if_unchanged]
+  claim Snapshot.replace_if_unchanged.calls.size <= 1
+  claim never uses files except [files.read, Snapshot.replace_if_unchanged]
   claim if succeeds {
-    last file_changes.Snapshot.replace_if_unchanged(_, path, saved, _) returned _
+    last Snapshot.replace_if_unchanged(_, path, saved, _) returned _
       and path == records_path(@path)
       and json.means_as_saved(saved, records)
   }
+
+  // It only replaces a file that's missing, or holds what this run last read or saved.
+  claim before Snapshot.replace_if_unchanged(found, path, _, _) {
+    last file_changes.snapshot(from, _) returned latest
+      and from == path
+      and identical(latest, found)
+      and (found.bytes is none or found.bytes == (old @known_records).value)
+  }
+
+  claim fails and identical(@known_records, old @known_records)
+    or any Snapshot.replace_if_unchanged(_, _, saved, _) returned _ {
+      @known_records.value == saved
+    }
+    or any Snapshot.replace_if_unchanged(_, _, saved, _) failed _ { @known_records.value == saved }
 
   contents = json.pretty(json.encode(records)).into_bytes()
   path = records_path(@path)
@@ -96,12 +120,31 @@ pub fn Folder.save_records(edit self, records: Records) {
 }
 
 pub fn Folder.save_letters(self, letters: Str) {
+  claim before io.save(_, _, _) {
+    last Folder.check_files(checked) returned _ and identical(checked, self)
+  }
+
   @check_files()
   io.save("{@path}/{letters_name}", letters) catch e { fail problem(e) }
 }
 
 // Fails if offers.json or any of the association's files has changed, and names each that has.
 pub fn Folder.check_files(self) {
+  claim never uses files except [files.read]
+  claim if succeeds {
+    any file_changes.snapshot(path, _) returned found {
+      path == records_path(@path) and (found.bytes is none or found.bytes == @known_records.value)
+    }
+  }
+
+  claim if succeeds {
+    every source in @sources {
+      any io.read_text(path, _) returned text {
+        path == source_path(@path, source.name) and text == source.text
+      }
+    }
+  }
+
   var changes = List<Text>()
   _ = @check_records() catch e { changes.push(e.what) }
   for source in @sources {
@@ -112,7 +155,7 @@ pub fn Folder.check_files(self) {
 }
 
 // Fails unless offers.json is as this run left it, or is simply gone.
-fn Folder.check_records(self) -> file_changes.Snapshot {
+fn Folder.check_records(self) -> Snapshot {
   found = file_changes.snapshot(records_path(@path)) catch _ { fail unreadable(records_name) }
 
   if found.bytes is not none and found.bytes != @known_records.value { fail differs(records_name) }
@@ -121,7 +164,7 @@ fn Folder.check_records(self) -> file_changes.Snapshot {
 }
 
 fn Folder.check_source(self, source: Source) {
-  text = io.read_text("{@path}/{source.name}") catch _ { fail unreadable(source.name) }
+  text = io.read_text(source_path(@path, source.name)) catch _ { fail unreadable(source.name) }
   if text != source.text { fail differs(source.name) }
 }
 
@@ -132,6 +175,13 @@ fn unreadable(name: Str) -> Changed { Changed { what: "{name} can't be read" } }
 fn problem(error: io.Error) -> FileProblem { FileProblem { message: "{error.unquoted()}" } }
 
 pub fn Folder.load_register(edit self) -> Register {
+  // Each file that it reads is remembered just as it was.
+  claim every io.read_text(path, _) returned text {
+    any source in @sources {
+      path == source_path(@path, source.name) and source.text == text
+    }
+  }
+
   house_rules = @parse_file("rules.txt", text => rules.parse(text))
   homes = @parse_file("homes.csv", text => sheets.read_homes(text))
   households =
@@ -141,7 +191,7 @@ pub fn Folder.load_register(edit self) -> Register {
 }
 
 fn Folder.parse_file<T: Owned>(edit self, name: Str, parse: fn(Str) -> T fails Mistake) -> T {
-  text = io.read_text("{@path}/{name}") catch e { fail problem(e) }
+  text = io.read_text(source_path(@path, name)) catch e { fail problem(e) }
   @sources.push(Frozen.of(Source { name, text }))
   parse(text) catch e { fail FileProblem { message: "{name}: {e.message}" } }
 }

@@ -20,6 +20,9 @@ claim before Folder.load_records(opened) { folder.lock(opened.path) returned _ }
 // Nothing is written but the records and the letters.
 claim never uses files except [files.read, folder.lock, Folder.save_records, Folder.save_letters]
 
+// Every decision looks at the files again first, apart from recording letters that are written.
+claim never uses Folder.save_records except [App.commit, App.record_post]
+
 // Plans the offers for the housing association whose files are in FOLDER.
 data Options { folder: cli.File }
 
@@ -30,6 +33,10 @@ const time_to_stop = 5s
 
 // Takes over the terminal, runs the view until it ends, and then puts the terminal back.
 fn run_on_screen(edit app: App, local: Zone) -> ui.Ending {
+  // Loading a file again would hide that it has changed.
+  claim never uses Folder.load_records
+  claim never uses Folder.load_register
+
   (ending, received) = terminal.full_screen(time_to_stop, screen => with ScreenIo = screen.io() {
     ui.run(edit app, (edit draft, edit provider) => with ui.View = edit provider {
       view.show(edit draft, today(local))
