@@ -183,3 +183,25 @@ with open("letters.txt") as file:
     letters = file.read()
 assert letters.count("WITHDRAWAL") == sent
 assert letters.count("no answer came") == len(records["exclusions"]) == CHAINS + 1
+
+# A change at the very end of a large file is noticed, even with the same size and time. Once the
+# file has been put back, as a new file, the decision goes through.
+program = Program()
+for name in ["offers.json", "applicants.csv"]:
+    with open(name, "rb") as file:
+        original = file.read()
+    stat, decided = os.stat(name), saved()
+    with open(name, "wb") as file:
+        file.write(original[:-1] + b" ")
+    os.utime(name, ns=(stat.st_atime_ns, stat.st_mtime_ns))
+    program.press("sAbroad\r", f"{name} has changed")
+
+    with open(name, "rb") as file:
+        assert file.read() == original[:-1] + b" "
+    with open("backup", "wb") as file:
+        file.write(original)
+    os.replace("backup", name)
+    assert saved() == decided
+    program.press("\r", "Passed over ")
+    assert len(saved()["history"]) == len(decided["history"]) + 1
+program.quit()
