@@ -128,7 +128,7 @@ Each offer, refusal and pass-over records the household's name and `since`. If b
 - An offer's answer date is the day of sending plus the `answer days`, or the moving date if that's sooner. There's none without the rule, or if it had been accepted. That date stands until the move is put off.
 - No offer is closed for no answer unless it's unanswered and its recorded answer date has passed. That the letter has the same date is only tested.
 - Closing ends every such offer and those that depend on them, and no other. It only keeps a household from a home if its own answer is late and any offer above it still stands.
-- `o`, `p` and `P` always try to write the letters, even if there are none. `o` saves no records, and only asks once that write has reported success. `y` only records letters on the day that they were written. That the write really replaces letters.txt is only tested.
+- `o`, `p` and `P` always try to write the letters, even if there are none, though a changed file stops them. `o` saves no records, and only asks once that write has reported success. `y` only records letters on the day that they were written. That the write really replaces letters.txt is only tested.
 
 **Saving and restarting**
 - The plan on the screen is only replaced by one that has just been saved to offers.json, and the outline and its proposals are worked out from that plan.

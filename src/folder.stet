@@ -22,13 +22,14 @@ pub fn Changed.message(self) -> Text { "{@what}, so quit and start again." }
 // One of the association's own files, as it was read at the start.
 data Source { name: Text, text: Text }
 
+// The folder, and what this run has seen of its files.
 pub type Folder {
   pub readonly path: Path,
   sources: List<Frozen<Source>> = [],
   // What offers.json held when this run last read or saved it, if it has been there.
   known_records: Frozen<List<u8>?> = Frozen.of(none),
 }
-  // Only loading takes a file's contents as read. Saving can only make its own records known.
+  // Nothing but loading or saving a file changes what it's compared with.
   claim every method except [load_register, parse_file] { identical(@sources, old @sources) }
   claim every method except [load_records, save_records] {
     identical(@known_records, old @known_records)
@@ -65,6 +66,7 @@ pub fn Folder.load_records(edit self) -> Records {
     }
   }
 
+  // It only remembers what it has read.
   claim identical(@known_records, old @known_records)
     or any io.read(_, _) returned saved { @known_records.value == saved }
 
@@ -96,6 +98,7 @@ pub fn Folder.save_records(edit self, records: Records) {
       and (found.bytes is none or found.bytes == (old @known_records).value)
   }
 
+  // It only remembers what it has written.
   claim fails and identical(@known_records, old @known_records)
     or any Snapshot.replace_if_unchanged(_, _, saved, _) returned _ {
       @known_records.value == saved
@@ -157,9 +160,7 @@ pub fn Folder.check_files(self) {
 // Fails unless offers.json is as this run left it, or is simply gone.
 fn Folder.check_records(self) -> Snapshot {
   found = file_changes.snapshot(records_path(@path)) catch _ { fail unreadable(records_name) }
-
   if found.bytes is not none and found.bytes != @known_records.value { fail differs(records_name) }
-
   found
 }
 
@@ -185,7 +186,7 @@ pub fn Folder.load_register(edit self) -> Register {
   house_rules = @parse_file("rules.txt", text => rules.parse(text))
   homes = @parse_file("homes.csv", text => sheets.read_homes(text))
   households =
-    @parse_file("applicants.csv", text => { sheets.read_households(text, homes, house_rules) })
+    @parse_file("applicants.csv", text => sheets.read_households(text, homes, house_rules))
 
   Register.new(house_rules, homes, households)
 }
