@@ -502,6 +502,7 @@ pub fn Plan.pass_over(edit self, home: HomeId, reason: VisibleReason, today: Dat
   }
 
   if @offers.has(home) { fail Obstacle.already_offered }
+  prove is_open(self, home) == (@vacant_from(home) is not none)
   if @vacant_from(home) is none { fail Obstacle.not_vacant }
   household = @proposal(home) else fail Obstacle.nobody_eligible
   identity = @register.identity_of(household)
