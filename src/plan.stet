@@ -502,6 +502,8 @@ pub fn Plan.pass_over(edit self, home: HomeId, reason: VisibleReason, today: Dat
   }
 
   if @offers.has(home) { fail Obstacle.already_offered }
+
+  // This step says that the first two tests settle whether the home is open.
   prove is_open(self, home) == (@vacant_from(home) is not none)
   if @vacant_from(home) is none { fail Obstacle.not_vacant }
   household = @proposal(home) else fail Obstacle.nobody_eligible
