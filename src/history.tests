@@ -1,6 +1,6 @@
 import ./plan { Plan }
 import ./register { HomeId }
-import ./samples { date, example, example_applicants, example_homes, example_rules, read_register }
+import ./samples { Files, date, example, example_applicants }
 
 const today = date("2027-01-07")
 
@@ -28,8 +28,7 @@ test "no line changes its name when any row is removed, or its id is reused" {
   newcomer = "{row.cut(',').0},Familien Berg,2027-01-05,6,,,4,,,,"
   applicants = example_applicants.replace(row, each("", newcomer))
 
-  restored =
-    Plan.restore(read_register(example_rules, example_homes, applicants), plan.records(), today)
+  restored = Plan.restore(Files { applicants }.register(), plan.records(), today)
   expect lines(restored)[..plan.history.size] == lines(plan)
   expect lines(restored).all(line => not line.contains("Berg") and not line.contains("applicant"))
 }

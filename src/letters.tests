@@ -1,6 +1,6 @@
 import ./plan { Plan }
 import ./register { HomeId }
-import ./samples { date, example, example_applicants, example_homes, example_rules, read_register }
+import ./samples { Files, date, example, example_applicants, example_homes, example_rules }
 
 fn letters_for(take register: Register, homes: [Str]) -> Text {
   var plan = Plan.new(register)
@@ -34,7 +34,7 @@ test "a letter further down a chain has both dates, and says that it's condition
 
 test "an applicant from outside has no home to leave, and a name can't control the printer" {
   applicants = example_applicants + "1,\"A\r\nB\x0c\x1b\",1950-01-01,1,,urgent,,,,,\n"
-  printed = letters_for(read_register(example_rules, example_homes, applicants), ["B-04"])
+  printed = letters_for(Files { applicants }.register(), ["B-04"])
   expect printed.starts_with("A B\u{fffd}\u{fffd} (applicant 1)\n\n")
   expect not printed.contains("present home")
 }
@@ -50,7 +50,7 @@ test "a letter only says that an offer is accepted once it has been" {
 // Returns the letter of an offer of B-04 that's sent on 7 Jan, with this line in rules.txt.
 fn sent_letter(rule: Str) -> Text {
   rules = example_rules.replace("answer days: 7", rule)
-  var plan = Plan.new(read_register(rules, example_homes, example_applicants))
+  var plan = Plan.new(Files { rules }.register())
   _ = plan.offer(HomeId("B-04"), date("2027-01-07"))
   sent = plan.send_offer(HomeId("B-04"), date("2027-01-07"))
   pages(plan.register.value, [sent])
@@ -70,7 +70,7 @@ fn withdrawal_after(homes: Str, applicants: Str) -> Text {
   for home in ["B-04", "B-03"] { _ = plan.offer(HomeId(home), today) }
   plan.accept(HomeId("B-03"), today)
   plan.withdraw(HomeId("B-04"), "Water damage", today)
-  restored = Plan.restore(read_register(example_rules, homes, applicants), plan.records(), today)
+  restored = Plan.restore(Files { homes, applicants }.register(), plan.records(), today)
   pages(restored.register.value, [], restored.withdrawals)
 }
 

@@ -7,11 +7,8 @@ import server/scenarios {
   remove_file, run_command, start_command, write_file,
 }
 import ./records { Records }
-import ./samples { date }
+import ./samples { Files, date, example_applicants, example_homes, example_rules, finished_move }
 
-const homes: [u8] = embed "../example/homes.csv"
-const applicants: [u8] = embed "../example/applicants.csv"
-const rules: [u8] = embed "../example/rules.txt"
 const holm = "101,Familien Holm,2012-05-14,5,B-03,children,5,,12000,,"
 const juhl = "110,Poul Erik Juhl,2025-04-04,1,,urgent,1,1,3400,Møllegården,"
 
@@ -19,9 +16,17 @@ fn with_example(scene: fn()) {
   scenarios.run(
     main,
     autostart: false,
-    files: [("a/homes.csv", homes), ("a/applicants.csv", applicants), ("a/rules.txt", rules)],
+    files: [
+      ("a/homes.csv", example_homes),
+      ("a/applicants.csv", example_applicants),
+      ("a/rules.txt", example_rules),
+    ],
     scene,
   )
+}
+
+fn write_files(files: Files) {
+  for (name, text) in files.by_name() { write_file("a/{name}", text) }
 }
 
 fn screen(program: HostProcess) -> Text {
@@ -69,7 +74,7 @@ test "it says why it can't start" with scenarios {
     expect run_command("a").stderr.contains("can't use the terminal")
     expect run_command("b").stderr == "chains: b/: no such file or folder\n"
 
-    write_file("a/homes.csv", concat([homes, "B-01,Vej 1,Nord,1,1,,,\n"]))
+    write_file("a/homes.csv", example_homes + "B-01,Vej 1,Nord,1,1,,,\n")
     refused = run_command("a")
     expect refused.stderr == "chains: homes.csv: the id B-01 is used twice, on line 12\n"
     expect refused.exit_code == 1
@@ -118,7 +123,7 @@ test "offers that an edit would end are only withdrawn once the administrator ag
     quit(first)
     saved = read_file("a/offers.json")
 
-    write_file("a/homes.csv", homes.replace("2027-03-01", "2072-03-01"))
+    write_file("a/homes.csv", example_homes.replace("2027-03-01", "2072-03-01"))
     second = start("The files have changed")
     press(second, "\r\rs", "B-03 · Familien Nguyen · offer withdrawn")
     quit(second)
@@ -137,8 +142,7 @@ test "a finished move is recorded, with a reminder to list the home that was lef
     press(first, "\r", "Offered: Familien Holm")
     quit(first)
 
-    write_file("a/homes.csv", homes.replace("2027-03-01", ""))
-    write_file("a/applicants.csv", applicants.replace("B-03", "B-04"))
+    write_files(finished_move("B-03", lists_old_home: false))
     second = start("B-04 · Familien Holm · moved in")
     expect screen(second).contains("only stays in the outline")
     quit(second)
@@ -240,8 +244,8 @@ test "deciding and printing leave the association's own files alone" with scenar
     program = start("Birkevej 12")
     press(program, "fyP", "Wrote 5 letters")
     quit(program)
-    expect read_file("a/homes.csv") == homes.utf8() and read_file("a/rules.txt") == rules.utf8()
-    expect read_file("a/applicants.csv") == applicants.utf8()
+    expect read_file("a/homes.csv") == example_homes and read_file("a/rules.txt") == example_rules
+    expect read_file("a/applicants.csv") == example_applicants
   })
 }
 
@@ -294,8 +298,8 @@ test "a household that has left the list is only recorded as moved in from its m
     press(first, "\r\x1b[Aay", "Accepted: Familien Holm · moves 15 Mar 2027")
     quit(first)
 
-    write_file("a/homes.csv", homes.replace("2027-03-01", ""))
-    write_file("a/applicants.csv", applicants.replace(holm, ""))
+    moved = finished_move("B-03", lists_old_home: false)
+    write_files(Files { ..moved, applicants: example_applicants.replace(holm, "") })
     change_day("2027-03-14", from: "2027-01-07")
     quit(start("14 Mar 2027 B-04 · Familien Holm · offer withdrawn"))
     change_day("2027-03-15", from: "2027-03-14")
@@ -316,7 +320,7 @@ test "a newcomer doesn't get the offer that was made under their id" with scenar
     decide_on_7_jan("fy", "Made 5 offers")
     write_file(
       "a/applicants.csv",
-      applicants.replace(juhl, "110,Familien Berg,2027-01-05,6,,,4,,,,"),
+      example_applicants.replace(juhl, "110,Familien Berg,2027-01-05,6,,,4,,,,"),
     )
 
     program = start("M-02 · Poul Erik Juhl · offer withdrawn")
@@ -329,7 +333,7 @@ test "a correction to the name or to the date leaves every offer standing" with 
   with_example(() => {
     decide_on_7_jan("fy", "Made 5 offers")
     corrected = each(juhl.replace("Erik", "E."), juhl.replace("04-04", "04-05"))
-    write_file("a/applicants.csv", applicants.replace(juhl, corrected))
+    write_file("a/applicants.csv", example_applicants.replace(juhl, corrected))
 
     program = start("Birkevej 12")
     press(program, "P", "Wrote 5 letters")
@@ -352,14 +356,14 @@ test "decisions that were saved without names go by the id alone" with scenarios
     write_file("a/offers.json", old_records)
     write_file(
       "a/applicants.csv",
-      applicants.replace("Holm,2012", "Berg,2011").replace("Nguyen,2014", "Tran,2013"),
+      example_applicants.replace("Holm,2012", "Berg,2011").replace("Nguyen,2014", "Tran,2013"),
     )
 
     program = start("Offered: Familien Tran")
     expect screen(program).contains("passed over: In")
     quit(program)
 
-    write_file("a/applicants.csv", applicants.replace("107,", "117,"))
+    write_file("a/applicants.csv", example_applicants.replace("107,", "117,"))
     quit(start("B-04 · applicant 107 · offer withdrawn"))
   })
 }
@@ -369,7 +373,7 @@ test "a newcomer isn't bound by a pass-over under their id, or named in it" with
     decide_on_7_jan("sIn arrears\r", "Passed over Familien Holm")
     write_file(
       "a/applicants.csv",
-      applicants.replace(holm, "101,Familien Berg,2027-01-05,6,,urgent,4,,,,"),
+      example_applicants.replace(holm, "101,Familien Berg,2027-01-05,6,,urgent,4,,,,"),
     )
 
     program = start("Proposed: Familien Berg")
@@ -378,13 +382,10 @@ test "a newcomer isn't bound by a pass-over under their id, or named in it" with
   })
 }
 
-// Edits the files to show that Familien Nguyen has moved from S-02 to B-04.
-fn finish_nguyens_move(since: Str = "2014-03-27") {
-  write_file(
-    "a/homes.csv",
-    homes.replace("2027-03-01", "").replace("7600,no,", "7600,no,2027-03-20"),
-  )
-  write_file("a/applicants.csv", applicants.replace("2014-03-27,5,S-02", "{since},5,B-04"))
+// Returns files that show that Familien Nguyen has moved from S-02 to B-04.
+fn nguyens_move(since: Str = "2014-03-27") -> Files {
+  moved = finished_move("S-02")
+  Files { ..moved, applicants: moved.applicants.replace("2014-03-27", since) }
 }
 
 // Says whether the queue has Familien Nguyen in this place, with this standing.
@@ -397,7 +398,7 @@ fn has_nguyen(program: HostProcess, place: Int, standing: Str) -> Bool {
 test "a household that has moved waits until it has applied again" with scenarios {
   with_example(() => {
     decide_on_7_jan("sIn arrears\r\r", "Offered: Familien Nguyen")
-    finish_nguyens_move()
+    write_files(nguyens_move())
     first = start("B-04 · Familien Nguyen · moved in")
     press(first, "y/S-01\r\r", "Queue for S-03")
     expect screen(first).contains("Proposed: Familien Østergaard")
@@ -406,7 +407,7 @@ test "a household that has moved waits until it has applied again" with scenario
     quit(first)
 
     for (since, place) in [("2014-03-27", 1), ("2027-01-07", 2)] {
-      finish_nguyens_move(since)
+      write_files(nguyens_move(since))
       again = start("Vacancy chains")
       press(again, "/S-03\r", "Queue for S-03")
       expect has_nguyen(again, place, "has moved")
@@ -414,7 +415,7 @@ test "a household that has moved waits until it has applied again" with scenario
     }
 
     change_day("2027-01-08", from: "2027-01-07")
-    finish_nguyens_move("2027-01-08")
+    write_files(nguyens_move("2027-01-08"))
     last = start("Vacancy chains")
     press(last, "/S-03\r", "Queue for S-03")
     expect has_nguyen(last, 2, "free")
@@ -438,17 +439,14 @@ test "a move counts in a history that was saved without names, and u doesn't cha
     )
 
     // With a fourth room, the home that they've left would suit them.
-    finish_nguyens_move("2027-01-07")
-    write_file(
-      "a/homes.csv",
-      homes.replace("2027-03-01", "").replace("3,7600,no,", "4,7600,no,2027-03-20"),
-    )
+    homes = nguyens_move().homes.replace("3,7600", "4,7600")
+    write_files(Files { ..nguyens_move("2027-01-07"), homes })
     first = start("Queue for S-02")
     press(first, "\t\x1b[Fu", "They have moved, so they aren't free.")
     expect has_nguyen(first, 2, "has moved")
     quit(first)
 
-    write_file("a/applicants.csv", applicants.replace("2014-03-27,5,S-02", "2027-01-08,5,B-04"))
+    write_files(Files { ..nguyens_move("2027-01-08"), homes })
     expect has_nguyen(start("Queue for S-02"), 2, "free")
   })
 }
@@ -488,7 +486,7 @@ test "a pass-over that was saved without a name lapses too, and the offer made s
 test "what has lapsed and what an edit has ended are confirmed together" with scenarios {
   with_example(() => {
     write_file("a/offers.json", old_records)
-    write_file("a/homes.csv", homes.replace("2027-03-01", "2032-03-01"))
+    write_file("a/homes.csv", example_homes.replace("2027-03-01", "2032-03-01"))
     change_day("2032-01-07")
     program = start("The files have changed")
     expect screen(program).contains("B-04 · Familien Holm · pass-over lapsed")
@@ -500,7 +498,7 @@ test "what has lapsed and what an edit has ended are confirmed together" with sc
 
 test "a priority that lacks its comma is refused" with scenarios {
   with_example(() => {
-    write_file("a/rules.txt", concat([rules, "priority: group children from 5 rooms\n"]))
+    write_file("a/rules.txt", example_rules + "priority: group children from 5 rooms\n")
     refused = run_command("a")
     expect refused.stderr
       == "chains: rules.txt: expected a comma before \"from 5 rooms\", on line 24\n"
@@ -514,7 +512,7 @@ test "a notice names a priority's group that nobody is in" with scenarios {
     expect not screen(unchanged).contains("Nobody is in")
     quit(unchanged)
 
-    write_file("a/rules.txt", concat([rules, "priority: group childern\n"]))
+    write_file("a/rules.txt", example_rules + "priority: group childern\n")
     quit(start("Nobody is in the group childern"))
   })
 }
@@ -528,7 +526,7 @@ test "a reason that can't be seen still opens, if it has been saved" with scenar
 
 test "no days to answer in is a mistake" with scenarios {
   with_example(() => {
-    write_file("a/rules.txt", rules.replace("answer days: 7", "answer days: 0"))
+    write_file("a/rules.txt", example_rules.replace("answer days: 7", "answer days: 0"))
     refused = run_command("a")
     expect refused.stderr
       == "chains: rules.txt: expected a number of days from 1 to 365, on line 11\n"
@@ -555,7 +553,7 @@ fn letters() -> Text {
 test "a date that has been sent outlasts a restart with other answer days" with scenarios {
   with_example(() => {
     decide_on_7_jan("fyoy", "Recorded 5 letters as sent.")
-    write_file("a/rules.txt", rules.replace("answer days: 7", "answer days: 3"))
+    write_file("a/rules.txt", example_rules.replace("answer days: 7", "answer days: 3"))
     program = start("0 letters due")
     expect screen(program).count("answer by 14 Jan 2027") == 5
     press(program, "P", "Wrote 5 letters")
@@ -570,7 +568,7 @@ test "a household whose row was replaced is owed a letter until it's sent" with 
     decide_on_7_jan("fyoy", "Recorded 5 letters as sent.")
     write_file(
       "a/applicants.csv",
-      applicants.replace(juhl, "110,Familien Berg,2027-01-05,6,,,4,,,,"),
+      example_applicants.replace(juhl, "110,Familien Berg,2027-01-05,6,,,4,,,,"),
     )
     first = start("The files have changed")
     press(first, "y", "Proposed: Oskar Bech")
@@ -590,11 +588,7 @@ test "a household whose row was replaced is owed a letter until it's sent" with 
 test "a finished move needs no letter" with scenarios {
   with_example(() => {
     decide_on_7_jan("fyoy", "Recorded 5 letters as sent.")
-    write_file(
-      "a/homes.csv",
-      homes.replace("2027-03-01", "").replace("8900,no,", "8900,no,2027-03-20"),
-    )
-    write_file("a/applicants.csv", applicants.replace("B-03", "B-04"))
+    write_files(finished_move("B-03"))
     program = start("B-04 · Familien Holm · moved in")
     press(program, "yo", "No letters are due.")
   })
@@ -714,7 +708,7 @@ test "offers that were saved before the post was recorded count as sent, with no
 test "a household that left before its name was recorded gets its letter by its id" with scenarios {
   with_example(() => {
     write_file("a/offers.json", old_records)
-    write_file("a/applicants.csv", applicants.replace("107,", "117,"))
+    write_file("a/applicants.csv", example_applicants.replace("107,", "117,"))
     press(start("The files have changed"), "yo", "Withdrawal of B-04 to applicant 107")
     expect letters().starts_with("Applicant 107\nSøgade 3, 2. tv\n")
   })
@@ -815,7 +809,7 @@ test "of two administrators who save together in a replaced folder, neither lose
 const homes_changed = "homes.csv has changed, so quit and start again."
 
 fn delay_b04() {
-  write_file("a/homes.csv", homes.replace("2027-03-01", "2027-09-01"))
+  write_file("a/homes.csv", example_homes.replace("2027-03-01", "2027-09-01"))
 }
 
 test "a home whose date was changed after the start isn't offered for the old one" with scenarios {
@@ -835,7 +829,7 @@ test "a home whose date was changed after the start isn't offered for the old on
       quit(program)
       quit(start("Proposed: Familien Holm · could move 15 Sep 2027"))
     } else {
-      write_file("a/homes.csv", homes)
+      write_file("a/homes.csv", example_homes)
       press(program, "\r", "Offered B-04 to Familien Holm, to move in on 15 Mar 2027.")
     }
   })
@@ -844,9 +838,9 @@ test "a home whose date was changed after the start isn't offered for the old on
 test "whichever of the three files is edited or moved away, it's named" with scenarios {
   with_example(() => {
     (name, edited) = each(
-      ("homes.csv", homes.replace("11200", "11300")),
-      ("applicants.csv", applicants.replace("{holm}\n", "")),
-      ("rules.txt", rules.replace("notice days: 21", "notice days: 90")),
+      ("homes.csv", example_homes.replace("11200", "11300")),
+      ("applicants.csv", example_applicants.replace("{holm}\n", "")),
+      ("rules.txt", example_rules.replace("notice days: 21", "notice days: 90")),
     )
 
     program = start("Birkevej 12")
@@ -873,7 +867,7 @@ test "after an edit, written letters can be recorded, but not what a start has l
     saved = read_file("a/offers.json")
 
     second = start("B-04 · Familien Holm · offer withdrawn")
-    write_file("a/homes.csv", homes)
+    write_file("a/homes.csv", example_homes)
     press(second, "y", homes_changed)
     quit(second)
     expect read_file("a/offers.json") == saved
@@ -883,14 +877,8 @@ test "after an edit, written letters can be recorded, but not what a start has l
 
 // Edits the files to show a move from B-03 to B-04, by a row that has another name and `since`.
 fn finish_as_holm_berg(id: Str, on: Str) {
-  write_file(
-    "a/homes.csv",
-    homes.replace("2027-03-01", "").replace("8900,no,", "8900,no,2027-03-20"),
-  )
-  write_file(
-    "a/applicants.csv",
-    applicants.replace(holm, "{id},Familien Holm-Berg,2027-03-14,5,B-04,children,5,,12000,,"),
-  )
+  row = "{id},Familien Holm-Berg,2027-03-14,5,B-04,children,5,,12000,,"
+  write_files(Files { ..finished_move("B-03"), applicants: example_applicants.replace(holm, row) })
   change_day(on, from: "2027-01-07")
 }
 
@@ -919,11 +907,11 @@ test "a new name and since only show a move with an acceptance, its date and the
 test "a tenant keeps their last day if the moving days are cut and the move is put off"
     with scenarios {
   with_example(() => {
-    write_file("a/rules.txt", rules.replace("moving days: 5", "moving days: 30"))
+    write_file("a/rules.txt", example_rules.replace("moving days: 5", "moving days: 30"))
     decide_on_7_jan("\roy", "Recorded 1 letter as sent.")
     expect letters().contains("present home will be 13 Apr 2027.")
 
-    write_file("a/rules.txt", rules)
+    write_file("a/rules.txt", example_rules)
     program = start("ready 5 May 2027")
     for (typed, moving, last_day, ready) in [
       ("2027-04-01", "1 Apr 2027", "13 Apr 2027", "5 May 2027"),
@@ -941,7 +929,7 @@ test "a tenant keeps their last day if the moving days are cut and the move is p
 test "a tie goes to the shorter id, even if it has a Danish letter" with scenarios {
   with_example(() => {
     tied = "B10,Bo Berg,2020-01-01,1,,urgent,,,,,\nØ9,Ida Dam,2020-01-01,1,,urgent,,,,,\n"
-    write_file("a/applicants.csv", concat([applicants, tied]))
+    write_file("a/applicants.csv", example_applicants + tied)
     press(start("Proposed: Ida Dam"), "\r", "Offered B-04 to Ida Dam")
   })
 }

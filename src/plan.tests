@@ -1,4 +1,7 @@
-import ./samples { date, example, example_applicants, example_homes, example_rules, read_register }
+import ./samples {
+  Files, date, example, example_applicants, example_homes, example_rules, finished_move,
+  without_applicant,
+}
 
 const today = date("2027-01-07")
 
@@ -46,20 +49,20 @@ test "a household that holds an offer isn't proposed for another home" {
 
 test "a home that nobody wants stays open" {
   homes = example_homes.replace("11200", "20000")
-  var plan = Plan.new(read_register(example_rules, homes, example_applicants))
+  var plan = Plan.new(Files { homes }.register())
   expect plan.offer(HomeId("B-04"), today) fails :nobody_eligible
 }
 
 test "a vacancy at the end of the calendar can't be offered" {
   homes = example_homes.replace("2027-03-01", each("9999-12-31", "9999-12-10"))
-  var plan = Plan.new(read_register(example_rules, homes, example_applicants))
+  var plan = Plan.new(Files { homes }.register())
   expect plan.offer(HomeId("B-04"), today) fails :no_date
 }
 
 test "a tenant isn't offered a move that they couldn't finish before the calendar ends" {
   rules = example_rules.replace("moving days: 5", "moving days: 17")
   homes = example_homes.replace("2027-03-01", "9999-12-01")
-  var plan = Plan.new(read_register(rules, homes, example_applicants))
+  var plan = Plan.new(Files { rules, homes }.register())
   expect plan.offer(HomeId("B-04"), today) fails :no_date
 }
 
@@ -162,24 +165,15 @@ test "an offer is accepted once, and can still be refused after that" {
 }
 
 // Restores the plan's records after an edit to each file, and lists what that adds to the history.
-fn Plan.after_edits(
-  self,
-  homes: Str,
-  applicants: Str,
-  on: Date = today,
-) -> (Plan, List<(Text, Event)>) {
-  restored = Plan.restore(read_register(example_rules, homes, applicants), @records(), on)
+fn Plan.after_edits(self, files: Files, on: Date = today) -> (Plan, List<(Text, Event)>) {
+  restored = Plan.restore(files.register(), @records(), on)
   added = restored.history[@history.size..].map(entry => (Text(entry.home), entry.event))
   (restored, added)
 }
 
-fn without_applicant(id: Str) -> Text {
-  example_applicants.lines().filter(line => not line.starts_with(id)).join("\n")
-}
-
 test "a new applicant with more seniority doesn't take an offer that has been made" {
   (restored, added) = five_moves()
-    .after_edits(example_homes, example_applicants + "1,Old,1950-01-01,1,,urgent,,,,,\n")
+    .after_edits(Files { applicants: example_applicants + "1,Old,1950-01-01,1,,urgent,,,,,\n" })
   expect restored.offers == five_moves().offers and added.is_empty()
 }
 
@@ -189,8 +183,7 @@ test "a change to the moving days applies to new offers, and not to letters that
   expect made.move_in == date("2027-03-15") and made.frees?.vacant_from == date("2027-03-20")
 
   rules = example_rules.replace("moving days: 5", "moving days: 30")
-  plan =
-    Plan.restore(read_register(rules, example_homes, example_applicants), plan.records(), today)
+  plan = Plan.restore(Files { rules }.register(), plan.records(), today)
   expect plan.offers.values() == [made]
 
   next = plan.offer(HomeId("B-03"), today)
@@ -199,7 +192,7 @@ test "a change to the moving days applies to new offers, and not to letters that
 
 test "a home that will be ready too late loses its offer, and those below" {
   homes = example_homes.replace("7600,no,,", "7600,no,,26")
-  (restored, added) = five_moves().after_edits(homes, example_applicants)
+  (restored, added) = five_moves().after_edits(Files { homes })
   expect restored.summary() == ["B-04 101 2027-03-15", "B-03 107 2027-04-15"]
   expect added == [
     ("S-02", :withdrawn("The home won't be ready by the moving date")),
@@ -208,15 +201,15 @@ test "a home that will be ready too late loses its offer, and those below" {
   ]
 
   expect restored.proposal(HomeId("S-02")) == HouseholdId("103")
-  expect five_moves().after_edits(homes.replace(",26", ",25"), example_applicants).1.is_empty()
+  expect five_moves().after_edits(Files { homes: homes.replace(",26", ",25") }).1.is_empty()
 }
 
 test "an offer is withdrawn if its household has left the list or moved elsewhere" {
   var plan = five_moves()
   plan.accept(HomeId("M-02"), today)
-  expect plan.after_edits(example_homes, without_applicant("110")).1
+  expect plan.after_edits(Files { applicants: without_applicant("110") }).1
     == [("M-02", :withdrawn("The household is no longer on the list"))]
-  expect plan.after_edits(example_homes, example_applicants.replace(",M-02,", ",B-01,")).1[0]
+  expect plan.after_edits(Files { applicants: example_applicants.replace(",M-02,", ",B-01,") }).1[0]
     == ("M-01", :withdrawn("The household's present home has changed"))
 }
 
@@ -227,9 +220,9 @@ test "a finished move leaves the rest of its chain standing" {
   for home in ["B-04", "S-02"] { _ = plan.offer(HomeId(home), today) }
   plan.accept(HomeId("B-04"), today)
 
-  homes = example_homes.replace("2027-03-01", "").replace("7600,no,", "7600,no,2027-03-20")
-  applicants = each(without_applicant("107"), example_applicants.replace(",S-02,", ",B-04,"))
-  (restored, added) = plan.after_edits(homes, applicants, date("2027-03-15"))
+  moved = finished_move("S-02")
+  files = each(Files { ..moved, applicants: without_applicant("107") }, moved)
+  (restored, added) = plan.after_edits(files, date("2027-03-15"))
   expect added == [("B-04", :moved_in)] and restored.exclusions.is_empty()
   expect restored.summary() == ["S-02 103 2027-04-15"]
 }
@@ -239,38 +232,39 @@ test "a finished move leaves the refusals and pass-overs for other homes" {
   plan.refuse(HomeId("M-02"), today)
   _ = plan.pass_over(HomeId("S-01"), "Abroad", today)
 
-  homes = example_homes.replace("2027-03-01", "").replace("8900,no,", "8900,no,2027-03-20")
-  (restored, added) = plan.after_edits(homes, example_applicants.replace(",B-03,", ",B-04,"))
+  (restored, added) = plan.after_edits(finished_move("B-03"))
   expect added == [("B-04", :moved_in)]
   expect restored.exclusions.size == 2 and restored.exclusions == plan.exclusions
 }
 
 // The history's new lines for this home, after five moves in which just its offer was accepted.
-fn events_for(home: Str, homes: Str, applicants: Str, on: Str) -> List<Event> {
+fn events_for(home: Str, files: Files, on: Str) -> List<Event> {
   var plan = five_moves()
   plan.accept(HomeId(home), today)
-  plan.after_edits(homes, applicants, date(on)).1
+  plan.after_edits(files, date(on)).1
     .filter_map(((id, event)) => if id == home { event } else { none })
 }
 
 test "a household that leaves the list without accepting hasn't moved in" {
-  homes = example_homes.replace("2027-03-01", "")
-  expect five_moves().after_edits(homes, without_applicant("101"), date("2027-03-15")).1[0]
+  homes = finished_move("B-03", lists_old_home: false).homes
+  expect five_moves()
+      .after_edits(Files { homes, applicants: without_applicant("101") }, date("2027-03-15")).1[0]
     == ("B-04", :withdrawn("The household is no longer on the list"))
-  expect events_for("B-04", homes, without_applicant("101"), "2027-03-15") == [:moved_in]
+  expect events_for("B-04", Files { homes, applicants: without_applicant("101") }, "2027-03-15")
+    == [:moved_in]
 }
 
 test "a household that leaves the list hasn't moved into a home that another still lives in" {
   // The delay withdraws the offer to 101, who therefore stays in B-03.
   homes = example_homes.replace("2027-03-01", "2027-09-01")
-  expect events_for("B-03", homes, without_applicant("107"), "2027-04-15")
+  expect events_for("B-03", Files { homes, applicants: without_applicant("107") }, "2027-04-15")
     == [:withdrawn("The household is no longer on the list")]
 }
 
 test "a household that leaves the list before its moving date hasn't moved in" {
   // Nobody on the list lives in B-03 any more, but 101 never left it.
   applicants = without_applicant("107").replace(example_applicants.lines()[1], "")
-  expect events_for("B-03", example_homes, applicants, each("2027-01-07", "2027-04-14"))
+  expect events_for("B-03", Files { applicants }, each("2027-01-07", "2027-04-14"))
     == [:withdrawn("The household is no longer on the list")]
 }
 
@@ -290,17 +284,18 @@ test "a saved file that was edited can't empty a home before its tenant moves" {
 }
 
 test "an offer whose id is reused ends as it would if the row had been removed" {
-  homes = example_homes.replace("2027-03-01", "")
+  homes = finished_move("B-03", lists_old_home: false).homes
   replaced = without_applicant("101") + "\n101,Familien Berg,2027-01-05,6,,,4,,,,"
   on = each("2027-03-14", "2027-03-15")
-  expect events_for("B-04", homes, replaced, on)
-    == events_for("B-04", homes, without_applicant("101"), on)
+  expect events_for("B-04", Files { homes, applicants: replaced }, on)
+    == events_for("B-04", Files { homes, applicants: without_applicant("101") }, on)
 
   // A row that lives in the home is a sign of the move under that id, and rules it out under
   // another.
   living_there = replaced.replace("6,,,4", "6,B-04,,4")
-  expect events_for("B-04", homes, living_there, on) == events_for("B-04", homes, replaced, on)
-  expect events_for("B-04", homes, living_there.replace("101,", "201,"), on)
+  expect events_for("B-04", Files { homes, applicants: living_there }, on)
+    == events_for("B-04", Files { homes, applicants: replaced }, on)
+  expect events_for("B-04", Files { homes, applicants: living_there.replace("101,", "201,") }, on)
     == [:withdrawn("The household is no longer on the list")]
 }
 
@@ -311,9 +306,9 @@ test "a row that shows a move under a new name and since is a new household in e
 
   // This `since` is from before the offer, so it would be no new application for the same
   // household.
-  homes = example_homes.replace("2027-03-01", "").replace("8900,no,", "8900,no,2027-03-20")
+  homes = finished_move("B-03").homes
   applicants = without_applicant("101") + "\n101,Familien Berg,2020-01-01,1,B-04,urgent,,,,,"
-  (restored, added) = plan.after_edits(homes, applicants, date("2027-03-15"))
+  (restored, added) = plan.after_edits(Files { homes, applicants }, date("2027-03-15"))
   expect added == [("B-04", :moved_in)] and restored.history.last()?.identity == made.identity
   expect restored.withdrawals.is_empty() and restored.proposal(HomeId("B-03")) == HouseholdId("101")
 }
@@ -321,25 +316,27 @@ test "a row that shows a move under a new name and since is a new household in e
 test "a refusal goes by the row as it was at the refusal, and an offer as it was at the offer" {
   renamed = example_applicants.replace("Erik", "E.")
   redated = renamed.replace("2025-04-04", "2025-04-05")
-  var plan = five_moves().after_edits(example_homes, renamed).0
-  expect plan.after_edits(example_homes, redated).0.offers.size == 4
+  var plan = five_moves().after_edits(Files { applicants: renamed }).0
+  expect plan.after_edits(Files { applicants: redated }).0.offers.size == 4
 
   plan.refuse(HomeId("M-02"), today)
-  expect plan.after_edits(example_homes, redated).0.proposal(HomeId("M-02")) == HouseholdId("105")
+  expect plan.after_edits(Files { applicants: redated }).0.proposal(HomeId("M-02"))
+    == HouseholdId("105")
 }
 
 // Has the finished move of 110, who lives nowhere, into M-02. It was offered on 7 Jan.
 fn after_move(since_at_offer: Str, row_now: Str) -> Plan {
   applicants = example_applicants.replace("2025-04-04", since_at_offer)
   vacant = example_homes.replace("3300,no,", "3300,no,2027-01-01")
-  var plan = Plan.new(read_register(example_rules, vacant, applicants.replace(",M-02,", ",,")))
+  var plan =
+    Plan.new(Files { homes: vacant, applicants: applicants.replace(",M-02,", ",,") }.register())
   _ = plan.offer(HomeId("M-02"), today)
   plan.accept(HomeId("M-02"), date("2027-01-20"))
 
   others = without_applicant("110").replace(",M-02,", ",,")
-  (moved, added) = plan.after_edits(example_homes, others, date("2027-02-01"))
+  (moved, added) = plan.after_edits(Files { applicants: others }, date("2027-02-01"))
   expect added == [("M-02", :moved_in)]
-  moved.after_edits(example_homes, "{others}\n110,{row_now},1,,,,,,,", date("2027-02-02")).0
+  moved.after_edits(Files { applicants: "{others}\n110,{row_now},1,,,,,,," }, date("2027-02-02")).0
 }
 
 test "a household that left the list by moving can't come back on the same application" {
@@ -390,7 +387,8 @@ test "a refusal needs no letter, but each offer beneath it does" {
 
   plan.withdraw(HomeId("B-03"), "Water damage", today)
   expect plan.owed() == ["104 fell_through", "110 fell_through", "107 withdrawn"]
-  expect plan.after_edits(example_homes, without_applicant("104")).0.withdrawals == plan.withdrawals
+  expect plan.after_edits(Files { applicants: without_applicant("104") }).0.withdrawals
+    == plan.withdrawals
 }
 
 test "only those who knew of an offer are owed a letter, even if it's made again" {
@@ -406,25 +404,22 @@ test "only those who knew of an offer are owed a letter, even if it's made again
 
 test "an edit withdraws the top offer that it ends, and those beneath it fall through" {
   homes = example_homes.replace("7600,no,,", "7600,no,,26")
-  expect five_sent().after_edits(homes, example_applicants).0.owed()
+  expect five_sent().after_edits(Files { homes }).0.owed()
     == ["103 withdrawn", "104 fell_through", "110 fell_through"]
-  expect five_sent().after_edits(example_homes, without_applicant("104")).0.owed()
+  expect five_sent().after_edits(Files { applicants: without_applicant("104") }).0.owed()
     == ["104 withdrawn", "110 fell_through"]
-  expect five_moves().after_edits(homes, example_applicants).0.owed().is_empty()
+  expect five_moves().after_edits(Files { homes }).0.owed().is_empty()
 }
 
 test "a finished move needs no letter, and hasn't fallen through if the old home isn't listed" {
-  homes = example_homes.replace("2027-03-01", "")
-  applicants = example_applicants.replace(",B-03,", ",B-04,")
-  listed = homes.replace("8900,no,", "8900,no,2027-03-20")
-  expect five_sent().after_edits(listed, applicants).0.owed().is_empty()
-  expect five_sent().after_edits(homes, applicants).0.owed()
+  expect five_sent().after_edits(finished_move("B-03")).0.owed().is_empty()
+  expect five_sent().after_edits(finished_move("B-03", lists_old_home: false)).0.owed()
     == ["107 withdrawn", "103 fell_through", "104 fell_through", "110 fell_through"]
 }
 
 // Has B-04 offered to Familien Holm, who move on 15 Mar under the example's rules.
 fn one_move(rules: Str = example_rules, homes: Str = example_homes) -> Plan {
-  var plan = Plan.new(read_register(rules, homes, example_applicants))
+  var plan = Plan.new(Files { rules, homes }.register())
   _ = plan.offer(HomeId("B-04"), today)
   plan
 }
@@ -443,8 +438,7 @@ test "a move can only be put off while the tenant's home is ready in time for it
   var plan = one_move()
   _ = plan.offer(HomeId("B-03"), today)
   any_day = example_rules.replace("move in on: 1, 15", "")
-  plan =
-    Plan.restore(read_register(any_day, example_homes, example_applicants), plan.records(), today)
+  plan = Plan.restore(Files { rules: any_day }.register(), plan.records(), today)
 
   // B-03 takes 5 days to leave, and 21 to repaint.
   expect plan.put_off(HomeId("B-04"), date("2027-03-21"), today) fails :blocks_next_move
@@ -463,7 +457,7 @@ test "a whole chain can be put off from the bottom up, even if its first move is
     plan.put_off(HomeId(home), date("2027-0{4 + month}-01"), on)
   }
 
-  (restored, added) = plan.after_edits(example_homes, example_applicants, on)
+  (restored, added) = plan.after_edits(Files {}, on)
   expect restored.offers == plan.offers and plan.offers.size == 5 and added.is_empty()
 }
 
@@ -497,7 +491,7 @@ test "putting off a move doesn't change whether its household is owed a withdraw
       if not was_sent { _ = plan.send_offer(HomeId("M-01"), today) }
       plan.close(HomeId("M-01"), date("2027-01-15"))
     }
-    else => plan = plan.after_edits(example_homes, without_applicant("110")).0
+    else => plan = plan.after_edits(Files { applicants: without_applicant("110") }).0
   }
 
   expect plan.owed().count(letter => letter.starts_with("110 ")) == if was_sent { 1 } else { 0 }

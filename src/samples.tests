@@ -29,16 +29,43 @@ pub const example_rules: Str = embed "../example/rules.txt"
 pub const example_homes: Str = embed "../example/homes.csv"
 pub const example_applicants: Str = embed "../example/applicants.csv"
 
-pub fn read_register(rules_text: Str, homes_text: Str, applicants_text: Str) -> Register {
+// The association's three files. Each is the example's, unless a test gives its own.
+pub data Files {
+  rules: Text = example_rules,
+  homes: Text = example_homes,
+  applicants: Text = example_applicants,
+}
+
+pub fn Files.by_name(self) -> List<(Text, Text)> {
+  [("rules.txt", @rules), ("homes.csv", @homes), ("applicants.csv", @applicants)]
+}
+
+pub fn Files.register(self) -> Register {
   {
-    house_rules = rules.parse(rules_text)
-    homes = sheets.read_homes(homes_text)
-    Register.new(house_rules, homes, sheets.read_households(applicants_text, homes, house_rules))
+    house_rules = rules.parse(@rules)
+    homes = sheets.read_homes(@homes)
+    Register.new(house_rules, homes, sheets.read_households(@applicants, homes, house_rules))
   } catch e {
     panic("a test's files are valid, but: {e.message}")
   }
 }
 
-pub fn example() -> Register {
-  read_register(example_rules, example_homes, example_applicants)
+pub fn example() -> Register { Files {}.register() }
+
+// Returns the example's applicants without the row that has this id.
+pub fn without_applicant(id: Str) -> Text {
+  example_applicants.lines().filter(line => not line.starts_with(id)).join("\n")
+}
+
+// Edits the example to show that the tenant of `from` moved into B-04 on 15 Mar. An administrator
+// may forget to list the home that was left.
+pub fn finished_move(from: Str, lists_old_home: Bool = true) -> Files {
+  var homes = example_homes.replace("2027-03-01", "")
+  row = example_homes.lines().first_where(line => line.starts_with(from))
+    else panic("the example has that home")
+  if lists_old_home {
+    homes = homes.replace(row, row.replace(",,", ",2027-03-20,"))
+  }
+
+  Files { homes, applicants: example_applicants.replace(",{from},", ",B-04,") }
 }

@@ -5,7 +5,7 @@ import ./folder { Folder }
 import ./records { Records }
 import ./register { HomeId }
 import ./rules
-import ./samples { date, example, example_applicants, example_homes, example_rules, read_register }
+import ./samples { Files, date, example, example_applicants, example_homes, example_rules }
 
 const up = "\x1b[A"
 const down = "\x1b[B"
@@ -46,7 +46,7 @@ fn inside(screen: Str) -> Text {
 }
 
 fn empty_register() -> Register {
-  read_register(example_rules, example_homes.lines()[0], example_applicants.lines()[0])
+  Files { homes: example_homes.lines()[0], applicants: example_applicants.lines()[0] }.register()
 }
 
 test "each vacancy starts with a proposal" {
@@ -116,7 +116,7 @@ test "a late acceptance warns that it keeps the moving date" {
 
 test "the screen says when there's nothing to offer" {
   unwanted = example_homes.replace("11200", "20000").replace("2027-04-01", "9999-12-31")
-  var desk = Desk.new(read_register(example_rules, unwanted, example_applicants))
+  var desk = Desk.new(Files { homes: unwanted }.register())
   expect desk.press("\r").contains("No eligible applicant is free")
   expect desk.press("{down}\r").contains("That move would fall after the year 9999.")
 
@@ -146,7 +146,7 @@ test "a zero-width space is no reason to pass someone over, or to withdraw their
 
 test "an applicant can be passed over for a home whose date isn't known" {
   homes = example_homes.replace("2027-03-01", "9999-12-31")
-  var desk = Desk.new(read_register(example_rules, homes, example_applicants))
+  var desk = Desk.new(Files { homes }.register())
   expect desk.press("{down}").contains("Proposed: Familien Holm")
   expect desk.press("sIn arrears\r").contains("Passed over Familien Holm.")
 }
@@ -259,7 +259,7 @@ test "a long chain is filled ten moves at a time, and stops where nobody is left
     applicants += "\n{number},Name {number},2020-01-01,1,H{number},,,,,,"
   }
 
-  var desk = Desk.new(read_register(example_rules, homes, applicants))
+  var desk = Desk.new(Files { homes, applicants }.register())
   expect desk.press("f").contains("That leaves H10 open.")
   expect desk.press("y").contains("Proposed: Name 11")
   screen = desk.press("fy")
@@ -351,7 +351,7 @@ test "until y is pressed, no key or click records what an edit to the files has 
   saved = saved_records()
 
   applicants = example_applicants.replace("107,", "117,")
-  desk.app = start_with(read_register(example_rules, example_homes, applicants), desk.today)
+  desk.app = start_with(Files { applicants }.register(), desk.today)
   expect desk.press("").contains("B-03 · Familien Nguyen · offer withdrawn")
   for choice in choices {
     events = desk.session.active_events().filter(event => event is not :key(:char('q' | 'y'), _))
@@ -400,7 +400,7 @@ test "a priority that has lost any one character is refused, reported or read th
   mistyped = example_rules + line[..at] + line[at + 1..]
   read = rules.parse(mistyped) catch _ { return }
 
-  var desk = Desk.new(read_register(mistyped, example_homes, example_applicants))
+  var desk = Desk.new(Files { rules: mistyped }.register())
   expect desk.press("").contains("Nobody is in the group")
     != (read == rules.parse(example_rules + line))
 }
@@ -410,14 +410,14 @@ test "each empty group is named once, when the outline opens after an edit has b
   _ = desk.press("fy")
 
   mistyped = example_rules + "priority: group childern\npriority: group Childern, from 2 rooms"
-  register = read_register(
-    mistyped,
-    example_homes,
-    example_applicants.replace(
+  register = Files {
+    rules: mistyped,
+    applicants: example_applicants.replace(
       "110,Poul Erik Juhl,2025-04-04,1,,urgent",
       "114,Else Juhl,2025-04-04,1,,",
     ),
-  )
+  }.register()
+
   desk.app = start_with(register, desk.today)
   expect not desk.press("").contains("Nobody is in")
   expect desk.press("y")
@@ -544,13 +544,13 @@ test "the outline says which offers aren't sent, and when each answer is due" {
 test "an answer date can be read in full at 80 columns, however long the name is" {
   applicants =
     example_applicants.replace(each("Freja Lund", "Poul Erik Juhl"), "Ø".repeat(each(1..70)))
-  var desk = Desk.new(read_register(example_rules, example_homes, applicants))
+  var desk = Desk.new(Files { applicants }.register())
   expect desk.press("fyoy").count("answer by 14 Jan 2027") == 5
 }
 
 test "without the rule, a sent offer has no date to miss" {
   rules = example_rules.replace("answer days: 7", "")
-  var desk = Desk.new(read_register(rules, example_homes, example_applicants))
+  var desk = Desk.new(Files { rules }.register())
   _ = desk.press("\roy")
   desk.today = date(each("2027-01-07", "2029-01-07"))
   expect inside(desk.press("")).contains("Familien Holm · moves 15 Mar 2027\n")
