@@ -1,56 +1,18 @@
-// A Session runs the view with no terminal.
 import io
 import system { FakeDisk }
-import ./folder { Folder }
+import ./desk {
+  Desk, backspace, contents, down, empty_files, escape, inside, printed, printed_names,
+  saved_records, squeezed, up, write_files,
+}
 import ./records { Records }
 import ./register { HomeId }
 import ./rules
-import ./samples { Files, date, example, example_applicants, example_homes, example_rules }
-
-const up = "\x1b[A"
-const down = "\x1b[B"
-const escape = "\x1b"
-const backspace = "\x7f"
+import ./samples { Files, date, example_applicants, example_homes, example_rules }
 
 with Fs, Disk, FileInfo, FileControl = FakeDisk.new()
 
-type Desk { app: App, session: ui.Session, today: Date = date("2027-01-07") }
-
-fn Desk.new(take register: Register, size: (Int, Int) = (80, 24)) -> Desk {
-  Desk { app: start_with(register, date("2027-01-07")), session: ui.Session.new(size) }
-}
-
-// Starts on the saved records, with a register that no files are needed for.
-fn start_with(take register: Register, today: Date) -> App {
-  var opened = Folder.new(".")
-  saved = opened.load_records()
-  App.new(opened, register, saved, today)
-}
-
-fn saved_records() -> Records {
-  var opened = Folder.new(".")
-  opened.load_records()
-}
-
-// Returns the screen after these keys.
-fn Desk.press(edit self, keys: Str) -> Text {
-  @session.send_keys(keys)
-  edit app = @app
-  today = @today
-  @session.render((edit provider) => with ui.View = edit provider { show(edit app, today) }).text()
-}
-
-// Returns the screen's rows without the panels' sides.
-fn inside(screen: Str) -> Text {
-  screen.lines().map(line => line.trim_prefix("│").trim_suffix("│").trim_end()).join("\n")
-}
-
-fn empty_register() -> Register {
-  Files { homes: example_homes.lines()[0], applicants: example_applicants.lines()[0] }.register()
-}
-
 test "each vacancy starts with a proposal" {
-  var desk = Desk.new(example())
+  var desk = Desk.start()
   expect inside(desk.press("")).contains("""
     B-04 Birkevej 12 · 5 rooms · ready 15 Mar 2027
     └ Proposed: Familien Holm · could move 15 Mar 2027
@@ -60,7 +22,7 @@ test "each vacancy starts with a proposal" {
 }
 
 test "Enter nests the applicant, and goes on to the home that opens beneath" {
-  var desk = Desk.new(example())
+  var desk = Desk.start()
   screen = desk.press("\r\r")
   expect inside(screen).contains("""
     B-04 Birkevej 12 · 5 rooms · ready 15 Mar 2027
@@ -74,26 +36,26 @@ test "Enter nests the applicant, and goes on to the home that opens beneath" {
 }
 
 test "holding Enter stops at the end of the chain" {
-  var desk = Desk.new(example())
+  var desk = Desk.start()
   expect desk.press("\r".repeat(9)).contains("Poul Erik Juhl · moves 15 Jul 2027 · chain ends")
   expect desk.app.plan.offers.size == 5
 }
 
 test "an offer in one chain changes the proposal in another" {
-  var desk = Desk.new(example())
+  var desk = Desk.start()
   expect desk.press("\r{down}\r").count("Proposed: Familien Nguyen") == 2
   expect desk.press("\r{up}{up}{up}").contains("Proposed: Familien Østergaard")
 }
 
 test "an offer that's unanswered on its moving date is overdue" {
-  var desk = Desk.new(example())
+  var desk = Desk.start()
   _ = desk.press("\r")
   desk.today = date("2027-03-15")
   expect desk.press("").contains("Overdue: Familien Holm")
 }
 
 test "a home beneath a missed move has no date until that offer has been made again" {
-  var desk = Desk.new(example())
+  var desk = Desk.start()
   _ = desk.press("\r")
   desk.today = date("2027-04-24")
   expect desk.press("").contains("Proposed: Familien Nguyen · waits for an overdue answer")
@@ -105,7 +67,7 @@ test "a home beneath a missed move has no date until that offer has been made ag
 }
 
 test "a late acceptance warns that it keeps the moving date" {
-  var desk = Desk.new(example())
+  var desk = Desk.start()
   _ = desk.press("\r{up}")
   desk.today = date("2027-03-15")
   expect not desk.press("a").contains("has passed")
@@ -116,16 +78,16 @@ test "a late acceptance warns that it keeps the moving date" {
 
 test "the screen says when there's nothing to offer" {
   unwanted = example_homes.replace("11200", "20000").replace("2027-04-01", "9999-12-31")
-  var desk = Desk.new(Files { homes: unwanted }.register())
+  var desk = Desk.start(Files { homes: unwanted })
   expect desk.press("\r").contains("No eligible applicant is free")
   expect desk.press("{down}\r").contains("That move would fall after the year 9999.")
 
-  var idle = Desk.new(empty_register())
+  var idle = Desk.start(empty_files())
   expect idle.press("\r").contains("Nothing is vacant.")
 }
 
 test "nobody is passed over without a reason" {
-  var desk = Desk.new(example())
+  var desk = Desk.start()
   expect desk.press("s").contains("Pass over Familien Holm?")
   expect desk.press("  \r").contains("A reason is required.")
   expect desk.press(escape).contains("Proposed: Familien Holm") and desk.app.plan.history.is_empty()
@@ -137,7 +99,7 @@ test "nobody is passed over without a reason" {
 }
 
 test "a zero-width space is no reason to pass someone over, or to withdraw their offer" {
-  var desk = Desk.new(example())
+  var desk = Desk.start()
   _ = desk.press(each("s", "\r{up}w"))
   saved = saved_records()
   expect desk.press("\u{200b}\r").contains("A reason is required.")
@@ -146,13 +108,13 @@ test "a zero-width space is no reason to pass someone over, or to withdraw their
 
 test "an applicant can be passed over for a home whose date isn't known" {
   homes = example_homes.replace("2027-03-01", "9999-12-31")
-  var desk = Desk.new(Files { homes }.register())
+  var desk = Desk.start(Files { homes })
   expect desk.press("{down}").contains("Proposed: Familien Holm")
   expect desk.press("sIn arrears\r").contains("Passed over Familien Holm.")
 }
 
 test "a refusal says what it will unravel, and then proposes a replacement" {
-  var desk = Desk.new(example())
+  var desk = Desk.start()
   expect desk.press("\r\r\r\r\ray").contains("Accepted: Poul Erik Juhl")
 
   question = desk.press("{up}{up}r")
@@ -167,7 +129,7 @@ test "a refusal says what it will unravel, and then proposes a replacement" {
 }
 
 test "a withdrawal needs a reason, and the household is still first in line" {
-  var desk = Desk.new(example())
+  var desk = Desk.start()
   expect desk.press("\r\r{up}{up}w\r").contains("A reason is required.")
   screen = desk.press("Water damage\r")
   expect screen.contains("Recorded the withdrawal, and withdrew 1 offer below.")
@@ -175,7 +137,7 @@ test "a withdrawal needs a reason, and the household is still first in line" {
 }
 
 test "the history has every decision, with its date and reason" {
-  var desk = Desk.new(example(), (100, 24))
+  var desk = Desk.start(size: (100, 24))
   expect desk.press("h").contains("Nothing has been decided yet.")
   _ = desk.press("hsIn arrears\r\r\r{up}{up}ay")
   desk.today = date("2027-01-12")
@@ -193,7 +155,7 @@ test "the history has every decision, with its date and reason" {
 }
 
 test "a decision that can't be saved isn't made, and can be tried again" {
-  var desk = Desk.new(example())
+  var desk = Desk.start()
   Fs.free_bytes = 0
   screen = desk.press("\r")
   expect screen.contains("Couldn't save") and screen.contains("Proposed: Familien Holm")
@@ -203,11 +165,8 @@ test "a decision that can't be saved isn't made, and can be tried again" {
   expect desk.press("\r").contains("Passed over Familien Holm.")
 }
 
-// Makes each run of spaces one space, so that a test needn't know the columns' widths.
-fn squeezed(screen: Str) -> Text { screen.words().list().join(" ") }
-
 test "the queue shows why each applicant ranks where they do, and who isn't free" {
-  var desk = Desk.new(example(), (100, 30))
+  var desk = Desk.start(size: (100, 30))
   screen = squeezed(desk.press("\r{down}\r\r{up}{up}{up}sAbroad\r"))
   expect screen.contains("Queue for B-03 · Birkeparken · 8,900 kr")
   expect screen.contains("1 Familien Nguyen (107) children 27 Mar 2014 has the offer for S-03")
@@ -216,13 +175,13 @@ test "the queue shows why each applicant ranks where they do, and who isn't free
 }
 
 test "u puts back someone who was passed over, or who refused" {
-  var desk = Desk.new(example())
+  var desk = Desk.start()
   expect desk.press(each("sOops\r", "\r{up}ry")).contains("Proposed: Familien Nguyen")
   expect desk.press("\t{up}u").contains("Proposed: Familien Holm")
 }
 
 test "putting someone back doesn't take away the offer that has been made since" {
-  var desk = Desk.new(example(), (100, 24))
+  var desk = Desk.start(size: (100, 24))
   screen = desk.press("sOops\r\r{up}\t{up}u")
   expect screen.contains(
     "Put Familien Holm back in the queue. The offer that has been made stands."
@@ -232,14 +191,14 @@ test "putting someone back doesn't take away the offer that has been made since"
 }
 
 test "Enter in the queue doesn't offer the home to anyone" {
-  var desk = Desk.new(example())
+  var desk = Desk.start()
   _ = desk.press("\t{down}\ru")
   expect desk.app.plan.history.is_empty()
   expect desk.press("\t\r").contains("Offered: Familien Holm")
 }
 
 test "after a refusal, f proposes a whole new chain, and makes it only after y" {
-  var desk = Desk.new(example())
+  var desk = Desk.start()
   expect desk.press("fy").contains("Made 5 offers.")
 
   question = desk.press("{down}ryf")
@@ -259,19 +218,15 @@ test "a long chain is filled ten moves at a time, and stops where nobody is left
     applicants += "\n{number},Name {number},2020-01-01,1,H{number},,,,,,"
   }
 
-  var desk = Desk.new(Files { homes, applicants }.register())
+  var desk = Desk.start(Files { homes, applicants })
   expect desk.press("f").contains("That leaves H10 open.")
   expect desk.press("y").contains("Proposed: Name 11")
   screen = desk.press("fy")
   expect screen.contains("Made 2 offers.") and screen.contains("No eligible applicant is free")
 }
 
-fn printed_names() -> List<Text> {
-  Fs.files["letters.txt"].utf8_lossy().split('\x0c').map(page => Text(page.cut_text(" (").0))
-}
-
 test "p prints the selected chain's offers, and P prints every chain's" {
-  var desk = Desk.new(example())
+  var desk = Desk.start()
   expect desk.press("p").contains("There are no offers to print.")
   expect desk.press("\r\r{down}\r{up}{up}p").contains("Wrote 2 letters to letters.txt.")
   expect printed_names() == ["Familien Holm", "Familien Nguyen"]
@@ -284,17 +239,17 @@ test "p prints the selected chain's offers, and P prints every chain's" {
 }
 
 test "P doesn't leave the letter of an offer that has been withdrawn" {
-  var desk = Desk.new(example())
+  var desk = Desk.start()
   _ = desk.press("\rP")
   expect printed_names() == ["Familien Holm"]
 
   screen = desk.press("{up}wWater damage\rP")
-  expect Fs.files["letters.txt"].is_empty()
+  expect printed().is_empty()
   expect screen.contains("There are no offers to print. letters.txt is now empty.")
 }
 
 test "p and P replace the file with just the offers that stand, even if nothing is vacant" {
-  var desk = Desk.new(each(example(), empty_register()))
+  var desk = Desk.start(each(Files {}, empty_files()))
   _ = desk.press(each("", "\r", "\r{down}", "fyry", "fy{down}ry"))
   Fs.files["letters.txt"] = copy "An old letter".bytes
 
@@ -305,10 +260,8 @@ test "p and P replace the file with just the offers that stand, even if nothing 
   expect not printed().contains("An old letter")
 }
 
-fn Desk.selected_home(self) -> Text { Text(@app.rows[@app.selected].home) }
-
 test "n goes round the homes that have no offer" {
-  var desk = Desk.new(example())
+  var desk = Desk.start()
   _ = desk.press("\rn")
   expect desk.selected_home() == "S-01"
   _ = desk.press("fyn")
@@ -317,7 +270,7 @@ test "n goes round the homes that have no offer" {
 }
 
 test "/ finds a row by a name or an address, in any case" {
-  var desk = Desk.new(example())
+  var desk = Desk.start()
   _ = desk.press("fy/freja\r")
   expect desk.selected_home() == "M-01"
   _ = desk.press("/SØGADE\r")
@@ -326,14 +279,14 @@ test "/ finds a row by a name or an address, in any case" {
 }
 
 test "the keys fit on a small terminal" {
-  var desk = Desk.new(example())
+  var desk = Desk.start()
   expect desk.press("").contains("? keys  q quit")
   expect desk.press("\r{up}").contains("? keys  q quit")
   expect desk.press("?").contains("which unravels the chain below")
 }
 
 test "? shows every key at 80 columns by 24 rows" {
-  var desk = Desk.new(example())
+  var desk = Desk.start()
   screen = desk.press("?")
   for key in "↓ n / Enter f s a r w d x Tab u o P h q".words() {
     expect screen.contains(" {key}  ")
@@ -346,12 +299,12 @@ test "until y is pressed, no key or click records what an edit to the files has 
   choices: List<u8>,
 ) {
   run_as_written()  // A save that fails has its own test.
-  var desk = Desk.new(example())
+  var desk = Desk.start()
   _ = desk.press("fy")
   saved = saved_records()
 
   applicants = example_applicants.replace("107,", "117,")
-  desk.app = start_with(Files { applicants }.register(), desk.today)
+  desk.restart(Files { applicants })
   expect desk.press("").contains("B-03 · Familien Nguyen · offer withdrawn")
   for choice in choices {
     events = desk.session.active_events().filter(event => event is not :key(:char('q' | 'y'), _))
@@ -371,8 +324,8 @@ test "after any keys and clicks, on any screen, what's shown is what's saved" (
   is_empty: Bool,
 ) {
   run_as_written()  // A save that fails has its own test.
-  register = if is_empty { empty_register() } else { example() }
-  var desk = Desk.new(register, (Int(columns), Int(rows)))
+  files = if is_empty { empty_files() } else { Files {} }
+  var desk = Desk.start(files, size: (Int(columns), Int(rows)))
   _ = desk.press("")
   for choice in choices {
     events = desk.session.active_events().filter(event => event != :key(:char('q'), :plain))
@@ -400,35 +353,29 @@ test "a priority that has lost any one character is refused, reported or read th
   mistyped = example_rules + line[..at] + line[at + 1..]
   read = rules.parse(mistyped) catch _ { return }
 
-  var desk = Desk.new(Files { rules: mistyped }.register())
+  var desk = Desk.start(Files { rules: mistyped })
   expect desk.press("").contains("Nobody is in the group")
     != (read == rules.parse(example_rules + line))
 }
 
 test "each empty group is named once, when the outline opens after an edit has been confirmed" {
-  var desk = Desk.new(example())
+  var desk = Desk.start()
   _ = desk.press("fy")
 
   mistyped = example_rules + "priority: group childern\npriority: group Childern, from 2 rooms"
-  register = Files {
-    rules: mistyped,
-    applicants: example_applicants.replace(
-      "110,Poul Erik Juhl,2025-04-04,1,,urgent",
-      "114,Else Juhl,2025-04-04,1,,",
-    ),
-  }.register()
-
-  desk.app = start_with(register, desk.today)
+  applicants = example_applicants.replace(
+    "110,Poul Erik Juhl,2025-04-04,1,,urgent",
+    "114,Else Juhl,2025-04-04,1,,",
+  )
+  desk.restart(Files { rules: mistyped, applicants })
   expect not desk.press("").contains("Nobody is in")
   expect desk.press("y")
     .contains("Nobody is in the groups urgent, childern, which rules.txt gives priority.")
   expect not desk.press(down).contains("Nobody is in")
 }
 
-fn printed() -> Text { Fs.files["letters.txt"].utf8_lossy() }
-
 test "o writes the letters that are due, and only y records them as sent" {
-  var desk = Desk.new(example())
+  var desk = Desk.start()
   expect desk.press("fy").contains("5 letters due")
   saved = saved_records()
   expect desk.press("o").contains("Offer of M-02 to Poul Erik Juhl · answer by 14 Jan 2027")
@@ -444,7 +391,7 @@ test "o writes the letters that are due, and only y records them as sent" {
 }
 
 test "p and P print drafts until the offers are sent, and record nothing" {
-  var desk = Desk.new(example())
+  var desk = Desk.start()
   _ = desk.press("fy/S-02\ray")
   key = each("p", "P")
   expect desk.press(key).contains("5 letters due")
@@ -458,7 +405,7 @@ test "p and P print drafts until the offers are sent, and record nothing" {
 }
 
 test "an offer that's unanswered after its moving date is held back, with those beneath it" {
-  var desk = Desk.new(example())
+  var desk = Desk.start()
   _ = desk.press("\r\r")
   desk.today = date("2027-03-10")
   _ = desk.press("o")
@@ -478,7 +425,7 @@ test "an offer that's unanswered after its moving date is held back, with those 
 }
 
 test "an overdue offer that was sent holds back those beneath it, and no other chain's" {
-  var desk = Desk.new(example())
+  var desk = Desk.start()
   _ = desk.press("\roy\r/S-01\r\r")
   desk.today = date("2027-03-16")
   expect desk.press("o").contains("1 offer is held back")
@@ -486,7 +433,7 @@ test "an overdue offer that was sent holds back those beneath it, and no other c
 }
 
 test "after midnight, y writes the letters afresh and asks again" {
-  var desk = Desk.new(example())
+  var desk = Desk.start()
   _ = desk.press("\ro")
   saved = saved_records()
   desk.today = date("2027-01-08")
@@ -498,7 +445,7 @@ test "after midnight, y writes the letters afresh and asks again" {
 }
 
 test "a letter that midnight has held back is taken out of the file" {
-  var desk = Desk.new(example())
+  var desk = Desk.start()
   _ = desk.press("\r")
   desk.today = date("2027-03-15")
   _ = desk.press("o")
@@ -508,7 +455,7 @@ test "a letter that midnight has held back is taken out of the file" {
 }
 
 test "letters stay due if they can't be saved as sent, or written afresh" {
-  var desk = Desk.new(example())
+  var desk = Desk.start()
   _ = desk.press("\ro")
   Fs.free_bytes = 0
   expect desk.press("y").contains("Couldn't save")
@@ -520,7 +467,7 @@ test "letters stay due if they can't be saved as sent, or written afresh" {
 }
 
 test "the outline says which offers aren't sent, and when each answer is due" {
-  var desk = Desk.new(example())
+  var desk = Desk.start()
   expect desk.press("fy").count("not sent") == 5
   expect inside(desk.press("oy").replace("┃", " ")).contains("""
     B-04 Birkevej 12 · 5 rooms · ready 15 Mar 2027
@@ -544,13 +491,13 @@ test "the outline says which offers aren't sent, and when each answer is due" {
 test "an answer date can be read in full at 80 columns, however long the name is" {
   applicants =
     example_applicants.replace(each("Freja Lund", "Poul Erik Juhl"), "Ø".repeat(each(1..70)))
-  var desk = Desk.new(Files { applicants }.register())
+  var desk = Desk.start(Files { applicants })
   expect desk.press("fyoy").count("answer by 14 Jan 2027") == 5
 }
 
 test "without the rule, a sent offer has no date to miss" {
   rules = example_rules.replace("answer days: 7", "")
-  var desk = Desk.new(Files { rules }.register())
+  var desk = Desk.start(Files { rules })
   _ = desk.press("\roy")
   desk.today = date(each("2027-01-07", "2029-01-07"))
   expect inside(desk.press("")).contains("Familien Holm · moves 15 Mar 2027\n")
@@ -558,7 +505,7 @@ test "without the rule, a sent offer has no date to miss" {
 }
 
 test "when a chain breaks, the withdrawals are posted before the new offer" {
-  var desk = Desk.new(example())
+  var desk = Desk.start()
   expect desk.press("fyoy/S-02\ray/B-03\rry").contains("3 letters due")
   expect desk.press("\ro").contains("Withdrawal of S-02 to Mette og Jonas Krogh")
   expect printed_names()
@@ -572,7 +519,7 @@ test "when a chain breaks, the withdrawals are posted before the new offer" {
 }
 
 test "of offers that were never sent, only an accepted one needs a withdrawal letter" {
-  var desk = Desk.new(example())
+  var desk = Desk.start()
   expect desk.press("fy/S-02\ray/B-04\rwWater damage\r").contains("1 letter due")
   _ = desk.press("o")
   expect printed_names() == ["Mette og Jonas Krogh"] and not printed().contains("Water damage")
@@ -585,9 +532,9 @@ test "of offers that were never sent, only an accepted one needs a withdrawal le
 }
 
 test "withdrawals are counted and posted when nothing is vacant" {
-  var desk = Desk.new(example())
+  var desk = Desk.start()
   _ = desk.press("\roy")
-  desk.app = start_with(empty_register(), desk.today)
+  desk.restart(empty_files())
   screen = desk.press("y")
   expect screen.contains("Nothing is vacant.") and screen.contains("1 letter due")
   expect desk.press("oy").contains("0 letters due") and printed_names() == ["Familien Holm"]
@@ -595,7 +542,7 @@ test "withdrawals are counted and posted when nothing is vacant" {
 }
 
 test "an offer with no answer can still be accepted, refused or withdrawn" {
-  var desk = Desk.new(example())
+  var desk = Desk.start()
   _ = desk.press("\roy{up}")
   desk.today = date("2027-01-15")
   (keys, due) = each(("ay", "0 letters due"), ("ry", "0 letters due"), ("wOops\r", "1 letter due"))
@@ -604,7 +551,7 @@ test "an offer with no answer can still be accepted, refused or withdrawn" {
 }
 
 test "x ends the silent offers of all chains as one decision, or none of them" {
-  var desk = Desk.new(example())
+  var desk = Desk.start()
   _ = desk.press("fy/S-01\r\r\roy")
   saved = saved_records()
   desk.today = date("2027-01-15")
@@ -620,7 +567,7 @@ test "x ends the silent offers of all chains as one decision, or none of them" {
 }
 
 test "x ends no offer that it didn't list, or whose date has no longer passed" {
-  var desk = Desk.new(example())
+  var desk = Desk.start()
   _ = desk.press("\roy")
   desk.today = date("2027-01-08")
   _ = desk.press("/S-01\r\roy")
@@ -635,7 +582,7 @@ test "x ends no offer that it didn't list, or whose date has no longer passed" {
 }
 
 test "d puts off a move, and the home beneath and the letter follow" {
-  var desk = Desk.new(example())
+  var desk = Desk.start()
   expect desk.press("\r{up}d").contains("Their moving date for B-04 is 15 Mar 2027.")
   screen = desk.press(each("2027-04-01\r", " 2027-04-01 \r"))
   expect inside(screen).contains("""
@@ -653,7 +600,7 @@ test "d puts off a move, and the home beneath and the letter follow" {
 }
 
 test "a date that's refused says why, saves nothing and leaves the question open" {
-  var desk = Desk.new(example())
+  var desk = Desk.start()
   _ = desk.press("\r{up}d")
   saved = copy Fs.files["offers.json"]
   (typed, why) = each(
@@ -670,7 +617,7 @@ test "a date that's refused says why, saves nothing and leaves the question open
 }
 
 test "an accepted move can be put off twice, and needs one letter" {
-  var desk = Desk.new(example(), (100, 24))
+  var desk = Desk.start(size: (100, 24))
   screen = desk.press("fyoy/M-02\rayd2027-08-01\rd2027-08-15\r")
   expect screen.contains("Accepted: Poul Erik Juhl · moves 15 Aug 2027 · chain ends · not sent")
   expect screen.contains("1 letter due")
@@ -688,7 +635,7 @@ test "an accepted move can be put off twice, and needs one letter" {
 }
 
 test "an unanswered offer that's put off gets a new answer date when it's sent again" {
-  var desk = Desk.new(example())
+  var desk = Desk.start()
   _ = desk.press("{down}\roy{up}")
   desk.today = date("2027-01-12")
   expect desk.press("d2027-05-01\r").contains("Inger Mortensen · moves 1 May 2027 · not sent")
@@ -704,7 +651,7 @@ test "an unanswered offer that's put off gets a new answer date when it's sent a
 }
 
 test "an answer date that has passed no longer counts once the move is put off" {
-  var desk = Desk.new(example())
+  var desk = Desk.start()
   _ = desk.press("\roy{up}")
   desk.today = date("2027-01-20")
   expect desk.press("").contains("no answer")
@@ -712,7 +659,7 @@ test "an answer date that has passed no longer counts once the move is put off" 
 }
 
 test "an overdue move can be put off to any lease day after today, without notice" {
-  var desk = Desk.new(example())
+  var desk = Desk.start()
   _ = desk.press("\r{up}")
   if each(true, false) {
     desk.today = date("2027-03-20")
@@ -728,7 +675,7 @@ test "an overdue move can be put off to any lease day after today, without notic
 }
 
 test "d does nothing without an offer, and nor does Esc or a date that can't be saved" {
-  var desk = Desk.new(example())
+  var desk = Desk.start()
   before = desk.press("")
   expect desk.press("d") == before
 
@@ -741,7 +688,7 @@ test "d does nothing without an offer, and nor does Esc or a date that can't be 
 }
 
 test "d names the offer that's in the way, whose own new letter waits for an overdue move" {
-  var desk = Desk.new(example())
+  var desk = Desk.start()
   _ = desk.press("\r\roy{up}{up}")
   saved = saved_records()
   desk.today = date("2027-03-20")
@@ -755,79 +702,65 @@ test "d names the offer that's in the way, whose own new letter waits for an ove
 }
 
 test "a household whose offer ends before its new date is sent gets just a withdrawal" {
-  var desk = Desk.new(example())
+  var desk = Desk.start()
   expect desk.press("\roy{up}d2027-04-01\rwWater damage\r").contains("1 letter due")
   _ = desk.press("o")
   expect printed().contains("Canceled moving date:  1 Apr 2027")
 }
 
-// Starts on the files that are there, as main does.
-fn Desk.start(today: Date) -> Desk {
-  var opened = Folder.new(".")
-  register = opened.load_register()
-  saved = opened.load_records()
-  app = App.new(opened, register, saved, today)
-  Desk { app, session: ui.Session.new((80, 24)), today }
-}
-
-const sources: List<(Text, Text)> = [
-  ("rules.txt", example_rules),
-  ("homes.csv", example_homes),
-  ("applicants.csv", example_applicants),
-]
-
-fn write_sources() {
-  for (name, text) in sources { Fs.write_file(name, text) }
-}
-
 // B-04 has a pass-over, and an offer that has had no answer. The home beneath it is selected.
 fn busy_desk() -> Desk {
-  write_sources()
-  var desk = Desk.start(date("2027-01-07"))
+  var desk = Desk.start()
   _ = desk.press("sIn arrears\r\roy")
   desk.today = date("2027-01-15")
   desk
 }
 
-fn contents(name: Str) -> List<u8>? { Fs.files.get(name) }
-
 // All that a decision or a print can change.
-fn Desk.written(self) -> (Records, List<u8>?, List<u8>?) {
-  (@app.plan.records(), contents("offers.json"), contents("letters.txt"))
+data Written { shown: Records, saved: List<u8>?, letters: List<u8>? }
+
+fn Desk.written(self) -> Written {
+  Written {
+    shown: @app.plan.records(),
+    saved: contents("offers.json"),
+    letters: contents("letters.txt"),
+  }
 }
 
-// Each way to write something at a busy desk: the keys that lead up to it, and the one that does
-// it.
-const writes: List<(Text, Text)> = [
-  ("", "\r"),
-  ("f", "y"),
-  ("sAbroad", "\r"),
-  ("{up}a", "y"),
-  ("{up}r", "y"),
-  ("{up}wWater damage", "\r"),
-  ("{up}d2027-04-01", "\r"),
-  ("x", "y"),
-  ("{up}\t{up}", "u"),
-  ("\ro", "y"),
-  ("\r", "o"),
-  ("\r", "p"),
-  ("\r", "P"),
+// A way to write something at a busy desk: the keys that lead up to it, and the one that does it.
+data Write { opening: Text = "", key: Text, records_post: Bool = false }
+
+const writes: List<Write> = [
+  Write { key: "\r" },
+  Write { opening: "f", key: "y" },
+  Write { opening: "sAbroad", key: "\r" },
+  Write { opening: "{up}a", key: "y" },
+  Write { opening: "{up}r", key: "y" },
+  Write { opening: "{up}wWater damage", key: "\r" },
+  Write { opening: "{up}d2027-04-01", key: "\r" },
+  Write { opening: "x", key: "y" },
+  Write { opening: "{up}\t{up}", key: "u" },
+  Write { opening: "\ro", key: "y", records_post: true },
+  Write { opening: "\r", key: "o" },
+  Write { opening: "\r", key: "p" },
+  Write { opening: "\r", key: "P" },
 ]
 
 const no_decisions = `{"offers":[],"exclusions":[],"history":[]}`
 
 test "no key writes anything while a file has changed, and each does once it's put back" {
   var desk = busy_desk()
-  (opening, key) = writes[each(0..writes.size)]
+  Write { opening, key, records_post } = writes[each(0..writes.size)]
   _ = desk.press(opening)
   name = each("offers.json", "rules.txt", "homes.csv", "applicants.csv")
   original = copy Fs.files[name]
   Fs.write_file(name, each(no_decisions, "", original.utf8_lossy().replace("1", "2")))
 
   before = desk.written()
-  if opening == "\ro" and name != "offers.json" {
+  if records_post and name != "offers.json" {
     // Those letters may be in the post.
-    expect desk.press(key).contains("Recorded 1 letter as sent.") and desk.written().2 == before.2
+    expect desk.press(key).contains("Recorded 1 letter as sent.")
+      and desk.written().letters == before.letters
     return
   }
 
@@ -886,6 +819,8 @@ type Step =
   | remove_source(u8)
   | put_back_sources
 
+const sources = Files {}.by_name()
+
 // Returns false for a step that's taken at the desk.
 fn change_files(step: Step, backups: [List<u8>]) -> Bool {
   match step {
@@ -897,7 +832,7 @@ fn change_files(step: Step, backups: [List<u8>]) -> Bool {
       Fs.write_file(name, concat([text, added]))
     }
     :remove_source(choice) => io.remove("./{sources[choice % sources.size].0}")
-    :put_back_sources => write_sources()
+    :put_back_sources => write_files(Files {})
   }
 
   true
@@ -917,8 +852,8 @@ test "whatever is pressed, edited or put back, nothing is written from files tha
     is_edited = sources.any(((name, text)) => contents(name) != text.bytes)
     was_posting = desk.app.dialog is some(:post(_))
     if step is :write(choice) {
-      (opening, key) = writes[choice % writes.size]
-      _ = desk.press(opening + key)
+      write = writes[choice % writes.size]
+      _ = desk.press(write.opening + write.key)
     } else if step is :any_event(choice) {
       events = desk.session.active_events().filter(event => event != :key(:char('q'), :plain))
       if not events.is_empty() { desk.session.send_event(events[choice % events.size]) }
@@ -928,13 +863,13 @@ test "whatever is pressed, edited or put back, nothing is written from files tha
     if is_unread or is_edited and not was_posting {
       expect desk.written() == before
     } else if is_edited {
-      expect desk.written().2 == before.2
-      expect desk.app.plan.history[before.0.history.size..].all(
+      expect desk.written().letters == before.letters
+      expect desk.app.plan.history[before.shown.history.size..].all(
         entry => entry.event is :offer_sent(_) | :withdrawal_sent
       )
     }
 
-    if desk.app.plan.records() != before.0 {
+    if desk.app.plan.records() != before.shown {
       last_saved = copy Fs.files["offers.json"]
       backups.push(last_saved)
     }
