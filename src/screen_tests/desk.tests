@@ -4,11 +4,11 @@ import json
 import system { FakeDisk }
 import time { Date }
 import extra/term_ui as ui
-import ./app { App }
-import ./folder { Folder }
-import ./records { Records }
-import ./samples { Files, date, example_applicants, example_homes }
-import ./view
+import ../app { App }
+import ../folder { Folder }
+import ../records { Records }
+import ../samples { Files, date, example_applicants, example_homes }
+import ../view
 
 with Fs, Disk, FileInfo, FileControl = FakeDisk.new()
 
