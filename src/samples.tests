@@ -52,6 +52,19 @@ pub fn Files.register(self) -> Register {
 
 pub fn example() -> Register { Files {}.register() }
 
+// Only H0 is vacant, and applicant 1 lives in H1, applicant 2 in H2 and so on. Anyone takes any
+// home.
+pub fn one_long_chain(tenants: Int) -> Files {
+  var homes = example_homes.lines()[0] + "\nH0,Vej,Nord,1,1,,2027-03-01,"
+  var applicants = Text(example_applicants.lines()[0])
+  for number in 1..=tenants {
+    homes += "\nH{number},Vej,Nord,1,1,,,"
+    applicants += "\n{number},Name {number},2020-01-01,1,H{number},,,,,,"
+  }
+
+  Files { homes, applicants }
+}
+
 // Returns the example's applicants without the row that has this id.
 pub fn without_applicant(id: Str) -> Text {
   example_applicants.lines().filter(line => not line.starts_with(id)).join("\n")

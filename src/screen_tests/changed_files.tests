@@ -2,7 +2,7 @@
 import io
 import system { FakeDisk }
 import ../records { Records }
-import ../samples { Files, date, example_homes }
+import ../samples { Files, date, example_homes, example_rules }
 import ./desk { Desk, contents, saved_records, squeezed, up, write_files }
 
 with Fs, Disk, FileInfo, FileControl = FakeDisk.new()
@@ -69,6 +69,20 @@ test "no key writes anything while a file has changed, and each does once it's p
   Fs.write_file(name, original)
   before_retry = desk.written()
   expect not desk.press(key).contains("start again") and desk.written() != before_retry
+}
+
+test "f still previews after an edit, and its question stays open until the edit is undone" {
+  var desk = Desk.start(size: (100, 40))
+  write_files(Files { rules: example_rules + "# A note\n" })
+  preview = desk.press("f")
+  for home in ["B-04", "B-03", "S-02", "M-01", "M-02"] { expect preview.contains("{home} to ") }
+
+  refused = desk.press("y")
+  expect refused.contains("Couldn't save: rules.txt has changed, so quit and start again.")
+  expect refused.contains("Make these offers?")
+
+  write_files(Files {})
+  expect desk.press("y").contains("Made 5 offers.")
 }
 
 test "if several files have changed, each is named" {

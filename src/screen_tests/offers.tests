@@ -1,6 +1,6 @@
 // Making offers, and recording what becomes of them.
 import system { FakeDisk }
-import ../samples { Files, date, example_applicants, example_homes }
+import ../samples { date, one_long_chain }
 import ./desk { Desk, down, inside, up }
 
 with Fs, Disk, FileInfo, FileControl = FakeDisk.new()
@@ -45,14 +45,7 @@ test "after a refusal, f proposes a whole new chain, and makes it only after y" 
 }
 
 test "a long chain is filled ten moves at a time, and stops where nobody is left" {
-  var homes = example_homes.lines()[0] + "\nH0,Vej,Nord,1,1,,2027-03-01,"
-  var applicants = Text(example_applicants.lines()[0])
-  for number in 1..=12 {
-    homes += "\nH{number},Vej,Nord,1,1,,,"
-    applicants += "\n{number},Name {number},2020-01-01,1,H{number},,,,,,"
-  }
-
-  var desk = Desk.start(Files { homes, applicants })
+  var desk = Desk.start(one_long_chain(tenants: 12))
   expect desk.press("f").contains("That leaves H10 open.")
   expect desk.press("y").contains("Proposed: Name 11")
   screen = desk.press("fy")
@@ -138,4 +131,13 @@ test "a decision that can't be saved isn't made, and can be tried again" {
 
   Fs.free_bytes = 1 << 20
   expect desk.press("\r").contains("Passed over Familien Holm.")
+}
+
+test "only an acceptance below the top of a chain warns that it can still be withdrawn" {
+  warning = "The offer will still be withdrawn if one above it falls through."
+  var desk = Desk.start(size: (100, 40))
+  at_top = desk.press("fya")
+  expect at_top.contains("accepted B-04?") and not at_top.contains(warning)
+  below = desk.press("n{down}a")
+  expect below.contains("accepted B-03?") and below.contains(warning)
 }

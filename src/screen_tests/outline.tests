@@ -1,6 +1,6 @@
 // What the outline shows, and getting around in it.
 import system { FakeDisk }
-import ../samples { Files, example_homes }
+import ../samples { Files, example_homes, one_long_chain }
 import ./desk { Desk, down, empty_files, inside, saved_records, up }
 
 with Fs, Disk, FileInfo, FileControl = FakeDisk.new()
@@ -88,4 +88,45 @@ test "after any keys and clicks, on any screen, what's shown is what's saved" (
       expect desk.app.applicant_in(row) == desk.app.plan.proposal(row.home)
     }
   }
+}
+
+test "of vacancies from the same day, the lower id is first, though the other is ready sooner" {
+  lines = example_homes.replace("2027-04-01", "2027-03-01").lines().map(line => Text(line))
+  homes = (lines[..1] + lines[1..].reversed()).join("\n")
+  var desk = Desk.start(Files { homes }, size: (100, 40))
+  expect inside(desk.press("")).contains("""
+    B-04 Birkevej 12 · 5 rooms · ready 15 Mar 2027
+    └ Proposed: Familien Holm · could move 15 Mar 2027
+    S-01 Søgade 3, st. · 2 rooms · ready 8 Mar 2027
+    """)
+}
+
+test "a vacancy whose date isn't known is last, and its proposal has no date" {
+  homes = example_homes.replace("2027-03-01", "9999-12-31")
+  var desk = Desk.start(Files { homes }, size: (100, 40))
+  expect inside(desk.press("")).contains("""
+    └ Proposed: Inger Mortensen · could move 15 Apr 2027
+    B-04 Birkevej 12 · 5 rooms · never ready
+    └ Proposed: Familien Holm
+
+    """)
+}
+
+test "a chain is only indented for its first five moves" {
+  var desk = Desk.start(one_long_chain(tenants: 7), size: (100, 40))
+  screen = desk.press("fy")
+  expect screen.contains("Made 7 offers.")
+
+  lines = inside(screen).lines().map(line => Text(line))
+  starts = [
+    "H0 ",
+    "  └ H1 ",
+    "      └ H2 ",
+    "          └ H3 ",
+    "              └ H4 ",
+    "                  └ H5 ",
+    "                  └ H6 ",
+    "                  └ H7 ",
+  ]
+  for start in starts { expect lines.any(line => line.starts_with(start)) }
 }

@@ -1,8 +1,8 @@
 // What a start asks and reports.
 import system { FakeDisk }
 import ../rules
-import ../samples { Files, example_applicants, example_rules }
-import ./desk { Desk, down, saved_records }
+import ../samples { Files, date, example_applicants, example_rules, without_applicant }
+import ./desk { Desk, down, saved_records, up }
 
 with Fs, Disk, FileInfo, FileControl = FakeDisk.new()
 
@@ -53,4 +53,23 @@ test "each empty group is named once, when the outline opens after an edit has b
   expect desk.press("y")
     .contains("Nobody is in the groups urgent, childern, which rules.txt gives priority.")
   expect not desk.press(down).contains("Nobody is in")
+}
+
+test "a start lists what has lapsed first, and then what an edit has ended" {
+  var desk = Desk.start(size: (100, 40))
+  expect desk.press("sIn arrears\r\r{up}ry\r").contains("Offered B-04 to Familien Østergaard")
+
+  desk.today = date("2028-01-08")
+  desk.restart(Files { applicants: without_applicant("111") })
+  question = desk.press("")
+  expect question.contains("2 refusals or pass-overs are more than a year old, and listed first.")
+  listed = question.lines().filter(line => line.contains("8 Jan 2028 B-04 · "))
+  expect listed.size == 3
+  expect listed[0].contains("Familien Holm · pass-over lapsed")
+  expect listed[1].contains("Familien Nguyen · refusal lapsed")
+  expect listed[2].contains("Familien Østergaard · offer withdrawn")
+
+  screen = desk.press("y")
+  expect screen.contains("Proposed: Familien Holm · could move 1 Feb 2028")
+  expect screen.contains("0 letters due")
 }
