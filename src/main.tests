@@ -52,6 +52,26 @@ fn quit(program: HostProcess) {
   expect program.wait_for_exit(5s) == 0
 }
 
+fn kill(program: HostProcess) {
+  program.signal(:kill)
+  _ = program.wait_for_exit(1m)
+}
+
+// Starts the program, types each step's keys until one's text isn't shown, and kills it. Returns
+// how many were shown. Unlike `start` and `press`, this allows for a fault.
+fn type_and_kill(steps: [(Text, Text)]) -> Size {
+  program = start_command("a", has_terminal: true)
+  var shown = 0
+  for (keys, expected) in steps {
+    program.type_text(keys)
+    if not becomes_true(5s, () => screen(program).contains(expected)) { break }
+    shown += 1
+  }
+
+  kill(program)
+  shown
+}
+
 test "only the vacant homes are listed, and q quits" with scenarios {
   with_example(() => {
     program = start("Birkevej 12")
@@ -94,8 +114,7 @@ test "every decision is still there after a kill" with scenarios {
   with_example(() => {
     first = start("Birkevej 12")
     press(first, "sIn arrears\r\r\r\x1b[Ary", "Proposed: Karim Haddad")
-    first.signal(:kill)
-    _ = first.wait_for_exit(5s)
+    kill(first)
 
     second = start("Offered: Familien Nguyen")
     expect screen(second).contains("Proposed: Karim Haddad")
@@ -162,15 +181,7 @@ test "a damaged record is left alone" with scenarios {
 
 test "whatever fails, an offer that was shown is kept" with scenarios {
   with_example(() => {
-    was_shown = simulate(() => {
-      program = start_command("a", has_terminal: true)
-      program.type_text("\r")
-      is_shown = becomes_true(5s, () => screen(program).contains("Offered: Familien Holm"))
-      program.signal(:kill)
-      _ = program.wait_for_exit(1m)
-      is_shown
-    })
-
+    was_shown = simulate(() => type_and_kill([("\r", "Offered: Familien Holm")])) == 1
     power_loss()
     quit(start(if was_shown { "Offered: Familien Holm" } else { "Familien Holm" }))
   })
@@ -183,23 +194,14 @@ const decisions: List<(Text, Text, (Int, Int))> = [
   ("\x1b[Hry", "Recorded the refusal", (0, 2)),
 ]
 
-// Makes the decisions until one isn't shown, kills the program, and returns how many were.
 fn decide_until_failure() -> Size {
-  program = start_command("a", has_terminal: true)
-  var shown = 0
-  for (keys, notice, _) in decisions {
-    program.type_text(keys)
-    if not becomes_true(5s, () => screen(program).contains(notice)) { break }
-    shown += 1
-  }
-
-  program.signal(:kill)
-  _ = program.wait_for_exit(1m)
-  shown
+  type_and_kill(decisions.map(((keys, notice, _)) => (keys, notice)))
 }
 
+// Returns the number of offers that are saved, and of refusals and pass-overs.
 fn saved_counts() -> (Int, Int) {
-  saved = json.decode_saved<Records>(read_file("a/offers.json") else return (0, 0))
+  if read_file("a/offers.json") is none { return (0, 0) }
+  saved = saved_records()
   (saved.offers.size, saved.exclusions.size)
 }
 
@@ -546,7 +548,7 @@ test "if the letters can't be written, o doesn't ask, and they stay due" with sc
   })
 }
 
-fn letters() -> Text {
+fn printed() -> Text {
   read_file("a/letters.txt") else panic("letters have been written")
 }
 
@@ -557,9 +559,9 @@ test "a date that has been sent outlasts a restart with other answer days" with 
     program = start("0 letters due")
     expect screen(program).count("answer by 14 Jan 2027") == 5
     press(program, "P", "Wrote 5 letters")
-    expect letters().count("Please answer by 14 Jan 2027") == 5
+    expect printed().count("Please answer by 14 Jan 2027") == 5
     press(program, "o", "No letters are due.")
-    expect letters() == ""
+    expect printed() == ""
   })
 }
 
@@ -577,7 +579,7 @@ test "a household whose row was replaced is owed a letter until it's sent" with 
 
     second = start("1 letter due")
     press(second, "o", "Withdrawal of M-02 to Poul Erik Juhl, who has left the list")
-    expect letters().starts_with("Poul Erik Juhl") and not letters().contains("seniority")
+    expect printed().starts_with("Poul Erik Juhl") and not printed().contains("seniority")
     press(second, "yh", "M-02 · Poul Erik Juhl · withdrawal letter sent")
     press(second, "h", "0 letters due")
     quit(second)
@@ -598,19 +600,11 @@ test "whatever fails, letters are recorded as sent all together, and only once t
     with scenarios {
   with_example(() => {
     decide_on_7_jan("fyoy/M-01\rwOops\rfy", "4 letters due")
-    was_shown = simulate(() => {
-      program = start_command("a", has_terminal: true)
-      program.type_text("oy")
-      is_shown = becomes_true(5s, () => screen(program).contains("Recorded 4 letters as sent."))
-      program.signal(:kill)
-      _ = program.wait_for_exit(1m)
-      is_shown
-    })
-
+    was_shown = simulate(() => type_and_kill([("oy", "Recorded 4 letters as sent.")])) == 1
     power_loss()
     saved = saved_records()
     due = (saved.withdrawals.size, saved.offers.count(offer => offer.mailing is :unsent))
-    expect due == (0, 0) and letters().count("WITHDRAWAL") == 2 or due == (2, 2) and not was_shown
+    expect due == (0, 0) and printed().count("WITHDRAWAL") == 2 or due == (2, 2) and not was_shown
   })
 }
 
@@ -633,7 +627,7 @@ test "a silent household's offer is closed, and it can be put back" with scenari
     press(program, "h", "B-03 · Familien Nguyen · no answer")
     expect screen(program).count("no answer") == 1 and screen(program).count("offer withdrawn") == 3
     press(program, "ho", "Offer of S-01 to Inger Mortensen")
-    expect letters().count("no answer came") == 1 and letters().count("fell through") == 3
+    expect printed().count("no answer came") == 1 and printed().count("fell through") == 3
 
     press(program, "n\t\x1b[Hu\tf", "Make these offers?")
     for offer in ["B-03 to Familien Nguyen", "S-02 to Mette", "M-01 to Freja", "M-02 to Poul"] {
@@ -710,7 +704,7 @@ test "a household that left before its name was recorded gets its letter by its 
     write_file("a/offers.json", old_records)
     write_file("a/applicants.csv", example_applicants.replace("107,", "117,"))
     press(start("The files have changed"), "yo", "Withdrawal of B-04 to applicant 107")
-    expect letters().starts_with("Applicant 107\nSøgade 3, 2. tv\n")
+    expect printed().starts_with("Applicant 107\nSøgade 3, 2. tv\n")
   })
 }
 
@@ -734,7 +728,7 @@ test "an offers.json that's put back while the program is open isn't overwritten
   with_example(() => {
     decide_on_7_jan("fyoy", "Recorded 5 letters as sent.")
     backup = read_file_bytes("a/offers.json") else panic("the offers have been saved")
-    posted = letters()
+    posted = printed()
     remove_file("a/offers.json")
 
     program = start("Proposed: Familien Holm")
@@ -744,7 +738,7 @@ test "an offers.json that's put back while the program is open isn't overwritten
     press(program, "P", "Couldn't write the letters: {records_changed}")
     quit(program)
 
-    expect read_file_bytes("a/offers.json") == backup and letters() == posted
+    expect read_file_bytes("a/offers.json") == backup and printed() == posted
     expect screen(start("0 letters due")).count("answer by 14 Jan 2027") == 5
   })
 }
@@ -909,7 +903,7 @@ test "a tenant keeps their last day if the moving days are cut and the move is p
   with_example(() => {
     write_file("a/rules.txt", example_rules.replace("moving days: 5", "moving days: 30"))
     decide_on_7_jan("\roy", "Recorded 1 letter as sent.")
-    expect letters().contains("present home will be 13 Apr 2027.")
+    expect printed().contains("present home will be 13 Apr 2027.")
 
     write_file("a/rules.txt", example_rules)
     program = start("ready 5 May 2027")
@@ -919,8 +913,8 @@ test "a tenant keeps their last day if the moving days are cut and the move is p
     ] {
       press(program, "d{typed}\r", "until {moving}.")
       press(program, "oy", "Recorded 1 letter as sent.")
-      expect letters().contains("Moving date:  {moving}")
-      expect letters().contains("present home will be {last_day}.")
+      expect printed().contains("Moving date:  {moving}")
+      expect printed().contains("present home will be {last_day}.")
       expect screen(program).contains("4 rooms · ready {ready}")
     }
   })
