@@ -1,5 +1,4 @@
 // These tests run the real main on a simulated machine, whose folder "a" has the example's files.
-import io
 import json
 import extra/tui
 import server/scenarios {
@@ -9,10 +8,10 @@ import server/scenarios {
 import ./records { Records }
 import ./samples { Files, date, example_applicants, example_homes, example_rules, finished_move }
 
-const holm = "101,Familien Holm,2012-05-14,5,B-03,children,5,,12000,,"
-const juhl = "110,Poul Erik Juhl,2025-04-04,1,,urgent,1,1,3400,Møllegården,"
+pub const holm = "101,Familien Holm,2012-05-14,5,B-03,children,5,,12000,,"
+pub const juhl = "110,Poul Erik Juhl,2025-04-04,1,,urgent,1,1,3400,Møllegården,"
 
-fn with_example(scene: fn()) {
+pub fn with_example(scene: fn()) {
   scenarios.run(
     main,
     autostart: false,
@@ -25,41 +24,41 @@ fn with_example(scene: fn()) {
   )
 }
 
-fn write_files(files: Files) {
+pub fn write_files(files: Files) {
   for (name, text) in files.by_name() { write_file("a/{name}", text) }
 }
 
-fn screen(program: HostProcess) -> Text {
+pub fn screen(program: HostProcess) -> Text {
   var pane = tui.Pane.new(80, 24, 0)
   _ = pane.push(program.terminal_output().bytes)
   pane.frame(0).text()
 }
 
 // Types the keys, and waits for the screen to show the text.
-fn press(program: HostProcess, keys: Str, expected: Str) {
+pub fn press(program: HostProcess, keys: Str, expected: Str) {
   program.type_text(keys)
   expect becomes_true(5s, () => screen(program).contains(expected))
 }
 
-fn start(expected: Str) -> HostProcess {
+pub fn start(expected: Str) -> HostProcess {
   program = start_command("a", has_terminal: true)
   expect becomes_true(5s, () => screen(program).contains(expected))
   program
 }
 
-fn quit(program: HostProcess) {
+pub fn quit(program: HostProcess) {
   program.type_text("q")
   expect program.wait_for_exit(5s) == 0
 }
 
-fn kill(program: HostProcess) {
+pub fn kill(program: HostProcess) {
   program.signal(:kill)
   _ = program.wait_for_exit(1m)
 }
 
 // Starts the program, types each step's keys until one's text isn't shown, and kills it. Returns
 // how many were shown. Unlike `start` and `press`, this allows for a fault.
-fn type_and_kill(steps: [(Text, Text)]) -> Size {
+pub fn type_and_kill(steps: [(Text, Text)]) -> Size {
   program = start_command("a", has_terminal: true)
   var shown = 0
   for (keys, expected) in steps {
@@ -70,68 +69,6 @@ fn type_and_kill(steps: [(Text, Text)]) -> Size {
 
   kill(program)
   shown
-}
-
-test "only the vacant homes are listed, and q quits" with scenarios {
-  with_example(() => {
-    program = start("Birkevej 12")
-    press(program, "\x1b[B", "Søgade 3, st.")
-    expect not screen(program).contains("Møllevænget")
-    quit(program)
-  })
-}
-
-test "Ctrl-C isn't a success" with scenarios {
-  with_example(() => {
-    program = start("Birkevej 12")
-    program.type_text("\x03")
-    expect program.wait_for_exit(5s) == 130
-  })
-}
-
-test "it says why it can't start" with scenarios {
-  with_example(() => {
-    expect run_command("a").stderr.contains("can't use the terminal")
-    expect run_command("b").stderr == "chains: b/: no such file or folder\n"
-
-    write_file("a/homes.csv", example_homes + "B-01,Vej 1,Nord,1,1,,,\n")
-    refused = run_command("a")
-    expect refused.stderr == "chains: homes.csv: the id B-01 is used twice, on line 12\n"
-    expect refused.exit_code == 1
-  })
-}
-
-test "an export that failed isn't taken for an empty waiting list" with scenarios {
-  with_example(() => {
-    write_file("a/applicants.csv", "")
-    refused = run_command("a")
-    expect refused.stderr == "chains: applicants.csv: there's no column called id\n"
-    expect refused.exit_code == 1
-  })
-}
-
-test "every decision is still there after a kill" with scenarios {
-  with_example(() => {
-    first = start("Birkevej 12")
-    press(first, "sIn arrears\r\r\r\x1b[Ary", "Proposed: Karim Haddad")
-    kill(first)
-
-    second = start("Offered: Familien Nguyen")
-    expect screen(second).contains("Proposed: Karim Haddad")
-    press(second, "h", "passed over (In arrears)")
-  })
-}
-
-test "a second administrator is kept out until the first has quit" with scenarios {
-  with_example(() => {
-    first = start("Birkevej 12")
-    second = start("someone else has this folder open")
-    expect second.wait_for_exit(5s) == 1
-
-    press(first, "\r", "Offered: Familien Holm")
-    quit(first)
-    quit(start("Offered: Familien Holm"))
-  })
 }
 
 test "offers that an edit would end are only withdrawn once the administrator agrees"
@@ -168,95 +105,19 @@ test "a finished move is recorded, with a reminder to list the home that was lef
   })
 }
 
-test "a damaged record is left alone" with scenarios {
-  with_example(() => {
-    blank_reason = `{"home":"B-04","household":"101","cause":{"passed_over":" "}}`
-    damaged = each("", "[1", `{"offers":[],"history":[],"exclusions":[` + blank_reason + "]}")
-    write_file("a/offers.json", damaged)
-    refused = run_command("a")
-    expect refused.exit_code == 1 and refused.stderr.starts_with("chains: offers.json is damaged")
-    expect read_file("a/offers.json") == damaged
-  })
-}
-
-test "whatever fails, an offer that was shown is kept" with scenarios {
-  with_example(() => {
-    was_shown = simulate(() => type_and_kill([("\r", "Offered: Familien Holm")])) == 1
-    power_loss()
-    quit(start(if was_shown { "Offered: Familien Holm" } else { "Familien Holm" }))
-  })
-}
-
-// Each key's notice, and the offers and exclusions that there are once it has been shown.
-const decisions: List<(Text, Text, (Int, Int))> = [
-  ("sIn arrears\r", "Passed over Familien Holm", (0, 1)),
-  ("fy", "Made 4 offers", (4, 1)),
-  ("\x1b[Hry", "Recorded the refusal", (0, 2)),
-]
-
-fn decide_until_failure() -> Size {
-  type_and_kill(decisions.map(((keys, notice, _)) => (keys, notice)))
-}
-
 // Returns the number of offers that are saved, and of refusals and pass-overs.
-fn saved_counts() -> (Int, Int) {
+pub fn saved_counts() -> (Int, Int) {
   if read_file("a/offers.json") is none { return (0, 0) }
   saved = saved_records()
   (saved.offers.size, saved.exclusions.size)
 }
 
-test "a power cut loses none of several decisions" with scenarios {
-  with_example(() => {
-    expect decide_until_failure() == decisions.size
-    power_loss()
-    expect saved_counts() == (0, 2)
-  })
-}
-
-test "whatever fails, each decision that was shown is kept, and none is kept in part"
-    with scenarios {
-  with_example(() => {
-    shown = simulate(() => decide_until_failure())
-    power_loss()
-
-    // The decision that was under way may have been saved too.
-    states = [(0, 0)] + decisions.map(decision => decision.2)
-    expect states[shown..].first_items(2).has(saved_counts())
-    quit(start("Vacancy chains"))
-  })
-}
-
-test "of two administrators who start together, just one gets in" with scenarios {
-  with_example(() => {
-    simulate(only: [], () => {
-      both = [start_command("a", has_terminal: true), start_command("a", has_terminal: true)]
-      for program in both { program.type_text("\r") }
-
-      // The simulator resumes tasks late, which can add up to several seconds before a first frame.
-      expect becomes_true(1m, () => {
-        both.count(program => screen(program).contains("Offered: Familien Holm")) == 1
-          and both.count(program => screen(program).contains("someone else has this folder")) == 1
-      })
-    })
-  })
-}
-
-test "deciding and printing leave the association's own files alone" with scenarios {
-  with_example(() => {
-    program = start("Birkevej 12")
-    press(program, "fyP", "Wrote 5 letters")
-    quit(program)
-    expect read_file("a/homes.csv") == example_homes and read_file("a/rules.txt") == example_rules
-    expect read_file("a/applicants.csv") == example_applicants
-  })
-}
-
 // Moves the machine's clock from one day to another. It starts on 1 Mar 2027, at about 09:00.
-fn change_day(to: Str, from: Str = "2027-03-01") {
+pub fn change_day(to: Str, from: Str = "2027-03-01") {
   move_clock(24h * (date(to).day_number() - date(from).day_number()))
 }
 
-fn saved_records() -> Records {
+pub fn saved_records() -> Records {
   json.decode_saved<Records>(read_file("a/offers.json") else panic("a decision has been saved"))
 }
 
@@ -310,7 +171,7 @@ test "a household that has left the list is only recorded as moved in from its m
 }
 
 // Starts the program on 7 Jan 2027, makes the decisions and quits.
-fn decide_on_7_jan(keys: Str, expected: Str) {
+pub fn decide_on_7_jan(keys: Str, expected: Str) {
   change_day("2027-01-07")
   program = start("Birkevej 12")
   press(program, keys, expected)
@@ -391,7 +252,7 @@ fn nguyens_move(since: Str = "2014-03-27") -> Files {
 }
 
 // Says whether the queue has Familien Nguyen in this place, with this standing.
-fn has_nguyen(program: HostProcess, place: Int, standing: Str) -> Bool {
+pub fn has_nguyen(program: HostProcess, place: Int, standing: Str) -> Bool {
   screen(program).lines().any(line => {
     line.contains("{place} Familien Nguyen (") and line.contains(" {standing} ")
   })
@@ -498,41 +359,10 @@ test "what has lapsed and what an edit has ended are confirmed together" with sc
   })
 }
 
-test "a priority that lacks its comma is refused" with scenarios {
-  with_example(() => {
-    write_file("a/rules.txt", example_rules + "priority: group children from 5 rooms\n")
-    refused = run_command("a")
-    expect refused.stderr
-      == "chains: rules.txt: expected a comma before \"from 5 rooms\", on line 24\n"
-    expect refused.exit_code == 1
-  })
-}
-
-test "a notice names a priority's group that nobody is in" with scenarios {
-  with_example(() => {
-    unchanged = start("Birkevej 12")
-    expect not screen(unchanged).contains("Nobody is in")
-    quit(unchanged)
-
-    write_file("a/rules.txt", example_rules + "priority: group childern\n")
-    quit(start("Nobody is in the group childern"))
-  })
-}
-
 test "a reason that can't be seen still opens, if it has been saved" with scenarios {
   with_example(() => {
     write_file("a/offers.json", old_records.replace("In arrears", "\u{200b}"))
     press(start("Offered: Familien Nguyen"), "h", "Familien Holm · passed over (")
-  })
-}
-
-test "no days to answer in is a mistake" with scenarios {
-  with_example(() => {
-    write_file("a/rules.txt", example_rules.replace("answer days: 7", "answer days: 0"))
-    refused = run_command("a")
-    expect refused.stderr
-      == "chains: rules.txt: expected a number of days from 1 to 365, on line 11\n"
-    expect refused.exit_code == 1
   })
 }
 
@@ -548,7 +378,7 @@ test "if the letters can't be written, o doesn't ask, and they stay due" with sc
   })
 }
 
-fn printed() -> Text {
+pub fn printed() -> Text {
   read_file("a/letters.txt") else panic("letters have been written")
 }
 
@@ -719,153 +549,6 @@ test "a move that was put off is the same after a restart, which asks nothing" w
 
     press(program, "wWater damage\r", "Recorded the withdrawal")
     expect screen(program).contains(due_if_withdrawn)
-  })
-}
-
-const records_changed = "offers.json has changed, so quit and start again."
-
-test "an offers.json that's put back while the program is open isn't overwritten" with scenarios {
-  with_example(() => {
-    decide_on_7_jan("fyoy", "Recorded 5 letters as sent.")
-    backup = read_file_bytes("a/offers.json") else panic("the offers have been saved")
-    posted = printed()
-    remove_file("a/offers.json")
-
-    program = start("Proposed: Familien Holm")
-    write_file("a/offers.json", backup)
-    press(program, "/S-01\r\r", records_changed)
-    expect screen(program).contains("Proposed: Inger Mortensen")
-    press(program, "P", "Couldn't write the letters: {records_changed}")
-    quit(program)
-
-    expect read_file_bytes("a/offers.json") == backup and printed() == posted
-    expect screen(start("0 letters due")).count("answer by 14 Jan 2027") == 5
-  })
-}
-
-test "an offers.json that's simply gone is written again" with scenarios {
-  with_example(() => {
-    program = start("Birkevej 12")
-    press(program, "\r", "Offered: Familien Holm")
-    remove_file("a/offers.json")
-    press(program, "\r", "Offered: Familien Nguyen")
-    expect saved_counts() == (2, 0)
-  })
-}
-
-// Puts a copy in the folder's place, which the lock on the original doesn't cover.
-fn replace_folder() {
-  main_host().run_function(() => {
-    io.rename("a", "old")
-    io.make_folders("a")
-    for name in io.list_names("old") { io.copy_file("old/{name}", "a/{name}") }
-  })
-}
-
-test "what was decided in a copy that replaced the folder isn't overwritten" with scenarios {
-  with_example(() => {
-    first = start("Birkevej 12")
-    replace_folder()
-    second = start("Birkevej 12")
-    press(second, "/S-01\r\roy", "Recorded 1 letter as sent.")
-    quit(second)
-
-    press(first, "\r", records_changed)
-    quit(first)
-
-    third = start("Offered: Inger Mortensen")
-    expect screen(third).contains("Proposed: Familien Holm") and saved_records().history.size == 2
-    press(third, "h", "S-01 · Inger Mortensen · offer sent")
-  })
-}
-
-test "of two administrators who save together in a replaced folder, neither loses a decision"
-    with scenarios {
-  with_example(() => {
-    first = start("Birkevej 12")
-    replace_folder()
-    second = start("Birkevej 12")
-    press(second, "/S-01\r", "Queue for S-01")
-    both = [first, second]
-    simulate(only: [], () => {
-      for program in both { program.type_text("\r") }
-      expect becomes_true(1m, () => {
-        both.count(program => screen(program).contains("Offered:")) == 1
-          and both.count(program => screen(program).contains(records_changed)) == 1
-      })
-    })
-
-    shown = if screen(first).contains("Offered:") { "B-04" } else { "S-01" }
-    expect saved_records().offers.map(offer => Text(offer.home)) == [shown]
-  })
-}
-
-const homes_changed = "homes.csv has changed, so quit and start again."
-
-fn delay_b04() {
-  write_file("a/homes.csv", example_homes.replace("2027-03-01", "2027-09-01"))
-}
-
-test "a home whose date was changed after the start isn't offered for the old one" with scenarios {
-  with_example(() => {
-    change_day("2027-01-07")
-    program = start("Birkevej 12")
-    delay_b04()
-    press(program, "\r", homes_changed)
-    press(program, "P", "Couldn't write the letters: {homes_changed}")
-    expect read_file("a/offers.json") is none and read_file("a/letters.txt") is none
-
-    press(program, "\x1b[B", "Queue for S-01")
-    press(program, "\x1b[A\t", "tab outline")
-    press(program, "\th", "Nothing has been decided yet.")
-    press(program, "h", "enter offer")
-    if each(true, false) {
-      quit(program)
-      quit(start("Proposed: Familien Holm · could move 15 Sep 2027"))
-    } else {
-      write_file("a/homes.csv", example_homes)
-      press(program, "\r", "Offered B-04 to Familien Holm, to move in on 15 Mar 2027.")
-    }
-  })
-}
-
-test "whichever of the three files is edited or moved away, it's named" with scenarios {
-  with_example(() => {
-    (name, edited) = each(
-      ("homes.csv", example_homes.replace("11200", "11300")),
-      ("applicants.csv", example_applicants.replace("{holm}\n", "")),
-      ("rules.txt", example_rules.replace("notice days: 21", "notice days: 90")),
-    )
-
-    program = start("Birkevej 12")
-    is_moved = each(false, true)
-    if is_moved { remove_file("a/{name}") } else { write_file("a/{name}", edited) }
-    what = if is_moved { "can't be read" } else { "has changed" }
-    press(program, "\r", "{name} {what}, so quit and start again.")
-    press(program, "P", "Couldn't write the letters: {name} {what}")
-    quit(program)
-    expect read_file("a/offers.json") is none and read_file("a/letters.txt") is none
-  })
-}
-
-test "after an edit, written letters can be recorded, but not what a start has listed"
-    with scenarios {
-  with_example(() => {
-    change_day("2027-01-07")
-    first = start("Birkevej 12")
-    press(first, "\ro", "been posted?")
-    delay_b04()
-    press(first, "y", "Recorded 1 letter as sent.")
-    press(first, "\r", homes_changed)
-    quit(first)
-    saved = read_file("a/offers.json")
-
-    second = start("B-04 · Familien Holm · offer withdrawn")
-    write_file("a/homes.csv", example_homes)
-    press(second, "y", homes_changed)
-    quit(second)
-    expect read_file("a/offers.json") == saved
-    quit(start("Offered: Familien Holm · moves 15 Mar 2027 · answer by 14 Jan 2027"))
   })
 }
 
