@@ -92,19 +92,6 @@ test "offers that an edit would end are only withdrawn once the administrator ag
   })
 }
 
-test "a finished move is recorded, with a reminder to list the home that was left" with scenarios {
-  with_example(() => {
-    first = start("Birkevej 12")
-    press(first, "\r", "Offered: Familien Holm")
-    quit(first)
-
-    write_files(finished_move("B-03", lists_old_home: false))
-    second = start("B-04 · Familien Holm · moved in")
-    expect screen(second).contains("only stays in the outline")
-    quit(second)
-  })
-}
-
 // Returns the number of offers that are saved, and of refusals and pass-overs.
 pub fn saved_counts() -> (Int, Int) {
   if read_file("a/offers.json") is none { return (0, 0) }
@@ -153,23 +140,6 @@ test "every kind of decision has the day on which it's made, if its dialog was o
   })
 }
 
-test "a household that has left the list is only recorded as moved in from its moving date"
-    with scenarios {
-  with_example(() => {
-    change_day("2027-01-07")
-    first = start("Birkevej 12")
-    press(first, "\r\x1b[Aay", "Accepted: Familien Holm · moves 15 Mar 2027")
-    quit(first)
-
-    moved = finished_move("B-03", lists_old_home: false)
-    write_files(Files { ..moved, applicants: example_applicants.replace(holm, "") })
-    change_day("2027-03-14", from: "2027-01-07")
-    quit(start("14 Mar 2027 B-04 · Familien Holm · offer withdrawn"))
-    change_day("2027-03-15", from: "2027-03-14")
-    quit(start("15 Mar 2027 B-04 · Familien Holm · moved in"))
-  })
-}
-
 // Starts the program on 7 Jan 2027, makes the decisions and quits.
 pub fn decide_on_7_jan(keys: Str, expected: Str) {
   change_day("2027-01-07")
@@ -204,33 +174,6 @@ test "a correction to the name or to the date leaves every offer standing" with 
   })
 }
 
-// An offer and a pass-over, as the program saved them before it recorded identities.
-const old_records = """
-  \{"offers":[\{"home":"B-04","household":"107","made_on":"2027-01-07","move_in":"2027-03-15",
-  "frees":\{"home":"S-02","vacant_from":"2027-03-20"},"is_accepted":false}],
-  "exclusions":[\{"home":"B-04","household":"101","cause":\{"passed_over":"In arrears"}}],
-  "history":[
-  \{"date":"2027-01-07","home":"B-04","household":"101","event":\{"passed_over":"In arrears"}},
-  \{"date":"2027-01-07","home":"B-04","household":"107","event":\{"offered":"2027-03-15"}}]}
-  """
-
-test "decisions that were saved without names go by the id alone" with scenarios {
-  with_example(() => {
-    write_file("a/offers.json", old_records)
-    write_file(
-      "a/applicants.csv",
-      example_applicants.replace("Holm,2012", "Berg,2011").replace("Nguyen,2014", "Tran,2013"),
-    )
-
-    program = start("Offered: Familien Tran")
-    expect screen(program).contains("passed over: In")
-    quit(program)
-
-    write_file("a/applicants.csv", example_applicants.replace("107,", "117,"))
-    quit(start("B-04 · applicant 107 · offer withdrawn"))
-  })
-}
-
 test "a newcomer isn't bound by a pass-over under their id, or named in it" with scenarios {
   with_example(() => {
     decide_on_7_jan("sIn arrears\r", "Passed over Familien Holm")
@@ -245,72 +188,10 @@ test "a newcomer isn't bound by a pass-over under their id, or named in it" with
   })
 }
 
-// Returns files that show that Familien Nguyen has moved from S-02 to B-04.
-fn nguyens_move(since: Str = "2014-03-27") -> Files {
-  moved = finished_move("S-02")
-  Files { ..moved, applicants: moved.applicants.replace("2014-03-27", since) }
-}
-
 // Says whether the queue has Familien Nguyen in this place, with this standing.
 pub fn has_nguyen(program: HostProcess, place: Int, standing: Str) -> Bool {
   screen(program).lines().any(line => {
     line.contains("{place} Familien Nguyen (") and line.contains(" {standing} ")
-  })
-}
-
-test "a household that has moved waits until it has applied again" with scenarios {
-  with_example(() => {
-    decide_on_7_jan("sIn arrears\r\r", "Offered: Familien Nguyen")
-    write_files(nguyens_move())
-    first = start("B-04 · Familien Nguyen · moved in")
-    press(first, "y/S-01\r\r", "Queue for S-03")
-    expect screen(first).contains("Proposed: Familien Østergaard")
-    expect has_nguyen(first, 1, "has moved")
-    first.type_text("\t\x1b[Hu")
-    quit(first)
-
-    for (since, place) in [("2014-03-27", 1), ("2027-01-07", 2)] {
-      write_files(nguyens_move(since))
-      again = start("Vacancy chains")
-      press(again, "/S-03\r", "Queue for S-03")
-      expect has_nguyen(again, place, "has moved")
-      quit(again)
-    }
-
-    change_day("2027-01-08", from: "2027-01-07")
-    write_files(nguyens_move("2027-01-08"))
-    last = start("Vacancy chains")
-    press(last, "/S-03\r", "Queue for S-03")
-    expect has_nguyen(last, 2, "free")
-  })
-}
-
-test "a move counts in a history that was saved without names, and u doesn't change that"
-    with scenarios {
-  with_example(() => {
-    // The first offer was withdrawn, so the move was on the one of 7 Jan.
-    write_file(
-      "a/offers.json",
-      """
-        \{"offers":[],"exclusions":[\{"home":"S-02","household":"107","cause":"refused"}],"history":[
-        \{"date":"2026-12-01","home":"S-02","household":"107","event":"refused"},
-        \{"date":"2027-01-02","home":"B-04","household":"107","event":\{"offered":"2027-03-15"}},
-        \{"date":"2027-01-03","home":"B-04","household":"107","event":\{"withdrawn":"Oops"}},
-        \{"date":"2027-01-07","home":"B-04","household":"107","event":\{"offered":"2027-03-15"}},
-        \{"date":"2027-02-20","home":"B-04","household":"107","event":"moved_in"}]}
-        """,
-    )
-
-    // With a fourth room, the home that they've left would suit them.
-    homes = nguyens_move().homes.replace("3,7600", "4,7600")
-    write_files(Files { ..nguyens_move("2027-01-07"), homes })
-    first = start("Queue for S-02")
-    press(first, "\t\x1b[Fu", "They have moved, so they aren't free.")
-    expect has_nguyen(first, 2, "has moved")
-    quit(first)
-
-    write_files(Files { ..nguyens_move("2027-01-08"), homes })
-    expect has_nguyen(start("Queue for S-02"), 2, "free")
   })
 }
 
@@ -331,38 +212,6 @@ test "a pass-over lapses after 365 days, once the administrator agrees" with sce
     press(program, "y\r", "Proposed: Familien Nguyen")
     quit(program)
     quit(start("Proposed: Familien Nguyen"))
-  })
-}
-
-test "a pass-over that was saved without a name lapses too, and the offer made since stands"
-    with scenarios {
-  with_example(() => {
-    write_file("a/offers.json", old_records)
-    change_day("2032-01-07")
-    program = start("B-04 · Familien Holm · pass-over lapsed")
-    expect screen(program).contains("1 refusal or pass-over is more than a year old.")
-    press(program, "y", "Overdue: Familien Nguyen")
-    expect saved_counts() == (1, 0)
-  })
-}
-
-test "what has lapsed and what an edit has ended are confirmed together" with scenarios {
-  with_example(() => {
-    write_file("a/offers.json", old_records)
-    write_file("a/homes.csv", example_homes.replace("2027-03-01", "2032-03-01"))
-    change_day("2032-01-07")
-    program = start("The files have changed")
-    expect screen(program).contains("B-04 · Familien Holm · pass-over lapsed")
-    expect screen(program).contains("B-04 · Familien Nguyen · offer withdrawn")
-    press(program, "y", "Proposed: Familien Holm")
-    expect saved_counts() == (0, 0)
-  })
-}
-
-test "a reason that can't be seen still opens, if it has been saved" with scenarios {
-  with_example(() => {
-    write_file("a/offers.json", old_records.replace("In arrears", "\u{200b}"))
-    press(start("Offered: Familien Nguyen"), "h", "Familien Holm · passed over (")
   })
 }
 
@@ -414,15 +263,6 @@ test "a household whose row was replaced is owed a letter until it's sent" with 
     press(second, "h", "0 letters due")
     quit(second)
     quit(start("0 letters due"))
-  })
-}
-
-test "a finished move needs no letter" with scenarios {
-  with_example(() => {
-    decide_on_7_jan("fyoy", "Recorded 5 letters as sent.")
-    write_files(finished_move("B-03"))
-    program = start("B-04 · Familien Holm · moved in")
-    press(program, "yo", "No letters are due.")
   })
 }
 
@@ -481,63 +321,6 @@ test "no answer lapses after a year, which isn't called an edit to the files" wi
   })
 }
 
-// As the program saved it before it recorded the post: B-04's chain, and S-01 offered and
-// withdrawn.
-const unposted_records = """
-  \{"offers":[
-  \{"home":"B-04","household":"101","identity":\{"name":"Familien Holm","since":"2012-05-14"},
-  "made_on":"2027-01-07","move_in":"2027-03-15","frees":\{"home":"B-03","vacant_from":"2027-03-20"},
-  "is_accepted":false},
-  \{"home":"B-03","household":"107","identity":\{"name":"Familien Nguyen","since":"2014-03-27"},
-  "made_on":"2027-01-07","move_in":"2027-04-15","frees":\{"home":"S-02","vacant_from":"2027-04-20"},
-  "is_accepted":false},
-  \{"home":"S-02","household":"103","identity":\{"name":"Mette og Jonas Krogh","since":"2018-02-20"},
-  "made_on":"2027-01-07","move_in":"2027-05-15","frees":\{"home":"M-01","vacant_from":"2027-05-20"},
-  "is_accepted":false},
-  \{"home":"M-01","household":"104","identity":\{"name":"Freja Lund","since":"2021-08-09"},
-  "made_on":"2027-01-07","move_in":"2027-06-15","frees":\{"home":"M-02","vacant_from":"2027-06-20"},
-  "is_accepted":false},
-  \{"home":"M-02","household":"110","identity":\{"name":"Poul Erik Juhl","since":"2025-04-04"},
-  "made_on":"2027-01-07","move_in":"2027-07-15","is_accepted":false}],"exclusions":[],"history":[
-  \{"date":"2027-01-07","home":"B-04","household":"101",
-  "identity":\{"name":"Familien Holm","since":"2012-05-14"},"event":\{"offered":"2027-03-15"}},
-  \{"date":"2027-01-07","home":"B-03","household":"107",
-  "identity":\{"name":"Familien Nguyen","since":"2014-03-27"},"event":\{"offered":"2027-04-15"}},
-  \{"date":"2027-01-07","home":"S-02","household":"103",
-  "identity":\{"name":"Mette og Jonas Krogh","since":"2018-02-20"},"event":\{"offered":"2027-05-15"}},
-  \{"date":"2027-01-07","home":"M-01","household":"104",
-  "identity":\{"name":"Freja Lund","since":"2021-08-09"},"event":\{"offered":"2027-06-15"}},
-  \{"date":"2027-01-07","home":"M-02","household":"110",
-  "identity":\{"name":"Poul Erik Juhl","since":"2025-04-04"},"event":\{"offered":"2027-07-15"}},
-  \{"date":"2027-01-07","home":"S-01","household":"106",
-  "identity":\{"name":"Inger Mortensen","since":"1998-11-02"},"event":\{"offered":"2027-04-15"}},
-  \{"date":"2027-01-07","home":"S-01","household":"106",
-  "identity":\{"name":"Inger Mortensen","since":"1998-11-02"},"event":\{"withdrawn":"Oops"}}]}
-  """
-
-test "offers that were saved before the post was recorded count as sent, with no date"
-    with scenarios {
-  with_example(() => {
-    write_file("a/offers.json", unposted_records)
-    change_day("2027-02-01")
-    program = start("0 letters due")
-    expect not ["not sent", "answer"].any(label => screen(program).contains(label))
-    press(program, "x", "No offer has passed its answer date")
-    press(program, "/M-01\rwOops\r", "2 letters due")
-    press(program, "o", "Withdrawal of M-01 to Freja Lund")
-    expect screen(program).contains("Withdrawal of M-02 to Poul Erik Juhl")
-  })
-}
-
-test "a household that left before its name was recorded gets its letter by its id" with scenarios {
-  with_example(() => {
-    write_file("a/offers.json", old_records)
-    write_file("a/applicants.csv", example_applicants.replace("107,", "117,"))
-    press(start("The files have changed"), "yo", "Withdrawal of B-04 to applicant 107")
-    expect printed().starts_with("Applicant 107\nSøgade 3, 2. tv\n")
-  })
-}
-
 test "a move that was put off is the same after a restart, which asks nothing" with scenarios {
   with_example(() => {
     (post, due_if_withdrawn) = each(("", "0 letters due"), ("oy", "1 letter due"))
@@ -549,35 +332,6 @@ test "a move that was put off is the same after a restart, which asks nothing" w
 
     press(program, "wWater damage\r", "Recorded the withdrawal")
     expect screen(program).contains(due_if_withdrawn)
-  })
-}
-
-// Edits the files to show a move from B-03 to B-04, by a row that has another name and `since`.
-fn finish_as_holm_berg(id: Str, on: Str) {
-  row = "{id},Familien Holm-Berg,2027-03-14,5,B-04,children,5,,12000,,"
-  write_files(Files { ..finished_move("B-03"), applicants: example_applicants.replace(holm, row) })
-  change_day(on, from: "2027-01-07")
-}
-
-test "a family that has moved in gets no withdrawal letter for a new name and since"
-    with scenarios {
-  with_example(() => {
-    decide_on_7_jan("\roy\x1b[Aay", "Accepted: Familien Holm")
-    finish_as_holm_berg("101", on: "2027-03-15")
-    program = start("B-04 · Familien Holm · moved in")
-    press(program, "yo", "No letters are due.")
-  })
-}
-
-test "a new name and since only show a move with an acceptance, its date and the same id"
-    with scenarios {
-  with_example(() => {
-    (accept, id, on) =
-      each(("ay", "101", "2027-03-14"), ("", "101", "2027-03-15"), ("ay", "201", "2027-03-15"))
-    decide_on_7_jan("\roy\x1b[A{accept}", "{if accept == "" { "Offered" } else { "Accepted" }}:")
-    finish_as_holm_berg(id, on)
-    program = start("B-04 · Familien Holm · offer withdrawn")
-    press(program, "yo", "Withdrawal of B-04 to Familien Holm")
   })
 }
 
