@@ -29,7 +29,7 @@ pub type Dialog =
   | refuse
   | withdraw
   // The offers that have had no answer and those that depend on them, in the outline's order.
-  | close(Frozen<List<Offer>>)
+  | closing(Frozen<List<Offer>>)
   // These letters have been written, and wait to be recorded as sent.
   | post(Frozen<Post>)
   | history
@@ -127,7 +127,7 @@ pub fn App.find(edit self) {
     return
   }
 
-  @close_dialog()
+  @dismiss_dialog()
   @select(index)
 }
 
@@ -172,7 +172,7 @@ pub fn App.open_dialog(edit self, dialog: Dialog) {
   @typed.clear()
 }
 
-pub fn App.close_dialog(edit self) {
+pub fn App.dismiss_dialog(edit self) {
   @dialog = none
   @notice = :quiet
 }
@@ -214,7 +214,7 @@ fn App.save_plan(edit self, take plan: Plan) -> Bool {
   @rows = Frozen.of(outline.rows(plan))
   @plan = Frozen.of(plan)
   @proposals.clear()
-  @close_dialog()
+  @dismiss_dialog()
   true
 }
 
@@ -252,7 +252,7 @@ pub fn App.offer(edit self, today: Date) {
 }
 
 // Shows the offers that `fill` would make.
-pub fn App.propose_chain(edit self, today: Date) {
+pub fn App.preview_fill(edit self, today: Date) {
   home = @row()?.home else return
   var draft = copy @plan.value
   offers = fill_chain(edit draft, home, today) catch e {
@@ -334,12 +334,12 @@ pub fn App.withdraw(edit self, today: Date) {
 }
 
 // Shows the offers that `close_unanswered` would end.
-pub fn App.propose_closing(edit self, today: Date) {
-  @close_dialog()
+pub fn App.preview_closing(edit self, today: Date) {
+  @dismiss_dialog()
   var draft = copy @plan.value
   closing.close_unanswered(edit draft, today)
   ended = @offers_ended_by(draft)
-  if not ended.is_empty() { return @open_dialog(:close(Frozen.of(ended))) }
+  if not ended.is_empty() { return @open_dialog(:closing(Frozen.of(ended))) }
   @notice = :done("No offer has passed its answer date without an answer.")
 }
 
@@ -348,7 +348,7 @@ pub fn App.close_unanswered(edit self, listed: [Offer], today: Date) {
   var draft = copy @plan.value
   closing.close_unanswered(edit draft, today)
   if @offers_ended_by(draft) != listed {
-    @propose_closing(today)
+    @preview_closing(today)
     if @dialog is not none {
       @notice = :problem("The day has changed, and so has this list.")
     }
@@ -420,7 +420,7 @@ pub fn App.write_post(edit self, today: Date) {
   claim Folder.save_records never called
   claim @dialog is none or last Folder.save_letters returned _
 
-  @close_dialog()
+  @dismiss_dialog()
   var draft = copy @plan.value
   due = post.send(edit draft, @rows.value, today)
   if not @save_letters(letters.pages(@plan.register.value, due.offers, due.withdrawals)) { return }

@@ -35,12 +35,12 @@ pub spec fn is_unraveled(
       after.has(home) or offer.frees is not some(freed) or not after.has(freed.home)
     })
     and every home, _ in before {
-      after.has(home) or home == top or has_closed(before, after, home)
+      after.has(home) or home == top or has_lost_offer_above(before, after, home)
     }
 }
 
 // Says whether the offer that freed this home has gone.
-pub spec fn has_closed(
+pub spec fn has_lost_offer_above(
   before: Map<HomeId, Offer>,
   after: Map<HomeId, Offer>,
   home: HomeId,
@@ -83,7 +83,7 @@ pub fn remove_from(edit offers: Map<HomeId, Offer>, top: HomeId) -> List<Offer> 
       removed.count(each => each == offer) <= if offers.has(offer.home) { 0 } else { 1 }
     }
 
-    invariant next is not some(id) or id == top or has_closed(old offers, offers, id)
+    invariant next is not some(id) or id == top or has_lost_offer_above(old offers, offers, id)
 
     offer = offers.swap_remove(home) else panic("the loop has tested that it's there")
     next = offer.frees?.home

@@ -1,6 +1,6 @@
 // Closes the offers that have had no answer, in all chains at once.
 import time { Date }
-import ./chain { has_closed, is_unraveled }
+import ./chain { has_lost_offer_above, is_unraveled }
 import ./plan { Plan }
 import ./records { Exclusion, Offer }
 import ./register { HomeId }
@@ -49,7 +49,7 @@ spec fn spares_the_rest(
   today: Date,
 ) -> Bool {
   (every home, offer in after { before.get(home) == offer }) and every home, offer in before {
-    after.has(home) or offer.has_no_answer(today) or has_closed(before, after, home)
+    after.has(home) or offer.has_no_answer(today) or has_lost_offer_above(before, after, home)
   }
 }
 
@@ -63,7 +63,7 @@ spec fn is_to_blame(
   before.get(excluded.home) is some(offer)
     and offer.household == excluded.household
     and offer.has_no_answer(today)
-    and not has_closed(before, after, excluded.home)
+    and not has_lost_offer_above(before, after, excluded.home)
 }
 
 // Closing an offer leaves standing whatever lies above it, or above an earlier one.
@@ -74,11 +74,11 @@ proof fn closes_one(start: Plan, before: Plan, after: Map<HomeId, Offer>, top: O
   require is_unraveled(before.offers, after, top.home)
 
   claim spares_the_rest(start.offers, after, today)
-  claim not has_closed(start.offers, after, top.home)
+  claim not has_lost_offer_above(start.offers, after, top.home)
   claim every home, offer in start.offers {
     if offer.move_in.day_number() <= top.move_in.day_number()
-        and not has_closed(start.offers, before.offers, home) {
-      not has_closed(start.offers, after, home)
+        and not has_lost_offer_above(start.offers, before.offers, home) {
+      not has_lost_offer_above(start.offers, after, home)
     }
   }
 

@@ -40,7 +40,7 @@ pub fn show(edit app: App, today: Date) {
     :put_off => put_off_dialog(edit app, today)
     :refuse => refuse_dialog(edit app, today)
     :withdraw => withdraw_dialog(edit app, today)
-    :close(offers) => close_dialog(edit app, copy offers, today)
+    :closing(offers) => closing_dialog(edit app, copy offers, today)
     :post(written) => post_dialog(edit app, copy written, today)
     :history => history_dialog(edit app)
     :find => find_dialog(edit app)
@@ -114,7 +114,7 @@ fn refuse_dialog(edit app: App, today: Date) {
   (home, name) = subject(app)
   ui.dialog("refuse", "Has {name} refused {home}?", width: width, () => {
     ui.text("They won't be proposed for this home again.")
-    offers_below(app)
+    unraveling_warning(app)
     if ask_yes(edit app, "record the refusal") { app.refuse(today) }
   })
 }
@@ -123,14 +123,14 @@ fn withdraw_dialog(edit app: App, today: Date) {
   (home, name) = subject(app)
   ui.dialog("withdraw", "Withdraw the offer to {name}?", width: width, () => {
     ui.text("They keep their place in every queue, including the one for {home}.")
-    offers_below(app)
+    unraveling_warning(app)
     if ask_text(edit app, "Reason:") { app.withdraw(today) }
   })
 }
 
-fn close_dialog(edit app: App, offers: Frozen<List<Offer>>, today: Date) {
+fn closing_dialog(edit app: App, offers: Frozen<List<Offer>>, today: Date) {
   ui.dialog(
-    "close",
+    "closing",
     "Close these offers for no answer?",
     width: width,
     height: :percent(90),
@@ -186,7 +186,7 @@ fn history_dialog(edit app: App) {
   ui.dialog("history", "History", width: width, height: :percent(90), () => {
     if app.plan.history.is_empty() { ui.text("Nothing has been decided yet.") }
     entry_list(app, 0, starts_at_end: true)
-    if ui.is_pressed(:escape, help: "close") or ui.is_pressed(:char('h')) { app.close_dialog() }
+    if ui.is_pressed(:escape, help: "close") or ui.is_pressed(:char('h')) { app.dismiss_dialog() }
     ui.key_help()
   })
 }
@@ -195,7 +195,7 @@ fn find_dialog(edit app: App) {
   ui.dialog("find", "Find", () => {
     if ui.text_input("wanted", edit app.typed, placeholder: "name, address or id") { app.find() }
     problem_line(app)
-    if ui.is_pressed(:escape, help: "cancel") { app.close_dialog() }
+    if ui.is_pressed(:escape, help: "cancel") { app.dismiss_dialog() }
     ui.key_help()
   })
 }
@@ -204,7 +204,7 @@ fn help_dialog(edit app: App) {
   ui.dialog("help", "Keys", width: width, () => {
     for (key, meaning) in keys { ui.label("{key.pad_start(6)}  {meaning}") }
     ui.label("")
-    if ui.is_pressed(:escape, help: "close") or ui.is_pressed(:char('?')) { app.close_dialog() }
+    if ui.is_pressed(:escape, help: "close") or ui.is_pressed(:char('?')) { app.dismiss_dialog() }
     ui.key_help()
   })
 }
@@ -255,7 +255,7 @@ fn problem_line(app: App) {
   if app.notice is :problem(message) { ui.text(message, style: bad) } else { ui.label("") }
 }
 
-fn offers_below(app: App) {
+fn unraveling_warning(app: App) {
   below = app.offers_below()
   if below.is_empty() { return }
   ui.text(
@@ -277,7 +277,7 @@ fn describe_offer(register: Register, offer: Offer) -> Text {
 
 fn ask_yes(edit app: App, help: Str) -> Bool {
   is_yes = ui.is_pressed(:char('y'), help: help)
-  if ui.is_pressed(:escape, help: "cancel") or ui.is_pressed(:char('n')) { app.close_dialog() }
+  if ui.is_pressed(:escape, help: "cancel") or ui.is_pressed(:char('n')) { app.dismiss_dialog() }
   problem_line(app)
   ui.key_help()
   is_yes
@@ -294,6 +294,6 @@ fn ask_text(edit app: App, label: Str) -> Bool {
 
   problem_line(app)
   ui.label("Enter records it, and Esc cancels.", style: faint)
-  if ui.is_pressed(:escape) { app.close_dialog() }
+  if ui.is_pressed(:escape) { app.dismiss_dialog() }
   is_entered
 }

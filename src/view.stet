@@ -24,7 +24,7 @@ pub fn show(edit app: App, today: Date) {
   if ui.is_pressed(:char('o'), help: "post") { app.write_post(today) }
   if ui.is_pressed(:char('p'), help: "print") { app.print_chain() }
   if ui.is_pressed(:char('P')) { app.print_all() }
-  if ui.is_pressed(:char('x')) { app.propose_closing(today) }
+  if ui.is_pressed(:char('x')) { app.preview_closing(today) }
   if ui.is_pressed(:char('h')) { app.open_dialog(:history) }
   if ui.is_pressed(:char('n')) { app.select_next_open() }
   if ui.is_pressed(:char('/')) { app.open_dialog(:find) }
@@ -63,7 +63,7 @@ fn row_keys(edit app: App, today: Date) {
     if ui.is_pressed(:char('d')) { app.open_dialog(:put_off) }
   } else if app.applicant is not none {
     if ui.is_pressed(:enter, help: "offer") { app.offer(today) }
-    if ui.is_pressed(:char('f'), help: "fill") { app.propose_chain(today) }
+    if ui.is_pressed(:char('f'), help: "fill") { app.preview_fill(today) }
     if ui.is_pressed(:char('s'), help: "skip") { app.open_dialog(:pass_over) }
   }
 }

@@ -31,7 +31,7 @@ test "an offer in one chain changes the proposal in another" {
   expect desk.press("\r{up}{up}{up}").contains("Proposed: Familien Østergaard")
 }
 
-test "after a refusal, f proposes a whole new chain, and makes it only after y" {
+test "after a refusal, f previews a whole new chain, and makes it only after y" {
   var desk = Desk.start()
   expect desk.press("fy").contains("Made 5 offers.")
 
