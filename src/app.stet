@@ -311,7 +311,12 @@ pub fn App.put_off(edit self, today: Date) {
 
   _ = @decide((edit draft, home) => {
     draft.put_off(home, move_in, today)
-    letter = if draft.is_held_up(home, today) { "held back by an overdue answer" } else { "due" }
+    letter = if draft.is_beneath_overdue(home, today) {
+      "held back by an overdue answer"
+    } else {
+      "due"
+    }
+
     "Put off the move into {home} until {dates.short(move_in)}. Its letter is {letter}."
   })
 }

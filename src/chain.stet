@@ -3,23 +3,23 @@ import time { Date }
 import ./records { Offer }
 import ./register { HomeId }
 
-// Says whether the move can't happen as planned, because its date has passed without an answer or
-// because that's so of an earlier move that it depends on.
-pub spec fn is_stalled(offers: Map<HomeId, Offer>, offer: Offer, today: Date) -> Bool {
+// Says whether the offer is overdue, or depends on one that is. Its move can't happen as planned,
+// so its letter isn't sent.
+pub spec fn is_held_back(offers: Map<HomeId, Offer>, offer: Offer, today: Date) -> Bool {
   decreases offer.move_in.day_number() + 719_528
 
   not offer.is_accepted and offer.move_in.day_number() < today.day_number()
     or any _, above in offers {
       above.frees?.home == offer.home
         and above.move_in.day_number() < offer.move_in.day_number()
-        and is_stalled(offers, above, today)
+        and is_held_back(offers, above, today)
     }
 }
 
-// Says whether the home is only becoming vacant by such a move.
-pub spec fn hangs_on_missed_move(offers: Map<HomeId, Offer>, home: HomeId, today: Date) -> Bool {
+// Says whether an offer further up the home's chain is overdue.
+pub spec fn is_beneath_overdue(offers: Map<HomeId, Offer>, home: HomeId, today: Date) -> Bool {
   any _, above in offers {
-    above.frees?.home == home and is_stalled(offers, above, today)
+    above.frees?.home == home and is_held_back(offers, above, today)
   }
 }
 

@@ -87,7 +87,7 @@ fn accept_dialog(edit app: App, today: Date) {
       ui.text("The offer will still be withdrawn if one above it falls through.")
     }
 
-    if row.offer is some(offer) and offer.move_in < today {
+    if row.offer is some(offer) and offer.is_overdue(today) {
       ui.text("This keeps the moving date, which has passed.", style: bad)
       ui.text("If they haven't moved, withdraw the offer and make it again.")
     }

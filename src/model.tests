@@ -117,9 +117,9 @@ fn Model.vacant_from(self, place: Int) -> Int? {
 }
 
 // Says whether the tenant's move, or one that it needs, was due before today and has no answer.
-fn Model.is_held_up(self, place: Int) -> Bool {
+fn Model.is_beneath_overdue(self, place: Int) -> Bool {
   above = @move_out_of(place) else return false
-  above.day < @today and not above.is_accepted or @is_held_up(above.home)
+  above.day < @today and not above.is_accepted or @is_beneath_overdue(above.home)
 }
 
 fn Model.is_newcomer(self, person: Int, was: Row) -> Bool {
@@ -215,7 +215,7 @@ fn Model.drop(edit self, place: Int, why: Str) {
 }
 
 fn Model.is_held_back(self, move: Move) -> Bool {
-  move.day < @today and not move.is_accepted or @is_held_up(move.home)
+  move.day < @today and not move.is_accepted or @is_beneath_overdue(move.home)
 }
 
 fn Model.count_due(self) -> Int {
@@ -348,8 +348,8 @@ fn act(edit model: Model, edit actual: Plan, action: Action, place: Int) {
       if held is none
           and model.vacant_from(place) is some(from)
           and model.proposed(place) is some(person) {
-        if action is :offer and model.is_held_up(place) {
-          expect actual.offer(id, today) fails :missed_move
+        if action is :offer and model.is_beneath_overdue(place) {
+          expect actual.offer(id, today) fails :beneath_overdue
         } else if action is :offer {
           model.offer(place, person, from)
           _ = actual.offer(id, today)

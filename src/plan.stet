@@ -1,6 +1,6 @@
 // The offers that stand, and the only ways to change them.
 import time { Date }
-import ./chain { hangs_on_missed_move, is_stalled, is_unraveled }
+import ./chain { is_beneath_overdue, is_held_back, is_unraveled }
 import ./dates { is_ready }
 import ./lapsing
 import ./moves { has_moved }
@@ -19,7 +19,7 @@ const most_days_put_off = 90
 pub table Obstacle | message: Str {
   not_vacant       | "That home isn't becoming vacant."
   already_offered  | "That home already has an offer."
-  missed_move      | "An offer above is overdue. Record its answer first, or withdraw it."
+  beneath_overdue  | "An offer above is overdue. Record its answer first, or withdraw it."
   nobody_eligible  | "No eligible applicant is free for that home."
   no_offer         | "That home has no offer."
   already_accepted | "That offer has already been accepted."
@@ -146,10 +146,10 @@ pub type Plan {
     }
   }
 
-  // Nor does it promise a date that rests on a move which has already been missed.
+  // Nor does it promise a date that rests on an overdue offer.
   claim every method except [add, restore_offer] {
     every id, offer in @offers {
-      (old @offers).has(id) or not hangs_on_missed_move(old @offers, id, offer.made_on)
+      (old @offers).has(id) or not is_beneath_overdue(old @offers, id, offer.made_on)
     }
   }
 
@@ -352,16 +352,16 @@ fn Plan.offer_above(self, id: HomeId) -> read Offer? {
   none
 }
 
-// Says whether an offer further up the home's chain is unanswered after its moving date. Until
-// that's settled, there's no telling when the home will be empty.
-pub fn Plan.is_held_up(self, id: HomeId, today: Date) -> Bool {
-  claim result == hangs_on_missed_move(@offers, id, today)
+// Says whether an offer further up the home's chain is overdue. Until that's settled, there's no
+// telling when the home will be empty.
+pub fn Plan.is_beneath_overdue(self, id: HomeId, today: Date) -> Bool {
+  claim result == is_beneath_overdue(@offers, id, today)
 
   var home = id
   while @offer_above(home) is some(above) {
-    invariant hangs_on_missed_move(@offers, home, today) == hangs_on_missed_move(@offers, id, today)
+    invariant is_beneath_overdue(@offers, home, today) == is_beneath_overdue(@offers, id, today)
 
-    if above.has_missed_move(today) { return true }
+    if above.is_overdue(today) { return true }
     home = above.home
   }
 
@@ -417,12 +417,12 @@ pub fn Plan.offer(edit self, id: HomeId, today: Date) -> Offer {
     }
   }
 
-  // An open home that someone wants can be offered, unless a move above it has been missed or its
-  // own would outlast the calendar.
+  // An open home that someone wants can be offered, unless an offer above it is overdue or its
+  // own move would outlast the calendar.
   claim every date: Date {
     every household, _ in @register.households {
       if not (old @offers).has(id)
-          and not hangs_on_missed_move(old @offers, id, today)
+          and not is_beneath_overdue(old @offers, id, today)
           and may_be_offered_for(old self, id, today, date)
           and date.plus_days(@register.rules.moving_days) is not none
           and is_candidate(old self, @register.homes[id], household) {
@@ -449,7 +449,7 @@ pub fn Plan.offer(edit self, id: HomeId, today: Date) -> Offer {
   claim @exclusions == old @exclusions
 
   if @offers.has(id) { fail Obstacle.already_offered }
-  if @is_held_up(id, today) { fail Obstacle.missed_move }
+  if @is_beneath_overdue(id, today) { fail Obstacle.beneath_overdue }
   rules = @register.rules
   move_in = dates.moving_date(rules, @ready_date(id), today) else fail Obstacle.no_date
   household = @proposal(id) else fail Obstacle.nobody_eligible
@@ -552,7 +552,7 @@ pub fn Plan.send_offer(edit self, home: HomeId, today: Date) -> Offer {
   claim succeeds
     == ((old @offers).get(home) is some(was)
       and was.mailing is not :sent(_)
-      and not is_stalled(old @offers, was, today))
+      and not is_held_back(old @offers, was, today))
   claim if fails { identical(self, old self) }
   claim if succeeds and (old @offers).get(home) is some(was) {
     answer_by = if was.is_accepted {
@@ -589,7 +589,7 @@ pub fn Plan.send_offer(edit self, home: HomeId, today: Date) -> Offer {
 
   offer = copy @offers.get(home) else fail Obstacle.no_offer
   if offer.mailing is :sent(_) { fail Obstacle.already_sent }
-  if offer.has_missed_move(today) or @is_held_up(home, today) { fail Obstacle.held_back }
+  if offer.is_overdue(today) or @is_beneath_overdue(home, today) { fail Obstacle.held_back }
   answer_by = if offer.is_accepted {
     none
   } else {

@@ -71,17 +71,17 @@ test "a home isn't offered while its tenant has let their moving date pass witho
   expect plan.offer(HomeId("B-04"), today).move_in == date("2027-03-15")
 
   // The notice would allow 15 May, but if they left today, B-03 wouldn't be ready until 20 May.
-  expect plan.offer(HomeId("B-03"), date("2027-04-24")) fails :missed_move
+  expect plan.offer(HomeId("B-03"), date("2027-04-24")) fails :beneath_overdue
 }
 
-test "a missed move holds up its whole chain from the next day, and no other chain" {
+test "no home is offered beneath an overdue offer, from the day after its moving date" {
   var plan = Plan.new(example())
   _ = plan.offer(HomeId("B-04"), today)
   _ = plan.offer(HomeId("B-03"), date("2027-03-15"))
   plan.accept(HomeId("B-03"), date("2027-03-15"))
 
   late = date("2027-03-16")
-  expect plan.offer(HomeId("S-02"), late) fails :missed_move
+  expect plan.offer(HomeId("S-02"), late) fails :beneath_overdue
   _ = plan.offer(HomeId("S-01"), late)
 
   plan.accept(HomeId("B-04"), late)
@@ -362,7 +362,7 @@ test "an offer is sent once, and has no answer date if it was accepted first" {
   expect plan.send_offer(HomeId("S-01"), today) fails :no_offer
 }
 
-test "a missed move keeps its own offer from being sent, and all of those beneath it" {
+test "an overdue offer is held back, and so are all of those beneath it" {
   var plan = five_moves()
   plan.accept(HomeId("B-03"), today)
   home = HomeId(each("B-04", "B-03", "M-02"))

@@ -24,14 +24,15 @@ pub fn send(edit plan: Plan, rows: [Row], today: Date) -> Post {
 
 data Unsent { due: List<HomeId> = [], held_back: Size = 0 }
 
-// This runs for every frame, so it goes down each chain once and doesn't ask `Plan.is_held_up`.
+// This runs for every frame, so it goes down each chain once and doesn't ask
+// `Plan.is_beneath_overdue`.
 fn unsent(rows: [Row], today: Date) -> Unsent {
-  var found = Unsent {}, is_stalled = false
+  var found = Unsent {}, is_held_back = false
   for row in rows {
     offer = row.offer else continue
-    is_stalled = row.depth > 0 and is_stalled or offer.has_missed_move(today)
+    is_held_back = row.depth > 0 and is_held_back or offer.is_overdue(today)
     if offer.mailing is :sent(_) { continue }
-    if is_stalled { found.held_back += 1 } else { found.due.push(row.home) }
+    if is_held_back { found.held_back += 1 } else { found.due.push(row.home) }
   }
 
   found

@@ -52,7 +52,8 @@ pub fn Offer.has_no_answer(self, today: Date) -> Bool {
   @awaited_by() is some(date) and date.day_number() < today.day_number()
 }
 
-pub fn Offer.has_missed_move(self, today: Date) -> Bool {
+// Says whether its moving date has passed without an answer.
+pub fn Offer.is_overdue(self, today: Date) -> Bool {
   not @is_accepted and @move_in.day_number() < today.day_number()
 }
 

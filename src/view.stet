@@ -95,7 +95,7 @@ fn applicant_line(plan: Plan, row: Row, applicant: HouseholdId?, today: Date) {
     if mailing_label(offer, today) is some(label) { return line_with_label(row, runs, label) }
   } else if applicant is some(proposed) {
     runs.push(Run { text: "Proposed: {register.name_of(proposed)}", style: suggested })
-    if plan.is_held_up(row.home, today) {
+    if plan.is_beneath_overdue(row.home, today) {
       runs.push(Run { text: " · waits for an overdue answer", style: bad })
     } else if row.ready is some(ready)
         and dates.moving_date(register.rules, ready, today) is some(date) {
@@ -110,7 +110,13 @@ fn applicant_line(plan: Plan, row: Row, applicant: HouseholdId?, today: Date) {
 
 fn offer_label(offer: Offer, today: Date) -> Run {
   if offer.is_accepted { return Run { text: "Accepted:", style: good } }
-  if offer.move_in <= today { return Run { text: "Overdue:", style: bad } }
+
+  // The label comes a day early, as a warning. The moving date is the last day on which the letter
+  // can be sent, or a home beneath it offered, without an answer.
+  if offer.is_overdue(today) or offer.move_in == today {
+    return Run { text: "Overdue:", style: bad }
+  }
+
   Run { text: "Offered:", style: pending }
 }
 

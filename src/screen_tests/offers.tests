@@ -75,14 +75,14 @@ test "a withdrawal needs a reason, and the household is still first in line" {
   expect screen.contains("Proposed: Familien Holm")
 }
 
-test "an offer that's unanswered on its moving date is overdue" {
+test "an offer that's unanswered on its moving date is marked overdue" {
   var desk = Desk.start()
   _ = desk.press("\r")
   desk.today = date("2027-03-15")
   expect desk.press("").contains("Overdue: Familien Holm")
 }
 
-test "a home beneath a missed move has no date until that offer has been made again" {
+test "a home beneath an overdue offer has no date until that offer has been made again" {
   var desk = Desk.start()
   _ = desk.press("\r")
   desk.today = date("2027-04-24")
