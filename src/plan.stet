@@ -507,9 +507,8 @@ pub fn Plan.pass_over(edit self, home: HomeId, reason: VisibleReason, today: Dat
   prove is_open(self, home) == (@vacant_from(home) is not none)
   if @vacant_from(home) is none { fail Obstacle.not_vacant }
   household = @proposal(home) else fail Obstacle.nobody_eligible
-  identity = @register.identity_of(household)
-  @exclusions.push(Exclusion { home, household, identity, cause: :passed_over(reason) })
-  @history.push(Entry { date: today, home, household, identity, event: :passed_over(reason) })
+  @exclusions.push(Exclusion.new(@register.value, home, household, :passed_over(reason)))
+  @history.push(Entry.new(@register.value, home, household, :passed_over(reason), today))
   household
 }
 
@@ -536,8 +535,7 @@ pub fn Plan.reinstate(edit self, home: HomeId, household: HouseholdId, today: Da
   if @exclusion(home, household) is none { fail Obstacle.not_excluded }
   register = @register.value
   @exclusions.retain(excluded => not excluded.binds(register, home, household))
-  identity = register.identity_of(household)
-  @history.push(Entry { date: today, home, household, identity, event: :reinstated })
+  @history.push(Entry.new(register, home, household, :reinstated, today))
 }
 
 // Returns why the household has been taken out of this home's queue, or none if it hasn't.
@@ -684,28 +682,15 @@ fn Plan.is_too_late_for_offer(self, vacancy: Vacancy) -> Bool {
   ready is not some(date) or date.day_number() > next.move_in.day_number()
 }
 
-// Records that the household has said no. It isn't proposed for this home again, and since it stays
-// where it is, the offers below are withdrawn.
+// Records that the household has said no.
 pub fn Plan.refuse(edit self, home: HomeId, today: Date) {
   claim fails == not (old @offers).has(home)
   claim if fails { identical(self, old self) }
   claim if succeeds { tells_whom(old self, self, home, :refused, today) }
-  claim if (old @offers).get(home) is some(refused) {
-    identity = @register.identity_of(refused.household)
-    is_unraveled(old @offers, @offers, home)
-      and @exclusions
-        == old @exclusions
-          + [Exclusion { home, household: refused.household, identity, cause: :refused }]
-  }
+  claim if succeeds { counts_as_refusal(old self, self, home, :refused) }
 
-  claim every id, offer in old @offers {
-    id == home or @offers.has(id) or is_back_in_line(old self, self, offer.household)
-  }
-
-  household = copy @offers.get(home)?.household else fail Obstacle.no_offer
-  @unravel(home, :refused, today)
-  identity = @register.identity_of(household)
-  @exclusions.push(Exclusion { home, household, identity, cause: :refused })
+  if not @offers.has(home) { fail Obstacle.no_offer }
+  @end_as_refusal(home, :refused, today)
 }
 
 // Ends an offer whose answer date has passed, with all that a refusal does.
@@ -713,23 +698,35 @@ pub fn Plan.close(edit self, home: HomeId, today: Date) {
   claim succeeds == ((old @offers).get(home)?.has_no_answer(today) == true)
   claim if fails { identical(self, old self) }
   claim if succeeds { tells_whom(old self, self, home, :no_answer, today) }
-  claim if succeeds and (old @offers).get(home) is some(closed) {
-    identity = @register.identity_of(closed.household)
-    is_unraveled(old @offers, @offers, home)
-      and @exclusions
-        == old @exclusions
-          + [Exclusion { home, household: closed.household, identity, cause: :no_answer }]
-  }
+  claim if succeeds { counts_as_refusal(old self, self, home, :no_answer) }
 
-  claim every id, offer in old @offers {
-    id == home or @offers.has(id) or is_back_in_line(old self, self, offer.household)
-  }
-
-  offer = copy @offers.get(home) else fail Obstacle.no_offer
+  offer = @offers.get(home) else fail Obstacle.no_offer
   if not offer.has_no_answer(today) { fail Obstacle.not_late }
-  @unravel(home, :no_answer, today)
-  identity = @register.identity_of(offer.household)
-  @exclusions.push(Exclusion { home, household: offer.household, identity, cause: :no_answer })
+  @end_as_refusal(home, :no_answer, today)
+}
+
+// The household isn't proposed for this home again, and since it stays where it is, the offers
+// below are withdrawn.
+fn Plan.end_as_refusal(edit self, home: HomeId, cause: Cause, today: Date) {
+  proved require @offers.get(home) is some(offer)
+    and (cause is :refused or cause is :no_answer and offer.has_no_answer(today))
+
+  household = copy @offers[home].household
+  @unravel(home, if cause is :refused { :refused } else { :no_answer }, today)
+  @exclusions.push(Exclusion.new(@register.value, home, household, cause))
+}
+
+// Says whether the offer for `top` has gone with those below it, and only its own household has
+// been taken out of a queue.
+spec fn counts_as_refusal(before: Plan, after: Plan, top: HomeId, cause: Cause) -> Bool {
+  household = before.offers.get(top)?.household else return false
+  identity = after.register.identity_of(household)
+  is_unraveled(before.offers, after.offers, top)
+    and after.exclusions
+      == before.exclusions + [Exclusion { home: top, household, identity, cause }]
+    and every home, offer in before.offers {
+      home == top or after.offers.has(home) or is_back_in_line(before, after, offer.household)
+    }
 }
 
 // Takes an offer back, with those below it. The same household is proposed again unless a better

@@ -81,6 +81,16 @@ pub type Cause = passed_over(Reason) | refused | no_answer
 // Keeps one household from being proposed for one home. No answer counts as a refusal.
 pub data Exclusion { home: HomeId, household: HouseholdId, identity: Identity?, cause: Cause }
 
+// The household has to be on the list, and is recorded as it is today.
+pub fn Exclusion.new(
+  register: Register,
+  home: HomeId,
+  household: HouseholdId,
+  take cause: Cause,
+) -> Exclusion {
+  Exclusion { home, household, identity: register.identity_of(household), cause }
+}
+
 pub fn Exclusion.binds(self, register: Register, home: HomeId, household: HouseholdId) -> Bool {
   @home == home and @household == household and register.still_lists(household, @identity)
 }
@@ -110,6 +120,18 @@ pub data Entry {
   household: HouseholdId,
   identity: Identity?,
   event: Event,
+}
+
+// The household has to be on the list, and is recorded as it is today. `Offer.entry` also allows
+// for one that has left.
+pub fn Entry.new(
+  register: Register,
+  home: HomeId,
+  household: HouseholdId,
+  take event: Event,
+  date: Date,
+) -> Entry {
+  Entry { date, home, household, identity: register.identity_of(household), event }
 }
 
 // Says whether the line records this refusal or pass-over.
