@@ -660,19 +660,24 @@ pub fn Plan.put_off(edit self, home: HomeId, move_in: Date, today: Date) {
   if move_in.day_number() <= today.day_number() { fail Obstacle.not_after_today }
   if delay > most_days_put_off { fail Obstacle.too_much_later }
   if not @register.rules.begins_leases_on(move_in.day) { fail Obstacle.not_a_lease_day }
-  var frees = @vacancy_left_by(offer.household, move_in)
+  frees = later_vacancy(offer.frees, @vacancy_left_by(offer.household, move_in))
   if frees is some(vacancy) and @is_too_late_for_offer(vacancy) { fail Obstacle.blocks_next_move }
-
-  // If the moving days have been cut, the last day that the tenant already has may be the later.
-  if frees is some(vacancy)
-      and offer.frees is some(promised)
-      and promised.vacant_from.day_number() > vacancy.vacant_from.day_number() {
-    frees = promised
-  }
 
   mailing: Mailing = if offer.mailing is :unsent { :unsent } else { :outdated }
   @offers[home] = Offer { ..offer, move_in, frees, mailing }
   @history.push(offer.entry(@register.value, :put_off(offer.move_in, move_in), today))
+}
+
+// If the moving days have been cut, the last day that the tenant was promised may be the later.
+// Both are none for an applicant from outside.
+fn later_vacancy(promised: Vacancy?, usual: Vacancy?) -> Vacancy? {
+  if promised is some(was)
+      and usual is some(now)
+      and was.vacant_from.day_number() > now.vacant_from.day_number() {
+    promised
+  } else {
+    usual
+  }
 }
 
 // Says whether the home has an offer that it wouldn't be ready for, if it were only empty by then.
