@@ -660,6 +660,9 @@ pub fn Plan.put_off(edit self, home: HomeId, move_in: Date, today: Date) {
   if move_in.day_number() <= today.day_number() { fail Obstacle.not_after_today }
   if delay > most_days_put_off { fail Obstacle.too_much_later }
   if not @register.rules.begins_leases_on(move_in.day) { fail Obstacle.not_a_lease_day }
+
+  // Any offer below was made to fit the promised vacancy, so only a later one can be in its way.
+  prove offer.frees is not some(promised) or not @is_too_late_for_offer(promised)
   frees = later_vacancy(offer.frees, @vacancy_left_by(offer.household, move_in))
   if frees is some(vacancy) and @is_too_late_for_offer(vacancy) { fail Obstacle.blocks_next_move }
 
