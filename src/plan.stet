@@ -13,6 +13,9 @@ import ./register { Home, HomeId, Household, HouseholdId, Identity, Register }
 import ./rules { Rules }
 
 part plan/terms
+part plan/vacancies
+part plan/proposals
+part plan/offering
 part plan/restoring
 
 const most_days_put_off = 90
@@ -195,12 +198,6 @@ spec fn has_later_last_day(rules: Rules, was: Offer, now: Offer) -> Bool {
         == max(promised.vacant_from.day_number(), now.move_in.day_number() + rules.moving_days)
 }
 
-// Says whether an offer that's made today may have this moving date.
-spec fn may_be_offered_for(plan: Plan, id: HomeId, today: Date, date: Date) -> Bool {
-  is_ready_by(plan.register.value, plan.offers, id, date)
-    and dates.is_lease_day(plan.register.rules, today, date)
-}
-
 // Says whether the offer may be given this moving date today.
 spec fn may_be_put_off(plan: Plan, offer: Offer, today: Date, date: Date) -> Bool {
   rules = plan.register.rules
@@ -218,236 +215,7 @@ spec fn may_be_left(plan: Plan, id: HomeId, date: Date) -> Bool {
   plan.offers.get(id) is not some(next) or is_ready(plan.register.rules, home, empty, next.move_in)
 }
 
-// Says whether the home has no offer, and is listed as vacant or is being left by its tenant.
-spec fn is_open(plan: Plan, id: HomeId) -> Bool {
-  home = plan.register.homes.get(id) else return false
-  not plan.offers.has(id)
-    and (home.vacant_from is not none or any _, above in plan.offers { above.frees?.home == id })
-}
-
 pub fn Plan.new(take register: Register) -> Plan { Plan { register: Frozen.of(register) } }
-
-// Returns the first day on which the home is repainted and empty.
-pub fn Plan.ready_date(self, id: HomeId) -> Date {
-  claim if succeeds { is_ready_by(@register.value, @offers, id, result) }
-  claim every date: Date {
-    if is_ready_by(@register.value, @offers, id, date) {
-      succeeds and result.day_number() <= date.day_number()
-    }
-  }
-
-  home = @register.homes.get(id) else fail Obstacle.not_vacant
-  vacant_from = @vacant_from(id) else fail Obstacle.not_vacant
-  dates.ready_date(@register.rules, home, vacant_from) else fail Obstacle.no_date
-}
-
-// Returns the first day on which the home is empty, or none if it isn't becoming vacant.
-fn Plan.vacant_from(self, id: HomeId) -> Date? {
-  home = try @register.homes.get(id)
-  home.vacant_from else @offer_above(id)?.frees?.vacant_from
-}
-
-// Returns the offer that moves the home's tenant out.
-fn Plan.offer_above(self, id: HomeId) -> read Offer? {
-  for _, offer in @offers {
-    if offer.frees is some(freed) and freed.home == id { return offer }
-  }
-
-  none
-}
-
-// Says whether an offer further up the home's chain is overdue. Until that's settled, there's no
-// telling when the home will be empty.
-pub fn Plan.is_beneath_overdue(self, id: HomeId, today: Date) -> Bool {
-  claim result == is_beneath_overdue(@offers, id, today)
-
-  var home = id
-  while @offer_above(home) is some(above) {
-    invariant is_beneath_overdue(@offers, home, today) == is_beneath_overdue(@offers, id, today)
-
-    if above.is_overdue(today) { return true }
-    home = above.home
-  }
-
-  false
-}
-
-// Returns the highest-ranked eligible applicant who is still free.
-pub fn Plan.proposal(self, id: HomeId) -> HouseholdId? {
-  claim if result is some(proposed) { is_first(self, id, proposed) }
-  claim if result is none and @register.homes.get(id) is some(home) {
-    every other, _ in @register.households { not is_candidate(self, home, other) }
-  }
-
-  ranking.first_in_line(@register.value, try @register.homes.get(id), @unavailable(id))
-}
-
-fn Plan.unavailable(self, home: HomeId) -> Set<HouseholdId> {
-  claim every id: HouseholdId {
-    result.has(id)
-      == ((any _, offer in @offers { offer.household == id })
-        or @moved.has(id)
-        or is_excluded(self, home, id))
-  }
-
-  var households = copy @moved.value
-  for _, offer in @offers { households.add(offer.household) }
-  for excluded in @exclusions {
-    if excluded.binds(@register.value, home, excluded.household) {
-      households.add(excluded.household)
-    }
-  }
-
-  households
-}
-
-// Offers the home to the proposed applicant. There's deliberately no way to name someone else.
-pub fn Plan.offer(edit self, id: HomeId, today: Date) -> Offer {
-  claim if fails { identical(self, old self) }
-  claim if succeeds {
-    is_first(old self, id, result.household) and @offers.get(id) == result
-  }
-
-  // It's for the earliest day that the rules allow, and waits for an answer.
-  claim if succeeds {
-    may_be_offered_for(old self, id, today, result.move_in)
-      and result.made_on == today
-      and not result.is_accepted
-  }
-
-  claim every date: Date {
-    if succeeds and may_be_offered_for(old self, id, today, date) {
-      result.move_in.day_number() <= date.day_number()
-    }
-  }
-
-  // An open home that someone wants can be offered, unless an offer above it is overdue or its
-  // own move would outlast the calendar.
-  claim every date: Date {
-    every household, _ in @register.households {
-      if not (old @offers).has(id)
-          and not is_beneath_overdue(old @offers, id, today)
-          and may_be_offered_for(old self, id, today, date)
-          and date.plus_days(@register.rules.moving_days) is not none
-          and is_candidate(old self, @register.homes[id], household) {
-        succeeds
-      }
-    }
-  }
-
-  claim if succeeds {
-    @history
-      == old @history + [
-        Entry {
-          date: today,
-          home: id,
-          household: result.household,
-          identity: result.identity,
-          event: :offered(result.move_in),
-        },
-      ]
-  }
-
-  claim every home, offer in old @offers { @offers.get(home) == offer }
-  claim every home, _ in @offers { home == id or (old @offers).has(home) }
-  claim @exclusions == old @exclusions
-
-  if @offers.has(id) { fail Obstacle.already_offered }
-  if @is_beneath_overdue(id, today) { fail Obstacle.beneath_overdue }
-  rules = @register.rules
-  move_in = dates.moving_date(rules, @ready_date(id), today) else fail Obstacle.no_date
-  household = @proposal(id) else fail Obstacle.nobody_eligible
-
-  frees = @vacancy_left_by(household, move_in)
-  identity = @register.identity_of(household)
-  offer = Offer { home: id, household, identity, made_on: today, move_in, frees, mailing: :unsent }
-  @add(offer)
-  @history.push(offer.entry(@register.value, :offered(move_in), today))
-  offer
-}
-
-// This is none for an applicant from outside.
-fn Plan.vacancy_left_by(self, household: HouseholdId, move_in: Date) -> Vacancy? {
-  home = try @register.households[household].lives_in
-  vacant_from = move_in.plus_days(@register.rules.moving_days) else fail Obstacle.no_date
-  Vacancy { home, vacant_from }
-}
-
-fn Plan.add(edit self, offer: Offer) {
-  proved require not @offers.has(offer.home)
-  proved require every _, other in @offers { other.household != offer.household }
-  proved require is_ready_by(@register.value, @offers, offer.home, offer.move_in)
-  proved require frees_own_home(@register.value, offer)
-  proved require @register.still_lists(offer.household, offer.identity)
-
-  spec before = @offers
-  @offers[offer.home] = offer
-  prove every home, kept in @offers {
-    is_ready_by(@register.value, @offers, home, kept.move_in)
-  } by {
-    stays_ready(@register.value, before, @offers, home, kept.move_in)
-  }
-}
-
-// Takes the proposed applicant out of this home's queue, and returns who that was.
-pub fn Plan.pass_over(edit self, home: HomeId, reason: VisibleReason, today: Date) -> HouseholdId {
-  claim succeeds == (is_open(old self, home) and (old self).proposal(home) is not none)
-  claim if fails { identical(self, old self) }
-  claim identical(@offers, old @offers)
-  claim if succeeds {
-    identity = @register.identity_of(result)
-    is_first(old self, home, result)
-      and @exclusions
-        == old @exclusions
-          + [Exclusion { home, household: result, identity, cause: :passed_over(reason) }]
-      and @history
-        == old @history
-          + [Entry { date: today, home, household: result, identity, event: :passed_over(reason) }]
-  }
-
-  if @offers.has(home) { fail Obstacle.already_offered }
-
-  // This step says that the first two tests settle whether the home is open.
-  prove is_open(self, home) == (@vacant_from(home) is not none)
-  if @vacant_from(home) is none { fail Obstacle.not_vacant }
-  household = @proposal(home) else fail Obstacle.nobody_eligible
-  @exclusions.push(Exclusion.new(@register.value, home, household, :passed_over(reason)))
-  @history.push(Entry.new(@register.value, home, household, :passed_over(reason), today))
-  household
-}
-
-// Gives a household its place in this home's queue back. An offer that has been made since stands.
-pub fn Plan.reinstate(edit self, home: HomeId, household: HouseholdId, today: Date) {
-  claim fails == not is_excluded(old self, home, household)
-  claim if fails { identical(self, old self) }
-  claim identical(@offers, old @offers)
-  claim not is_excluded(self, home, household)
-  claim every excluded in @exclusions { (old @exclusions).has(excluded) }
-  claim every excluded in old @exclusions {
-    @exclusions.has(excluded)
-      or excluded.home == home
-        and excluded.household == household
-        and @register.still_lists(household, excluded.identity)
-  }
-
-  claim if succeeds {
-    identity = @register.identity_of(household)
-    @history
-      == old @history + [Entry { date: today, home, household, identity, event: :reinstated }]
-  }
-
-  if @exclusion(home, household) is none { fail Obstacle.not_excluded }
-  register = @register.value
-  @exclusions.retain(excluded => not excluded.binds(register, home, household))
-  @history.push(Entry.new(register, home, household, :reinstated, today))
-}
-
-// Returns why the household has been taken out of this home's queue, or none if it hasn't.
-pub fn Plan.exclusion(self, home: HomeId, household: HouseholdId) -> Cause? {
-  claim (result is not none) == is_excluded(self, home, household)
-
-  @exclusions.first_where(excluded => excluded.binds(@register.value, home, household))?.cause
-}
 
 // Records that the offer's letter has been posted, and returns the offer as that letter has it.
 pub fn Plan.send_offer(edit self, home: HomeId, today: Date) -> Offer {
@@ -512,29 +280,6 @@ pub fn Plan.send_withdrawals(edit self, today: Date) -> List<Withdrawal> {
   sent = replace(edit @withdrawals, [])
   @history.append(sent.map(letter => letter.sent_entry(@register.value, today)))
   sent
-}
-
-pub fn Plan.accept(edit self, home: HomeId, today: Date) {
-  claim succeeds == ((old @offers).get(home)?.is_accepted == false)
-  claim if fails { identical(self, old self) }
-  claim if succeeds and (old @offers).get(home) is some(was) {
-    identity = @register.identity_of(was.household)
-    @offers.get(home) == Offer { ..was, is_accepted: true }
-      and @history
-        == old @history
-          + [Entry { date: today, home, household: was.household, identity, event: :accepted }]
-  }
-
-  claim every other: HomeId {
-    other == home or @offers.get(other) == (old @offers).get(other)
-  }
-
-  claim @exclusions == old @exclusions
-
-  offer = copy @offers.get(home) else fail Obstacle.no_offer
-  if offer.is_accepted { fail Obstacle.already_accepted }
-  @offers[home].is_accepted = true
-  @history.push(offer.entry(@register.value, :accepted, today))
 }
 
 // Gives the offer the later moving date that its household has asked for. Nobody else's date
@@ -730,18 +475,4 @@ pub proof fn nobody_moves_in_on_a_tenant(plan: Plan, arriving: Offer, tenant: Ho
       and leaving.move_in.day_number() + (home.repaint_days else plan.register.rules.repaint_days)
         < arriving.move_in.day_number()
   }
-}
-
-// More offers can't make a home less ready.
-proof fn stays_ready(
-  register: Register,
-  before: Map<HomeId, Offer>,
-  after: Map<HomeId, Offer>,
-  id: HomeId,
-  date: Date,
-) {
-  require is_ready_by(register, before, id, date)
-  require every home, offer in before { after.get(home) == offer }
-
-  claim is_ready_by(register, after, id, date)
 }

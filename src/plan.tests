@@ -17,119 +17,6 @@ fn Plan.summary(self) -> List<Text> {
     .map(offer => "{offer.home} {offer.household} {offer.move_in}")
 }
 
-test "one vacancy sets off five moves, each after the last one's repainting" {
-  expect five_moves().summary() == [
-    "B-04 101 2027-03-15",
-    "B-03 107 2027-04-15",
-    "S-02 103 2027-05-15",
-    "M-01 104 2027-06-15",
-    "M-02 110 2027-07-15",
-  ]
-}
-
-test "a home can only be offered once it's open, and only once" {
-  var plan = Plan.new(example())
-  expect plan.offer(HomeId("B-03"), today) fails :not_vacant
-  expect plan.offer(HomeId("nowhere"), today) fails :not_vacant
-  _ = plan.offer(HomeId("B-04"), today)
-  expect plan.offer(HomeId("B-04"), today) fails :already_offered
-  expect plan.ready_date(HomeId("B-03")) == date("2027-04-10")
-}
-
-test "a household that holds an offer isn't proposed for another home" {
-  var plan = Plan.new(example())
-  expect plan.proposal(HomeId("B-03")) == HouseholdId("107")
-  expect five_moves().proposal(HomeId("B-03")) == HouseholdId("111")
-
-  _ = plan.offer(HomeId("S-01"), today)
-  _ = plan.offer(HomeId("S-03"), today)
-  expect plan.offers[HomeId("S-03")].household == HouseholdId("107")
-  expect plan.proposal(HomeId("B-03")) == HouseholdId("111")
-}
-
-test "a home that nobody wants stays open" {
-  homes = example_homes.replace("11200", "20000")
-  var plan = Plan.new(Files { homes }.register())
-  expect plan.offer(HomeId("B-04"), today) fails :nobody_eligible
-}
-
-test "a vacancy at the end of the calendar can't be offered" {
-  homes = example_homes.replace("2027-03-01", each("9999-12-31", "9999-12-10"))
-  var plan = Plan.new(Files { homes }.register())
-  expect plan.offer(HomeId("B-04"), today) fails :no_date
-}
-
-test "a tenant isn't offered a move that they couldn't finish before the calendar ends" {
-  rules = example_rules.replace("moving days: 5", "moving days: 17")
-  homes = example_homes.replace("2027-03-01", "9999-12-01")
-  var plan = Plan.new(Files { rules, homes }.register())
-  expect plan.offer(HomeId("B-04"), today) fails :no_date
-}
-
-test "a home isn't offered while its tenant has let their moving date pass without an answer" {
-  var plan = Plan.new(example())
-  expect plan.offer(HomeId("B-04"), today).move_in == date("2027-03-15")
-
-  // The notice would allow 15 May, but if they left today, B-03 wouldn't be ready until 20 May.
-  expect plan.offer(HomeId("B-03"), date("2027-04-24")) fails :beneath_overdue
-}
-
-test "no home is offered beneath an overdue offer, from the day after its moving date" {
-  var plan = Plan.new(example())
-  _ = plan.offer(HomeId("B-04"), today)
-  _ = plan.offer(HomeId("B-03"), date("2027-03-15"))
-  plan.accept(HomeId("B-03"), date("2027-03-15"))
-
-  late = date("2027-03-16")
-  expect plan.offer(HomeId("S-02"), late) fails :beneath_overdue
-  _ = plan.offer(HomeId("S-01"), late)
-
-  plan.accept(HomeId("B-04"), late)
-  expect plan.offer(HomeId("S-02"), late).move_in == date("2027-05-15")
-}
-
-test "passing over someone records why, and proposes the next for that home only" {
-  var plan = Plan.new(example())
-  expect plan.pass_over(HomeId("B-04"), "In arrears", today) == HouseholdId("101")
-  expect plan.pass_over(HomeId("B-04"), "Abroad", today) == HouseholdId("107")
-  expect plan.history.map(entry => entry.event)
-    == [:passed_over("In arrears"), :passed_over("Abroad")]
-  expect plan.offer(HomeId("B-04"), today).household == HouseholdId("111")
-  expect plan.proposal(HomeId("S-03")) == HouseholdId("107")
-}
-
-test "only a proposed applicant can be passed over" {
-  var plan = five_moves()
-  expect plan.pass_over(HomeId("B-04"), "Why", today) fails :already_offered
-  expect plan.pass_over(HomeId("B-01"), "Why", today) fails :not_vacant
-}
-
-test "a reason can't be blank" { expect Reason.of(each("", " \t", "\u{a0}")) is none }
-
-test "a new reason needs a character that can be seen, in any script" {
-  unseen = each(
-    " ",
-    "\u{200b}",
-    "\u{2060}",
-    "\u{feff}",
-    "\u{ad}",
-    "\u{3164}",
-    "\u{2800}",
-    "\u{301}",
-    "\x07",
-  )
-  expect VisibleReason.of("{unseen}\u{200d}{unseen}") is none
-  expect VisibleReason.of("{unseen}{each("x", "ø", "?", "7", "税", "ع", "🔥")}") is not none
-}
-
-test "someone who was passed over by mistake gets their place back" {
-  var plan = Plan.new(example())
-  household = plan.pass_over(HomeId("B-04"), "In arrears", today)
-  plan.reinstate(HomeId("B-04"), household, today)
-  expect plan.proposal(HomeId("B-04")) == household and plan.history.size == 2
-  expect plan.reinstate(HomeId("B-04"), household, today) fails :not_excluded
-}
-
 test "a refusal withdraws the offers below it, and leaves those above" {
   var plan = five_moves()
   _ = plan.offer(HomeId("S-01"), today)
@@ -150,18 +37,6 @@ test "after a withdrawal, the same households get the same offers again" {
 
   for home in ["B-04", "B-03", "S-02", "M-01", "M-02"] { _ = plan.offer(HomeId(home), today) }
   expect plan.offers == five_moves().offers
-}
-
-test "an offer is accepted once, and can still be refused after that" {
-  var plan = five_moves()
-  plan.accept(HomeId("M-02"), today)
-  expect plan.offers[HomeId("M-02")].is_accepted
-  expect plan.accept(HomeId("M-02"), today) fails :already_accepted
-
-  plan.refuse(HomeId("M-02"), today)
-  expect plan.accept(HomeId("M-02"), today) fails :no_offer
-  expect plan.refuse(HomeId("M-02"), today) fails :no_offer
-  expect plan.withdraw(HomeId("M-02"), "Why", today) fails :no_offer
 }
 
 // Restores the plan's records after an edit to each file, and lists what that adds to the history.
