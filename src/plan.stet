@@ -83,21 +83,6 @@ pub type Plan {
       and every entry in added(old @history, @history) { entry.event is not :moved_in }
   }
 
-  // A new offer leaves a tenant both homes for the moving days, and hasn't been sent. Only putting
-  // off a move changes an offer's terms, or the date in a letter that has been sent.
-  // A saved offer is restored with the last day that its letter gave, even if the rule has changed.
-  claim every method except [add, restore_offer, put_off] {
-    every id, offer in @offers {
-      if (old @offers).get(id) is some(was) {
-        offer == was
-          or offer == Offer { ..was, is_accepted: true }
-          or was.mailing is not :sent(_) and offer == Offer { ..was, mailing: offer.mailing }
-      } else {
-        allows_moving_days(@register.rules, offer) and offer.mailing is :unsent
-      }
-    }
-  }
-
   // A move is never brought forward, and we never forget that a household knows of its offer.
   claim every method {
     every id, was in old @offers {
@@ -126,6 +111,25 @@ pub type Plan {
             and entry.household == offer.household
             and entry.event == :put_off(was.move_in, offer.move_in)
         }
+      }
+    }
+  }
+
+  // The next four claims are about how an offer is made, so they leave out `add`, which only stores
+  // the one that it's given. Of its two callers, `offer` has to keep them all. `restore_offer` puts
+  // back an offer that was made from the files of an earlier day, so it's left out too.
+
+  // A new offer leaves a tenant both homes for the moving days, and hasn't been sent. Only putting
+  // off a move changes an offer's terms, or the date in a letter that has been sent.
+  // A saved offer is restored with the last day that its letter gave, even if the rule has changed.
+  claim every method except [add, restore_offer, put_off] {
+    every id, offer in @offers {
+      if (old @offers).get(id) is some(was) {
+        offer == was
+          or offer == Offer { ..was, is_accepted: true }
+          or was.mailing is not :sent(_) and offer == Offer { ..was, mailing: offer.mailing }
+      } else {
+        allows_moving_days(@register.rules, offer) and offer.mailing is :unsent
       }
     }
   }
@@ -191,6 +195,7 @@ pub type Plan {
     }
   }
 
+// Only tests call this. The program always starts by `Plan.restore`, even with nothing saved.
 pub fn Plan.new(take register: Register) -> Plan { Plan { register: Frozen.of(register) } }
 
 // Whoever lives in an offered home holds an offer of their own, and moves early enough for the home
