@@ -1,5 +1,5 @@
-// The offers that stand, and the rules that every change to them keeps. The parts have the only
-// ways to change them.
+// The offers that stand, and the rules that every change to them keeps. Only this module and its
+// parts can change them.
 import time { Date }
 import ./chain { is_beneath_overdue, is_held_back, is_unraveled }
 import ./dates { is_ready }
@@ -197,6 +197,60 @@ pub type Plan {
 
 // Only tests call this. The program always starts by `Plan.restore`, even with nothing saved.
 pub fn Plan.new(take register: Register) -> Plan { Plan { register: Frozen.of(register) } }
+
+fn Plan.add(edit self, offer: Offer) {
+  proved require not @offers.has(offer.home)
+  proved require every _, other in @offers { other.household != offer.household }
+  proved require is_ready_by(@register.value, @offers, offer.home, offer.move_in)
+  proved require frees_own_home(@register.value, offer)
+  proved require @register.still_lists(offer.household, offer.identity)
+
+  spec before = @offers
+  @offers[offer.home] = offer
+  prove every home, kept in @offers {
+    is_ready_by(@register.value, @offers, home, kept.move_in)
+  } by {
+    stays_ready(@register.value, before, @offers, home, kept.move_in)
+  }
+}
+
+// More offers can't make a home less ready.
+proof fn stays_ready(
+  register: Register,
+  before: Map<HomeId, Offer>,
+  after: Map<HomeId, Offer>,
+  id: HomeId,
+  date: Date,
+) {
+  require is_ready_by(register, before, id, date)
+  require every home, offer in before { after.get(home) == offer }
+
+  claim is_ready_by(register, after, id, date)
+}
+
+// One decision has to stay in this file, or `stet check` takes the claims' terms for unused.
+pub fn Plan.accept(edit self, home: HomeId, today: Date) {
+  claim succeeds == ((old @offers).get(home)?.is_accepted == false)
+  claim if fails { identical(self, old self) }
+  claim if succeeds and (old @offers).get(home) is some(was) {
+    identity = @register.identity_of(was.household)
+    @offers.get(home) == Offer { ..was, is_accepted: true }
+      and @history
+        == old @history
+          + [Entry { date: today, home, household: was.household, identity, event: :accepted }]
+  }
+
+  claim every other: HomeId {
+    other == home or @offers.get(other) == (old @offers).get(other)
+  }
+
+  claim @exclusions == old @exclusions
+
+  offer = copy @offers.get(home) else fail Obstacle.no_offer
+  if offer.is_accepted { fail Obstacle.already_accepted }
+  @offers[home].is_accepted = true
+  @history.push(offer.entry(@register.value, :accepted, today))
+}
 
 // Whoever lives in an offered home holds an offer of their own, and moves early enough for the home
 // to be repainted between them and the newcomer.

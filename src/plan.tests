@@ -1,4 +1,4 @@
-// What the tests of the plan's parts share.
+// The tests of the plan's parts share these helpers.
 import ./samples { Files, date, example }
 
 const today = date("2027-01-07")
@@ -30,4 +30,16 @@ fn five_sent() -> Plan {
 
 fn Plan.owed(self) -> List<Text> {
   @withdrawals.map(letter => "{letter.offer.household} {letter.ground}")
+}
+
+test "an offer is accepted once, and can still be refused after that" {
+  var plan = five_moves()
+  plan.accept(HomeId("M-02"), today)
+  expect plan.offers[HomeId("M-02")].is_accepted
+  expect plan.accept(HomeId("M-02"), today) fails :already_accepted
+
+  plan.refuse(HomeId("M-02"), today)
+  expect plan.accept(HomeId("M-02"), today) fails :no_offer
+  expect plan.refuse(HomeId("M-02"), today) fails :no_offer
+  expect plan.withdraw(HomeId("M-02"), "Why", today) fails :no_offer
 }

@@ -1,4 +1,4 @@
-// Making an offer, and recording that it has been accepted.
+// Making an offer.
 part of plan
 
 // Offers the home to the proposed applicant. There's deliberately no way to name someone else.
@@ -70,57 +70,4 @@ pub fn Plan.offer(edit self, id: HomeId, today: Date) -> Offer {
 spec fn may_be_offered_for(plan: Plan, id: HomeId, today: Date, date: Date) -> Bool {
   is_ready_by(plan.register.value, plan.offers, id, date)
     and dates.is_lease_day(plan.register.rules, today, date)
-}
-
-fn Plan.add(edit self, offer: Offer) {
-  proved require not @offers.has(offer.home)
-  proved require every _, other in @offers { other.household != offer.household }
-  proved require is_ready_by(@register.value, @offers, offer.home, offer.move_in)
-  proved require frees_own_home(@register.value, offer)
-  proved require @register.still_lists(offer.household, offer.identity)
-
-  spec before = @offers
-  @offers[offer.home] = offer
-  prove every home, kept in @offers {
-    is_ready_by(@register.value, @offers, home, kept.move_in)
-  } by {
-    stays_ready(@register.value, before, @offers, home, kept.move_in)
-  }
-}
-
-// More offers can't make a home less ready.
-proof fn stays_ready(
-  register: Register,
-  before: Map<HomeId, Offer>,
-  after: Map<HomeId, Offer>,
-  id: HomeId,
-  date: Date,
-) {
-  require is_ready_by(register, before, id, date)
-  require every home, offer in before { after.get(home) == offer }
-
-  claim is_ready_by(register, after, id, date)
-}
-
-pub fn Plan.accept(edit self, home: HomeId, today: Date) {
-  claim succeeds == ((old @offers).get(home)?.is_accepted == false)
-  claim if fails { identical(self, old self) }
-  claim if succeeds and (old @offers).get(home) is some(was) {
-    identity = @register.identity_of(was.household)
-    @offers.get(home) == Offer { ..was, is_accepted: true }
-      and @history
-        == old @history
-          + [Entry { date: today, home, household: was.household, identity, event: :accepted }]
-  }
-
-  claim every other: HomeId {
-    other == home or @offers.get(other) == (old @offers).get(other)
-  }
-
-  claim @exclusions == old @exclusions
-
-  offer = copy @offers.get(home) else fail Obstacle.no_offer
-  if offer.is_accepted { fail Obstacle.already_accepted }
-  @offers[home].is_accepted = true
-  @history.push(offer.entry(@register.value, :accepted, today))
 }

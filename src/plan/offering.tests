@@ -59,15 +59,3 @@ test "no home is offered beneath an overdue offer, from the day after its moving
   plan.accept(HomeId("B-04"), late)
   expect plan.offer(HomeId("S-02"), late).move_in == date("2027-05-15")
 }
-
-test "an offer is accepted once, and can still be refused after that" {
-  var plan = five_moves()
-  plan.accept(HomeId("M-02"), today)
-  expect plan.offers[HomeId("M-02")].is_accepted
-  expect plan.accept(HomeId("M-02"), today) fails :already_accepted
-
-  plan.refuse(HomeId("M-02"), today)
-  expect plan.accept(HomeId("M-02"), today) fails :no_offer
-  expect plan.refuse(HomeId("M-02"), today) fails :no_offer
-  expect plan.withdraw(HomeId("M-02"), "Why", today) fails :no_offer
-}
