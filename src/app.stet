@@ -4,7 +4,7 @@ import time { Date }
 import unicode
 import ./closing
 import ./dates
-import ./folder { Changed, FileProblem, Folder }
+import ./folder { FileProblem, Folder }
 import ./lapsing { has_lapsed }
 import ./letters
 import ./outline { Row }
@@ -184,7 +184,7 @@ fn App.commit(edit self, take plan: Plan) -> Bool {
   }
 
   @folder.check_files() catch e {
-    @notice = :problem("Couldn't save: {e.message()}")
+    @notice = couldnt_save(e)
     return false
   }
 
@@ -203,11 +203,7 @@ fn App.save_plan(edit self, take plan: Plan) -> Bool {
   }
 
   @folder.save_records(plan.records()) catch e {
-    @notice = match e {
-      Changed(change) => :problem("Couldn't save: {change.message()}")
-      FileProblem(problem) => :problem("Couldn't save, so try again: {problem.message}")
-    }
-
+    @notice = couldnt_save(e)
     return false
   }
 
@@ -216,6 +212,12 @@ fn App.save_plan(edit self, take plan: Plan) -> Bool {
   @proposals.clear()
   @dismiss_dialog()
   true
+}
+
+// The message for a change already says what to do.
+fn couldnt_save(problem: FileProblem) -> Notice {
+  advice = if problem.is_change { "" } else { ", so try again" }
+  :problem("Couldn't save{advice}: {problem.message}")
 }
 
 pub fn App.confirm_changes(edit self) {
@@ -407,12 +409,7 @@ fn App.print(edit self, offers: [Offer]) {
 
 fn App.save_letters(edit self, pages: Str) -> Bool {
   @folder.save_letters(pages) catch e {
-    message = match e {
-      Changed(change) => change.message()
-      FileProblem(problem) => problem.message
-    }
-
-    @notice = :problem("Couldn't write the letters: {message}")
+    @notice = :problem("Couldn't write the letters: {e.message}")
     return false
   }
 

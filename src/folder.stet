@@ -11,13 +11,15 @@ import ./sheets
 const records_name = "offers.json"
 pub const letters_name = "letters.txt"
 
-// A file that can't be used. The message is for the administrator.
-pub data FileProblem { message: Text }
+// Why a file can't be used. The message is for the administrator.
+pub data FileProblem {
+  message: Text,
+  // This is true if files are no longer what this run has read, so that trying again won't help.
+  is_change: Bool = false,
+}
 
-// Some files are no longer what this run has read. The text says which.
-pub data Changed { what: Text }
-
-pub fn Changed.message(self) -> Text { "{@what}, so quit and start again." }
+// How the file with this name is no longer what this run has read.
+type Change = differs(Text) | unreadable(Text)
 
 // One of the association's own files, as it was read at the start.
 data Source { name: Text, text: Text }
@@ -108,10 +110,12 @@ pub fn Folder.save_records(edit self, records: Records) {
   contents = json.pretty(json.encode(records)).into_bytes()
   path = records_path(@path)
 
+  present = @check_records() catch change { fail changed([change]) }
+
   // The lock doesn't cover a copy that has taken the folder's place, so a second administrator may
   // be saving there. This takes turns with them.
-  @check_records().replace_if_unchanged(path, contents) catch io.Error(e) {
-    if e.reason is :changed { fail differs(records_name) }
+  present.replace_if_unchanged(path, contents) catch io.Error(e) {
+    if e.reason is :changed { fail changed([:differs(records_name)]) }
 
     // A save can fail after it has replaced the file, and that's no change by someone else.
     is_replaced = (io.read(path) == contents) catch _ { false }
@@ -148,30 +152,44 @@ pub fn Folder.check_files(self) {
     }
   }
 
-  var changes = List<Text>()
-  _ = @check_records() catch e { changes.push(e.what) }
+  var changes = List<Change>()
+  _ = @check_records() catch change { changes.push(change) }
   for source in @sources {
-    @check_source(source.value) catch e { changes.push(e.what) }
+    @check_source(source.value) catch change { changes.push(change) }
   }
 
-  if not changes.is_empty() { fail Changed { what: changes.join(" and ") } }
+  if not changes.is_empty() { fail changed(changes) }
 }
 
 // Fails unless offers.json is as this run left it, or is simply gone.
 fn Folder.check_records(self) -> Snapshot {
-  found = file_changes.snapshot(records_path(@path)) catch _ { fail unreadable(records_name) }
-  if found.bytes is not none and found.bytes != @known_records.value { fail differs(records_name) }
+  found = file_changes.snapshot(records_path(@path)) catch _ {
+    fail Change.unreadable(records_name)
+  }
+
+  if found.bytes is not none and found.bytes != @known_records.value {
+    fail Change.differs(records_name)
+  }
+
   found
 }
 
 fn Folder.check_source(self, source: Source) {
-  text = io.read_text(source_path(@path, source.name)) catch _ { fail unreadable(source.name) }
-  if text != source.text { fail differs(source.name) }
+  text = io.read_text(source_path(@path, source.name)) catch _ {
+    fail Change.unreadable(source.name)
+  }
+
+  if text != source.text { fail Change.differs(source.name) }
 }
 
-fn differs(name: Str) -> Changed { Changed { what: "{name} has changed" } }
+fn changed(changes: [Change]) -> FileProblem {
+  phrases = changes.map(change => match change {
+    :differs(name) => "{name} has changed"
+    :unreadable(name) => "{name} can't be read"
+  })
 
-fn unreadable(name: Str) -> Changed { Changed { what: "{name} can't be read" } }
+  FileProblem { message: "{phrases.join(" and ")}, so quit and start again.", is_change: true }
+}
 
 fn problem(error: io.Error) -> FileProblem { FileProblem { message: "{error.unquoted()}" } }
 
