@@ -4,15 +4,15 @@ import time { Date }
 import unicode
 import ./closing
 import ./dates
-import ./folder { FileProblem, Folder }
+import ./folder { FileProblem, Folder, Loaded }
 import ./lapsing { has_lapsed }
 import ./letters
 import ./outline { Row }
 import ./plan { Obstacle, Plan }
 import ./post { Post }
 import ./ranking
-import ./records { Offer, Records, VisibleReason }
-import ./register { HomeId, HouseholdId, Register }
+import ./records { Offer, VisibleReason }
+import ./register { HomeId, HouseholdId }
 
 // A chain can be as long as the list of tenants, and more than this couldn't be read in one dialog.
 const most_moves_at_once = 10
@@ -69,9 +69,12 @@ pub type App {
         and saved == @plan.records()
   }
 
-pub fn App.new(take opened: Folder, take register: Register, saved: Records, today: Date) -> App {
-  claim every excluded in result.plan.exclusions { not has_lapsed(saved.history, excluded, today) }
+pub fn App.new(take loaded: Loaded, today: Date) -> App {
+  claim every excluded in result.plan.exclusions {
+    not has_lapsed((old loaded).records.history, excluded, today)
+  }
 
+  Loaded { folder: opened, register, records: saved } = take loaded
   plan = Plan.restore(register, lapsing.lapse(saved, today), today)
   rows = outline.rows(plan)
   known = saved.history.size

@@ -27,17 +27,24 @@ data Source { name: Text, text: Text }
 // The folder, and what this run has seen of its files.
 pub type Folder {
   pub readonly path: Path,
-  sources: List<Frozen<Source>> = [],
+  sources: List<Frozen<Source>>,
   // What offers.json held when this run last read or saved it, if it has been there.
-  known_records: Frozen<List<u8>?> = Frozen.of(none),
+  known_records: Frozen<List<u8>?>,
 }
-  // Nothing but loading or saving a file changes what it's compared with.
-  claim every method except [load_register, parse_file] { identical(@sources, old @sources) }
-  claim every method except [load_records, save_records] {
-    identical(@known_records, old @known_records)
+  // None of the three files can be left out of the check for changes.
+  claim @sources.size == 3
+    and @sources[0].name == "rules.txt"
+    and @sources[1].name == "homes.csv"
+    and @sources[2].name == "applicants.csv"
+
+  // Nothing but saving a file changes what it's compared with.
+  claim every method { identical(@sources, old @sources) }
+  claim every method {
+    identical(@known_records, old @known_records) or Snapshot.replace_if_unchanged called
   }
 
-pub fn Folder.new(path: Path) -> Folder { Folder { path } }
+// What a start finds in the folder.
+pub data Loaded { folder: Folder, register: Register, records: Records }
 
 // Two administrators at once could give one household two offers, so the second is kept out.
 pub fn lock(folder: Path) -> io.Lock {
@@ -54,7 +61,60 @@ fn records_path(folder: Path) -> Path { "{folder}/{records_name}" }
 
 fn source_path(folder: Path, name: Str) -> Path { "{folder}/{name}" }
 
-pub fn Folder.load_records(edit self) -> Records {
+// This is the only way to get a Folder, so it always has all four files to compare with.
+pub fn load(path: Path) -> Loaded {
+  claim if succeeds {
+    result.folder.path == path
+      and last load_register(from) returned read
+      and from == path
+      and identical(result.register, read.0)
+      and identical(result.folder.sources, read.1)
+  }
+
+  claim if succeeds {
+    last load_records(from) returned read
+      and from == path
+      and result.records == read.0
+      and result.folder.known_records.value == read.1
+  }
+
+  (register, sources) = load_register(path)
+  (records, contents) = load_records(path)
+  Loaded { folder: Folder { path, sources, known_records: Frozen.of(contents) }, register, records }
+}
+
+// Returns what the association's files say, and the files themselves.
+fn load_register(folder: Path) -> (Register, List<Frozen<Source>>) {
+  // Each file that it reads is returned just as it was.
+  claim if succeeds {
+    every io.read_text(path, _) returned text {
+      any source in result.1 {
+        path == source_path(folder, source.name) and source.text == text
+      }
+    }
+  }
+
+  rules_file = read_source(folder, "rules.txt")
+  house_rules = rules_file.parse(text => rules.parse(text))
+  homes_file = read_source(folder, "homes.csv")
+  homes = homes_file.parse(text => sheets.read_homes(text))
+  applicants_file = read_source(folder, "applicants.csv")
+  households = applicants_file.parse(text => sheets.read_households(text, homes, house_rules))
+
+  (Register.new(house_rules, homes, households), [rules_file, homes_file, applicants_file])
+}
+
+fn read_source(folder: Path, name: Str) -> Frozen<Source> {
+  text = io.read_text(source_path(folder, name)) catch e { fail problem(e) }
+  Frozen.of(Source { name, text })
+}
+
+fn Source.parse<T: Owned>(self, parser: fn(Str) -> T fails Mistake) -> T {
+  parser(@text) catch e { fail FileProblem { message: "{@name}: {e.message}" } }
+}
+
+// Returns the saved records, and the bytes of offers.json if it's there.
+fn load_records(folder: Path) -> (Records, List<u8>?) {
   // Only a file that isn't there counts as empty.
   claim if succeeds {
     io.read returned _ or io.read failed io.Error { reason: :missing, .. }
@@ -62,25 +122,30 @@ pub fn Folder.load_records(edit self) -> Records {
 
   claim if succeeds {
     every io.read(path, _) returned saved {
-      path == records_path(@path) and every records: Records {
-        if json.means_as_saved(saved, records) { result == records }
+      path == records_path(folder) and every records: Records {
+        if json.means_as_saved(saved, records) { result.0 == records }
       }
     }
   }
 
-  // It only remembers what it has read.
-  claim identical(@known_records, old @known_records)
-    or any io.read(_, _) returned saved { @known_records.value == saved }
+  // It only returns bytes that it has read.
+  claim if succeeds {
+    result.1 is none or any io.read(_, _) returned saved { result.1 == saved }
+  }
 
-  saved = io.read(records_path(@path)) catch e {
-    if e.reason is :missing { return Records { offers: [], exclusions: [], history: [] } }
+  saved = io.read(records_path(folder)) catch e {
+    if e.reason is :missing {
+      return (Records { offers: [], exclusions: [], history: [] }, none)
+    }
+
     fail problem(e)
   }
 
-  @known_records = Frozen.of(saved)
-  json.decode_saved<Records>(saved) catch e {
+  records = json.decode_saved<Records>(saved) catch e {
     fail FileProblem { message: "{records_name} is damaged: {e}" }
   }
+
+  (records, saved)
 }
 
 pub fn Folder.save_records(edit self, records: Records) {
@@ -192,25 +257,3 @@ fn changed(changes: [Change]) -> FileProblem {
 }
 
 fn problem(error: io.Error) -> FileProblem { FileProblem { message: "{error.unquoted()}" } }
-
-pub fn Folder.load_register(edit self) -> Register {
-  // Each file that it reads is remembered just as it was.
-  claim every io.read_text(path, _) returned text {
-    any source in @sources {
-      path == source_path(@path, source.name) and source.text == text
-    }
-  }
-
-  house_rules = @parse_file("rules.txt", text => rules.parse(text))
-  homes = @parse_file("homes.csv", text => sheets.read_homes(text))
-  households =
-    @parse_file("applicants.csv", text => sheets.read_households(text, homes, house_rules))
-
-  Register.new(house_rules, homes, households)
-}
-
-fn Folder.parse_file<T: Owned>(edit self, name: Str, parse: fn(Str) -> T fails Mistake) -> T {
-  text = io.read_text(source_path(@path, name)) catch e { fail problem(e) }
-  @sources.push(Frozen.of(Source { name, text }))
-  parse(text) catch e { fail FileProblem { message: "{name}: {e.message}" } }
-}

@@ -15,7 +15,7 @@ import ./view
 
 // The records are only read once the folder is locked, or another administrator's last decision
 // could be overwritten.
-claim before Folder.load_records(opened) { folder.lock(opened.path) returned _ }
+claim before folder.load_records(path) { folder.lock(path) returned _ }
 
 // Nothing is written but the records and the letters.
 claim never uses files except [files.read, folder.lock, Folder.save_records, Folder.save_letters]
@@ -34,8 +34,8 @@ const time_to_stop = 5s
 // Takes over the terminal, runs the view until it ends, and then puts the terminal back.
 fn run_on_screen(edit app: App, local: Zone) -> ui.Ending {
   // Loading a file again would hide that it has changed.
-  claim never uses Folder.load_records
-  claim never uses Folder.load_register
+  claim never uses folder.load_records
+  claim never uses folder.load_register
 
   (ending, received) = terminal.full_screen(time_to_stop, screen => with ScreenIo = screen.io() {
     ui.run(edit app, (edit draft, edit provider) => with ui.View = edit provider {
@@ -52,10 +52,7 @@ fn today(local: Zone) -> Date { local.to_local(Clock.now()).date }
 
 fn run(path: Path, local: Zone) -> u8 {
   _lock = folder.lock(path)
-  var opened = Folder.new(path)
-  register = opened.load_register()
-  saved = opened.load_records()
-  var app = App.new(opened, register, saved, today(local))
+  var app = App.new(folder.load(path), today(local))
   ending = run_on_screen(edit app, local) catch e {
     return io.report(1, "chains: can't use the terminal: {e}")
   }

@@ -5,7 +5,7 @@ import system { FakeDisk }
 import time { Date }
 import extra/term_ui as ui
 import ../app { App }
-import ../folder { Folder }
+import ../folder
 import ../records { Records }
 import ../samples { Files, date, example_applicants, example_homes }
 import ../view
@@ -31,10 +31,7 @@ pub fn Desk.restart(edit self, files: Files) { @app = start_app(files, @today) }
 // Writes the files, and loads them as main does.
 fn start_app(files: Files, today: Date) -> App {
   write_files(files)
-  var opened = Folder.new(".")
-  register = opened.load_register()
-  saved = opened.load_records()
-  App.new(opened, register, saved, today)
+  App.new(folder.load("."), today)
 }
 
 // Returns the screen after these keys.
