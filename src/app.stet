@@ -180,8 +180,9 @@ pub fn App.dismiss_dialog(edit self) {
   @notice = :quiet
 }
 
-// Saves a decision, unless the files that it was made from have changed.
-fn App.commit(edit self, take plan: Plan) -> Bool {
+// Saves a decision, unless offers.json has changed or one of its sources has. Those are the
+// association's three files.
+fn App.check_sources_and_save(edit self, take plan: Plan) -> Bool {
   claim before Folder.save_records(used, _) {
     last Folder.check_files(checked) returned _ and identical(checked, used)
   }
@@ -191,11 +192,12 @@ fn App.commit(edit self, take plan: Plan) -> Bool {
     return false
   }
 
-  @save_plan(plan)
+  @save_ignoring_sources(plan)
 }
 
-// Saves the plan and then shows it. If it can't be saved, the screen keeps the one that it had.
-fn App.save_plan(edit self, take plan: Plan) -> Bool {
+// Saves the plan and then shows it, unless offers.json has changed. If it can't be saved, the
+// screen keeps the one that it had.
+fn App.save_ignoring_sources(edit self, take plan: Plan) -> Bool {
   claim if result {
     identical(@plan.value, old plan)
       and last Folder.save_records(used, saved) returned _
@@ -224,36 +226,35 @@ fn couldnt_save(problem: FileProblem) -> Notice {
 }
 
 pub fn App.confirm_changes(edit self) {
-  if @commit(@plan.value) { @report_empty_groups() }
+  if @check_sources_and_save(@plan.value) { @report_empty_groups() }
 }
 
-// Applies a decision about the selected home to a copy of the plan, and commits that. The decision
-// returns what to tell the administrator.
-fn App.decide(edit self, decision: fn(edit Plan, HomeId) -> Text fails Obstacle) -> Bool {
-  home = @row()?.home else return false
+// What to tell the administrator after a decision, and the home that it has opened, if any.
+data Outcome { message: Text, opened: HomeId? = none }
+
+// Applies a decision about the selected home to a copy of the plan, and saves that. It then goes on
+// to the home that has opened, or else stays where it was.
+fn App.decide(edit self, decision: fn(edit Plan, HomeId) -> Outcome fails Obstacle) {
+  home = @row()?.home else return
   var draft = copy @plan.value
-  message = decision(edit draft, home) catch e {
+  outcome = decision(edit draft, home) catch e {
     @notice = :problem(e.message)
-    return false
+    return
   }
 
-  if not @commit(draft) { return false }
-  @select_home(home)
-  @notice = :done(message)
-  true
+  if not @check_sources_and_save(draft) { return }
+  @select_home(outcome.opened else home)
+  @notice = :done(outcome.message)
 }
 
-// Nests the proposed applicant under the selected home, and goes on to the home that this opens.
+// Nests the proposed applicant under the selected home.
 pub fn App.offer(edit self, today: Date) {
-  var opened: HomeId? = none
-  is_done = @decide((edit draft, home) => {
+  @decide((edit draft, home) => {
     offer = draft.offer(home, today)
-    opened = offer.frees?.home
     name = draft.register.name_of(offer.household)
-    "Offered {home} to {name}, to move in on {dates.short(offer.move_in)}."
+    message = "Offered {home} to {name}, to move in on {dates.short(offer.move_in)}."
+    Outcome { message, opened: offer.frees?.home }
   })
-
-  if is_done and opened is some(home) { @select_home(home) }
 }
 
 // Shows the offers that `fill` would make.
@@ -270,15 +271,12 @@ pub fn App.preview_fill(edit self, today: Date) {
 
 // The offers are worked out again, because the dialog may have been open since yesterday.
 pub fn App.fill(edit self, today: Date) {
-  var opened: HomeId? = none
-  is_done = @decide((edit draft, home) => {
+  @decide((edit draft, home) => {
     offers = fill_chain(edit draft, home, today)
     last = offers.last() else panic("fill_chain fails unless it makes an offer")
-    opened = last.frees?.home
-    "Made {offers.size.with_noun("offer", "offers")}."
+    message = "Made {offers.size.with_noun("offer", "offers")}."
+    Outcome { message, opened: last.frees?.home }
   })
-
-  if is_done and opened is some(home) { @select_home(home) }
 }
 
 // Offers `top` and each home that opens beneath it, until one can't be offered. That's a failure
@@ -295,16 +293,17 @@ fn fill_chain(edit plan: Plan, top: HomeId, today: Date) -> List<Offer> {
 
 pub fn App.pass_over(edit self, today: Date) {
   reason = @typed_reason() else return
-  _ = @decide((edit draft, home) => {
+  @decide((edit draft, home) => {
     household = draft.pass_over(home, reason, today)
-    "Passed over {draft.register.name_of(household)}. {replacement(draft, home)}"
+    name = draft.register.name_of(household)
+    Outcome { message: "Passed over {name}. {replacement(draft, home)}" }
   })
 }
 
 pub fn App.accept(edit self, today: Date) {
-  _ = @decide((edit draft, home) => {
+  @decide((edit draft, home) => {
     draft.accept(home, today)
-    "Recorded that {home} is accepted."
+    Outcome { message: "Recorded that {home} is accepted." }
   })
 }
 
@@ -314,7 +313,7 @@ pub fn App.put_off(edit self, today: Date) {
     return
   }
 
-  _ = @decide((edit draft, home) => {
+  @decide((edit draft, home) => {
     draft.put_off(home, move_in, today)
     letter = if draft.is_beneath_overdue(home, today) {
       "held back by an overdue answer"
@@ -322,42 +321,48 @@ pub fn App.put_off(edit self, today: Date) {
       "due"
     }
 
-    "Put off the move into {home} until {dates.short(move_in)}. Its letter is {letter}."
+    until = dates.short(move_in)
+    Outcome { message: "Put off the move into {home} until {until}. Its letter is {letter}." }
   })
 }
 
 pub fn App.refuse(edit self, today: Date) {
   unraveled = describe_unraveling(@offers_below().size)
-  _ = @decide((edit draft, home) => {
+  @decide((edit draft, home) => {
     draft.refuse(home, today)
-    "Recorded the refusal{unraveled}. {replacement(draft, home)}"
+    Outcome { message: "Recorded the refusal{unraveled}. {replacement(draft, home)}" }
   })
 }
 
 pub fn App.withdraw(edit self, today: Date) {
   reason = @typed_reason() else return
   unraveled = describe_unraveling(@offers_below().size)
-  _ = @decide((edit draft, home) => {
+  @decide((edit draft, home) => {
     draft.withdraw(home, reason, today)
-    "Recorded the withdrawal{unraveled}."
+    Outcome { message: "Recorded the withdrawal{unraveled}." }
   })
+}
+
+// Returns the plan as closing would leave it today, and the offers that this ends.
+fn App.draft_closing(self, today: Date) -> (Plan, List<Offer>) {
+  var draft = copy @plan.value
+  closing.close_unanswered(edit draft, today)
+  ended = offers_in(@rows.value).filter(offer => not draft.offers.has(offer.home))
+  (draft, ended)
 }
 
 // Shows the offers that `close_unanswered` would end.
 pub fn App.preview_closing(edit self, today: Date) {
   @dismiss_dialog()
-  var draft = copy @plan.value
-  closing.close_unanswered(edit draft, today)
-  ended = @offers_ended_by(draft)
+  (_, ended) = @draft_closing(today)
   if not ended.is_empty() { return @open_dialog(:closing(Frozen.of(ended))) }
   @notice = :done("No offer has passed its answer date without an answer.")
 }
 
 // The dialog may have been open since yesterday, and no offer is ended that it didn't list.
 pub fn App.close_unanswered(edit self, listed: [Offer], today: Date) {
-  var draft = copy @plan.value
-  closing.close_unanswered(edit draft, today)
-  if @offers_ended_by(draft) != listed {
+  (draft, ended) = @draft_closing(today)
+  if ended != listed {
     @preview_closing(today)
     if @dialog is not none {
       @notice = :problem("The day has changed, and so has this list.")
@@ -368,22 +373,19 @@ pub fn App.close_unanswered(edit self, listed: [Offer], today: Date) {
 
   closed = draft.exclusions.size - @plan.exclusions.size
   unraveled = describe_unraveling(listed.size - closed)
-  if not @commit(draft) { return }
+  if not @check_sources_and_save(draft) { return }
   @select_home(listed[0].home)
   @notice = :done("Closed {closed.with_noun("offer", "offers")} for no answer{unraveled}.")
 }
 
-fn App.offers_ended_by(self, draft: Plan) -> List<Offer> {
-  offers_in(@rows.value).filter(offer => not draft.offers.has(offer.home))
-}
-
 pub fn App.reinstate(edit self, today: Date) {
   household = copy @queue[@place]
-  _ = @decide((edit draft, home) => {
+  @decide((edit draft, home) => {
     draft.reinstate(home, household, today)
     standing = if draft.offers.has(home) { " The offer that has been made stands." } else { "" }
     moved = if draft.moved.has(household) { " They have moved, so they aren't free." } else { "" }
-    "Put {draft.register.name_of(household)} back in the queue.{moved}{standing}"
+    name = draft.register.name_of(household)
+    Outcome { message: "Put {name} back in the queue.{moved}{standing}" }
   })
 }
 
@@ -447,7 +449,7 @@ pub fn App.record_post(edit self, written: Post, today: Date) {
     if @dialog is not none {
       @notice = :problem("The day has changed, so the letters were written afresh.")
     }
-  } else if @save_plan(draft) {
+  } else if @save_ignoring_sources(draft) {
     @notice = :done("Recorded {written.size().with_noun("letter", "letters")} as sent.")
   }
 }

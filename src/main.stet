@@ -21,7 +21,7 @@ claim before folder.load_records(path) { folder.lock(path) returned _ }
 claim never uses files except [files.read, folder.lock, Folder.save_records, Folder.save_letters]
 
 // Every decision looks at the files again first, apart from recording letters that are written.
-claim never uses Folder.save_records except [App.commit, App.record_post]
+claim never uses Folder.save_records except [App.check_sources_and_save, App.record_post]
 
 // Plans the offers for the housing association whose files are in FOLDER.
 data Options { folder: cli.File }
