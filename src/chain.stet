@@ -1,12 +1,13 @@
 // A chain is an offer, the offer for the home that it frees, and so on down.
 import time { Date }
+import ./dates
 import ./records { Offer }
 import ./register { HomeId }
 
 // Says whether the offer is overdue, or depends on one that is. Its move can't happen as planned,
 // so its letter isn't sent.
 pub spec fn is_held_back(offers: Map<HomeId, Offer>, offer: Offer, today: Date) -> Bool {
-  decreases offer.move_in.day_number() + 719_528
+  decreases dates.days_into_calendar(offer.move_in)
 
   not offer.is_accepted and offer.move_in.day_number() < today.day_number()
     or any _, above in offers {

@@ -1,6 +1,7 @@
 // Closes the offers that have had no answer, in all chains at once.
 import time { Date }
 import ./chain { has_lost_offer_above, is_unraveled }
+import ./dates
 import ./plan { Plan }
 import ./records { Exclusion, Offer }
 import ./register { HomeId }
@@ -92,7 +93,7 @@ proof fn closes_one(start: Plan, before: Plan, after: Map<HomeId, Offer>, top: O
 proof fn ends_no_earlier_move(before: Plan, after: Map<HomeId, Offer>, top: Offer, offer: Offer) {
   require before.offers.get(top.home) == top and before.offers.get(offer.home) == offer
   require is_unraveled(before.offers, after, top.home)
-  decreases offer.move_in.day_number() + 719_528
+  decreases dates.days_into_calendar(offer.move_in)
 
   claim after.has(offer.home) or top.move_in.day_number() <= offer.move_in.day_number()
 

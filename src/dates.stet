@@ -4,6 +4,10 @@ import time { Date }
 import ./register { Home }
 import ./rules { Rules }
 
+// A proof that goes up a chain needs a number that falls with each earlier move, and is never
+// negative. `day_number` counts from 1970, which is 719,528 days after the calendar's first day.
+pub spec fn days_into_calendar(date: Date) -> Int { date.day_number() + 719_528 }
+
 // Says whether a home that's empty from `vacant_from` has been repainted by `date`.
 pub spec fn is_ready(rules: Rules, home: Home, vacant_from: Date, date: Date) -> Bool {
   vacant_from.day_number() + (home.repaint_days else rules.repaint_days) <= date.day_number()

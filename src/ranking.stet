@@ -92,24 +92,27 @@ pub spec fn outranks(register: Register, home: Home, a: Household, b: Household)
   a.id < b.id
 }
 
-// The lowest comes first. The id settles a tie, so that sorting the spreadsheet changes nothing.
-// Its length is there to put 9 before 10.
-fn sort_key(register: Register, home: Home, household: Household) -> (Int, Int, Int, HouseholdId) {
-  id = household.id
-  length = unicode.grapheme_count(Text(id))
-  (tier(register, home, household), household.since.day_number(), length, id)
+// Keys are compared field by field, and the lowest comes first. The id settles a tie, so that
+// sorting the spreadsheet changes nothing. Its length is there to put 9 before 10.
+data SortKey { tier: Int, since_day: Int, id_length: Int, id: HouseholdId }
+
+SortKey is Ordered
+
+fn sort_key(register: Register, home: Home, household: Household) -> SortKey {
+  SortKey {
+    tier: tier(register, home, household),
+    since_day: household.since.day_number(),
+    id_length: unicode.grapheme_count(Text(household.id)),
+    id: household.id,
+  }
 }
 
-spec fn is_key_of_eligible(
-  register: Register,
-  home: Home,
-  key: (Int, Int, Int, HouseholdId),
-) -> Bool {
-  household = register.households.get(key.3) else return false
+spec fn is_key_of_eligible(register: Register, home: Home, key: SortKey) -> Bool {
+  household = register.households.get(key.id) else return false
   is_suitable(register.rules, home, household)
-    and key.0 == tier(register, home, household)
-    and key.1 == household.since.day_number()
-    and key.2 == unicode.grapheme_count(Text(key.3))
+    and key.tier == tier(register, home, household)
+    and key.since_day == household.since.day_number()
+    and key.id_length == unicode.grapheme_count(Text(key.id))
 }
 
 // Returns everyone who is eligible for the home, from the highest rank down.
@@ -126,13 +129,13 @@ pub fn queue(register: Register, home: Home) -> List<HouseholdId> {
     }
   }
 
-  var keys = List<(Int, Int, Int, HouseholdId)>()
+  var keys = List<SortKey>()
   for _, household in register.households {
     invariant every key in keys { is_key_of_eligible(register, home, key) }
     invariant every id, other in register.households {
       _rest.has(id)
         or not is_suitable(register.rules, home, other)
-        or any key in keys { key.3 == id }
+        or any key in keys { key.id == id }
     }
 
     if is_eligible(register, home, household) { keys.push(sort_key(register, home, household)) }
@@ -140,7 +143,7 @@ pub fn queue(register: Register, home: Home) -> List<HouseholdId> {
 
   keys.sort()
   prove every key in keys { is_key_of_eligible(register, home, key) }
-  keys.map(key => key.3)
+  keys.map(key => key.id)
 }
 
 // Returns the first in the home's queue who isn't in `unavailable`, without sorting the rest.
@@ -161,12 +164,12 @@ pub fn first_in_line(
     }
   }
 
-  var best: (Int, Int, Int, HouseholdId)? = none
+  var best: SortKey? = none
   for id, household in register.households {
     invariant if best is some(leader) {
-      register.households.get(leader.3) is some(chosen)
+      register.households.get(leader.id) is some(chosen)
         and is_eligible(register, home, chosen)
-        and not unavailable.has(leader.3)
+        and not unavailable.has(leader.id)
         and leader == sort_key(register, home, chosen)
     }
 
@@ -181,5 +184,5 @@ pub fn first_in_line(
     if (best is not some(leader) or key < leader) and not unavailable.has(id) { best = key }
   }
 
-  best.map(key => key.3)
+  best.map(key => key.id)
 }

@@ -137,7 +137,8 @@ pub fn Register.empty_groups(self) -> List<Text> {
   empty
 }
 
-// The history also mentions households that have left the list.
+// Returns the name of whoever has this id now. A record may be older than that, so it goes by
+// `latest_name`, which only comes here for one that was saved without a name.
 pub fn Register.name_of(self, id: HouseholdId) -> Text {
   if @households.get(id) is some(household) { household.name } else { "applicant {id}" }
 }

@@ -311,7 +311,7 @@ proof fn is_restored(plan: Plan, restored: Plan, offer: Offer) {
     is_kept(restored, saved) or not can_stand(restored, saved)
   }
 
-  decreases offer.move_in.day_number() + 719_528
+  decreases dates.days_into_calendar(offer.move_in)
 
   claim is_kept(restored, offer)
 
