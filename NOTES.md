@@ -27,7 +27,7 @@
 ### Offers and answers
 - "Promised" in SPEC.md is about the moving date. A chain is offered while its tenants still live in their homes, and each offer is conditional on those above it.
 - An offer stands when someone who ranks higher becomes free, joins the list or is put back, and when wishes or rents are edited. A letter shows the present rent.
-- A change to `moving days` reaches only new offers, and moves that are put off after it.
+- Only `d` changes an offer's dates, so a change to `moving days` reaches only new offers, and moves that are put off after it.
 - Offers in a chain may be accepted in any order. An accepted one can still be refused or withdrawn.
 - The outline marks an unanswered offer as overdue a day early, on its moving date. An overdue offer may be accepted, after a warning, and no date changes.
 - When an unanswered offer is recorded as sent, its answer date is fixed as that day plus the `answer days`, or the moving date if that's sooner. Once that date has passed, the outline says "no answer".
@@ -54,16 +54,16 @@
 - An offer's "not sent", "answer by" or "no answer" gets a line of its own in the outline if it wouldn't fit.
 
 ### Edits and finished moves
-- An edit ends an offer if its household has left the list or changed homes, or if its home won't be vacant and ready in time, as after a longer time for repainting.
+- An edit ends an offer if its household has left the list or changed homes, or if its home won't be vacant and ready in time, as after a longer time for repainting. An offer that breaks a rule because offers.json was edited ends too.
 - When an id passes to a new household, the old one's offer ends as if its row had been removed. Its refusals and pass-overs don't bind the newcomer, and the history still names it. Any change to a name's spelling counts as another name.
-- A move counts as finished when the household lives in the new home. If it has left the list instead, it must have accepted, its moving date must have come, and the home must be neither vacant nor the home of an applicant with another id. Otherwise the offer is withdrawn.
+- A move counts as finished when the household lives in the new home. If it has left the list instead, it must have accepted, its moving date must have come, and the home must be neither vacant nor the home of an applicant with another id. Otherwise the offer is withdrawn. After a finished move, the rest of the chain stands if the old home has been given its `vacant_from`.
 - A row in that home with the same id, but another name and `since`, therefore doesn't stop the move from being recorded under the old name. In every other way it's a new household.
 - A household that has moved shows as "has moved" until it has a new `since` that's later than the day of that offer. If its `since` was already in the future then, that same date isn't a new application. It keeps any later offer that it already holds.
 
 ### The folder
 - The program won't start if two applicants share an id or a home, if one lives in a home that's listed as vacant, or if one names an unknown home, estate or group. Nor can a group's name end in "from N rooms", since that's a missing comma.
 - When the outline opens, a notice names each priority's group that no applicant is in, in case it's misspelled.
-- Files are only checked for changes at a decision, a print or a start's `y`, and each that differs or can't be read is named. Only the contents count, byte for byte, so the administrator can put a file back and go on.
+- Files are only checked for changes at a decision, a print or a start's `y`, and each that differs or can't be read is named. Only the contents count, byte for byte, so the administrator can put a file back and go on. Meanwhile the screen goes on showing what was read.
 - offers.json has changed if it differs from what this run last read or saved, or has appeared since the start. If it's simply gone, the next save writes it again.
 - Letters that `o` wrote that day can be recorded as sent after an edit to the three files, since they may be in the post, but not after a change to offers.json. If both the day and a file have changed since `o`, nothing is recorded, and the letters stay due.
 - If a copy takes the folder's place, a second administrator can get in, and whichever of them saves first can go on.
