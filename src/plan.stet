@@ -207,6 +207,8 @@ fn Plan.add(edit self, offer: Offer) {
 
   spec before = @offers
   @offers[offer.home] = offer
+
+  // The other offers still have their homes ready, since none has been taken away.
   prove every home, kept in @offers {
     is_ready_by(@register.value, @offers, home, kept.move_in)
   } by {
